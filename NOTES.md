@@ -1,0 +1,25 @@
+# Notes
+
+## Open questions
+- **What is "no other question waiting"?** We read it as no question that's waiting for *them to answer*, on any subject. A member whose own question is unanswered still takes turns.
+- **Does taking a turn, or passing, cost a member their place in line?** The brief doesn't say so, so it doesn't. They stay at the front until someone else is helped with that subject.
+- **May a steward approve their own reply?** We allow it, as a separate step, since a makerspace may have only one steward. The reply shows who approved it.
+- **What if a steward is the asker?** They're treated as any asker, so another steward has to approve the replies. A lone steward has to appoint a second to get an answer.
+
+## Who may see and do what
+- **A visitor** can only join, sign in or reset a password.
+- **A member** sees every question, approved reply, line and diagram, and their own replies. They ask, reply, pass their own turn, and accept an answer to their own question.
+- **A steward** also reads and checks the replies to other people's questions, replies during anyone's turn, withdraws questions, looks after the subjects, and invites and disables members. Only stewards see email addresses.
+- **An admin** is a steward who also gives out roles.
+
+## Rules that always hold
+1. A question goes to the most recently helped member on its subject who has no other question waiting.
+2. Nobody is offered their own question, and nobody replies to it.
+3. Nobody is offered a question while another is waiting for them.
+4. A turn lasts two days, and is never handed to someone else. Only its member can end it early, by passing.
+5. During a turn, only its member or a steward can reply. After it, anyone but the asker can.
+6. An asker never sees a reply that a steward hasn't approved, even if the asker is a steward.
+7. What a steward approved is what's shown: the words of a question or a reply never change.
+8. Only the asker accepts an answer, only an approved one, and only once.
+9. Accepting an answer puts the asker at the front of that subject's line. Nothing else changes a line.
+10. Nobody asks, replies or approves in someone else's name.
