@@ -1,0 +1,4 @@
+// The first screen.
+import ./layout { Shell }
+
+view BoardScreen() at "/" in Shell { <h1>"Laser cutter help"</h1> }

@@ -1,0 +1,6 @@
+// What the board keeps about a member, apart from their account.
+
+pub type UserName = Text
+  where not it.is_blank() and it.char_count() <= 100, "Enter a name of up to 100 characters."
+
+pub data Profile { name: UserName }
