@@ -14,6 +14,8 @@ test "each route keeps users apart" with scenarios {
     :shared("/_calls/account/join"),
     :shared("/_calls/reset/*"),
     :shared("/_calls/subjects/list"),
+    :shared("/_calls/board/list"),
+    :shared("/_calls/questions/ask"),
   ])
 }
 

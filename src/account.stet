@@ -9,8 +9,6 @@ import ./state { database, State }
 
 pub type UserName = profile.UserName
 
-pub fn name_of(db: State, user_id: Str) -> Text { db.profiles.get(user_id)?.name else "" }
-
 pub data Me { name: UserName, is_steward: Bool, is_admin: Bool }
 
 export query me(user: User, db: State) -> Me {

@@ -2,6 +2,7 @@
 // change with the State after it. `State.rules` names them, and has them proved.
 import server/saved_state { Tx }
 import ./roles
+import ./saved/question { Question }
 import ./state { State }
 
 pub fn own_profile_only(before: State, after: State, tx: Tx) -> Bool {
@@ -13,4 +14,30 @@ pub fn own_profile_only(before: State, after: State, tx: Tx) -> Bool {
 pub fn stewards_keep_subjects(before: State, after: State, tx: Tx) -> Bool {
   may_edit = roles.is_steward(tx.role) or before.subjects.size() == 0
   after.subjects.all_changes(before.subjects, (_, _, subject) => may_edit and subject is not none)
+}
+
+// ## Questions
+
+pub fn questions_stay_as_asked(before: State, after: State, tx: Tx) -> Bool {
+  after.questions.all_changes(before.questions, (_, old_row, new_row) => {
+    question = new_row else return false
+    match old_row {
+      none => question.asker_id == tx.user_id
+        and question.asked_at == tx.now
+        and before.subjects.get(question.subject_id)?.is_retired == false
+      some(was) => question == Question { ..was, status: question.status }
+    }
+  })
+}
+
+pub fn closed_properly(before: State, after: State, tx: Tx) -> Bool {
+  after.questions.all_changes(before.questions, (_, old_row, new_row) => {
+    question = new_row else return true
+    was = old_row else return question.status is :unanswered
+    if was.status is not :unanswered { return question.status == was.status }
+    match question.status {
+      :unanswered => true
+      :withdrawn => tx.user_id == was.asker_id or roles.is_steward(tx.role)
+    }
+  })
 }

@@ -2,15 +2,26 @@
 // one were weakened.
 import ./roles { Role }
 import ./saved/profile { Profile }
+import ./saved/question { Status }
 import ./saved/subject { Subject }
 
 const start = Moment.epoch()
 
+// Ann has asked the question "q".
 fn sample() -> State {
   var db = State {}
   db.subjects.insert("glass", Subject { name: "Glass", summary: "" })
   for id in ["ann", "bo", "cy", "di", "sam"] { db.profiles.insert(id, Profile { name: "Someone" }) }
+  db.questions.insert("q", asked_by("ann"))
   db
+}
+
+fn asked_by(asker_id: Str) -> Question {
+  Question { asker_id, subject_id: "glass", title: "Why?", details: "", asked_at: start }
+}
+
+fn set_status(edit db: State, status: Status) {
+  _ = db.questions.update("q", question => { question.status = status })
 }
 
 // Returns the name of the first rule that the change breaks, or "". Sam is the steward.
@@ -34,4 +45,23 @@ test "only a steward can change a subject, and nobody can remove one" {
   expect broken(sample(), "sam", db => db.subjects.put(id, wood)) == ""
   expect broken(sample(), "bo", db => db.subjects.put(id, wood)).contains("subject")
   expect broken(sample(), "sam", db => db.subjects.remove("glass")).contains("subject")
+}
+
+test "a question is asked in the caller's name, and stays as it was asked" {
+  rule = "stays as it was asked"
+  expect broken(sample(), "bo", db => db.questions.put("new", asked_by("bo"))) == ""
+  expect broken(sample(), "bo", db => db.questions.put("new", asked_by("cy"))).contains(rule)
+  expect broken(sample(), "ann", db => db.questions.remove("q")).contains(rule)
+
+  reworded = Question { ..asked_by("ann"), details: "It's PVC" }
+  expect broken(sample(), "ann", db => db.questions.put("q", reworded)).contains(rule)
+}
+
+test "only the asker or a steward withdraws a question, and it isn't reopened" {
+  expect broken(sample(), each("ann", "sam"), db => set_status(edit db, :withdrawn)) == ""
+  expect broken(sample(), "bo", db => set_status(edit db, :withdrawn)).contains("closed once")
+
+  var closed = sample()
+  set_status(edit closed, :withdrawn)
+  expect broken(closed, "ann", db => set_status(edit db, :unanswered)).contains("closed once")
 }

@@ -6,14 +6,18 @@ import server/store
 import ./roles { Role }
 import ./rules
 import ./saved/profile { Profile }
+import ./saved/question { Question, QuestionIndexes }
 import ./saved/subject { Subject, SubjectIndexes }
 
 pub type State {
   pub profiles: store.Table<Text, Profile> = store.Table(),  // by account id
   pub subjects: store.Table<Text, Subject, store.InMemory, SubjectIndexes> = store.Table(),
+  pub questions: store.Table<Text, Question, store.InMemory, QuestionIndexes> = store.Table(),
 }
 
 pub State is store.Tables
+
+pub fn State.name_of(self, member_id: Str) -> Text { @profiles.get(member_id)?.name else "" }
 
 pub const database = saved_state.Database<State>.new()
 
@@ -36,7 +40,7 @@ pub State is saved_state.Stored {
   // has `stet prove` show that no mutation or job can break that rule.
   fn rules(before: State, after: State, edit tx: saved_state.Tx) {
     // A new table won't compile until it's listed here, as a reminder to give it a rule.
-    State { profiles: _, subjects: _ } = after
+    State { profiles: _, subjects: _, questions: _ } = after
 
     kept_profiles = tx.keeps_rule(
       "only a steward can change someone else's profile",
@@ -49,5 +53,17 @@ pub State is saved_state.Stored {
       rules.stewards_keep_subjects(before, after, tx),
     )
     proved require kept_subjects
+
+    kept_questions = tx.keeps_rule(
+      "a question is asked in the caller's name, and stays as it was asked",
+      rules.questions_stay_as_asked(before, after, tx),
+    )
+    proved require kept_questions
+
+    kept_closing = tx.keeps_rule(
+      "a question is closed once, by someone who may close it",
+      rules.closed_properly(before, after, tx),
+    )
+    proved require kept_closing
   }
 }

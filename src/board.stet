@@ -1,0 +1,88 @@
+// Questions as a list shows them.
+import text_search
+import server/backend { Now, User }
+import ./access { Caller }
+import ./saved/question { Question }
+import ./state { State }
+
+// A member as other members see them.
+pub data Member { name: Text, is_me: Bool }
+
+pub fn member(db: State, caller: Caller, id: Str) -> Member {
+  Member { name: db.name_of(id), is_me: id == caller.id }
+}
+
+pub type Stage = open | withdrawn
+
+pub data Listing {
+  key id: Text,
+  title: Text,
+  subject_id: Text,
+  subject: Text,
+  asker: Member,
+  asked_at: Moment,
+  stage: Stage,
+}
+
+pub fn listing(db: State, caller: Caller, id: Str, question: Question) -> Listing {
+  Listing {
+    id,
+    title: question.title,
+    subject_id: question.subject_id,
+    subject: db.subjects.get(question.subject_id)?.name else panic("subjects are never removed"),
+    asker: member(db, caller, question.asker_id),
+    asked_at: question.asked_at,
+    stage: stage(question),
+  }
+}
+
+fn stage(question: Question) -> Stage {
+  match question.status {
+    :unanswered => :open
+    :withdrawn => :withdrawn
+  }
+}
+
+pub type Shelf = latest | open | mine
+
+fn Shelf.holds(self, listed: Listing) -> Bool {
+  match self {
+    :latest => listed.stage is not :withdrawn
+    :open => listed.stage is :open
+    :mine => listed.asker.is_me
+  }
+}
+
+// An empty `subject_id` stands for every subject.
+pub data Filter { shelf: Shelf = :latest, subject_id: Text = "", search: Text = "" }
+
+// `next` is the cursor for the following page, if there is one.
+pub data BoardPage { questions: List<Listing>, next: Text? }
+
+const page_size = 25
+
+// Gives the newest questions first.
+export query list(user: User, now: Now, db: State, filter: Filter, cursor: Text) -> BoardPage {
+  caller = access.reader(user, now)
+  page = db.questions.all().reversed().page(cursor, page_size, (id, question) => {
+    if not filter.subject_id.is_empty() and question.subject_id != filter.subject_id { return none }
+    listed = listing(db, caller, id, question)
+    if filter.shelf.holds(listed) and has_words(question, filter.search) {
+      some(listed)
+    } else {
+      none
+    }
+  })
+
+  BoardPage { questions: page.items, next: page.next }
+}
+
+fn has_words(question: Question, search: Str) -> Bool {
+  if search.is_blank() { return true }
+  text = text_search.fold("{question.title} {question.details}")
+  for word in text_search.fold(search).words() {
+    if not text.contains(word) { return false }
+  }
+
+  true
+}
