@@ -2,8 +2,10 @@
 // if they may. Queries ask them too, so the page offers just what the server would allow.
 import calls
 import server/backend { Tx, User }
+import server/private_rows
 import ./roles
 import ./saved/question { Question }
+import ./saved/reply { Reply, Verdict }
 import ./saved/subject { Subject }
 import ./state { State }
 
@@ -18,7 +20,7 @@ pub fn writer(tx: Tx) -> Caller {
   Caller { id: tx.user_id, is_steward: roles.is_steward(tx.role), now: tx.now }
 }
 
-pub fn enforce(refusal: Str?) {
+pub fn enforce(refusal: Literal?) {
   if refusal is some(reason) { fail calls.forbidden(reason) }
 }
 
@@ -33,17 +35,87 @@ pub fn find_question(db: State, id: Str) -> Question {
   db.questions.get(id) else fail calls.not_found("There's no such question.")
 }
 
-fn closed_refusal(question: Question) -> Str? {
+fn closed_refusal(question: Question) -> Literal? {
   match question.status {
     :unanswered => none
     :withdrawn => "This question has been withdrawn."
   }
 }
 
-pub fn withdraw_refusal(caller: Caller, question: Question) -> Str? {
+pub fn withdraw_refusal(caller: Caller, question: Question) -> Literal? {
   if caller.id != question.asker_id and not caller.is_steward {
     return "Only the asker or a steward can withdraw a question."
   }
 
   closed_refusal(question)
+}
+
+// ## Replies
+
+// Its words can only be read by `read_reply`.
+pub fn find_reply(db: State, id: Str) -> Reply {
+  db.replies.get(id) else fail calls.not_found("Its author has taken that reply back.")
+}
+
+// `note` is the steward's.
+pub data Words { text: Text?, note: Text }
+
+// Returns as much of a reply as the caller may read.
+pub fn read_reply(db: State, caller: Caller, reply: Reply) -> Words? {
+  spec verdict = reply.review?.verdict
+  spec is_outsider = db.questions.row(reply.question_id)?.asker_id == caller.id
+    or (caller.id != reply.author_id and not caller.is_steward)
+
+  // The asker and other members only ever get the text of a reply that stands approved.
+  claim if is_outsider and result is some(words) and words.text is not none { verdict == :approved }
+  claim if is_outsider and (verdict is none or verdict == :sent_back) { result is none }
+
+  question = try db.questions.get(reply.question_id)
+  key = private_rows.read_as(reply.author_id)
+  text: Text = try reply.text.read(key)
+  note: Text = if reply.review is some(review) { try review.note.read(key) } else { "" }
+  is_insider =
+    caller.id != question.asker_id and (caller.is_steward or caller.id == reply.author_id)
+  if is_insider or reply.is_approved() { return Words { text, note } }
+  if reply.review?.verdict == :taken_down { Words { text: none, note } } else { none }
+}
+
+pub fn reply_refusal(db: State, caller: Caller, question_id: Str) -> Literal? {
+  question = find_question(db, question_id)
+  if closed_refusal(question) is some(reason) { return reason }
+  if caller.id == question.asker_id { return "You can't reply to your own question." }
+
+  unchecked = db.replies.all_with_key(it => it.unchecked, question_id).values()
+  if unchecked.any(reply => reply.author_id == caller.id) {
+    return "Your reply is with a steward. You can write another once it's been checked."
+  }
+
+  none
+}
+
+pub fn take_back_refusal(caller: Caller, reply: Reply) -> Literal? {
+  if caller.id != reply.author_id { return "That isn't your reply." }
+  if reply.review is not none { return "A steward has already checked this reply." }
+  none
+}
+
+pub fn verdict_refusal(
+  caller: Caller,
+  question: Question,
+  reply: Reply,
+  verdict: Verdict,
+) -> Literal? {
+  if not caller.is_steward { return "Only a steward can check a reply." }
+  if caller.id == question.asker_id {
+    return "This is your own question, so another steward has to check its replies."
+  }
+
+  step_refusal(reply.review?.verdict, verdict)
+}
+
+table step_refusal(earlier: Verdict?, next: Verdict) -> Literal? {
+  none            | :approved or :sent_back => none
+  some(:approved) | :taken_down             => none
+  _               | :taken_down             => "This reply isn't on the board, so it can't be taken down."
+  _               | _                       => "A steward has already checked this reply."
 }

@@ -4,10 +4,11 @@ import server/two_worlds
 import ./account { joined, signed_in }
 import ./main { play }
 import ./people { invited }
+import ./scenes { ask, deciding, reply_to }
+import ./replies
 
 // This fails if a user can see or change what's another's, or use what's only for staff. It finds
-// each export by itself, so keep it when you replace the example. If the app is meant to share
-// something, list that here.
+// each export by itself. The board is for all members, so what they share is listed here.
 test "each route keeps users apart" with scenarios {
   set_time_limit(5m)
   access_test.run(play, set_up_users, [
@@ -16,12 +17,13 @@ test "each route keeps users apart" with scenarios {
     :shared("/_calls/subjects/list"),
     :shared("/_calls/board/list"),
     :shared("/_calls/questions/ask"),
+    :shared("/_calls/replies/send"),
+    :shared("/_calls/threads/one"),
   ])
 }
 
 // The test above lets a `:shared` route send anything. This one plays a scene twice, changing only
-// a secret, and fails if any route then sends an outsider something different. Copy it for each
-// thing that your app hides, such as a private title or a bid.
+// a secret, and fails if any route then sends an outsider something different.
 test "only stewards can tell what a member's email address is" with scenarios {
   set_time_limit(5m)
   two_worlds.run(play, worlds => {
@@ -31,6 +33,20 @@ test "only stewards can tell what a member's email address is" with scenarios {
       outsiders: [bo, anonymous()],
       () => admin.post_call(Server.people.invite("Ann", "ann@example.com", :member)),
       () => admin.post_call(Server.people.invite("Ann", "amy@example.com", :member)),
+    )
+  })
+}
+
+test "nothing tells the asker or another member what an unapproved reply says" with scenarios {
+  set_time_limit(5m)
+  two_worlds.run(play, worlds => {
+    ((asker, _), bo, cy) = (invited("sam", :steward), joined("bo"), joined("cy"))
+    id = ask(asker)
+    _ = worlds.secretly_either(
+      owner: bo,
+      outsiders: [asker, cy, anonymous()],
+      () => bo.post_call(Server.replies.send(id, "Open the lid")),
+      () => bo.post_call(Server.replies.send(id, "Shut the lid")),
     )
   })
 }
@@ -48,10 +64,12 @@ fn set_up_users(name: Str) -> Customer {
   expect signed_out.post("/_calls/sign_out", "").status() == 204
   ((clerk, _), (leaver, leaver_id)) =
     (invited("clerk-{name}", :steward), invited("left-{name}", :steward))
+  _ = reply_to(admin, ask(user))
+  _ = reply_to(user, ask(clerk))
   Customer {
     people: [user],
     staff: [copy admin, copy clerk],  // They may see every user's data.
-    staff_only: ["/_calls/people/*"],
+    staff_only: ["/_calls/people/*", "/_calls/reviews/*"],
     refused: [(signed_out, "/_calls/account/me"), (clerk, only_for_admins)],
     leavers: [(leaver, admin.new_call(Server.people.set_disabled(leaver_id, true)))],
   }

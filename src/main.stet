@@ -10,11 +10,16 @@ import server/compression
 import server/config
 import server/earlier_pages
 import server/http
+import server/private_rows
 import server/saved_state
+import ./access
 import ./people
 import ./routes
 import ./state { database }
 import ./subjects
+
+// Nothing else can look at a reply's words, or at a steward's note on it.
+claim never uses private_rows.read_as except [access.read_reply]
 
 fn main() {
   system.private_file_modes()  // so that this machine's other users can't read what it saves

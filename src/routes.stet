@@ -6,9 +6,12 @@ import ./account_mail
 import ./board
 import ./people
 import ./questions
+import ./replies
 import ./reset
+import ./reviews
 import ./state { database }
 import ./subjects
+import ./threads
 
 // To keep one user from filling the server, add `calls_per_tenant` (`stet doc OVERLOAD`).
 pub fn config() -> http.Config {
@@ -23,8 +26,11 @@ pub fn add(edit router: backend.Router) {
   board.add_routes(edit router)
   people.add_routes(edit router)
   questions.add_routes(edit router)
+  replies.add_routes(edit router)
   reset.add_routes(edit router)
+  reviews.add_routes(edit router)
   subjects.add_routes(edit router)
+  threads.add_routes(edit router)
   backend.add_sign_out(edit router, database)
   router.background(() => account_mail.send_codes(database))
   router.background(() => account_mail.send_links(database))

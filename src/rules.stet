@@ -3,6 +3,7 @@
 import server/saved_state { Tx }
 import ./roles
 import ./saved/question { Question }
+import ./saved/reply { Reply }
 import ./state { State }
 
 pub fn own_profile_only(before: State, after: State, tx: Tx) -> Bool {
@@ -39,5 +40,37 @@ pub fn closed_properly(before: State, after: State, tx: Tx) -> Bool {
       :unanswered => true
       :withdrawn => tx.user_id == was.asker_id or roles.is_steward(tx.role)
     }
+  })
+}
+
+// ## Replies
+
+pub fn replies_are_allowed(before: State, after: State, tx: Tx) -> Bool {
+  after.replies.all_changes(before.replies, (_, old_row, new_row) => {
+    if old_row is not none { return true }
+    reply = new_row else return true
+    question = before.questions.get(reply.question_id) else return false
+    reply.author_id == tx.user_id
+      and question.status is :unanswered
+      and question.asker_id != tx.user_id
+  })
+}
+
+pub fn replies_stay_as_written(before: State, after: State, tx: Tx) -> Bool {
+  after.replies.all_changes(before.replies, (_, old_row, new_row) => {
+    was = old_row else return true
+    reply = new_row else return was.author_id == tx.user_id and was.review is none
+    reply == Reply { ..was, review: reply.review }
+  })
+}
+
+pub fn stewards_check_replies(before: State, after: State, tx: Tx) -> Bool {
+  after.replies.all_changes(before.replies, (_, old_row, new_row) => {
+    reply = new_row else return true
+    was = old_row else return reply.review is none
+    review = reply.review else return was.review is none
+    roles.is_steward(tx.role)
+      and review.steward_id == tx.user_id
+      and before.questions.get(reply.question_id)?.asker_id != tx.user_id
   })
 }

@@ -1,8 +1,10 @@
 // These tests break each rule on purpose. The mutations never do, so nothing else would notice if
 // one were weakened.
+import server/private_rows { Private }
 import ./roles { Role }
 import ./saved/profile { Profile }
 import ./saved/question { Status }
+import ./saved/reply { Note, ReplyText, Review }
 import ./saved/subject { Subject }
 
 const start = Moment.epoch()
@@ -64,4 +66,59 @@ test "only the asker or a steward withdraws a question, and it isn't reopened" {
   var closed = sample()
   set_status(edit closed, :withdrawn)
   expect broken(closed, "ann", db => set_status(edit db, :unanswered)).contains("closed once")
+}
+
+// ## Replies
+
+fn written_by(author_id: Str, text: ReplyText = "Like this") -> Reply {
+  Reply { question_id: "q", author_id, written_at: start, text: Private(author_id, text) }
+}
+
+fn approved_by(steward_id: Str, reply: Reply = written_by("bo")) -> Reply {
+  note: Note = ""
+  review = Review {
+    verdict: :approved,
+    steward_id,
+    at: start,
+    note: Private(reply.author_id, note),
+  }
+
+  Reply { ..reply, review }
+}
+
+fn with_reply(reply: Reply) -> State {
+  var db = sample()
+  db.replies.insert("r", reply)
+  db
+}
+
+test "nobody replies in another's name, to their own question or to a closed one" {
+  rule = "who may reply"
+  expect broken(sample(), "bo", db => db.replies.put("r", written_by("bo"))) == ""
+  expect broken(sample(), "cy", db => db.replies.put("r", written_by("bo"))).contains(rule)
+  expect broken(sample(), "ann", db => db.replies.put("r", written_by("ann"))).contains(rule)
+
+  var closed = sample()
+  set_status(edit closed, :withdrawn)
+  expect broken(closed, "bo", db => db.replies.put("r", written_by("bo"))).contains(rule)
+}
+
+test "a reply's words never change, and only an unchecked one is taken back" {
+  (rule, unchecked) = ("stays as it was written", with_reply(written_by("bo")))
+  expect broken(unchecked, "bo", db => db.replies.remove("r")) == ""
+  expect broken(unchecked, "sam", db => db.replies.remove("r")).contains(rule)
+  expect broken(unchecked, "bo", db => db.replies.put("r", written_by("bo", "No"))).contains(rule)
+  expect broken(with_reply(approved_by("sam")), "bo", db => db.replies.remove("r")).contains(rule)
+}
+
+test "only a steward who isn't the asker can check a reply" {
+  rule = "can check a reply"
+  var unchecked = with_reply(written_by("bo"))
+  expect broken(unchecked, "sam", db => db.replies.put("r", approved_by("sam"))) == ""
+  expect broken(unchecked, "cy", db => db.replies.put("r", approved_by("cy"))).contains(rule)
+  expect broken(unchecked, "sam", db => db.replies.put("r", approved_by("cy"))).contains(rule)
+  expect broken(sample(), "bo", db => db.replies.put("r", approved_by("sam"))).contains(rule)
+
+  unchecked.questions.put("q", asked_by("sam"))
+  expect broken(unchecked, "sam", db => db.replies.put("r", approved_by("sam"))).contains(rule)
 }

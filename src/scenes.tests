@@ -2,8 +2,12 @@
 import calls { ExportCall }
 import server/scenarios { TestClient }
 import ./saved/question { Title }
+import ./saved/reply { Note, ReplyText, Verdict }
 import ./subjects
 import ./questions
+import ./replies
+import ./reviews
+import ./threads
 
 pub fn subject_id(member: TestClient, name: Str) -> Text {
   found = member.send(Server.subjects.list()).filter(subject => subject.name == name)
@@ -13,6 +17,20 @@ pub fn subject_id(member: TestClient, name: Str) -> Text {
 // Returns the question's id.
 pub fn ask(asker: TestClient, title: Title = "How do I focus?", on: Str = "Focusing") -> Text {
   asker.send(Server.questions.ask(subject_id(asker, on), title, ""))
+}
+
+// Returns the reply's id.
+pub fn reply_to(author: TestClient, question_id: Str, text: ReplyText = "Like this") -> Text {
+  author.send(Server.replies.send(question_id, text))
+}
+
+pub fn deciding(reply_id: Str, verdict: Verdict, note: Note = "") -> ExportCall<()> {
+  Server.reviews.decide(reply_id, verdict, note)
+}
+
+// Returns the text of each reply that the member can read.
+pub fn readable(member: TestClient, question_id: Str) -> List<Text> {
+  member.send(Server.threads.one(question_id)).replies.filter_map(shown => shown.text)
 }
 
 // Returns what the member is told when the call is refused, or "" if it works.

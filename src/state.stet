@@ -7,12 +7,14 @@ import ./roles { Role }
 import ./rules
 import ./saved/profile { Profile }
 import ./saved/question { Question, QuestionIndexes }
+import ./saved/reply { Reply, ReplyIndexes }
 import ./saved/subject { Subject, SubjectIndexes }
 
 pub type State {
   pub profiles: store.Table<Text, Profile> = store.Table(),  // by account id
   pub subjects: store.Table<Text, Subject, store.InMemory, SubjectIndexes> = store.Table(),
   pub questions: store.Table<Text, Question, store.InMemory, QuestionIndexes> = store.Table(),
+  pub replies: store.Table<Text, Reply, store.InMemory, ReplyIndexes> = store.Table(),
 }
 
 pub State is store.Tables
@@ -40,7 +42,7 @@ pub State is saved_state.Stored {
   // has `stet prove` show that no mutation or job can break that rule.
   fn rules(before: State, after: State, edit tx: saved_state.Tx) {
     // A new table won't compile until it's listed here, as a reminder to give it a rule.
-    State { profiles: _, subjects: _, questions: _ } = after
+    State { profiles: _, subjects: _, questions: _, replies: _ } = after
 
     kept_profiles = tx.keeps_rule(
       "only a steward can change someone else's profile",
@@ -65,5 +67,23 @@ pub State is saved_state.Stored {
       rules.closed_properly(before, after, tx),
     )
     proved require kept_closing
+
+    kept_replies = tx.keeps_rule(
+      "a reply is written in the caller's name, by someone who may reply",
+      rules.replies_are_allowed(before, after, tx),
+    )
+    proved require kept_replies
+
+    kept_words = tx.keeps_rule(
+      "a reply stays as it was written, unless its author takes it back unchecked",
+      rules.replies_stay_as_written(before, after, tx),
+    )
+    proved require kept_words
+
+    kept_reviews = tx.keeps_rule(
+      "only a steward who isn't the asker can check a reply",
+      rules.stewards_check_replies(before, after, tx),
+    )
+    proved require kept_reviews
   }
 }

@@ -1,0 +1,97 @@
+import tasks
+import server/scenarios
+import ./account { joined, signed_in }
+import ./main { play }
+import ./people { invited }
+import ./scenes { ask, deciding, readable, refusal, reply_to }
+import ./threads
+import ./replies
+
+with scenarios
+
+test "only its author and the stewards read a reply until it's approved" {
+  play(() => {
+    (ann, bo, cy, sam) = (joined("ann"), joined("bo"), joined("cy"), invited("sam", :steward).0)
+    id = ask(ann)
+    answer = reply_to(bo, id, "Use the gauge")
+    expect readable(bo, id) == ["Use the gauge"] and readable(sam, id) == ["Use the gauge"]
+    expect readable(ann, id).is_empty() and readable(cy, id).is_empty()
+    expect bo.send(deciding(answer, :approved)) fails e and e.kind is :forbidden
+
+    sam.send(deciding(answer, :approved))
+    expect readable(ann, id) == ["Use the gauge"] and readable(cy, id) == ["Use the gauge"]
+  })
+}
+
+test "a steward who asks can neither read nor check the replies" {
+  play(() => {
+    sam = invited("sam", :steward).0
+    id = ask(sam)
+    answer = reply_to(joined("bo"), id)
+    expect sam.send(Server.threads.one(id)).replies.is_empty()
+    expect refusal(sam, deciding(answer, :approved)).contains("another steward")
+  })
+}
+
+test "a steward's own reply waits for approval like any other" {
+  play(() => {
+    (ann, admin) = (joined("ann"), signed_in("admin"))
+    id = ask(ann)
+    answer = reply_to(admin, id, "Ask me")
+    expect readable(ann, id).is_empty()
+    admin.send(deciding(answer, :approved))
+    expect readable(ann, id) == ["Ask me"]
+  })
+}
+
+test "a reply that's sent back needs a reason, stays hidden, and can be written again" {
+  play(() => {
+    (ann, bo, admin) = (joined("ann"), joined("bo"), signed_in("admin"))
+    id = ask(ann)
+    answer = reply_to(bo, id, "Tape the lid switch down")
+    expect refusal(bo, Server.replies.send(id, "Also")).contains("with a steward")
+    expect refusal(admin, deciding(answer, :sent_back, " ")).starts_with("Say what's wrong")
+    admin.send(deciding(answer, :sent_back, "Never defeat the interlock"))
+    expect ann.send(Server.threads.one(id)).replies.is_empty()
+    expect refusal(admin, deciding(answer, :approved)).contains("already")
+    expect refusal(bo, Server.replies.send(id, "Keep the lid shut")) == ""
+  })
+}
+
+test "a reply that's taken down leaves only the steward's warning" {
+  play(() => {
+    (ann, admin) = (joined("ann"), signed_in("admin"))
+    id = ask(ann)
+    answer = reply_to(joined("bo"), id, "Vinyl is fine")
+    admin.send(deciding(answer, :approved))
+    admin.send(deciding(answer, :taken_down, "Vinyl is PVC"))
+    left = ann.send(Server.threads.one(id)).replies
+    expect left[0].text is none and left[0].review?.note == "Vinyl is PVC"
+  })
+}
+
+test "only its author takes a reply back" {
+  play(() => {
+    id = ask(joined("ann"))
+    taking_back = Server.replies.take_back(reply_to(joined("bo"), id))
+    expect refusal(signed_in(each("ann", "admin")), taking_back) == "That isn't your reply."
+  })
+}
+
+test "of an approval, a sending back and a taking back at the same time, just one happens" {
+  play(() => {
+    (ann, bo, sam) = (joined("ann"), joined("bo"), invited("sam", :steward).0)
+    (admin, id) = (signed_in("admin"), ask(ann))
+    answer = reply_to(bo, id)
+    simulate(only: [], () => {
+      told = tasks.map_index(3, i => match i {
+        0 => refusal(sam, deciding(answer, :approved))
+        1 => refusal(admin, deciding(answer, :sent_back, "No"))
+        else => refusal(bo, Server.replies.take_back(answer))
+      })
+
+      expect told.count(message => message == "") == 1
+      expect readable(ann, id).is_empty() == (told[0] != "")
+    })
+  })
+}
