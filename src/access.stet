@@ -38,6 +38,7 @@ pub fn find_question(db: State, id: Str) -> Question {
 fn closed_refusal(question: Question) -> Literal? {
   match question.status {
     :unanswered => none
+    :answered(_) => "This question has already been answered."
     :withdrawn => "This question has been withdrawn."
   }
 }
@@ -97,6 +98,12 @@ pub fn take_back_refusal(caller: Caller, reply: Reply) -> Literal? {
   if caller.id != reply.author_id { return "That isn't your reply." }
   if reply.review is not none { return "A steward has already checked this reply." }
   none
+}
+
+pub fn accept_refusal(caller: Caller, question: Question, reply: Reply) -> Literal? {
+  if caller.id != question.asker_id { return "Only the asker can accept an answer." }
+  if not reply.is_approved() { return "That reply doesn't have a steward's approval." }
+  closed_refusal(question)
 }
 
 pub fn verdict_refusal(

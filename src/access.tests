@@ -64,8 +64,12 @@ fn set_up_users(name: Str) -> Customer {
   expect signed_out.post("/_calls/sign_out", "").status() == 204
   ((clerk, _), (leaver, leaver_id)) =
     (invited("clerk-{name}", :steward), invited("left-{name}", :steward))
-  _ = reply_to(admin, ask(user))
-  _ = reply_to(user, ask(clerk))
+  admin.send(deciding(reply_to(admin, ask(user)), :approved))
+  (question_id, unsafe) = (ask(clerk), reply_to(user, ask(clerk)))
+  admin.send(deciding(unsafe, :approved))
+  admin.send(deciding(unsafe, :taken_down, "Unsafe"))
+  admin.send(deciding(reply_to(user, question_id), :sent_back, "Unsafe"))
+  _ = reply_to(user, question_id)
   Customer {
     people: [user],
     staff: [copy admin, copy clerk],  // They may see every user's data.

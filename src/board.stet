@@ -12,7 +12,7 @@ pub fn member(db: State, caller: Caller, id: Str) -> Member {
   Member { name: db.name_of(id), is_me: id == caller.id }
 }
 
-pub type Stage = open | withdrawn
+pub type Stage = open | answered(by: Member) | withdrawn
 
 pub data Listing {
   key id: Text,
@@ -32,23 +32,25 @@ pub fn listing(db: State, caller: Caller, id: Str, question: Question) -> Listin
     subject: db.subjects.get(question.subject_id)?.name else panic("subjects are never removed"),
     asker: member(db, caller, question.asker_id),
     asked_at: question.asked_at,
-    stage: stage(question),
+    stage: stage(db, caller, question),
   }
 }
 
-fn stage(question: Question) -> Stage {
+fn stage(db: State, caller: Caller, question: Question) -> Stage {
   match question.status {
     :unanswered => :open
+    :answered(answer) => :answered(member(db, caller, answer.helper_id))
     :withdrawn => :withdrawn
   }
 }
 
-pub type Shelf = latest | open | mine
+pub type Shelf = latest | open | answered | mine
 
 fn Shelf.holds(self, listed: Listing) -> Bool {
   match self {
     :latest => listed.stage is not :withdrawn
     :open => listed.stage is :open
+    :answered => listed.stage is :answered(_)
     :mine => listed.asker.is_me
   }
 }

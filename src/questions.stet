@@ -2,7 +2,8 @@
 import calls
 import server/backend { Tx }
 import ./access
-import ./saved/question { Details, Question, Title }
+import ./lines
+import ./saved/question { Answer, Details, Question, Title }
 import ./state { State }
 
 // Returns the new question's id.
@@ -21,6 +22,17 @@ export mutation ask(
   asked = Question { asker_id: tx.user_id, subject_id, title, details, asked_at: tx.now }
   db.questions.insert(id, asked)
   id
+}
+
+// Having been helped, the asker goes to the front of the subject's line.
+export mutation accept(edit db: State, edit tx: Tx, reply_id: Text) {
+  reply = access.find_reply(db, reply_id)
+  var question = access.find_question(db, reply.question_id)
+  access.enforce(access.accept_refusal(access.writer(tx), question, reply))
+  question.status = :answered(Answer { reply_id, helper_id: reply.author_id, accepted_at: tx.now })
+  line = lines.line(db, question.subject_id)
+  db.lines.put(question.subject_id, lines.with_first(line, tx.user_id))
+  db.questions.put(reply.question_id, question)
 }
 
 export mutation withdraw(edit db: State, edit tx: Tx, id: Text) {

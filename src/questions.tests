@@ -2,7 +2,8 @@ import server/scenarios { anonymous, kill, start }
 import ./account { joined, signed_in }
 import ./board { Filter }
 import ./main { play }
-import ./scenes { refusal, subject_id }
+import ./scenes { deciding, refusal, reply_to, subject_id }
+import ./replies
 
 with scenarios
 
@@ -28,5 +29,25 @@ test "only the asker or a steward withdraws a question, and only once" {
     expect refusal(joined("bo"), withdrawing).starts_with("Only the asker or a steward")
     signed_in(each("ann", "admin")).send(withdrawing)
     expect refusal(ann, withdrawing) == "This question has been withdrawn."
+  })
+}
+
+test "only the asker accepts an answer, only an approved one, and only once" {
+  play(() => {
+    (ann, bo, admin) = (joined("ann"), joined("bo"), signed_in("admin"))
+    id = scenes.ask(ann)
+    (first, second) = (reply_to(bo, id), reply_to(admin, id))
+    accepting = Server.questions.accept(first)
+    expect refusal(ann, accepting) == "That reply doesn't have a steward's approval."
+    admin.send(deciding(first, :approved))
+    admin.send(deciding(second, :approved))
+    expect refusal(bo, accepting) == "Only the asker can accept an answer."
+    expect refusal(admin, accepting) == "Only the asker can accept an answer."
+
+    ann.send(accepting)
+    closed = "This question has already been answered."
+    expect refusal(ann, Server.questions.accept(second)) == closed
+    expect refusal(ann, Server.questions.withdraw(id)) == closed
+    expect refusal(bo, Server.replies.send(id, "Also")) == closed
   })
 }

@@ -1,6 +1,7 @@
 // The rules that every change to the saved data has to follow. Each compares the State before a
 // change with the State after it. `State.rules` names them, and has them proved.
 import server/saved_state { Tx }
+import ./lines
 import ./roles
 import ./saved/question { Question }
 import ./saved/reply { Reply }
@@ -32,12 +33,17 @@ pub fn questions_stay_as_asked(before: State, after: State, tx: Tx) -> Bool {
 }
 
 pub fn closed_properly(before: State, after: State, tx: Tx) -> Bool {
-  after.questions.all_changes(before.questions, (_, old_row, new_row) => {
+  after.questions.all_changes(before.questions, (id, old_row, new_row) => {
     question = new_row else return true
     was = old_row else return question.status is :unanswered
     if was.status is not :unanswered { return question.status == was.status }
     match question.status {
       :unanswered => true
+      :answered(answer) => tx.user_id == was.asker_id
+        and before.replies.get(answer.reply_id) is some(reply)
+        and reply.question_id == id
+        and reply.author_id == answer.helper_id
+        and reply.review?.verdict == :approved
       :withdrawn => tx.user_id == was.asker_id or roles.is_steward(tx.role)
     }
   })
@@ -72,5 +78,23 @@ pub fn stewards_check_replies(before: State, after: State, tx: Tx) -> Bool {
     roles.is_steward(tx.role)
       and review.steward_id == tx.user_id
       and before.questions.get(reply.question_id)?.asker_id != tx.user_id
+  })
+}
+
+// ## Lines
+
+pub fn helped_go_first(before: State, after: State) -> Bool {
+  after.questions.all_changes(before.questions, (_, old_row, new_row) => {
+    question = new_row else return true
+    if question.status is not :answered(_) or old_row?.status == question.status { return true }
+    lines.line(after, question.subject_id).first() == question.asker_id
+  })
+}
+
+pub fn only_help_moves_lines(before: State, after: State, tx: Tx) -> Bool {
+  after.lines.all_changes(before.lines, (subject_id, old_line, new_line) => {
+    answered = after.questions.all_with_key(it => it.answered, subject_id).keys()
+    was_helped = answered.any(id => before.questions.get(id)?.status == :unanswered)
+    was_helped and new_line == lines.with_first(old_line else [], tx.user_id)
   })
 }

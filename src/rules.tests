@@ -3,7 +3,7 @@
 import server/private_rows { Private }
 import ./roles { Role }
 import ./saved/profile { Profile }
-import ./saved/question { Status }
+import ./saved/question { Answer, Status }
 import ./saved/reply { Note, ReplyText, Review }
 import ./saved/subject { Subject }
 
@@ -121,4 +121,33 @@ test "only a steward who isn't the asker can check a reply" {
 
   unchecked.questions.put("q", asked_by("sam"))
   expect broken(unchecked, "sam", db => db.replies.put("r", approved_by("sam"))).contains(rule)
+}
+
+// ## Answers and lines
+
+// Marks Bo's reply as the answer, and leaves the line as given.
+fn force_answer(edit db: State, line: List<Text>, helper_id: Str = "bo") {
+  set_status(edit db, :answered(Answer { reply_id: "r", helper_id, accepted_at: start }))
+  db.lines.put("glass", line)
+}
+
+test "only the asker accepts an answer, which has to be approved, and its author gets the credit" {
+  (rule, approved) = ("closed once", with_reply(approved_by("sam")))
+  expect broken(approved, "ann", db => force_answer(edit db, ["ann"])) == ""
+  expect broken(approved, each("bo", "sam"), db => force_answer(edit db, ["ann"])).contains(rule)
+  expect broken(approved, "ann", db => force_answer(edit db, ["ann"], "cy")).contains(rule)
+
+  unchecked = with_reply(written_by("bo"))
+  expect broken(unchecked, "ann", db => force_answer(edit db, ["ann"])).contains(rule)
+}
+
+test "being helped moves the asker to the front, and nothing else changes a line" {
+  var before = with_reply(approved_by("sam"))
+  before.lines.put("glass", ["cy", "di"])
+  expect broken(before, "ann", db => force_answer(edit db, ["ann", "cy", "di"])) == ""
+  expect broken(before, "ann", db => force_answer(edit db, ["cy", "di"])).contains("the front")
+
+  rule = "nothing else changes a line"
+  expect broken(before, "ann", db => force_answer(edit db, ["ann", "di", "cy"])) == rule
+  expect broken(before, "di", db => db.lines.put("glass", ["di", "cy"])) == rule
 }

@@ -15,6 +15,7 @@ pub type State {
   pub subjects: store.Table<Text, Subject, store.InMemory, SubjectIndexes> = store.Table(),
   pub questions: store.Table<Text, Question, store.InMemory, QuestionIndexes> = store.Table(),
   pub replies: store.Table<Text, Reply, store.InMemory, ReplyIndexes> = store.Table(),
+  pub lines: store.Table<Text, List<Text>> = store.Table(),  // members' ids, by subject id
 }
 
 pub State is store.Tables
@@ -42,7 +43,7 @@ pub State is saved_state.Stored {
   // has `stet prove` show that no mutation or job can break that rule.
   fn rules(before: State, after: State, edit tx: saved_state.Tx) {
     // A new table won't compile until it's listed here, as a reminder to give it a rule.
-    State { profiles: _, subjects: _, questions: _, replies: _ } = after
+    State { profiles: _, subjects: _, questions: _, replies: _, lines: _ } = after
 
     kept_profiles = tx.keeps_rule(
       "only a steward can change someone else's profile",
@@ -85,5 +86,15 @@ pub State is saved_state.Stored {
       rules.stewards_check_replies(before, after, tx),
     )
     proved require kept_reviews
+
+    kept_places = tx.keeps_rule(
+      "accepting an answer puts the asker at the front of the line",
+      rules.helped_go_first(before, after),
+    )
+    proved require kept_places
+
+    kept_lines =
+      tx.keeps_rule("nothing else changes a line", rules.only_help_moves_lines(before, after, tx))
+    proved require kept_lines
   }
 }

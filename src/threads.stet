@@ -15,6 +15,8 @@ pub data ShownReply {
   written_at: Moment,
   text: Text?,
   review: ShownReview?,
+  is_accepted: Bool,
+  may_accept: Bool,
   may_take_back: Bool,
   may_check: Bool,
   may_take_down: Bool,
@@ -68,6 +70,8 @@ fn shown_reply(
       steward: board.member(db, caller, review.steward_id),
       note: words.note,
     }),
+    is_accepted: question.status is :answered(answer) and answer.reply_id == id,
+    may_accept: access.accept_refusal(caller, question, reply) is none,
     may_take_back: access.take_back_refusal(caller, reply) is none,
     may_check: access.verdict_refusal(caller, question, reply, :approved) is none,
     may_take_down: access.verdict_refusal(caller, question, reply, :taken_down) is none,

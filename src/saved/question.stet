@@ -6,7 +6,10 @@ pub type Title = Text
 
 pub type Details = Text where it.char_count() <= 4_000, "Keep this to 4,000 characters."
 
-pub type Status = unanswered | withdrawn
+// The reply that the asker accepted.
+pub data Answer { reply_id: Text, helper_id: Text, accepted_at: Moment }
+
+pub type Status = unanswered | answered(Answer) | withdrawn
 
 pub data Question {
   asker_id: Text,
@@ -17,8 +20,11 @@ pub data Question {
   status: Status = :unanswered,
 }
 
-pub data QuestionIndexes { subject: store.Index<Text> }
+// `answered` goes by subject id.
+pub data QuestionIndexes { answered: store.Index<Text> }
 
 pub QuestionIndexes is store.Indexes<Text, Question> {
-  fn add_keys(edit self, _id: Text, question: Question) { @subject.add(question.subject_id) }
+  fn add_keys(edit self, _id: Text, question: Question) {
+    if question.status is :answered(_) { @answered.add(question.subject_id) }
+  }
 }
