@@ -4,7 +4,7 @@ import server/two_worlds
 import ./account { joined, signed_in }
 import ./main { play }
 import ./people { invited }
-import ./scenes { ask, deciding, reply_to }
+import ./scenes { ask, deciding, get_help, reply_to }
 import ./replies
 
 // This fails if a user can see or change what's another's, or use what's only for staff. It finds
@@ -70,6 +70,8 @@ fn set_up_users(name: Str) -> Customer {
   admin.send(deciding(unsafe, :taken_down, "Unsafe"))
   admin.send(deciding(reply_to(user, question_id), :sent_back, "Unsafe"))
   _ = reply_to(user, question_id)
+  get_help(user)
+  _ = ask(clerk)  // This gives the user a turn to pass.
   Customer {
     people: [user],
     staff: [copy admin, copy clerk],  // They may see every user's data.

@@ -12,7 +12,7 @@ pub fn member(db: State, caller: Caller, id: Str) -> Member {
   Member { name: db.name_of(id), is_me: id == caller.id }
 }
 
-pub type Stage = open | answered(by: Member) | withdrawn
+pub type Stage = turn(holder: Member, ends_at: Moment) | open | answered(by: Member) | withdrawn
 
 pub data Listing {
   key id: Text,
@@ -38,7 +38,11 @@ pub fn listing(db: State, caller: Caller, id: Str, question: Question) -> Listin
 
 fn stage(db: State, caller: Caller, question: Question) -> Stage {
   match question.status {
-    :unanswered => :open
+    :unanswered => if question.holder(caller.now) is some(holder) and question.turn is some(turn) {
+      :turn(member(db, caller, holder), turn.ends_at)
+    } else {
+      :open
+    }
     :answered(answer) => :answered(member(db, caller, answer.helper_id))
     :withdrawn => :withdrawn
   }

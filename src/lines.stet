@@ -17,3 +17,39 @@ pub fn with_first(line: [Text], member_id: Str) -> List<Text> {
 
 expect with_first([], "ann") == ["ann"]
 expect with_first(["cy", "bo", "ann"], "bo") == ["bo", "cy", "ann"]
+
+pub fn has_question_waiting(db: State, member_id: Str, now: Moment) -> Bool {
+  // The index that this searches misses no question.
+  claim result == (any id: Text {
+    db.questions.row(id) is some(question)
+      and question.status is :unanswered
+      and question.turn is some(turn)
+      and turn.member_id == member_id
+      and turn.ending is none
+      and now < turn.ends_at
+      and not turn.has_answered
+  })
+
+  held = db.questions.all_with_key(it => it.holder, member_id).keys()
+  held.any(id => db.questions.get(id) is some(question) and question.waits_for(member_id, now))
+}
+
+// Returns the member who would be offered this asker's question, or none if it would open to
+// everyone at once.
+pub fn next_in_line(db: State, subject_id: Str, asker_id: Str, now: Moment) -> Text? {
+  spec members = line(db, subject_id)
+  claim match result {
+    none => every member in members { is_skipped(db, member, asker_id, now) }
+    some(chosen) => not is_skipped(db, chosen, asker_id, now)
+      and (any place in 0..members.size {
+        members[place] == chosen
+          and (every ahead in 0..place { is_skipped(db, members[ahead], asker_id, now) })
+      })
+  }
+
+  line(db, subject_id).first_where(id => id != asker_id and not has_question_waiting(db, id, now))
+}
+
+spec fn is_skipped(db: State, member_id: Str, asker_id: Str, now: Moment) -> Bool {
+  member_id == asker_id or has_question_waiting(db, member_id, now)
+}

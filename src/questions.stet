@@ -4,6 +4,7 @@ import server/backend { Tx }
 import ./access
 import ./lines
 import ./saved/question { Answer, Details, Question, Title }
+import ./saved/turn { Turn, turn_length }
 import ./state { State }
 
 // Returns the new question's id.
@@ -18,8 +19,10 @@ export mutation ask(
     fail calls.invalid("That subject has been retired. Choose another.")
   }
 
+  turn = lines.next_in_line(db, subject_id, tx.user_id, tx.now)
+    .map(member_id => Turn { member_id, ends_at: tx.now + turn_length })
   id = tx.new_id()
-  asked = Question { asker_id: tx.user_id, subject_id, title, details, asked_at: tx.now }
+  asked = Question { asker_id: tx.user_id, subject_id, title, details, asked_at: tx.now, turn }
   db.questions.insert(id, asked)
   id
 }

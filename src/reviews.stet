@@ -15,7 +15,7 @@ export mutation decide(
   note: Note,
 ) {
   var reply = access.find_reply(db, id)
-  question = access.find_question(db, reply.question_id)
+  var question = access.find_question(db, reply.question_id)
   access.enforce(access.verdict_refusal(access.writer(tx), question, reply, verdict))
   if verdict is not :approved and note.is_blank() {
     fail calls.invalid("Say what's wrong with it, so that it can be put right.", field: "note")
@@ -28,5 +28,12 @@ export mutation decide(
     note: Private(reply.author_id, note),
   }
 
+  if verdict is :approved
+      and edit question.turn is some(turn)
+      and turn.member_id == reply.author_id {
+    turn.has_answered = true
+  }
+
+  db.questions.put(reply.question_id, question)
   db.replies.put(id, reply)
 }

@@ -12,6 +12,7 @@ import ./reviews
 import ./state { database }
 import ./subjects
 import ./threads
+import ./turns
 
 // To keep one user from filling the server, add `calls_per_tenant` (`stet doc OVERLOAD`).
 pub fn config() -> http.Config {
@@ -31,9 +32,11 @@ pub fn add(edit router: backend.Router) {
   reviews.add_routes(edit router)
   subjects.add_routes(edit router)
   threads.add_routes(edit router)
+  turns.add_routes(edit router)
   backend.add_sign_out(edit router, database)
   router.background(() => account_mail.send_codes(database))
   router.background(() => account_mail.send_links(database))
+  router.background(() => turns.time_out_when_due())
 }
 
 // Says who sent each request.

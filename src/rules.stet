@@ -5,6 +5,7 @@ import ./lines
 import ./roles
 import ./saved/question { Question }
 import ./saved/reply { Reply }
+import ./saved/turn { Turn }
 import ./state { State }
 
 pub fn own_profile_only(before: State, after: State, tx: Tx) -> Bool {
@@ -27,7 +28,7 @@ pub fn questions_stay_as_asked(before: State, after: State, tx: Tx) -> Bool {
       none => question.asker_id == tx.user_id
         and question.asked_at == tx.now
         and before.subjects.get(question.subject_id)?.is_retired == false
-      some(was) => question == Question { ..was, status: question.status }
+      some(was) => question == Question { ..was, turn: question.turn, status: question.status }
     }
   })
 }
@@ -56,9 +57,14 @@ pub fn replies_are_allowed(before: State, after: State, tx: Tx) -> Bool {
     if old_row is not none { return true }
     reply = new_row else return true
     question = before.questions.get(reply.question_id) else return false
+    is_anothers_turn = question.turn is some(turn)
+      and turn.member_id != tx.user_id
+      and turn.ending is none
+      and tx.now < turn.ends_at
     reply.author_id == tx.user_id
       and question.status is :unanswered
       and question.asker_id != tx.user_id
+      and (roles.is_steward(tx.role) or not is_anothers_turn)
   })
 }
 
@@ -96,5 +102,37 @@ pub fn only_help_moves_lines(before: State, after: State, tx: Tx) -> Bool {
     answered = after.questions.all_with_key(it => it.answered, subject_id).keys()
     was_helped = answered.any(id => before.questions.get(id)?.status == :unanswered)
     was_helped and new_line == lines.with_first(old_line else [], tx.user_id)
+  })
+}
+
+// ## Turns
+
+pub fn offered_to_next_in_line(before: State, after: State, tx: Tx) -> Bool {
+  after.questions.all_changes(before.questions, (_, old_row, new_row) => {
+    if old_row is not none { return true }
+    question = new_row else return true
+    match lines.next_in_line(before, question.subject_id, question.asker_id, tx.now) {
+      none => question.turn is none
+      some(member_id) => question.turn == Turn { member_id, ends_at: tx.now + 48h }
+    }
+  })
+}
+
+pub fn turns_run_their_course(before: State, after: State, tx: Tx) -> Bool {
+  after.questions.all_changes(before.questions, (_, old_row, new_row) => {
+    if old_row is none { return true }
+    was = old_row?.turn else return new_row?.turn is none
+    turn = new_row?.turn else return false
+    may_end = was.ending is none and match turn.ending {
+      none => false
+      some(:passed) => tx.user_id == was.member_id
+      some(:timed_out) => tx.now >= was.ends_at
+    }
+
+    turn.member_id == was.member_id
+      and turn.ends_at == was.ends_at
+      and (turn.ending == was.ending or may_end)
+      and (turn.has_answered == was.has_answered
+        or (turn.has_answered and roles.is_steward(tx.role)))
   })
 }

@@ -151,3 +151,59 @@ test "being helped moves the asker to the front, and nothing else changes a line
   expect broken(before, "ann", db => force_answer(edit db, ["ann", "di", "cy"])) == rule
   expect broken(before, "di", db => db.lines.put("glass", ["di", "cy"])) == rule
 }
+
+// ## Turns
+
+const bos_turn = Turn { member_id: "bo", ends_at: start + 48h }
+
+fn put_turn(edit db: State, id: Str, turn: Turn?) {
+  db.questions.put(id, Question { ..asked_by("ann"), turn })
+}
+
+fn in_bos_turn() -> State {
+  var db = sample()
+  put_turn(edit db, "q", bos_turn)
+  db
+}
+
+test "a new question is offered to the next free member in line, for two days" {
+  var before = in_bos_turn()
+  before.lines.put("glass", ["ann", "bo", "cy", "di"])
+  right = Turn { ..bos_turn, member_id: "cy" }
+  expect broken(before, "ann", db => put_turn(edit db, "new", right)) == ""
+
+  wrong_turns: List<Turn?> = [
+    none,
+    bos_turn,
+    Turn { ..right, member_id: "di" },
+    Turn { ..right, ends_at: start + 24h },
+  ]
+  for wrong in wrong_turns {
+    expect broken(before, "ann", db => put_turn(edit db, "new", wrong)).contains("next free")
+  }
+}
+
+test "a turn stays its member's until they pass or the time is up" {
+  (passed, timed_out) =
+    (Turn { ..bos_turn, ending: :passed }, Turn { ..bos_turn, ending: :timed_out })
+  expect broken(in_bos_turn(), "bo", db => put_turn(edit db, "q", passed)) == ""
+  expect broken(in_bos_turn(), "", db => put_turn(edit db, "q", timed_out), start + 48h) == ""
+
+  wrong_turns: List<Turn?> = [
+    none,
+    passed,
+    timed_out,
+    Turn { ..bos_turn, member_id: "cy" },
+    Turn { ..bos_turn, ends_at: start },
+  ]
+  for wrong in wrong_turns {
+    expect broken(in_bos_turn(), "sam", db => put_turn(edit db, "q", wrong))
+      .contains("a turn stays")
+  }
+}
+
+test "until the very end of a turn, only its member or a steward can reply" {
+  (author, now) = (each("bo", "sam", "cy"), start + each(0s, 48h - 1ms, 48h))
+  rule = broken(in_bos_turn(), author, db => db.replies.put("r", written_by(author)), now)
+  expect (rule != "") == (author == "cy" and now != start + 48h)
+}

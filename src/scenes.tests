@@ -1,6 +1,7 @@
 // The steps that many scenes share. They call the server as the page would.
 import calls { ExportCall }
 import server/scenarios { TestClient }
+import ./account { signed_in }
 import ./saved/question { Title }
 import ./saved/reply { Note, ReplyText, Verdict }
 import ./subjects
@@ -26,6 +27,18 @@ pub fn reply_to(author: TestClient, question_id: Str, text: ReplyText = "Like th
 
 pub fn deciding(reply_id: Str, verdict: Verdict, note: Note = "") -> ExportCall<()> {
   Server.reviews.decide(reply_id, verdict, note)
+}
+
+// Has the helper reply, the admin approve that, and the asker accept it.
+pub fn answer(helper: TestClient, asker: TestClient, question_id: Str) {
+  reply_id = reply_to(helper, question_id)
+  signed_in("admin").send(deciding(reply_id, :approved))
+  asker.send(Server.questions.accept(reply_id))
+}
+
+// Puts the member at the front of a line, by having the admin answer a question of theirs.
+pub fn get_help(member: TestClient, on: Str = "Focusing") {
+  answer(signed_in("admin"), member, ask(member, "Where do I start?", on))
 }
 
 // Returns the text of each reply that the member can read.

@@ -96,5 +96,17 @@ pub State is saved_state.Stored {
     kept_lines =
       tx.keeps_rule("nothing else changes a line", rules.only_help_moves_lines(before, after, tx))
     proved require kept_lines
+
+    kept_offers = tx.keeps_rule(
+      "a new question is offered to the next free member in line, for two days",
+      rules.offered_to_next_in_line(before, after, tx),
+    )
+    proved require kept_offers
+
+    kept_turns = tx.keeps_rule(
+      "a turn stays its member's until they pass or the time is up",
+      rules.turns_run_their_course(before, after, tx),
+    )
+    proved require kept_turns
   }
 }

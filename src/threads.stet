@@ -4,8 +4,10 @@ import ./access { Caller }
 import ./board { Listing, Member }
 import ./saved/question { Question }
 import ./saved/reply { Reply, Verdict }
+import ./saved/turn { Ending }
 import ./state { State }
 
+pub data ShownTurn { member: Member, has_answered: Bool, ending: Ending? }
 pub data ShownReview { verdict: Verdict, steward: Member, note: Text }
 
 // `text` is none if the reply has been taken down, and the reader may only know why.
@@ -26,8 +28,10 @@ pub data ShownReply {
 pub data Thread {
   listing: Listing,
   details: Text,
+  turn: ShownTurn?,
   replies: List<ShownReply>,
   reply_refusal: Text?,
+  may_pass: Bool,
   may_withdraw: Bool,
 }
 
@@ -46,8 +50,14 @@ pub fn thread(db: State, caller: Caller, id: Str) -> Thread {
   Thread {
     listing: board.listing(db, caller, id, question),
     details: question.details,
+    turn: question.turn.map(turn => ShownTurn {
+      member: board.member(db, caller, turn.member_id),
+      has_answered: turn.has_answered,
+      ending: turn.ending,
+    }),
     replies,
     reply_refusal: access.reply_refusal(db, caller, id).map(reason => Text(reason)),
+    may_pass: access.pass_refusal(caller, question) is none,
     may_withdraw: access.withdraw_refusal(caller, question) is none,
   }
 }

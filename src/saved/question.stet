@@ -1,5 +1,6 @@
 // A question, and what has become of it.
 import server/store
+import ./turn { Turn }
 
 pub type Title = Text
   where not it.is_blank() and it.char_count() <= 140, "Ask in up to 140 characters."
@@ -17,14 +18,38 @@ pub data Question {
   title: Title,
   details: Details,
   asked_at: Moment,
+  turn: Turn? = none,  // none if nobody in line was free
   status: Status = :unanswered,
+} where turn?.member_id != asker_id
+
+// Returns the member whose turn it is, if it's anyone's.
+pub fn Question.holder(self, now: Moment) -> Text? {
+  turn = try @turn
+  if @status is :unanswered and turn.ending is none and now < turn.ends_at {
+    turn.member_id
+  } else {
+    none
+  }
 }
 
-// `answered` goes by subject id.
-pub data QuestionIndexes { answered: store.Index<Text> }
+pub fn Question.waits_for(self, member_id: Str, now: Moment) -> Bool {
+  @holder(now) == member_id and @turn?.has_answered == false
+}
+
+// `answered` goes by subject id, and `holder` by member id. A turn stays in `holder` until its
+// ending is saved, which may be a little after its time.
+pub data QuestionIndexes {
+  answered: store.Index<Text>,
+  holder: store.Index<Text>,
+  turn_ends: store.Due,
+}
 
 pub QuestionIndexes is store.Indexes<Text, Question> {
   fn add_keys(edit self, _id: Text, question: Question) {
     if question.status is :answered(_) { @answered.add(question.subject_id) }
+    if question.status is :unanswered and question.turn is some(turn) and turn.ending is none {
+      @holder.add(turn.member_id)
+      @turn_ends.add(turn.ends_at)
+    }
   }
 }

@@ -1,0 +1,14 @@
+// The two days in which a question is one member's to answer.
+
+pub const turn_length = 48h
+
+pub type Ending = passed | timed_out
+
+// `has_answered` means that a steward has approved a reply of theirs. The turn then runs on, but
+// the question no longer waits for them.
+pub data Turn {
+  member_id: Text,
+  ends_at: Moment,
+  has_answered: Bool = false,
+  ending: Ending? = none,
+}

@@ -1,0 +1,31 @@
+// The ways that a turn ends, each of which opens the question to everyone.
+import server/backend { Tx }
+import server/jobs
+import ./access
+import ./saved/question { Question }
+import ./saved/turn { Ending }
+import ./state { database, State }
+
+export mutation pass(edit db: State, edit tx: Tx, id: Text) {
+  question = access.find_question(db, id)
+  access.enforce(access.pass_refusal(access.writer(tx), question))
+  db.questions.put(id, with_ending(question, :passed))
+}
+
+// A turn is over at its time even if this is late, since every check reads the clock. Saving the
+// ending is what refreshes the screens that are open.
+pub fn time_out_when_due() {
+  jobs.when_due(database, db => db.questions.times(it => it.turn_ends), time_out)
+}
+
+fn time_out(edit db: State, edit tx: Tx, id: Str) {
+  question = db.questions.get(id) else panic("a row that's due is there")
+  if question.turn is some(turn) and turn.ending is none and turn.ends_at <= tx.now {
+    db.questions.put(id, with_ending(question, :timed_out))
+  }
+}
+
+fn with_ending(take question: Question, ending: Ending) -> Question {
+  if edit question.turn is some(turn) { turn.ending = ending }
+  question
+}

@@ -1,0 +1,122 @@
+import tasks
+import server/scenarios { TestClient, kill, start, wait }
+import ./account { joined, signed_in }
+import ./main { play }
+import ./questions
+import ./replies
+import ./scenes { ask, deciding, get_help, refusal, reply_to }
+import ./threads
+
+with scenarios
+
+// Returns the name of the member who was offered the question, or "everyone".
+fn offered_to(reader: TestClient, question_id: Str) -> Text {
+  reader.send(Server.threads.one(question_id)).turn?.member.name else "everyone"
+}
+
+fn goes_to(asker: TestClient, on: Str = "Focusing") -> Text {
+  offered_to(asker, ask(asker, on: on))
+}
+
+test "questions go down the line from the most recently helped, and then to everyone" {
+  play(() => {
+    (ann, bo, cy, di) = (joined("ann"), joined("bo"), joined("cy"), joined("di"))
+    for member in [copy ann, bo, cy, ann] { get_help(member) }
+    expect goes_to(di, "Engraving glass") == "everyone"
+    expect [goes_to(di), goes_to(di), goes_to(di), goes_to(di)] == ["ann", "cy", "bo", "everyone"]
+  })
+}
+
+test "the line goes by when answers were accepted, and not by when they were asked for" {
+  play(() => {
+    (ann, bo, admin) = (joined("ann"), joined("bo"), signed_in("admin"))
+    slow_answer = reply_to(admin, ask(ann))
+    admin.send(deciding(slow_answer, :approved))
+    get_help(bo)
+    ann.send(Server.questions.accept(slow_answer))
+    expect goes_to(joined("cy")) == "ann"
+  })
+}
+
+test "a question skips its own asker, and anyone with a question waiting on another subject" {
+  play(() => {
+    (ann, bo, cy) = (joined("ann"), joined("bo"), joined("cy"))
+    for member in [ann, copy bo, copy cy] { get_help(member) }
+    get_help(bo, "Engraving glass")
+    expect goes_to(cy, "Engraving glass") == "bo"
+    expect [goes_to(cy), goes_to(cy)] == ["ann", "everyone"]
+  })
+}
+
+test "a question waits for its member until a reply of theirs is approved" {
+  play(() => {
+    (ann, bo, cy, admin) = (joined("ann"), joined("bo"), joined("cy"), signed_in("admin"))
+    get_help(ann)
+    id = ask(bo)
+    admin.send(deciding(reply_to(admin, id), :approved))
+    admin.send(deciding(reply_to(ann, id), :sent_back, "No"))
+    second_try = reply_to(ann, id)
+    expect goes_to(cy) == "everyone"
+    admin.send(deciding(second_try, :approved))
+    expect goes_to(cy) == "ann"
+    expect refusal(cy, Server.replies.send(id, "Me too")).contains("someone else's turn")
+  })
+}
+
+test "withdrawing a question frees the member it was waiting for" {
+  play(() => {
+    (ann, bo) = (joined("ann"), joined("bo"))
+    get_help(ann)
+    bo.send(Server.questions.withdraw(ask(bo)))
+    expect goes_to(bo) == "ann"
+  })
+}
+
+test "only its member passes a turn, which opens the question and keeps their place" {
+  play(() => {
+    (ann, bo, cy) = (joined("ann"), joined("bo"), joined("cy"))
+    get_help(ann)
+    id = ask(bo)
+    for other in [copy bo, copy cy, signed_in("admin")] {
+      expect refusal(other, Server.turns.pass(id)) == "It isn't your turn on this question."
+    }
+
+    expect refusal(cy, Server.replies.send(id, "Me!")).contains("someone else's turn")
+    ann.send(Server.turns.pass(id))
+    expect refusal(ann, Server.turns.pass(id)).contains("already open to everyone")
+    expect refusal(cy, Server.replies.send(id, "Me!")) == ""
+    expect goes_to(bo) == "ann"
+  })
+}
+
+test "a turn ends after two days, even if the server is down at the time" {
+  play(() => {
+    (ann, bo, cy) = (joined("ann"), joined("bo"), joined("cy"))
+    get_help(ann)
+    id = ask(bo)
+    wait(48h - 10s)
+    expect refusal(cy, Server.replies.send(id, "Me!")).contains("someone else's turn")
+    expect goes_to(bo) == "everyone"
+
+    is_down = each(false, true)
+    if is_down { kill() }
+    wait(10s)
+    if is_down { start([]) }
+    expect refusal(cy, Server.replies.send(id, "Me!")) == ""
+    expect refusal(ann, Server.replies.send(id, "Sorry I'm late")) == ""
+    expect goes_to(bo) == "ann"
+    wait(1m)
+    expect bo.send(Server.threads.one(id)).turn?.ending == :timed_out
+  })
+}
+
+test "of four questions asked at once, each member in line gets just one" {
+  play(() => {
+    for name in ["ann", "bo"] { get_help(joined(name)) }
+    askers = ["cy", "di", "ed", "flo"].map(name => joined(name))
+    simulate(only: [], () => {
+      offers = tasks.map_index(askers.size, i => goes_to(askers[i]))
+      expect offers.sorted() == ["ann", "bo", "everyone", "everyone"]
+    })
+  })
+}
