@@ -13,10 +13,10 @@
 - **An admin** is a steward who also gives out roles.
 
 ## Rules that always hold
-1. A question goes to the most recently helped member on its subject who has no other question waiting.
+1. A question goes to the most recently helped member on its subject who has no other question waiting. A member whose account is disabled is skipped.
 2. Nobody is offered their own question, and nobody replies to it.
 3. Nobody is offered a question while another is waiting for them.
-4. A turn lasts two days, and is never handed to someone else. Only its member can end it early, by passing.
+4. A turn lasts two days, and is never handed to someone else. The question opens sooner only if its member passes, or their account is disabled.
 5. During a turn, only its member or a steward can reply. After it, anyone but the asker can.
 6. An asker never sees a reply that a steward hasn't approved, even if the asker is a steward.
 7. What a steward approved is what's shown: the words of a question or a reply never change.

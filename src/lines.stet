@@ -47,9 +47,27 @@ pub fn next_in_line(db: State, subject_id: Str, asker_id: Str, now: Moment) -> T
       })
   }
 
-  line(db, subject_id).first_where(id => id != asker_id and not has_question_waiting(db, id, now))
+  line(db, subject_id).first_where(id => {
+    id != asker_id and not db.has_left(id) and not has_question_waiting(db, id, now)
+  })
 }
 
 spec fn is_skipped(db: State, member_id: Str, asker_id: Str, now: Moment) -> Bool {
-  member_id == asker_id or has_question_waiting(db, member_id, now)
+  member_id == asker_id or db.has_left(member_id) or has_question_waiting(db, member_id, now)
+}
+
+// Whatever order a line is in, no question is held for someone who can't answer it, and nobody has
+// questions piled on them.
+pub proof fn offers_do_no_harm(
+  db: State,
+  subject_id: Str,
+  asker_id: Str,
+  other_id: Str,
+  now: Moment,
+) {
+  claim if next_in_line(db, subject_id, asker_id, now) is some(chosen) {
+    chosen != asker_id
+      and db.profiles.row(chosen)?.is_disabled != true
+      and not (db.questions.row(other_id) is some(other) and other.waits_for(chosen, now))
+  }
 }

@@ -4,6 +4,7 @@
 //
 // Nothing here sets a password or an address, since whoever can do that can sign in as anyone, and
 // read what's private to them. People choose their own passwords, by a link that's mailed to them.
+import calls
 import server/backend { After, Staff, Tx }
 import server/members
 import server/password_reset
@@ -12,6 +13,7 @@ import ./account_mail
 import ./roles { Role }
 import ./saved/profile { Profile }
 import ./state { database, State }
+import ./turns
 
 // If the role went to whoever joined first, a stranger could take over a new server. If no admin
 // can sign in, a new ADMIN_EMAIL adds another, who can then disable the old ones.
@@ -65,7 +67,8 @@ Invitation is backend.Change {
     if @role is not :member { roles.check_at_least(staff.role, :admin) }
     member = password_reset.invite(edit tx, @email, members.as_staff(staff), database)
     members.set_role(edit tx, member.id, @role.rank(), members.as_staff(staff), database)
-    db.profiles.put(member.id, Profile { name: @name })
+    is_disabled = db.has_left(member.id)
+    db.profiles.put(member.id, Profile { name: @name, is_disabled })
   }
 }
 
@@ -83,12 +86,15 @@ export mutation set_role(staff: Staff, edit _db: State, edit tx: Tx, id: Text, r
 // For someone who has left. They're signed out and can't sign in, and their rows stay.
 export mutation set_disabled(
   staff: Staff,
-  edit _db: State,
+  edit db: State,
   edit tx: Tx,
   id: Text,
   is_disabled: Bool,
 ) {
+  saved = db.profiles.get(id) else fail calls.not_found("There's no such member.")
+  db.profiles.put(id, Profile { ..saved, is_disabled })
   if is_disabled {
+    turns.release(edit db, id, tx.now)
     members.disable(edit tx, id, members.as_staff(staff), database)
   } else {
     members.enable(edit tx, id, members.as_staff(staff), database)

@@ -126,6 +126,7 @@ pub fn turns_run_their_course(before: State, after: State, tx: Tx) -> Bool {
     may_end = was.ending is none and match turn.ending {
       none => false
       some(:passed) => tx.user_id == was.member_id
+      some(:member_left) => after.has_left(was.member_id)
       some(:timed_out) => tx.now >= was.ends_at
     }
 

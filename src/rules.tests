@@ -183,7 +183,7 @@ test "a new question is offered to the next free member in line, for two days" {
   }
 }
 
-test "a turn stays its member's until they pass or the time is up" {
+test "a turn stays its member's until they pass, they leave or the time is up" {
   (passed, timed_out) =
     (Turn { ..bos_turn, ending: :passed }, Turn { ..bos_turn, ending: :timed_out })
   expect broken(in_bos_turn(), "bo", db => put_turn(edit db, "q", passed)) == ""
@@ -193,6 +193,7 @@ test "a turn stays its member's until they pass or the time is up" {
     none,
     passed,
     timed_out,
+    Turn { ..bos_turn, ending: :member_left },
     Turn { ..bos_turn, member_id: "cy" },
     Turn { ..bos_turn, ends_at: start },
   ]

@@ -22,6 +22,10 @@ pub State is store.Tables
 
 pub fn State.name_of(self, member_id: Str) -> Text { @profiles.get(member_id)?.name else "" }
 
+pub fn State.has_left(self, member_id: Str) -> Bool {
+  @profiles.get(member_id)?.is_disabled == true
+}
+
 pub const database = saved_state.Database<State>.new()
 
 // Users sign in with an email address that they've shown is theirs. Their session is in a cookie.
@@ -104,7 +108,7 @@ pub State is saved_state.Stored {
     proved require kept_offers
 
     kept_turns = tx.keeps_rule(
-      "a turn stays its member's until they pass or the time is up",
+      "a turn stays its member's until they pass, they leave or the time is up",
       rules.turns_run_their_course(before, after, tx),
     )
     proved require kept_turns

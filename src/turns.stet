@@ -12,6 +12,14 @@ export mutation pass(edit db: State, edit tx: Tx, id: Text) {
   db.questions.put(id, with_ending(question, :passed))
 }
 
+// Someone whose account has been disabled can't answer, so the asker needn't wait for them.
+// No more than one question is ever waiting for a member.
+pub fn release(edit db: State, member_id: Str, now: Moment) {
+  held = db.questions.all_with_key(it => it.holder, member_id).to_list()
+  (id, question) = held.first_where(((_, it)) => it.waits_for(member_id, now)) else return
+  db.questions.put(id, with_ending(question, :member_left))
+}
+
 // A turn is over at its time even if this is late, since every check reads the clock. Saving the
 // ending is what refreshes the screens that are open.
 pub fn time_out_when_due() {

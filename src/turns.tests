@@ -2,6 +2,7 @@ import tasks
 import server/scenarios { TestClient, kill, start, wait }
 import ./account { joined, signed_in }
 import ./main { play }
+import ./people { invited }
 import ./questions
 import ./replies
 import ./scenes { ask, deciding, get_help, refusal, reply_to }
@@ -118,5 +119,18 @@ test "of four questions asked at once, each member in line gets just one" {
       offers = tasks.map_index(askers.size, i => goes_to(askers[i]))
       expect offers.sorted() == ["ann", "bo", "everyone", "everyone"]
     })
+  })
+}
+
+test "a disabled member's turn ends, and they're skipped until they're enabled" {
+  play(() => {
+    ((ann, ann_id), bo, admin) = (invited("ann"), joined("bo"), signed_in("admin"))
+    get_help(ann)
+    id = ask(bo)
+    admin.send(Server.people.set_disabled(ann_id, true))
+    expect refusal(joined("cy"), Server.replies.send(id, "Me!")) == ""
+    expect goes_to(bo) == "everyone"
+    admin.send(Server.people.set_disabled(ann_id, false))
+    expect goes_to(bo) == "ann"
   })
 }

@@ -2,7 +2,7 @@
 
 pub const turn_length = 48h
 
-pub type Ending = passed | timed_out
+pub type Ending = passed | timed_out | member_left
 
 // `has_answered` means that a steward has approved a reply of theirs. The turn then runs on, but
 // the question no longer waits for them.
