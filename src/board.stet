@@ -22,6 +22,8 @@ pub data Listing {
   asker: Member,
   asked_at: Moment,
   stage: Stage,
+  approved_count: Int,
+  unchecked_count: Int,
 }
 
 pub fn listing(db: State, caller: Caller, id: Str, question: Question) -> Listing {
@@ -33,7 +35,14 @@ pub fn listing(db: State, caller: Caller, id: Str, question: Question) -> Listin
     asker: member(db, caller, question.asker_id),
     asked_at: question.asked_at,
     stage: stage(db, caller, question),
+    approved_count: db.replies.count_by(it => it.approved, id),
+    unchecked_count: unchecked_count(db, id, question),
   }
+}
+
+// Stewards aren't asked to check the replies to a question that has been withdrawn.
+pub fn unchecked_count(db: State, id: Str, question: Question) -> Int {
+  if question.status is :withdrawn { 0 } else { db.replies.count_by(it => it.unchecked, id) }
 }
 
 fn stage(db: State, caller: Caller, question: Question) -> Stage {

@@ -1,6 +1,9 @@
 // The subjects that members ask under.
-import server/backend { User }
+import server/backend { Now, User }
 import server/rules
+import ./access { Caller }
+import ./board { Member }
+import ./lines
 import ./saved/subject { Subject }
 import ./state { database, State }
 
@@ -25,11 +28,29 @@ pub fn add_first_subjects() {
   })
 }
 
-pub data ListedSubject { key id: Text, name: Text, summary: Text, is_retired: Bool }
+// `next` is the first free member in line. `next_for_me` is who would get the reader's own
+// question, which is never the reader.
+pub data ListedSubject {
+  key id: Text,
+  name: Text,
+  summary: Text,
+  is_retired: Bool,
+  next: Member?,
+  next_for_me: Member?,
+}
 
-export query list(_user: User, db: State) -> List<ListedSubject> {
-  db.subjects.all().map(row => {
-    Subject { name, summary, is_retired } = row.value()
-    ListedSubject { id: row.key(), name, summary, is_retired }
-  })
+export query list(user: User, now: Now, db: State) -> List<ListedSubject> {
+  caller = access.reader(user, now)
+  db.subjects.all().keys().map(id => listed(db, caller, id))
+}
+
+pub fn listed(db: State, caller: Caller, id: Str) -> ListedSubject {
+  Subject { name, summary, is_retired } = access.find_subject(db, id)
+  next = next_member(db, caller, id, asker_id: "")
+  next_for_me = next_member(db, caller, id, asker_id: caller.id)
+  ListedSubject { id, name, summary, is_retired, next, next_for_me }
+}
+
+fn next_member(db: State, caller: Caller, subject_id: Str, asker_id: Str) -> Member? {
+  board.member(db, caller, try lines.next_in_line(db, subject_id, asker_id, caller.now))
 }

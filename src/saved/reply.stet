@@ -23,12 +23,17 @@ pub data Reply {
 
 pub fn Reply.is_approved(self) -> Bool { @review is some(review) and review.verdict is :approved }
 
-// `question` has every reply, and `unchecked` those that await a steward. Both go by question id.
-pub data ReplyIndexes { question: store.Index<Text>, unchecked: store.Index<Text> }
+// All of these go by question id.
+pub data ReplyIndexes {
+  question: store.Index<Text>,
+  approved: store.Index<Text>,
+  unchecked: store.Index<Text>,
+}
 
 pub ReplyIndexes is store.Indexes<Text, Reply> {
   fn add_keys(edit self, _id: Text, reply: Reply) {
     @question.add(reply.question_id)
+    if reply.is_approved() { @approved.add(reply.question_id) }
     if reply.review is none { @unchecked.add(reply.question_id) }
   }
 }

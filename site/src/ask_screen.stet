@@ -1,0 +1,88 @@
+// The form for a new question.
+import router
+import ../../src/questions
+import ../../src/subjects { ListedSubject }
+import ./layout { Field, Shell }
+
+view AskScreen(subject: Text = "") at "/ask" in Shell {
+  live all_subjects = await Server.subjects.list()
+
+  <title>"Ask a question"</title>
+  <h1>"What are you stuck on?"</h1>
+  <div class="with-aside">
+    <form
+      class="card"
+      on.submit={
+        id = await Server.questions.ask(form)
+        router.push("/questions/{id}")
+      }
+    >
+      <fieldset>
+        <legend>"Subject"</legend>
+        <div class="choices">
+          for it in @all_subjects if not it.is_retired {
+            <SubjectChoice listed={it} is_chosen={it.id == subject}/>
+          }
+        </div>
+      </fieldset>
+      <Field
+        label="Your question"
+        name="title"
+        required
+        autocomplete="off"
+        placeholder="Why is my cut wider on one side of the bed?"
+      />
+      <div>
+        <label>
+          "Details"
+          <textarea
+            name="details"
+            placeholder="The material and its thickness, your power and speed, and what you've tried"
+          ></textarea>
+        </label>
+      </div>
+      <footer>
+        <button type="button" on.click={router.push("/")}>"Cancel"</button>
+        <button class="primary">"Ask"</button>
+      </footer>
+    </form>
+    <aside class="stack">
+      <div class="card stack">
+        <h2>"What happens next"</h2>
+        <ol class="steps">
+          <li>"The last person who was helped gets two days to try, or can pass."</li>
+          <li>"After that, anyone can reply."</li>
+          <li>"A steward checks each reply for safety before you see it."</li>
+          <li>"Accept the one that works, and the next question comes to you."</li>
+        </ol>
+      </div>
+      <p class="alert danger">
+        "Fire, smoke or a strange smell? Stop the machine and find a steward now."
+      </p>
+    </aside>
+  </div>
+}
+
+view SubjectChoice(listed: ListedSubject, is_chosen: Bool) {
+  <label class="choice">
+    <input
+      type="radio"
+      name="subject_id"
+      value={listed.id}
+      checked={is_chosen}
+      aria-label={listed.name}
+      required
+    />
+    <span>
+      <strong>{listed.name}</strong>
+      <small class="muted">{listed.summary}</small>
+      <small class="offer">
+        if listed.next_for_me is some(next) {
+          "Goes first to {next.name}"
+        } else {
+          "Opens to everyone"
+        }
+      </small>
+    </span>
+  </label>
+}
