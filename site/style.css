@@ -29,6 +29,28 @@ textarea { min-height: 7rem }
   .with-aside { grid-template-columns: minmax(0, 1fr) }
 }
 
+.bed { border-radius: calc(var(--radius) * 1.5); background: var(--bed-grid), var(--bed); color: var(--on-bed) }
+.eyebrow {
+  color: var(--primary-text);
+  font-size: .78rem;
+  font-weight: 700;
+  letter-spacing: .08em;
+  text-decoration: none;
+  text-transform: uppercase;
+}
+.bed .eyebrow { color: var(--beam) }
+
+.aside-note {
+  display: flex;
+  align-items: center;
+  gap: .6rem;
+  padding: .9rem 1.1rem;
+  border-radius: var(--radius);
+  background: var(--muted);
+  color: var(--muted-foreground);
+}
+.aside-note svg { flex: none }
+
 /* A link that takes clicks anywhere in its row or card. */
 .cover { color: inherit; text-decoration: none }
 .cover::after { content: ""; position: absolute; inset: 0 }

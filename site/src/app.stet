@@ -7,6 +7,7 @@ import ./account_screen
 import ./ask_screen
 import ./board_screen
 import ./people_screen
+import ./question_screen
 import ./reset_screens
 import ./sign_in { SignInForm }
 import ./subjects_screen

@@ -1,0 +1,100 @@
+// One question, its replies, and whatever the reader can do about it.
+import icons { Icon }
+import widgets/dialog
+import ../../src/questions
+import ../../src/replies
+import ../../src/threads { Thread }
+import ./layout { Shell }
+import ./posts { QuestionPost, ReplyPost }
+import ./progress { Progress }
+import ./turn_banner { TurnBanner }
+
+view QuestionScreen(id: Text) at "/questions/{id}" in Shell {
+  live thread = await Server.threads.one(id)
+  live listing = @thread.listing
+  var draft = ""
+
+  <title>{@listing.title}</title>
+  <hgroup>
+    <a class="eyebrow" href="/subjects/{@listing.subject_id}">{@listing.subject}</a>
+    <h1>{@listing.title}</h1>
+  </hgroup>
+  <div class="with-aside">
+    <div class="stack">
+      if @thread.may_pass { <TurnBanner thread={@thread}/> }
+      <QuestionPost thread={@thread}/>
+      for reply in @thread.replies {
+        <ReplyPost thread={@thread} reply={reply} on.rewrite={@draft = value}/>
+      }
+      <HiddenReplies thread={@thread}/>
+      if @thread.reply_refusal is some(reason) {
+        if not @listing.asker.is_me and @listing.stage is :turn(_, _) | :open {
+          <p class="aside-note"><Icon name={icons.lock}/>{reason}</p>
+        }
+      } else {
+        <ReplyForm thread={@thread} text={edit @draft}/>
+      }
+    </div>
+    <aside class="stack">
+      <Progress thread={@thread}/>
+      if @thread.may_withdraw { <WithdrawButton id={id}/> }
+    </aside>
+  </div>
+}
+
+view HiddenReplies(thread: Thread) {
+  live count = thread.listing.unchecked_count - thread.replies.count(reply => reply.review is none)
+
+  if @count > 0 {
+    <p class="aside-note">
+      <Icon name={icons.shield}/>
+      "{@count.with_noun("reply is", "replies are")} with a steward for a safety check."
+    </p>
+  } else if thread.replies.is_empty() and thread.listing.asker.is_me {
+    <p class="aside-note"><Icon name={icons.message_square}/>"There are no replies."</p>
+  }
+}
+
+view ReplyForm(thread: Thread, edit text: Text) {
+  <form
+    class="card"
+    on.submit={
+      _ = await Server.replies.send(thread.listing.id, form)
+      @text = ""
+    }
+  >
+    <div>
+      <label>
+        "Your reply"
+        <textarea
+          name="text"
+          value={edit @text}
+          required
+          placeholder="What worked for you? You don't have to be an expert."
+        ></textarea>
+      </label>
+    </div>
+    <div class="row">
+      <small class="muted">"A steward checks it before {thread.listing.asker.name} sees it."</small>
+      <button class="primary end">"Send reply"</button>
+    </div>
+  </form>
+}
+
+view WithdrawButton(id: Text) {
+  action withdraw() {
+    skip if running
+
+    detail = "It will leave the board, and nobody will be able to reply."
+    if await dialog.confirm(
+      "Withdraw this question?",
+      detail,
+      accept: "Withdraw",
+      is_destructive: true,
+    ) {
+      await Server.questions.withdraw(id)
+    }
+  }
+
+  <button class="ghost" on.click={withdraw()}>"Withdraw this question"</button>
+}

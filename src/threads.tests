@@ -1,0 +1,103 @@
+// A question's screen, as each of the people involved uses it.
+import test_tabs { BrowserTab, css }
+import server/scenarios { becomes_true, wait }
+import ./account { joined, signed_in }
+import ./main { play }
+import ./scenes { ask, deciding, get_help, readable, reply_to }
+
+with scenarios, test_tabs
+
+fn send_reply(tab: BrowserTab, text: Str) {
+  tab.type("Your reply", text)
+  tab.click("Send reply")
+}
+
+test "a reply goes from the member whose turn it is, through a steward, to the asker" {
+  play(() => {
+    (ann, bo, cy) = (joined("ann"), joined("bo"), joined("cy"))
+    get_help(ann)
+    id = ask(bo)
+    (helper, asker) = (ann.open_tab("/questions/{id}"), bo.open_tab("/questions/{id}"))
+    onlooker = cy.open_tab("/questions/{id}")
+    expect onlooker.texts(css(".timeline strong"))
+      == ["Asked by bo", "Offered to ann", "Open to everyone", "An answer is accepted"]
+    expect onlooker.texts(css(".timeline .current small")) == ["48 hours left"]
+    expect onlooker.count(css("main button")) == 0 and not asker.is_visible("Send reply")
+
+    send_reply(helper, "Use the gauge")
+    expect becomes_true(5s, () => asker.is_visible("1 reply is with a steward for a safety check."))
+    expect not asker.screen().contains("gauge")
+
+    signed_in("admin").send(deciding(ann.send(Server.threads.one(id)).replies[0].id, :approved))
+    expect becomes_true(5s, () => asker.is_visible("Use the gauge"))
+    asker.click("Accept this answer")
+    asker.click("Accept")
+    expect asker.is_visible("You're now first in line for Focusing.")
+    expect asker.texts(css(".timeline .done strong"))
+      == ["Asked by you", "Offered to ann", "Answered by ann"]
+  })
+}
+
+test "an open screen offers the reply form once the turn is passed, or runs out" {
+  play(() => {
+    (ann, cy) = (joined("ann"), joined("cy"))
+    get_help(ann)
+    address = "/questions/{ask(joined("bo"))}"
+    wait(47h + 59m)
+    tab = cy.open_tab(address)
+    expect tab.is_visible("1 minute left") and not tab.is_visible("Send reply")
+
+    outcome = each("ann passed", "The two days ran out")
+    if outcome == "ann passed" {
+      helper = ann.open_tab(address)
+      helper.click("Pass")
+      helper.click("Yes, pass")
+      expect not helper.is_visible("Your turn to answer")
+    } else {
+      wait(1m)
+    }
+
+    expect becomes_true(5s, () => tab.is_visible("Send reply")) and tab.is_visible(outcome)
+  })
+}
+
+test "a reply is sent once, whatever the network does" {
+  play(() => {
+    (bo, id) = (joined("bo"), ask(joined("ann")))
+    tab = bo.open_tab("/questions/{id}")
+    tab.set_network(each(:lost_request(1), :lost_reply(1), :repeat(5s)))
+    send_reply(tab, "Use the gauge")
+    wait(45s)
+    expect readable(bo, id) == ["Use the gauge"] and tab.is_visible("Take back and edit")
+  })
+}
+
+test "a reply that's taken back or sent back returns to the form" {
+  play(() => {
+    (bo, id) = (joined("bo"), ask(joined("ann")))
+    signed_in("admin").send(deciding(reply_to(bo, id, "Lift the lid"), :sent_back, "Keep it shut"))
+    tab = bo.open_tab("/questions/{id}")
+    expect tab.is_visible("Sent back by Admin") and tab.is_visible("Keep it shut")
+    tab.click("Rewrite it")
+    expect tab.value("Your reply") == "Lift the lid"
+
+    send_reply(tab, "Use the guage")
+    tab.click("Take back and edit")
+    expect tab.value("Your reply") == "Use the guage" and readable(bo, id) == ["Lift the lid"]
+  })
+}
+
+test "someone whose reply arrives after the question is withdrawn is told so" {
+  play(() => {
+    ann = joined("ann")
+    address = "/questions/{ask(ann)}"
+    (asker, helper) = (ann.open_tab(address), joined("bo").open_tab(address))
+    helper.set_network(:late_request(3s))
+    send_reply(helper, "Use the gauge")
+    asker.click("Withdraw this question")
+    asker.click("Withdraw")
+    expect becomes_true(10s, () => helper.is_visible("This question has been withdrawn."))
+    wait(10s)
+    expect helper.count(css(".reply")) == 0
+  })
+}
