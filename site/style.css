@@ -20,6 +20,17 @@ main.flow:not(.narrow) { max-width: 72rem }
 textarea { min-height: 7rem }
 .brand svg { color: var(--primary) }
 .own-name { max-width: 10rem; overflow: hidden; text-overflow: ellipsis }
+.count {
+  min-width: 1.2rem;
+  padding-inline: .3rem;
+  border-radius: 1rem;
+  background: var(--primary);
+  color: var(--primary-foreground);
+  font-size: .72rem;
+  font-weight: 700;
+  line-height: 1.2rem;
+  text-align: center;
+}
 .stage { max-width: 100%; white-space: normal }
 
 .with-aside { display: grid; grid-template-columns: minmax(0, 1fr) 19rem; gap: 1.5rem; align-items: start }

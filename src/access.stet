@@ -126,6 +126,7 @@ pub fn verdict_refusal(
     return "This is your own question, so another steward has to check its replies."
   }
 
+  if question.status is :withdrawn and reply.review is none { return closed_refusal(question) }
   step_refusal(reply.review?.verdict, verdict)
 }
 

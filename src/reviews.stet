@@ -1,10 +1,34 @@
 // The stewards' safety check, which every reply has to pass.
 import calls
-import server/backend { Staff, Tx }
+import server/backend { Now, Staff, Tx, User }
 import server/private_rows { Private }
-import ./access
+import ./access { Caller }
 import ./saved/reply { Note, Review, Verdict }
 import ./state { State }
+import ./threads { Thread }
+
+// Gives the questions that have replies for this steward to check, oldest first.
+export query queue(staff: Staff, now: Now, db: State) -> List<Thread> {
+  caller = access.reader(User.of_staff(staff), now)
+  to_check(db, caller).keys().map(id => threads.thread(db, caller, id))
+}
+
+export query waiting_count(staff: Staff, now: Now, db: State) -> Int {
+  to_check(db, access.reader(User.of_staff(staff), now)).values().sum()
+}
+
+// Returns how many replies the caller has to check, by question id.
+fn to_check(db: State, caller: Caller) -> Map<Text, Int> {
+  var counts = Map<Text, Int>()
+  for reply in db.replies.all_by(it => it.unchecked).values() {
+    question = access.find_question(db, reply.question_id)
+    if access.verdict_refusal(caller, question, reply, :approved) is none {
+      counts.get_or_insert(reply.question_id, 0) += 1
+    }
+  }
+
+  counts
+}
 
 export mutation decide(
   _: Staff,

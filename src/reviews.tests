@@ -1,4 +1,5 @@
 import tasks
+import test_tabs { css }
 import server/scenarios
 import ./account { joined, signed_in }
 import ./main { play }
@@ -6,6 +7,7 @@ import ./people { invited }
 import ./scenes { ask, deciding, readable, refusal, reply_to }
 import ./threads
 import ./replies
+import ./questions
 
 with scenarios
 
@@ -93,5 +95,54 @@ test "of an approval, a sending back and a taking back at the same time, just on
       expect told.count(message => message == "") == 1
       expect readable(ann, id).is_empty() == (told[0] != "")
     })
+  })
+}
+
+// ## Through the page
+
+test "the queue has just the replies that this steward can check, oldest question first"
+    with test_tabs {
+  play(() => {
+    (ann, bo, cy, admin) = (joined("ann"), joined("bo"), joined("cy"), signed_in("admin"))
+    (first, second, withdrawn) = (ask(ann, "First"), ask(ann, "Second"), ask(ann))
+    for id in [second, copy first, copy withdrawn, ask(admin)] { _ = reply_to(bo, id, "From Bo") }
+    admin.send(deciding(reply_to(cy, first, "Already approved"), :approved))
+    _ = reply_to(cy, first, "From Cy")
+    ann.send(Server.questions.withdraw(withdrawn))
+
+    tab = admin.open_tab("/review")
+    expect tab.texts(css(".queue h2")) == ["First", "Second"]
+    expect tab.texts(css(".reply .prose")) == ["From Bo", "From Cy", "From Bo"]
+    expect tab.texts(css("nav .count")) == ["3"]
+    expect bo.open_tab("/review").count(css(".reply")) == 0
+  })
+}
+
+test "a steward sends a reply back, approves the next with a caution, and takes it down"
+    with test_tabs {
+  play(() => {
+    (ann, bo) = (joined("ann"), joined("bo"))
+    id = ask(ann)
+    _ = reply_to(bo, id, "Lift the lid")
+    tab = signed_in("admin").open_tab("/review")
+    tab.click("Send back")
+    expect tab.is_visible("Say what's wrong with it, so that it can be put right.")
+    tab.type("Safety note", "Keep it shut")
+    tab.click("Send back")
+    expect tab.is_visible("No replies are waiting for you.") and tab.count(css("nav .count")) == 0
+
+    _ = reply_to(bo, id, "Go slower")
+    tab.visit("/questions/{id}")
+    tab.type("Safety note", "Watch for flames")
+    tab.click("Approve")
+    asker = ann.open_tab("/questions/{id}")
+    expect asker.texts(css(".reply p")) == ["Go slower", "Watch for flames"]
+
+    tab.click("Take down")
+    tab.type("What's unsafe about it?", "It catches fire")
+    tab.click("Take it down")
+    asker.reload()
+    expect asker.texts(css(".reply p")) == ["It catches fire"]
+    expect not asker.is_visible("Accept this answer")
   })
 }

@@ -9,6 +9,7 @@ import ./board_screen
 import ./people_screen
 import ./question_screen
 import ./reset_screens
+import ./review_screen
 import ./sign_in { SignInForm }
 import ./subjects_screen
 

@@ -6,6 +6,7 @@ import widgets/dialog
 import widgets/menus
 import widgets/toasts
 import ../../src/account
+import ../../src/reviews
 import ./sign_in { SignInAgain }
 
 // Goes around every screen.
@@ -43,6 +44,7 @@ pub view Shell(children: view()) in Layout {
           <Icon name={icons.waypoints}/>"Knowledge"
         </a>
         if @me.is_steward {
+          <ReviewLink aria-current={if @section == "review" { "page" }}/>
           <a href="/people" aria-current={if @section == "people" { "page" }}>
             <Icon name={icons.users}/>"People"
           </a>
@@ -52,6 +54,15 @@ pub view Shell(children: view()) in Layout {
     </header>
     <main class="flow">children()</main>
   </div>
+}
+
+view ReviewLink(...a) {
+  live waiting = Server.reviews.waiting_count()
+
+  <a href="/review" ...>
+    <Icon name={icons.shield_check}/>"Safety check"
+    if @waiting is some(count) and count > 0 { <span class="count">{count}</span> }
+  </a>
 }
 
 view AccountMenu(name: Str) {

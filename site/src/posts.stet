@@ -1,13 +1,10 @@
 // A question and its replies, each on a card.
 import avatar { Avatar }
 import icons { Icon }
-import widgets/dialog
-import widgets/toasts
 import ../../src/board { Member }
-import ../../src/questions
-import ../../src/replies
 import ../../src/threads { ShownReply, ShownReview, Thread }
 import ./parts { Ago, StageBadge, called, titled }
+import ./review_forms { CheckForm, TakeDownButton }
 
 pub view QuestionPost(thread: Thread) {
   <article class="card stack">
@@ -18,19 +15,8 @@ pub view QuestionPost(thread: Thread) {
   </article>
 }
 
-// `on.rewrite` is given the text of a reply that its author wants to change.
-pub view ReplyPost(thread: Thread, reply: ShownReply, on.rewrite: Text) {
-  live may_rewrite =
-    reply.author.is_me and reply.review?.verdict == :sent_back and thread.reply_refusal is none
-
-  action take_back() {
-    skip if running
-
-    text = reply.text else ""
-    await Server.replies.take_back(reply.id)
-    await on.rewrite(text)
-  }
-
+// `children` has any buttons for the asker or the author.
+pub view ReplyPost(thread: Thread, reply: ShownReply, children: view()) {
   <article
     class="card stack reply"
     class.accepted={reply.is_accepted}
@@ -46,16 +32,10 @@ pub view ReplyPost(thread: Thread, reply: ShownReply, on.rewrite: Text) {
     if reply.text is some(text) { <p class="prose">{text}</p> }
     if reply.review is some(review) { <ReviewNote review={review}/> }
     <div class="row actions">
-      if reply.may_accept {
-        <AcceptButton subject={thread.listing.subject} reply={reply}/>
-      }
-      if reply.may_take_back {
-        <button on.click={take_back()}>"Take back and edit"</button>
-      }
-      if @may_rewrite {
-        <button on.click={on.rewrite(reply.text else "")}>"Rewrite it"</button>
-      }
+      children()
+      if reply.may_take_down { <TakeDownButton reply={reply}/> }
     </div>
+    if reply.may_check { <CheckForm thread={thread} reply={reply}/> }
   </article>
 }
 
@@ -86,20 +66,4 @@ view ReviewNote(review: ShownReview) {
       if not review.note.is_blank() { <p class="note">{review.note}</p> }
     </div>
   </div>
-}
-
-view AcceptButton(subject: Text, reply: ShownReply) {
-  action accept() {
-    skip if running
-
-    detail = "You'll be first in line for the next question on {subject}. You can always pass."
-    if await dialog.confirm("Accept {reply.author.name}'s answer?", detail, accept: "Accept") {
-      await Server.questions.accept(reply.id)
-      toasts.show("You're now first in line for {subject}.", kind: :success)
-    }
-  }
-
-  <button class="primary" on.click={accept()}>
-    <Icon name={icons.check}/>"Accept this answer"
-  </button>
 }

@@ -1,9 +1,10 @@
 // One question, its replies, and whatever the reader can do about it.
 import icons { Icon }
 import widgets/dialog
+import widgets/toasts
 import ../../src/questions
 import ../../src/replies
-import ../../src/threads { Thread }
+import ../../src/threads { ShownReply, Thread }
 import ./layout { Shell }
 import ./posts { QuestionPost, ReplyPost }
 import ./progress { Progress }
@@ -13,6 +14,13 @@ view QuestionScreen(id: Text) at "/questions/{id}" in Shell {
   live thread = await Server.threads.one(id)
   live listing = @thread.listing
   var draft = ""
+
+  action take_back(reply: ShownReply) {
+    skip if running
+
+    await Server.replies.take_back(reply.id)
+    @draft = reply.text else ""
+  }
 
   <title>{@listing.title}</title>
   <hgroup>
@@ -24,7 +32,15 @@ view QuestionScreen(id: Text) at "/questions/{id}" in Shell {
       if @thread.may_pass { <TurnBanner thread={@thread}/> }
       <QuestionPost thread={@thread}/>
       for reply in @thread.replies {
-        <ReplyPost thread={@thread} reply={reply} on.rewrite={@draft = value}/>
+        <ReplyPost thread={@thread} reply={reply}>
+          if reply.may_accept { <AcceptButton subject={@listing.subject} reply={reply}/> }
+          if reply.may_take_back {
+            <button on.click={take_back(reply)}>"Take back and edit"</button>
+          }
+          if may_rewrite(@thread, reply) {
+            <button on.click={@draft = reply.text else ""}>"Rewrite it"</button>
+          }
+        </ReplyPost>
       }
       <HiddenReplies thread={@thread}/>
       if @thread.reply_refusal is some(reason) {
@@ -40,6 +56,10 @@ view QuestionScreen(id: Text) at "/questions/{id}" in Shell {
       if @thread.may_withdraw { <WithdrawButton id={id}/> }
     </aside>
   </div>
+}
+
+fn may_rewrite(thread: Thread, reply: ShownReply) -> Bool {
+  reply.author.is_me and reply.review?.verdict == :sent_back and thread.reply_refusal is none
 }
 
 view HiddenReplies(thread: Thread) {
@@ -79,6 +99,22 @@ view ReplyForm(thread: Thread, edit text: Text) {
       <button class="primary end">"Send reply"</button>
     </div>
   </form>
+}
+
+view AcceptButton(subject: Text, reply: ShownReply) {
+  action accept() {
+    skip if running
+
+    detail = "You'll be first in line for the next question on {subject}. You can always pass."
+    if await dialog.confirm("Accept {reply.author.name}'s answer?", detail, accept: "Accept") {
+      await Server.questions.accept(reply.id)
+      toasts.show("You're now first in line for {subject}.", kind: :success)
+    }
+  }
+
+  <button class="primary" on.click={accept()}>
+    <Icon name={icons.check}/>"Accept this answer"
+  </button>
 }
 
 view WithdrawButton(id: Text) {

@@ -1,0 +1,65 @@
+// A steward's controls for one reply.
+import calls
+import icons { Icon }
+import widgets/dialog
+import widgets/toasts
+import ../../src/reviews
+import ../../src/saved/reply { Note, Verdict }
+import ../../src/threads { ShownReply, Thread }
+import ./parts { called }
+
+pub view CheckForm(thread: Thread, reply: ShownReply) {
+  var note = ""
+
+  action decide(verdict: Verdict, confirmation: Text) {
+    skip if running
+
+    checked = Note.of(@note) else fail calls.invalid("Keep the note to 1,000 characters.")
+    await Server.reviews.decide(reply.id, verdict, checked)
+    toasts.show(confirmation, kind: :success)
+  }
+
+  <div class="stack check-form">
+    <label>
+      "Safety note"
+      <textarea
+        value={edit @note}
+        placeholder="Add a caution if you approve, or say why you're sending it back"
+      ></textarea>
+    </label>
+    <div class="row">
+      <button
+        class="primary"
+        on.click={decide(:approved, "Approved. {thread.listing.asker.name} can see it now.")}
+      >
+        <Icon name={icons.shield_check}/>"Approve"
+      </button>
+      <button on.click={decide(:sent_back, "Sent back to {called(reply.author)}.")}>
+        <Icon name={icons.undo_2}/>"Send back"
+      </button>
+    </div>
+  </div>
+}
+
+pub view TakeDownButton(reply: ShownReply) {
+  var is_asking = false
+
+  <button class="ghost small end" on.click={@is_asking = true}>"Take down"</button>
+  if @is_asking {
+    <dialog.Dialog aria-label="Take this reply down" on.close={@is_asking = false}>
+      <form on.submit={await Server.reviews.decide(reply.id, :taken_down, form)}>
+        <hgroup>
+          <h2>"Take this reply down?"</h2>
+          <p>"Members will see your warning in its place. This can't be undone."</p>
+        </hgroup>
+        <div>
+          <label>"What's unsafe about it?" <textarea name="note" required></textarea></label>
+        </div>
+        <footer>
+          <button type="button" on.click={@is_asking = false}>"Cancel"</button>
+          <button class="danger">"Take it down"</button>
+        </footer>
+      </form>
+    </dialog.Dialog>
+  }
+}
