@@ -13,6 +13,7 @@ view AskScreen(subject: Text = "") at "/ask" in Shell {
     <form
       class="card"
       on.submit={
+        // allow(unchecked-edit): The address only suggests a subject for a new question.
         id = await Server.questions.ask(form)
         router.push("/questions/{id}")
       }

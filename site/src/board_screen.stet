@@ -5,7 +5,8 @@ import widgets/tabs
 import ../../src/board { Filter, Listing, Shelf }
 import ../../src/subjects { ListedSubject }
 import ./layout { Shell }
-import ./parts { Ago, StageBadge, called, time_left, titled }
+import ./parts { Ago, StageBadge }
+import ./wording { called, time_left, titled }
 
 table shelf_label(shelf: Shelf) -> Str {
   :latest   => "Latest"

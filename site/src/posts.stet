@@ -3,8 +3,9 @@ import avatar { Avatar }
 import icons { Icon }
 import ../../src/board { Member }
 import ../../src/threads { ShownReply, ShownReview, Thread }
-import ./parts { Ago, StageBadge, called, titled }
+import ./parts { Ago, StageBadge }
 import ./review_forms { CheckForm, TakeDownButton }
+import ./wording { called, titled }
 
 pub view QuestionPost(thread: Thread) {
   <article class="card stack">

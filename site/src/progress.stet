@@ -1,7 +1,8 @@
 // The steps that a question goes through, and how far it has come.
 import locale
 import ../../src/threads { ShownTurn, Thread }
-import ./parts { called, time_left, titled }
+import ./parts
+import ./wording { called, time_left, titled }
 
 type Position = done | current | ahead
 data Step { title: Text, detail: Text, position: Position }

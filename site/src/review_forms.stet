@@ -6,7 +6,7 @@ import widgets/toasts
 import ../../src/reviews
 import ../../src/saved/reply { Note, Verdict }
 import ../../src/threads { ShownReply, Thread }
-import ./parts { called }
+import ./wording { called }
 
 pub view CheckForm(thread: Thread, reply: ShownReply) {
   var note = ""

@@ -4,7 +4,8 @@ import widgets/dialog
 import widgets/toasts
 import ../../src/threads { Thread }
 import ../../src/turns
-import ./parts { time_left }
+import ./parts
+import ./wording { time_left }
 
 pub view TurnBanner(thread: Thread) {
   live listing = thread.listing

@@ -1,0 +1,104 @@
+// How each subject's knowledge has traveled, and who is in line to pass it on.
+import server/backend { Now, User }
+import ./access { Caller }
+import ./board { Member }
+import ./journey { Handover }
+import ./lines
+import ./state { State }
+import ./subjects { ListedSubject }
+
+// An accepted answer. `was_their_turn` says that the question had been offered to its author.
+pub data Lesson {
+  question_id: Text,
+  title: Text,
+  accepted_at: Moment,
+  was_their_turn: Bool,
+  is_taken_down: Bool,
+}
+
+// Returns a subject's accepted answers, in the order that they were accepted.
+fn accepted(db: State, subject_id: Str) -> List<(Handover, Lesson)> {
+  var found = List<(Handover, Lesson)>()
+  for row in db.questions.all_with_key(it => it.answered, subject_id) {
+    question = row.value()
+    :answered(answer) = question.status else continue
+    reply = access.find_reply(db, answer.reply_id)
+    handover = Handover {
+      helper_id: answer.helper_id,
+      learner_id: question.asker_id,
+      written_at: reply.written_at,
+      accepted_at: answer.accepted_at,
+    }
+
+    found.push(
+      (
+        handover,
+        Lesson {
+          question_id: row.key(),
+          title: question.title,
+          accepted_at: answer.accepted_at,
+          was_their_turn: question.turn?.member_id == answer.helper_id,
+          is_taken_down: not reply.is_approved(),
+        },
+      )
+    )
+  }
+
+  found.sorted_by(((handover, _)) => handover.accepted_at)
+}
+
+// ## Every subject
+
+// `latest_chain` has the last few members on the way to the most recent answer.
+pub data Overview {
+  subject: ListedSubject,
+  answer_count: Int,
+  learner_count: Int,
+  latest_chain: List<Member>,
+}
+
+const chain_size = 4
+
+export query overview(user: User, now: Now, db: State) -> List<Overview> {
+  caller = access.reader(user, now)
+  db.subjects.all().keys().map(id => overview_of(db, caller, id))
+}
+
+fn overview_of(db: State, caller: Caller, id: Str) -> Overview {
+  handovers = accepted(db, id).map(((handover, _)) => handover)
+  stops = journey.follow(handovers)
+  chain: List<Size> = if stops.is_empty() { [] } else { journey.path_to(stops, stops.size - 1) }
+  shown = chain[max(0, chain.size - chain_size)..]
+  Overview {
+    subject: subjects.listed(db, caller, id),
+    answer_count: handovers.size,
+    learner_count: lines.line(db, id).size,
+    latest_chain: shown.map(at => board.member(db, caller, stops[at].member_id)),
+  }
+}
+
+// ## One subject
+
+// `from` is the position of an earlier stop.
+pub data ShownArrival { from: Size, lesson: Lesson }
+pub data ShownStop { member: Member, arrival: ShownArrival? }
+pub data Place { member: Member, is_busy: Bool }
+pub data Travels { subject: ListedSubject, stops: List<ShownStop>, line: List<Place> }
+
+export query travels(user: User, now: Now, db: State, id: Text) -> Travels {
+  caller = access.reader(user, now)
+  answers = accepted(db, id)
+  stops = journey.follow(answers.map(((handover, _)) => handover)).map(stop => ShownStop {
+    member: board.member(db, caller, stop.member_id),
+    arrival: stop.arrival.map(it => ShownArrival { from: it.from, lesson: answers[it.handover].1 }),
+  })
+
+  Travels { subject: subjects.listed(db, caller, id), stops, line: places(db, caller, id) }
+}
+
+fn places(db: State, caller: Caller, subject_id: Str) -> List<Place> {
+  lines.line(db, subject_id).filter(id => not db.has_left(id)).map(id => Place {
+    member: board.member(db, caller, id),
+    is_busy: lines.has_question_waiting(db, id, caller.now),
+  })
+}
