@@ -33,3 +33,43 @@ test "each subject's card has its counts and the end of its latest chain" {
     expect tab.texts(css(".subject:first-child .chain small")) == ["Admin", "ann", "You"]
   })
 }
+
+test "the diagram has an arrow from each helper to the member they helped" {
+  play(() => {
+    tab = pass_it_along().open_tab("/subjects")
+    tab.click("Focusing")
+    expect tab.texts(css(".stop .name")) == ["Admin", "ann", "You", "cy", "ann"]
+
+    // The four arrows are drawn first, and then the five stops.
+    places =
+      [5, 6, 7, 8, 9].map(n => tab.attribute(css(".stop:nth-child({n})"), "transform") else "")
+    expect places
+      == ["116 58", "300 58", "484 58", "668 58", "300 190"].map(it => "translate({it})")
+    shafts = [1, 2, 3, 4].map(n => tab.attribute(css(".arrow:nth-child({n}) .shaft"), "d") else "")
+    expect shafts == [
+      "M144 58 H264",
+      "M328 58 H448",
+      "M512 58 H632",
+      "M194 58 q14 0 14 14 V176 q0 14 14 14 H264",
+    ]
+    expect [1, 2, 3, 4].map(n => tab.count(css(".arrow.on-turn:nth-child({n})"))) == [0, 1, 1, 0]
+  })
+}
+
+test "a subject lists its answers newest first, and its line from the front" {
+  play(() => {
+    bo = pass_it_along()
+    _ = ask(bo, "This one waits for Ann")
+    tab = bo.open_tab("/subjects")
+    tab.click("Focusing")
+    expect tab.texts(css("td a")) == ["New lens", "Warped", "Blurry", "Where do I start?"]
+    expect tab.texts(css("td:nth-child(2)")) == ["Admin", "You", "ann", "Admin"]
+    expect tab.texts(css("td:nth-child(3)")) == ["ann", "cy", "You", "ann"]
+    expect tab.texts(css(".line .who, .line small, .line .badge"))
+      == ["ann", "Has a question waiting", "cy", "Next", "You"]
+
+    tab.back()
+    tab.click("Engraving glass")
+    expect tab.screen().contains("The diagram begins when")
+  })
+}

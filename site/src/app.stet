@@ -11,6 +11,7 @@ import ./question_screen
 import ./reset_screens
 import ./review_screen
 import ./sign_in { SignInForm }
+import ./subject_screen
 import ./subjects_screen
 
 // The page's settings, which an ordinary app leaves as they are.

@@ -29,6 +29,21 @@ fn first_chars(text: Str, count: Int) -> Text {
   start
 }
 
+pub fn shortened(text: Str, width: Int) -> Text {
+  if text.char_count() <= width { text } else { "{first_chars(text, width - 1).trim()}…" }
+}
+
+// Wraps a title at a space, since text in an SVG doesn't wrap by itself.
+pub fn two_lines(text: Str, width: Int) -> (Text, Text) {
+  words = text.words().list()
+  var count = min(1, words.size)
+  while count < words.size and words[..count + 1].join(" ").char_count() <= width { count += 1 }
+  (shortened(words[..count].join(" "), width), shortened(words[count..].join(" "), width))
+}
+
+expect two_lines("Why is my cut so wide today?", 9) == ("Why is my", "cut so w…")
+expect two_lines("Polycarbonate?", 9) == ("Polycarb…", "")
+
 pub fn time_left(left: Duration) -> Text {
   minutes = left.ms().ceil_div(60_000)
   if minutes <= 0 { return "Time's up" }
