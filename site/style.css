@@ -16,9 +16,9 @@
 }
 
 main { overflow-wrap: anywhere }
-main.flow:not(.narrow) { max-width: 72rem }
 textarea { min-height: 7rem }
-.brand svg { color: var(--primary) }
+main.flow > .with-aside { margin-top: 1.5rem }
+.list > li { align-items: center }
 .own-name { max-width: 10rem; overflow: hidden; text-overflow: ellipsis }
 .count {
   min-width: 1.2rem;
@@ -32,6 +32,8 @@ textarea { min-height: 7rem }
   text-align: center;
 }
 .stage { max-width: 100%; white-space: normal }
+.stage.open { background: light-dark(#e0edfb, #16293d); color: light-dark(#17548f, #9cc7f5) }
+time { white-space: nowrap }
 
 .with-aside { display: grid; grid-template-columns: minmax(0, 1fr) 19rem; gap: 1.5rem; align-items: start }
 .with-aside aside h2 { font-size: 1rem }

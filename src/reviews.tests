@@ -112,7 +112,7 @@ test "the queue has just the replies that this steward can check, oldest questio
 
     tab = admin.open_tab("/review")
     expect tab.texts(css(".queue h2")) == ["First", "Second"]
-    expect tab.texts(css(".reply .prose")) == ["From Bo", "From Cy", "From Bo"]
+    expect tab.texts(css(".reply .words")) == ["From Bo", "From Cy", "From Bo"]
     expect tab.texts(css("nav .count")) == ["3"]
     expect bo.open_tab("/review").count(css(".reply")) == 0
   })

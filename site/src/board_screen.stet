@@ -6,7 +6,7 @@ import ../../src/board { Filter, Listing, Shelf }
 import ../../src/subjects { ListedSubject }
 import ./layout { Shell }
 import ./parts { Ago, StageBadge }
-import ./wording { called, time_left, titled }
+import ./wording { time_left, titled }
 
 table shelf_label(shelf: Shelf) -> Str {
   :latest   => "Latest"
@@ -97,7 +97,7 @@ view QuestionRow(listed: Listing) {
     <div class="summary">
       <a class="cover" href="/questions/{listed.id}">{listed.title}</a>
       <small class="muted">
-        "{listed.subject} · asked by {called(listed.asker)} "
+        "{listed.subject} · {titled(listed.asker)} · "
         <Ago at={listed.asked_at}/>
       </small>
     </div>

@@ -1,5 +1,5 @@
 // The picture of how a subject's knowledge has gone from member to member.
-import extra/zoomable { Zoomable }
+import extra/zoomable { Zoom, Zoomable }
 import ../../src/knowledge { ShownStop }
 import ./tree_layout { Cell }
 import ./wording { initials, shortened, titled, two_lines }
@@ -10,6 +10,8 @@ const row_height = 132
 const radius = 22
 const margin = 24
 const corner = 14
+
+const smallest_readable = 0.7  // as a share of its full size
 
 fn x_of(cell: Cell) -> Int { margin + cell.column * column_width + column_width / 2 }
 fn y_of(cell: Cell) -> Int { margin + cell.row * row_height + radius + 12 }
@@ -22,13 +24,16 @@ pub view Diagram(stops: [ShownStop]) {
   // However large it grows, it can be zoomed to its full size on a phone.
   live most_zoom = max(2.0, F64(max(@width, @height)) / 200.0)
 
+  var zoom = first_zoom(@width, @height, @cells.last())
+
   <figure class="bed dark">
-    <div
-      class="frame"
-      style.aspect-ratio="{@width} / {@height}"
-      style.max-height="min({@height}px, 80vh)"
-    >
-      <Zoomable label="How this knowledge has traveled" fills={true} most={@most_zoom}>
+    <div class="frame" style.height="min({@height}px, 70vh)">
+      <Zoomable
+        label="How this knowledge has traveled"
+        fills={true}
+        most={@most_zoom}
+        zoom={edit @zoom}
+      >
         <svg class="diagram" viewBox="0 0 {@width} {@height}" width={@width} height={@height}>
           for i, stop in stops key i {
             if stop.arrival is some(arrival) {
@@ -50,6 +55,17 @@ pub view Diagram(stops: [ShownStop]) {
       <span><span class="sample"></span>"Stepped in to help"</span>
     </figcaption>
   </figure>
+}
+
+// A diagram that would be too small to read starts zoomed in on its newest stop. The frame's size
+// is only estimated, since it hasn't been drawn yet.
+fn first_zoom(width: Int, height: Int, newest: Cell?) -> Zoom {
+  cell = newest else return Zoom()
+  (window_width, window_height) = Window.size()
+  (frame_width, frame_height) = (F64(min(window_width, 1_100)), F64(window_height) * 0.7)
+  scale = smallest_readable * max(F64(width) / frame_width, F64(height) / frame_height)
+  if scale <= 1.0 { return Zoom() }
+  Zoom(scale, F64(x_of(cell)) / F64(width), F64(y_of(cell)) / F64(height))
 }
 
 view Arrow(from: Cell, to: Cell, is_turn: Bool) {

@@ -26,7 +26,7 @@ pub view StageBadge(stage: Stage) {
       <Icon name={icons.hourglass}/>
       if holder.is_me { "Your turn" } else { "{holder.name}'s turn" }
     </span>
-    :open => <span class="badge stage hue-2"><Icon name={icons.users}/>"Open to everyone"</span>
+    :open => <span class="badge stage open"><Icon name={icons.users}/>"Open to everyone"</span>
     :answered(helper) => <span class="badge stage success">
       <Icon name={icons.check}/>"Answered by {called(helper)}"
     </span>

@@ -1,6 +1,6 @@
 .byline { display: grid; flex: 1 1 8rem; line-height: 1.3 }
-.prose, .note { white-space: pre-wrap }
-.prose { line-height: 1.6 }
+.words, .note { white-space: pre-wrap }
+.words { line-height: 1.6 }
 .actions:empty { display: none }
 .accepted:not(.unapproved) { border-color: var(--success); box-shadow: 0 0 0 1px var(--success) }
 .unapproved { border-style: dashed; border-color: var(--input); box-shadow: none }

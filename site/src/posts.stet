@@ -12,7 +12,7 @@ pub view QuestionPost(thread: Thread) {
     <Byline author={thread.listing.asker} verb="asked" at={thread.listing.asked_at}>
       <StageBadge stage={thread.listing.stage}/>
     </Byline>
-    if not thread.details.is_blank() { <p class="prose">{thread.details}</p> }
+    if not thread.details.is_blank() { <p class="words">{thread.details}</p> }
   </article>
 }
 
@@ -30,7 +30,7 @@ pub view ReplyPost(thread: Thread, reply: ShownReply, children: view()) {
         <span class="badge success"><Icon name={icons.check}/>"Accepted"</span>
       }
     </Byline>
-    if reply.text is some(text) { <p class="prose">{text}</p> }
+    if reply.text is some(text) { <p class="words">{text}</p> }
     if reply.review is some(review) { <ReviewNote review={review}/> }
     <div class="row actions">
       children()

@@ -132,5 +132,7 @@ view WithdrawButton(id: Text) {
     }
   }
 
-  <button class="ghost" on.click={withdraw()}>"Withdraw this question"</button>
+  <button class="ghost" on.click={withdraw()}>
+    <Icon name={icons.archive}/>"Withdraw this question"
+  </button>
 }

@@ -44,7 +44,9 @@ pub view CheckForm(thread: Thread, reply: ShownReply) {
 pub view TakeDownButton(reply: ShownReply) {
   var is_asking = false
 
-  <button class="ghost small end" on.click={@is_asking = true}>"Take down"</button>
+  <button class="ghost small end" on.click={@is_asking = true}>
+    <Icon name={icons.shield_alert}/>"Take down"
+  </button>
   if @is_asking {
     <dialog.Dialog aria-label="Take this reply down" on.close={@is_asking = false}>
       <form on.submit={await Server.reviews.decide(reply.id, :taken_down, form)}>

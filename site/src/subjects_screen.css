@@ -8,6 +8,7 @@
 .subject { position: relative; display: grid; grid-template: auto 1fr / minmax(0, 1fr); margin: 0; padding: 0; overflow: hidden }
 .subject:hover { border-color: var(--primary) }
 .about { display: grid; grid-template-rows: auto 1fr auto; gap: .3rem; padding: 1rem 1.15rem }
+.about > * { margin-block: 0 }
 .tally { margin-top: .4rem; font-weight: 500 }
 
 .chain { display: flex; align-items: center; justify-content: center; height: 7.5rem; padding-inline: .4rem; border-radius: 0 }
