@@ -53,17 +53,6 @@ time { white-space: nowrap }
 }
 .bed .eyebrow { color: var(--beam) }
 
-.aside-note {
-  display: flex;
-  align-items: center;
-  gap: .6rem;
-  padding: .9rem 1.1rem;
-  border-radius: var(--radius);
-  background: var(--muted);
-  color: var(--muted-foreground);
-}
-.aside-note svg { flex: none }
-
 /* A link that takes clicks anywhere in its row or card. */
 .cover { color: inherit; text-decoration: none }
 .cover::after { content: ""; position: absolute; inset: 0 }

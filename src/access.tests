@@ -16,6 +16,7 @@ test "each route keeps users apart" with scenarios {
     :shared("/_calls/reset/*"),
     :shared("/_calls/subjects/list"),
     :shared("/_calls/board/list"),
+    :shared("/_calls/inbox/mine"),
     :shared("/_calls/knowledge/*"),
     :shared("/_calls/questions/ask"),
     :shared("/_calls/replies/send"),

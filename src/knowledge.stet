@@ -21,7 +21,7 @@ fn accepted(db: State, subject_id: Str) -> List<(Handover, Lesson)> {
   var found = List<(Handover, Lesson)>()
   for row in db.questions.all_with_key(it => it.answered, subject_id) {
     question = row.value()
-    :answered(answer) = question.status else continue
+    answer = question.answer() else continue
     reply = access.find_reply(db, answer.reply_id)
     handover = Handover {
       helper_id: answer.helper_id,

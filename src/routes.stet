@@ -4,6 +4,7 @@ import server/http
 import ./account
 import ./account_mail
 import ./board
+import ./inbox
 import ./knowledge
 import ./people
 import ./questions
@@ -26,6 +27,7 @@ pub fn config() -> http.Config {
 pub fn add(edit router: backend.Router) {
   account.add_routes(edit router)
   board.add_routes(edit router)
+  inbox.add_routes(edit router)
   knowledge.add_routes(edit router)
   people.add_routes(edit router)
   questions.add_routes(edit router)

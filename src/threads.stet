@@ -24,6 +24,9 @@ pub data ShownReply {
   may_take_down: Bool,
 }
 
+// The answer that put the reader in line, to remind them of it when their turn comes.
+pub data Refresher { question_id: Text, title: Text, helper: Member, text: Text, note: Text }
+
 // `reply_refusal` says why the reader can't reply, and is none if they can.
 pub data Thread {
   listing: Listing,
@@ -31,6 +34,7 @@ pub data Thread {
   turn: ShownTurn?,
   replies: List<ShownReply>,
   reply_refusal: Text?,
+  refresher: Refresher?,
   may_pass: Bool,
   may_withdraw: Bool,
 }
@@ -47,6 +51,7 @@ pub fn thread(db: State, caller: Caller, id: Str) -> Thread {
     replies.push(shown)
   }
 
+  may_pass = access.pass_refusal(caller, question) is none
   Thread {
     listing: board.listing(db, caller, id, question),
     details: question.details,
@@ -57,7 +62,8 @@ pub fn thread(db: State, caller: Caller, id: Str) -> Thread {
     }),
     replies,
     reply_refusal: access.reply_refusal(db, caller, id).map(reason => Text(reason)),
-    may_pass: access.pass_refusal(caller, question) is none,
+    refresher: if may_pass { refresher(db, caller, question.subject_id) } else { none },
+    may_pass,
     may_withdraw: access.withdraw_refusal(caller, question) is none,
   }
 }
@@ -80,10 +86,25 @@ fn shown_reply(
       steward: board.member(db, caller, review.steward_id),
       note: words.note,
     }),
-    is_accepted: question.status is :answered(answer) and answer.reply_id == id,
+    is_accepted: question.answer()?.reply_id == id,
     may_accept: access.accept_refusal(caller, question, reply) is none,
     may_take_back: access.take_back_refusal(caller, reply) is none,
     may_check: access.verdict_refusal(caller, question, reply, :approved) is none,
     may_take_down: access.verdict_refusal(caller, question, reply, :taken_down) is none,
+  }
+}
+
+fn refresher(db: State, caller: Caller, subject_id: Str) -> Refresher? {
+  answered = db.questions.all_with_key(it => it.answered, subject_id).values()
+  accepted = answered.filter(it => it.asker_id == caller.id).filter_map(it => it.answer())
+  latest = try accepted.max_by(answer => answer.accepted_at)
+  reply = access.find_reply(db, latest.reply_id)
+  words = try access.read_reply(db, caller, reply)
+  Refresher {
+    question_id: reply.question_id,
+    title: access.find_question(db, reply.question_id).title,
+    helper: board.member(db, caller, reply.author_id),
+    text: try words.text,
+    note: words.note,
   }
 }

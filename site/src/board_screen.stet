@@ -3,7 +3,9 @@ import avatar { Avatar }
 import icons { Icon }
 import widgets/tabs
 import ../../src/board { Filter, Listing, Shelf }
+import ../../src/inbox
 import ../../src/subjects { ListedSubject }
+import ./for_you { ForYou }
 import ./layout { Shell }
 import ./parts { Ago, StageBadge }
 import ./wording { time_left, titled }
@@ -33,6 +35,7 @@ view BoardScreen(
     @cursor,
   )
   live all_subjects = await Server.subjects.list()
+  live mine = await Server.inbox.mine()
 
   <header>
     <hgroup>
@@ -41,6 +44,7 @@ view BoardScreen(
     </hgroup>
     <a class="button primary" href="/ask"><Icon name={icons.plus}/>"Ask a question"</a>
   </header>
+  <ForYou inbox={@mine}/>
   <div class="with-aside">
     <div class="stack">
       <tabs.Tabs

@@ -4,7 +4,7 @@ import widgets/dialog
 import widgets/toasts
 import ../../src/questions
 import ../../src/replies
-import ../../src/threads { ShownReply, Thread }
+import ../../src/threads { Refresher, ShownReply, Thread }
 import ./layout { Shell }
 import ./posts { QuestionPost, ReplyPost }
 import ./progress { Progress }
@@ -52,6 +52,7 @@ view QuestionScreen(id: Text) at "/questions/{id}" in Shell {
       }
     </div>
     <aside class="stack">
+      if @thread.refresher is some(refresher) { <RefresherCard refresher={refresher}/> }
       <Progress thread={@thread}/>
       if @thread.may_withdraw { <WithdrawButton id={id}/> }
     </aside>
@@ -99,6 +100,15 @@ view ReplyForm(thread: Thread, edit text: Text) {
       <button class="primary end">"Send reply"</button>
     </div>
   </form>
+}
+
+view RefresherCard(refresher: Refresher) {
+  <div class="card stack refresher">
+    <h2>"What {refresher.helper.name} told you"</h2>
+    <a href="/questions/{refresher.question_id}">{refresher.title}</a>
+    <blockquote>{refresher.text}</blockquote>
+    if not refresher.note.is_blank() { <p class="success">"Safety note: {refresher.note}"</p> }
+  </div>
 }
 
 view AcceptButton(subject: Text, reply: ShownReply) {

@@ -1,4 +1,5 @@
-.turn { --gap: .7rem; padding: 1.4rem 1.5rem }
+.turn { gap: .6rem; padding: 1.4rem 1.5rem }
+.turn h2 { margin: 0; font-size: 1.45rem }
 .deadline { display: grid; flex: 1 1 11rem; line-height: 1.3 }
 .deadline small { color: var(--on-bed-muted) }
 

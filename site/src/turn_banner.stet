@@ -7,7 +7,8 @@ import ../../src/turns
 import ./parts
 import ./wording { time_left }
 
-pub view TurnBanner(thread: Thread) {
+// With `is_link`, it names the question and leads to it.
+pub view TurnBanner(thread: Thread, is_link: Bool = false) {
   live listing = thread.listing
 
   action pass() {
@@ -28,7 +29,8 @@ pub view TurnBanner(thread: Thread) {
 
   <div class="bed dark stack turn">
     <p class="eyebrow">"Your turn to answer"</p>
-    <p class="encouragement">{encouragement(thread)}</p>
+    if is_link { <h2>{@listing.title}</h2> }
+    <p>{encouragement(thread)}</p>
     <div class="beam"><div style.width="{percent_left}%"></div></div>
     <div class="row">
       <p class="deadline">
@@ -36,6 +38,9 @@ pub view TurnBanner(thread: Thread) {
         <small>"until {locale.date_time(ends_at)}"</small>
       </p>
       <button on.click={pass()}>"Pass"</button>
+      if is_link {
+        <a class="button primary" href="/questions/{@listing.id}">"Open the question"</a>
+      }
     </div>
   </div>
 }

@@ -22,6 +22,10 @@ pub data Question {
   status: Status = :unanswered,
 } where turn?.member_id != asker_id
 
+pub fn Question.answer(self) -> Answer? {
+  if @status is :answered(answer) { answer } else { none }
+}
+
 // Returns the member whose turn it is, if it's anyone's.
 pub fn Question.holder(self, now: Moment) -> Text? {
   turn = try @turn
@@ -36,17 +40,18 @@ pub fn Question.waits_for(self, member_id: Str, now: Moment) -> Bool {
   @holder(now) == member_id and @turn?.has_answered == false
 }
 
-// `answered` goes by subject id, and `holder` by member id. A turn stays in `holder` until its
-// ending is saved, which may be a little after its time.
+// A turn stays in `holder` until its ending is saved, which may be a little after its time.
 pub data QuestionIndexes {
-  answered: store.Index<Text>,
-  holder: store.Index<Text>,
+  answered: store.Index<Text>,    // by subject id
+  unanswered: store.Index<Text>,  // by asker id
+  holder: store.Index<Text>,      // by member id
   turn_ends: store.Due,
 }
 
 pub QuestionIndexes is store.Indexes<Text, Question> {
   fn add_keys(edit self, _id: Text, question: Question) {
     if question.status is :answered(_) { @answered.add(question.subject_id) }
+    if question.status is :unanswered { @unanswered.add(question.asker_id) }
     if question.status is :unanswered and question.turn is some(turn) and turn.ending is none {
       @holder.add(turn.member_id)
       @turn_ends.add(turn.ends_at)

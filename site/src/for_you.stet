@@ -1,0 +1,20 @@
+// The top of the board, which has whatever needs the reader's attention.
+import icons { Icon }
+import ../../src/inbox { Inbox }
+import ./turn_banner { TurnBanner }
+
+pub view ForYou(inbox: Inbox) {
+  <div class="stack for-you">
+    if inbox.turn is some(thread) { <TurnBanner thread={thread} is_link={true}/> }
+    for listed in inbox.replied {
+      <a class="replied" href="/questions/{listed.id}">
+        <Icon name={icons.message_square_text}/>
+        <span>
+          "You have {listed.approved_count.with_noun("reply", "replies")} to "
+          <strong>{listed.title}</strong>
+        </span>
+        <Icon name={icons.arrow_right}/>
+      </a>
+    }
+  </div>
+}
