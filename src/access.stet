@@ -51,6 +51,17 @@ pub fn withdraw_refusal(caller: Caller, question: Question) -> Literal? {
   closed_refusal(question)
 }
 
+pub fn follow_up_refusal(db: State, caller: Caller, question_id: Str) -> Literal? {
+  question = find_question(db, question_id)
+  if caller.id != question.asker_id { return "Only the asker can add to a question." }
+  if closed_refusal(question) is some(reason) { return reason }
+  if db.follow_ups.count_under(question_id) >= 10 {
+    return "You've added to this question ten times. It may be time to ask a new one."
+  }
+
+  none
+}
+
 pub fn pass_refusal(caller: Caller, question: Question) -> Literal? {
   if question.turn?.member_id != caller.id { return "It isn't your turn on this question." }
   if question.holder(caller.now) is not none { return none }

@@ -1,5 +1,5 @@
 // The stewards' safety check, which every reply has to pass.
-import calls
+import calls { Seen }
 import server/backend { Now, Staff, Tx, User }
 import server/private_rows { Private }
 import ./access { Caller }
@@ -30,17 +30,23 @@ fn to_check(db: State, caller: Caller) -> Map<Text, Int> {
   counts
 }
 
+// Whether a reply is safe depends on the question, so the steward has to have seen all of that.
 export mutation decide(
   _: Staff,
   edit db: State,
   edit tx: Tx,
   id: Text,
+  follow_up_count: Seen<Int>,
   verdict: Verdict,
   note: Note,
 ) {
   var reply = access.find_reply(db, id)
   var question = access.find_question(db, reply.question_id)
   access.enforce(access.verdict_refusal(access.writer(tx), question, reply, verdict))
+  follow_up_count.check_unchanged(
+    db.follow_ups.count_under(reply.question_id),
+    "The asker has just added to the question. Read that, and then decide.",
+  )
   if verdict is not :approved and note.is_blank() {
     fail calls.invalid("Say what's wrong with it, so that it can be put right.", field: "note")
   }

@@ -4,6 +4,7 @@ import server/http
 import ./account
 import ./account_mail
 import ./board
+import ./follow_ups
 import ./inbox
 import ./knowledge
 import ./people
@@ -27,6 +28,7 @@ pub fn config() -> http.Config {
 pub fn add(edit router: backend.Router) {
   account.add_routes(edit router)
   board.add_routes(edit router)
+  follow_ups.add_routes(edit router)
   inbox.add_routes(edit router)
   knowledge.add_routes(edit router)
   people.add_routes(edit router)

@@ -33,6 +33,12 @@ pub fn questions_stay_as_asked(before: State, after: State, tx: Tx) -> Bool {
   })
 }
 
+pub fn askers_follow_up(before: State, after: State, tx: Tx) -> Bool {
+  after.follow_ups.all_changes(before.follow_ups, (key, old_row, _) => {
+    old_row is none and before.questions.get(key.0)?.asker_id == tx.user_id
+  })
+}
+
 pub fn closed_properly(before: State, after: State, tx: Tx) -> Bool {
   after.questions.all_changes(before.questions, (id, old_row, new_row) => {
     question = new_row else return true

@@ -3,7 +3,7 @@
 import server/private_rows { Private }
 import ./roles { Role }
 import ./saved/profile { Profile }
-import ./saved/question { Answer, Status }
+import ./saved/question { Answer, FollowUp, Status }
 import ./saved/reply { Note, ReplyText, Review }
 import ./saved/subject { Subject }
 
@@ -66,6 +66,16 @@ test "only the asker or a steward withdraws a question, and it isn't reopened" {
   var closed = sample()
   set_status(edit closed, :withdrawn)
   expect broken(closed, "ann", db => set_status(edit db, :unanswered)).contains("closed once")
+}
+
+test "only the asker adds to a question, and what they add stays" {
+  (rule, added) = ("only the asker adds", FollowUp { text: "More", at: start })
+  var before = sample()
+  expect broken(before, "ann", db => db.follow_ups.put(("q", "1"), added)) == ""
+  expect broken(before, "sam", db => db.follow_ups.put(("q", "1"), added)).contains(rule)
+
+  before.follow_ups.put(("q", "1"), added)
+  expect broken(before, "ann", db => db.follow_ups.remove(("q", "1"))).contains(rule)
 }
 
 // ## Replies

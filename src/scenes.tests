@@ -1,5 +1,5 @@
 // The steps that many scenes share. They call the server as the page would.
-import calls { ExportCall }
+import calls { ExportCall, Seen }
 import server/scenarios { TestClient }
 import ./account { signed_in }
 import ./saved/question { Title }
@@ -25,8 +25,13 @@ pub fn reply_to(author: TestClient, question_id: Str, text: ReplyText = "Like th
   author.send(Server.replies.send(question_id, text))
 }
 
-pub fn deciding(reply_id: Str, verdict: Verdict, note: Note = "") -> ExportCall<()> {
-  Server.reviews.decide(reply_id, verdict, note)
+pub fn deciding(
+  reply_id: Str,
+  verdict: Verdict,
+  note: Note = "",
+  follow_ups_seen: Int = 0,
+) -> ExportCall<()> {
+  Server.reviews.decide(reply_id, Seen.of(follow_ups_seen), verdict, note)
 }
 
 // Has the helper reply, the admin approve that, and the asker accept it.

@@ -6,7 +6,7 @@ import server/store
 import ./roles { Role }
 import ./rules
 import ./saved/profile { Profile }
-import ./saved/question { Question, QuestionIndexes }
+import ./saved/question { FollowUp, Question, QuestionIndexes }
 import ./saved/reply { Reply, ReplyIndexes }
 import ./saved/subject { Subject, SubjectIndexes }
 
@@ -16,6 +16,7 @@ pub type State {
   pub questions: store.Table<Text, Question, store.InMemory, QuestionIndexes> = store.Table(),
   pub replies: store.Table<Text, Reply, store.InMemory, ReplyIndexes> = store.Table(),
   pub lines: store.Table<Text, List<Text>> = store.Table(),  // members' ids, by subject id
+  pub follow_ups: store.Table<(Text, Text), FollowUp> = store.Table(),  // by question id and id
 }
 
 pub State is store.Tables
@@ -47,7 +48,7 @@ pub State is saved_state.Stored {
   // has `stet prove` show that no mutation or job can break that rule.
   fn rules(before: State, after: State, edit tx: saved_state.Tx) {
     // A new table won't compile until it's listed here, as a reminder to give it a rule.
-    State { profiles: _, subjects: _, questions: _, replies: _, lines: _ } = after
+    State { profiles: _, subjects: _, questions: _, replies: _, lines: _, follow_ups: _ } = after
 
     kept_profiles = tx.keeps_rule(
       "only a steward can change someone else's profile",
@@ -66,6 +67,12 @@ pub State is saved_state.Stored {
       rules.questions_stay_as_asked(before, after, tx),
     )
     proved require kept_questions
+
+    kept_follow_ups = tx.keeps_rule(
+      "only the asker adds to a question, and what they add stays",
+      rules.askers_follow_up(before, after, tx),
+    )
+    proved require kept_follow_ups
 
     kept_closing = tx.keeps_rule(
       "a question is closed once, by someone who may close it",

@@ -7,8 +7,9 @@ import ./saved/reply { Reply, Verdict }
 import ./saved/turn { Ending }
 import ./state { State }
 
+pub data ShownFollowUp { text: Text, at: Moment }
 pub data ShownTurn { member: Member, has_answered: Bool, ending: Ending? }
-pub data ShownReview { verdict: Verdict, steward: Member, note: Text }
+pub data ShownReview { verdict: Verdict, steward: Member, at: Moment, note: Text }
 
 // `text` is none if the reply has been taken down, and the reader may only know why.
 pub data ShownReply {
@@ -31,10 +32,12 @@ pub data Refresher { question_id: Text, title: Text, helper: Member, text: Text,
 pub data Thread {
   listing: Listing,
   details: Text,
+  follow_ups: List<ShownFollowUp>,
   turn: ShownTurn?,
   replies: List<ShownReply>,
   reply_refusal: Text?,
   refresher: Refresher?,
+  may_follow_up: Bool,
   may_pass: Bool,
   may_withdraw: Bool,
 }
@@ -51,10 +54,12 @@ pub fn thread(db: State, caller: Caller, id: Str) -> Thread {
     replies.push(shown)
   }
 
+  added = db.follow_ups.all().under(id).values()
   may_pass = access.pass_refusal(caller, question) is none
   Thread {
     listing: board.listing(db, caller, id, question),
     details: question.details,
+    follow_ups: added.map(it => ShownFollowUp { text: it.text, at: it.at }),
     turn: question.turn.map(turn => ShownTurn {
       member: board.member(db, caller, turn.member_id),
       has_answered: turn.has_answered,
@@ -63,6 +68,7 @@ pub fn thread(db: State, caller: Caller, id: Str) -> Thread {
     replies,
     reply_refusal: access.reply_refusal(db, caller, id).map(reason => Text(reason)),
     refresher: if may_pass { refresher(db, caller, question.subject_id) } else { none },
+    may_follow_up: access.follow_up_refusal(db, caller, id) is none,
     may_pass,
     may_withdraw: access.withdraw_refusal(caller, question) is none,
   }
@@ -84,6 +90,7 @@ fn shown_reply(
     review: reply.review.map(review => ShownReview {
       verdict: review.verdict,
       steward: board.member(db, caller, review.steward_id),
+      at: review.at,
       note: words.note,
     }),
     is_accepted: question.answer()?.reply_id == id,

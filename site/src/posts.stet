@@ -3,6 +3,7 @@ import avatar { Avatar }
 import icons { Icon }
 import ../../src/board { Member }
 import ../../src/threads { ShownReply, ShownReview, Thread }
+import ./follow_up_form { FollowUpForm }
 import ./parts { Ago, StageBadge }
 import ./review_forms { CheckForm, TakeDownButton }
 import ./wording { called, titled }
@@ -13,6 +14,13 @@ pub view QuestionPost(thread: Thread) {
       <StageBadge stage={thread.listing.stage}/>
     </Byline>
     if not thread.details.is_blank() { <p class="words">{thread.details}</p> }
+    for i, added in thread.follow_ups key i {
+      <div class="follow-up">
+        <small class="muted">"Added "<Ago at={added.at}/></small>
+        <p class="words">{added.text}</p>
+      </div>
+    }
+    if thread.may_follow_up { <FollowUpForm question_id={thread.listing.id}/> }
   </article>
 }
 
@@ -31,10 +39,15 @@ pub view ReplyPost(thread: Thread, reply: ShownReply, children: view()) {
       }
     </Byline>
     if reply.text is some(text) { <p class="words">{text}</p> }
-    if reply.review is some(review) { <ReviewNote review={review}/> }
+    if reply.review is some(review) {
+      <ReviewNote review={review}/>
+      if review.verdict is :approved and thread.follow_ups.any(added => added.at > review.at) {
+        <small class="warning">"The asker added to the question after this was checked."</small>
+      }
+    }
     <div class="row actions">
       children()
-      if reply.may_take_down { <TakeDownButton reply={reply}/> }
+      if reply.may_take_down { <TakeDownButton thread={thread} reply={reply}/> }
     </div>
     if reply.may_check { <CheckForm thread={thread} reply={reply}/> }
   </article>

@@ -9,13 +9,14 @@ import ../../src/threads { ShownReply, Thread }
 import ./wording { called }
 
 pub view CheckForm(thread: Thread, reply: ShownReply) {
+  live decision = calls.deciding_on(Int(thread.follow_ups.size))
   var note = ""
 
   action decide(verdict: Verdict, confirmation: Text) {
     skip if running
 
     checked = Note.of(@note) else fail calls.invalid("Keep the note to 1,000 characters.")
-    await Server.reviews.decide(reply.id, verdict, checked)
+    await Server.reviews.decide(reply.id, @decision.seen, verdict, checked)
     toasts.show(confirmation, kind: :success)
   }
 
@@ -41,7 +42,8 @@ pub view CheckForm(thread: Thread, reply: ShownReply) {
   </div>
 }
 
-pub view TakeDownButton(reply: ShownReply) {
+pub view TakeDownButton(thread: Thread, reply: ShownReply) {
+  live decision = calls.deciding_on(Int(thread.follow_ups.size))
   var is_asking = false
 
   <button class="ghost small end" on.click={@is_asking = true}>
@@ -49,7 +51,7 @@ pub view TakeDownButton(reply: ShownReply) {
   </button>
   if @is_asking {
     <dialog.Dialog aria-label="Take this reply down" on.close={@is_asking = false}>
-      <form on.submit={await Server.reviews.decide(reply.id, :taken_down, form)}>
+      <form on.submit={await Server.reviews.decide(reply.id, @decision.seen, :taken_down, form)}>
         <hgroup>
           <h2>"Take this reply down?"</h2>
           <p>"Members will see your warning in its place. This can't be undone."</p>

@@ -58,3 +58,10 @@ pub QuestionIndexes is store.Indexes<Text, Question> {
     }
   }
 }
+
+pub type FollowUpText = Text
+  where not it.is_blank() and it.char_count() <= 2_000, "Write up to 2,000 characters."
+
+// An asker adds to a question instead of editing it, since an edit could make an approved reply
+// unsafe without anyone noticing.
+pub data FollowUp { text: FollowUpText, at: Moment }

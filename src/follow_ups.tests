@@ -1,0 +1,65 @@
+import test_tabs { css }
+import server/scenarios { anonymous }
+import ./account { joined, signed_in }
+import ./main { play }
+import ./scenes { ask, deciding, readable, refusal, reply_to }
+import ./questions
+
+with scenarios
+
+test "an asker adds details, and everyone sees them in order" with test_tabs {
+  play(() => {
+    ann = joined("ann")
+    address = "/questions/{ask(ann)}"
+    tab = ann.open_tab(address)
+    for text in ["It's birch", "It's 3 mm"] {
+      tab.click("Add details")
+      tab.type("What would you like to add?", text)
+      tab.click("Add")
+    }
+
+    other = joined("bo").open_tab(address)
+    expect other.texts(css(".follow-up p")) == ["It's birch", "It's 3 mm"]
+    expect not other.is_visible("Add details")
+  })
+}
+
+test "only the asker adds to a question, ten times at most, and until it's closed" {
+  play(() => {
+    (ann, admin) = (joined("ann"), signed_in("admin"))
+    id = ask(ann)
+    adding = Server.follow_ups.add(id, "More")
+    expect refusal(admin, adding) == "Only the asker can add to a question."
+    for _ in 0..10 { ann.send(adding) }
+    expect refusal(ann, adding).contains("ten times")
+
+    reply_id = reply_to(admin, id)
+    admin.send(deciding(reply_id, :approved, follow_ups_seen: 10))
+    ann.send(Server.questions.accept(reply_id))
+    expect refusal(ann, adding) == "This question has already been answered."
+  })
+}
+
+test "a steward can't approve a reply without seeing what the asker has added" {
+  play(() => {
+    (ann, admin) = (joined("ann"), signed_in("admin"))
+    id = ask(ann, "Can I cut this clear sheet?")
+    reply_id = reply_to(joined("bo"), id, "Yes")
+    ann.send(Server.follow_ups.add(id, "The label says PVC"))
+    expect refusal(admin, deciding(reply_id, :approved)).starts_with("The asker has just added")
+    expect readable(ann, id).is_empty()
+    admin.send(deciding(reply_id, :sent_back, "Never cut PVC", follow_ups_seen: 1))
+  })
+}
+
+test "an approved reply says so if the question has grown since it was checked" with test_tabs {
+  play(() => {
+    (ann, admin) = (joined("ann"), signed_in("admin"))
+    id = ask(ann)
+    admin.send(deciding(reply_to(admin, id), :approved))
+    ann.send(Server.follow_ups.add(id, "The label says PVC"))
+    admin.send(deciding(reply_to(admin, id), :approved, follow_ups_seen: 1))
+    cards = ann.open_tab("/questions/{id}").texts(css(".reply"))
+    expect cards.map(card => card.contains("after this was checked")) == [true, false]
+  })
+}
