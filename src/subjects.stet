@@ -1,10 +1,11 @@
 // The subjects that members ask under.
-import server/backend { Now, User }
+import calls { Edit }
+import server/backend { Now, Staff, Tx, User }
 import server/rules
 import ./access { Caller }
 import ./board { Member }
 import ./lines
-import ./saved/subject { Subject }
+import ./saved/subject { Subject, SubjectName, Summary }
 import ./state { database, State }
 
 const first_subjects: List<Subject> = [
@@ -32,8 +33,8 @@ pub fn add_first_subjects() {
 // question, which is never the reader.
 pub data ListedSubject {
   key id: Text,
-  name: Text,
-  summary: Text,
+  name: SubjectName,
+  summary: Summary,
   is_retired: Bool,
   next: Member?,
   next_for_me: Member?,
@@ -53,4 +54,37 @@ pub fn listed(db: State, caller: Caller, id: Str) -> ListedSubject {
 
 fn next_member(db: State, caller: Caller, subject_id: Str, asker_id: Str) -> Member? {
   board.member(db, caller, try lines.next_in_line(db, subject_id, asker_id, caller.now))
+}
+
+// ## For stewards
+
+export mutation add(_: Staff, edit db: State, edit tx: Tx, name: SubjectName, summary: Summary) {
+  save(edit db, tx.new_id(), Subject { name, summary })
+}
+
+pub data SubjectDetails { name: SubjectName, summary: Summary, is_retired: Bool }
+
+export mutation update(
+  _: Staff,
+  edit db: State,
+  id: Text,
+  change: Edit<SubjectDetails>,
+) -> SubjectDetails {
+  Subject { name, summary, is_retired } = access.find_subject(db, id)
+  edited = change.over(SubjectDetails { name, summary, is_retired })
+  save(edit db, id, Subject {
+    name: edited.name,
+    summary: edited.summary,
+    is_retired: edited.is_retired,
+  })
+
+  edited
+}
+
+fn save(edit db: State, id: Str, subject: Subject) {
+  if db.subjects.has_conflict(id, subject) {
+    fail calls.invalid("There's already a subject with that name.", field: "name")
+  }
+
+  db.subjects.put(id, subject)
 }

@@ -3,14 +3,17 @@ import avatar { Avatar }
 import fields
 import icons { Icon }
 import extra/data_table
+import ../../src/account
 import ../../src/knowledge { Place, ShownStop }
 import ./diagram { Diagram }
 import ./layout { Shell }
 import ./parts { Ago }
+import ./subject_forms { EditSubjectButton }
 import ./wording { titled }
 
 view SubjectScreen(id: Text) at "/subjects/{id}" in Shell {
   live travels = await Server.knowledge.travels(id)
+  live me = await Server.account.me()
   live subject = @travels.subject
 
   <title>{@subject.name}</title>
@@ -20,6 +23,7 @@ view SubjectScreen(id: Text) at "/subjects/{id}" in Shell {
       <h1>{@subject.name}</h1>
       <p>{@subject.summary}</p>
     </hgroup>
+    if @me.is_steward { <EditSubjectButton subject={@subject}/> }
     if @subject.is_retired {
       <span class="badge">"Retired"</span>
     } else {

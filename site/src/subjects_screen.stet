@@ -1,11 +1,14 @@
 // Every subject, with the latest stretch of its journey.
+import ../../src/account
 import ../../src/board { Member }
 import ../../src/knowledge { Overview }
 import ./layout { Shell }
+import ./subject_forms { AddSubjectButton }
 import ./wording { initials, titled }
 
 view SubjectsScreen() at "/subjects" in Shell {
   live overviews = await Server.knowledge.overview()
+  live me = await Server.account.me()
 
   <title>"Knowledge"</title>
   <header>
@@ -13,6 +16,7 @@ view SubjectsScreen() at "/subjects" in Shell {
       <h1>"How knowledge travels"</h1>
       <p>"Every accepted answer is a link in a chain. Open a subject to follow it."</p>
     </hgroup>
+    if @me.is_steward { <AddSubjectButton/> }
   </header>
   <ul class="subjects">
     for overview in @overviews key overview.subject.id { <SubjectCard overview={overview}/> }
