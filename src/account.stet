@@ -1,5 +1,5 @@
 // Joining, signing in, and a user's own account.
-import calls
+import calls { Edit }
 import server/backend { Password, Session, User }
 import ../share/joining { anyone_may_join }
 import ./account_mail
@@ -9,21 +9,29 @@ import ./state { database, State }
 
 pub type UserName = profile.UserName
 
-pub data Me { name: UserName, is_steward: Bool, is_admin: Bool }
+pub data Me { name: UserName, wants_mail: Bool, is_steward: Bool, is_admin: Bool }
 
 export query me(user: User, db: State) -> Me {
   mine = db.profiles.get(user.id) else panic("joining saves a profile")
   Me {
     name: mine.name,
+    wants_mail: mine.wants_mail,
     is_steward: roles.is_steward(user.role),
     is_admin: user.role >= Role.admin.rank(),
   }
 }
 
+pub data Preferences { name: UserName, wants_mail: Bool }
+
+export mutation update(user: User, edit db: State, change: Edit<Preferences>) -> Preferences {
+  mine = db.profiles.get(user.id) else panic("joining saves a profile")
+  edited = change.over(Preferences { name: mine.name, wants_mail: mine.wants_mail })
+  db.profiles.put(user.id, Profile { ..mine, name: edited.name, wants_mail: edited.wants_mail })
+  edited
+}
+
 // The page calls this twice: the first call mails a code, and the second brings it. Without that, a
-// stranger could take someone's address, and be given their records by staff who go by it. The
-// function that's passed last runs in the transaction that adds the user. It can refuse them or
-// save rows.
+// stranger could take someone's address, and be made a steward in their place.
 export mutation join(
   edit session: Session,
   name: UserName,

@@ -3,6 +3,7 @@ import calls
 import server/backend { Tx }
 import ./access
 import ./lines
+import ./notices
 import ./saved/question { Answer, Details, Question, Title }
 import ./saved/turn { Turn, turn_length }
 import ./state { State }
@@ -24,6 +25,7 @@ export mutation ask(
   id = tx.new_id()
   asked = Question { asker_id: tx.user_id, subject_id, title, details, asked_at: tx.now, turn }
   db.questions.insert(id, asked)
+  if turn is some(offered) { notices.tell(edit tx, offered.member_id, :your_turn, id) }
   id
 }
 
@@ -36,6 +38,7 @@ export mutation accept(edit db: State, edit tx: Tx, reply_id: Text) {
   line = lines.line(db, question.subject_id)
   db.lines.put(question.subject_id, lines.with_first(line, tx.user_id))
   db.questions.put(reply.question_id, question)
+  notices.tell(edit tx, reply.author_id, :accepted, reply.question_id)
 }
 
 export mutation withdraw(edit db: State, edit tx: Tx, id: Text) {

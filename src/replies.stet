@@ -2,6 +2,7 @@
 import server/backend { Tx }
 import server/private_rows { Private }
 import ./access
+import ./notices
 import ./saved/reply { Reply, ReplyText }
 import ./state { State }
 
@@ -16,6 +17,7 @@ export mutation send(edit db: State, edit tx: Tx, question_id: Text, text: Reply
     text: Private(tx.user_id, text),
   })
 
+  notices.tell_stewards(edit tx, question_id, access.find_question(db, question_id).asker_id)
   id
 }
 

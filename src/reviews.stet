@@ -3,6 +3,7 @@ import calls { Seen }
 import server/backend { Now, Staff, Tx, User }
 import server/private_rows { Private }
 import ./access { Caller }
+import ./notices
 import ./saved/reply { Note, Review, Verdict }
 import ./state { State }
 import ./threads { Thread }
@@ -66,4 +67,9 @@ export mutation decide(
 
   db.questions.put(reply.question_id, question)
   db.replies.put(id, reply)
+  match verdict {
+    :approved => notices.tell(edit tx, question.asker_id, :approved, reply.question_id)
+    :sent_back => notices.tell(edit tx, reply.author_id, :sent_back, reply.question_id)
+    :taken_down => notices.tell(edit tx, question.asker_id, :taken_down, reply.question_id)
+  }
 }

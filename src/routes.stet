@@ -7,6 +7,7 @@ import ./board
 import ./follow_ups
 import ./inbox
 import ./knowledge
+import ./notices
 import ./people
 import ./questions
 import ./replies
@@ -42,6 +43,7 @@ pub fn add(edit router: backend.Router) {
   backend.add_sign_out(edit router, database)
   router.background(() => account_mail.send_codes(database))
   router.background(() => account_mail.send_links(database))
+  router.background(() => notices.send_queued())
   router.background(() => turns.time_out_when_due())
 }
 

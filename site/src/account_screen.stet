@@ -1,12 +1,47 @@
 // A user's own account.
-import ../../src/account
+import editing { Draft }
+import widgets/toasts
+import ../../src/account { Preferences }
 import ./layout { Field, Shell }
 
 view AccountScreen() at "/account" in Shell {
-  var is_changed = false
+  live me = await Server.account.me()
 
   <title>"Your account"</title>
   <h1>"Your account"</h1>
+  <div class="with-aside">
+    <PreferencesForm saved={Preferences { name: @me.name, wants_mail: @me.wants_mail }}/>
+    <PasswordForm/>
+  </div>
+}
+
+view PreferencesForm(saved: Preferences) {
+  var draft = Draft.of(saved)
+
+  <form
+    class="card"
+    edits={edit @draft}
+    key={1}
+    on.submit={
+      await Server.account.update(form)
+      toasts.show("Saved.", kind: :success)
+    }
+  >
+    <Field label="Name" value={edit @draft.name} required autocomplete="name"/>
+    <label>
+      <input type="checkbox" role="switch" checked={edit @draft.wants_mail}/>
+      "Email me about my turns, questions and replies"
+    </label>
+    <small class="muted">
+      "We'll always tell you if a reply to your question turns out to be unsafe."
+    </small>
+    <footer><button class="primary">"Save"</button></footer>
+  </form>
+}
+
+view PasswordForm() {
+  var is_changed = false
+
   <form
     class="card"
     on.submit={
@@ -30,7 +65,7 @@ view AccountScreen() at "/account" in Shell {
       required
       autocomplete="new-password"
     />
-    <button class="primary">"Change password"</button>
+    <button>"Change password"</button>
     <p role="status">
       if @is_changed { "Your password has been changed." }
     </p>

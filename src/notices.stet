@@ -1,0 +1,76 @@
+// Emails that tell a member when the board needs them. A turn would otherwise run out unseen.
+//
+// None of them quotes a reply, since an email can't be taken down.
+import error
+import json { Json }
+import smtp
+import server/jobs
+import server/mail
+import server/saved_state { Tx }
+import ./account_mail
+import ./mail_settings { Mailer }
+import ./roles
+import ./state { database }
+
+pub table Kind | subject: Str                               | body: Str {
+  your_turn    | "It's your turn to answer"                 | "You have two days to try this question, or you can pass."
+  needs_check  | "A reply needs a safety check"             | "The asker can't see it until a steward approves it."
+  approved     | "Your question has a reply"                | "A steward has checked it for safety. If it helps, accept it."
+  sent_back    | "Your reply was sent back"                 | "A steward has left you a note about what to change."
+  accepted     | "Your answer was accepted"                 | "Thank you for passing it on."
+  taken_down   | "Don't follow a reply that you were given" | "A steward has found it unsafe, and left a warning."
+}
+
+Kind is Json { is_saved = true }
+
+data Notice { kind: Kind, member_id: Text, question_id: Text }
+Notice is Json { is_saved = true }
+
+data Notices {}
+
+Notices is jobs.Queue {
+  name = "notices"
+  Value = Notice
+}
+
+pub fn tell(edit tx: Tx, member_id: Str, kind: Kind, question_id: Str) {
+  Notices {}.add(edit tx, member_id, Notice { kind, member_id, question_id })
+}
+
+// This leaves out the asker, who may not check the reply, and its author, who knows about it.
+pub fn tell_stewards(edit tx: Tx, question_id: Str, asker_id: Str) {
+  stewards = tx.members.list().items.filter(member => roles.is_steward(member.role))
+  for steward in stewards {
+    if steward.id != asker_id and steward.id != tx.user_id {
+      tell(edit tx, steward.id, :needs_check, question_id)
+    }
+  }
+}
+
+// Sends them until the server stops. account_mail.stet logs what's wrong with the settings.
+pub fn send_queued() {
+  (mailer, site_url) = account_mail.read_settings() catch _ { return }
+  Notices {}.run_calls(database, :one_peer, job => send(mailer, site_url, job))
+}
+
+fn send(mailer: Mailer, site_url: Href, job: jobs.Job<Notice>) {
+  Notice { kind, member_id, question_id } = job.value
+  member = database.members().get(member_id) else return
+  wants_mail = database.state().profiles.get(member_id)?.wants_mail == true
+  if member.disabled or member.invited or not (wants_mail or kind is :taken_down) { return }
+
+  title = database.state().questions.get(question_id)?.title else return
+  address =
+    smtp.Address.parse_international(member.name) else fail jobs.give_up(error.other("bad address"))
+  link: Href = "{site_url}/questions/{question_id}"
+  message = smtp.Mail {
+    sender: smtp.Mailbox { name: "Your Turn to Answer", address: mailer.sender },
+    to: [smtp.Mailbox { name: "", address }],
+    subject: kind.subject,
+    text: "{kind.subject}:\n\n{title}\n{link}\n\n{kind.body}\n",
+  }
+
+  with mail.Transport = mailer.relay {
+    jobs.require_sent(mail.try_send(job.idempotency_key, message))
+  }
+}

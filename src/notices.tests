@@ -1,0 +1,53 @@
+import test_tabs
+import server/scenarios { Checkpoint, checkpoint, wait }
+import ./account { joined, signed_in }
+import ./main { play }
+import ./people { invited }
+import ./scenes { answer, ask, deciding, get_help, reply_to }
+
+with scenarios
+
+// Returns the first line of each mail to them, in alphabetical order.
+fn mail_to(name: Str, since: Checkpoint) -> List<Text> {
+  wait(1m)
+  since.outgoing_calls("MAIL {name}@example.com").map(sent => Text(sent.body.lines()[0])).sorted()
+}
+
+test "each person is mailed when it's their move" {
+  play(() => {
+    (ann, asker) = (joined("ann"), invited("sam", :steward).0)
+    get_help(ann)
+    wait(1m)
+    since = checkpoint()
+    id = ask(asker)
+    signed_in("admin").send(deciding(reply_to(ann, id, "Lift the lid"), :sent_back, "No"))
+    answer(ann, asker, id)
+
+    expect mail_to("ann", since)
+      == ["It's your turn to answer:", "Your answer was accepted:", "Your reply was sent back:"]
+    expect mail_to("admin", since)
+      == ["A reply needs a safety check:", "A reply needs a safety check:"]
+    expect mail_to("sam", since) == ["Your question has a reply:"]
+    for sent in since.outgoing_calls("MAIL") {
+      expect sent.body.contains("https://app.example/questions/{id}")
+        and not sent.body.contains("the lid")
+    }
+  })
+}
+
+test "someone who turns email off is still warned of an unsafe reply" with test_tabs {
+  play(() => {
+    (ann, admin) = (joined("ann"), signed_in("admin"))
+    tab = ann.open_tab("/account")
+    tab.type("Name", "Ann Okafor")
+    tab.click("Email me about my turns, questions and replies")
+    tab.click("Save")
+    expect ann.send(Server.account.me()).name == "Ann Okafor"
+
+    since = checkpoint()
+    reply_id = reply_to(admin, ask(ann))
+    admin.send(deciding(reply_id, :approved))
+    admin.send(deciding(reply_id, :taken_down, "It catches fire"))
+    expect mail_to("ann", since) == ["Don't follow a reply that you were given:"]
+  })
+}
