@@ -31,6 +31,10 @@ main.flow > .with-aside { margin-top: 1.5rem }
   line-height: 1.2rem;
   text-align: center;
 }
+@media (max-width: 48rem) {
+  nav a:has(.count) { position: relative }
+  nav .count { position: absolute; top: 2px; left: calc(50% + .5rem) }
+}
 .stage { max-width: 100%; white-space: normal }
 .stage.open { background: light-dark(#e0edfb, #16293d); color: light-dark(#17548f, #9cc7f5) }
 time { white-space: nowrap }

@@ -3,6 +3,7 @@ import router
 import ../../src/questions
 import ../../src/subjects { ListedSubject }
 import ./layout { Field, Shell }
+import ./parts { HowItWorks }
 
 view AskScreen(subject: Text = "") at "/ask" in Shell {
   live all_subjects = await Server.subjects.list()
@@ -50,12 +51,7 @@ view AskScreen(subject: Text = "") at "/ask" in Shell {
     <aside class="stack">
       <div class="card stack">
         <h2>"What happens next"</h2>
-        <ol class="steps">
-          <li>"The last person who was helped gets two days to try, or can pass."</li>
-          <li>"After that, anyone can reply."</li>
-          <li>"A steward checks each reply for safety before you see it."</li>
-          <li>"Accept the one that works, and the next question comes to you."</li>
-        </ol>
+        <HowItWorks/>
       </div>
       <p class="alert danger">
         "Fire, smoke or a strange smell? Stop the machine and find a steward now."

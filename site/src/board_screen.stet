@@ -60,12 +60,7 @@ view BoardScreen(
         view label(it) { {shelf_label(it)} }
       </tabs.Tabs>
       <div class="filters" on.input={@cursor = ""}>
-        <input
-          type="search"
-          aria-label="Search"
-          placeholder="Search questions"
-          value={edit @search}
-        />
+        <input type="search" aria-label="Search" placeholder="Search" value={edit @search}/>
         <select aria-label="Subject" value={edit @subject}>
           <option value="">"All subjects"</option>
           for it in @all_subjects { <option value={it.id}>{it.name}</option> }

@@ -33,3 +33,12 @@ pub view StageBadge(stage: Stage) {
     :withdrawn => <span class="badge stage">"Withdrawn"</span>
   }
 }
+
+pub view HowItWorks() {
+  <ol class="steps">
+    <li>"Your question goes to the last person helped on its subject."</li>
+    <li>"If they pass, or two days go by, it opens to everyone."</li>
+    <li>"A steward checks each reply for safety before you see it."</li>
+    <li>"Accept the one that works, and the next question comes to you."</li>
+  </ol>
+}

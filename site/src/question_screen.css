@@ -11,4 +11,4 @@
 
 .refresher { gap: .6rem; font-size: .9rem }
 .refresher > * { margin: 0 }
-.refresher blockquote { max-height: 16rem; overflow-y: auto; white-space: pre-wrap }
+.refresher blockquote { max-height: 16rem; padding: 0; overflow-y: auto; white-space: pre-wrap }

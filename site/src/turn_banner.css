@@ -1,6 +1,6 @@
 .turn { gap: .6rem; padding: 1.4rem 1.5rem }
 .turn h2 { margin: 0; font-size: 1.45rem }
-.deadline { display: grid; flex: 1 1 11rem; line-height: 1.3 }
+.deadline { display: grid; flex: 1 1 11rem; max-width: none; line-height: 1.3 }
 .deadline small { color: var(--on-bed-muted) }
 
 /* The time that's left is drawn as a cut, with the laser's spot at its end. */

@@ -37,10 +37,12 @@ pub view TurnBanner(thread: Thread, is_link: Bool = false) {
         <strong>{time_left(ends_at - parts.now)}</strong>
         <small>"until {locale.date_time(ends_at)}"</small>
       </p>
-      <button on.click={pass()}>"Pass"</button>
-      if is_link {
-        <a class="button primary" href="/questions/{@listing.id}">"Open the question"</a>
-      }
+      <div class="row">
+        <button on.click={pass()}>"Pass"</button>
+        if is_link {
+          <a class="button primary" href="/questions/{@listing.id}">"Open the question"</a>
+        }
+      </div>
     </div>
   </div>
 }
