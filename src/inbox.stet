@@ -1,17 +1,18 @@
 // What needs a member's attention.
 import server/backend { Now, User }
-import ./access
+import ./access { Caller }
 import ./board { Listing }
+import ./saved/reply { Reply }
 import ./state { State }
 import ./threads { Thread }
 
 // `turn` is the question that's waiting for them, and `replied` has their own open questions that
-// have an approved reply.
-pub data Inbox { turn: Thread?, replied: List<Listing> }
+// have an approved reply. `sent_back` has the questions where a reply of theirs needs another try.
+pub data Inbox { turn: Thread?, replied: List<Listing>, sent_back: List<Listing> }
 
 export query mine(user: User, now: Now, db: State) -> Inbox {
   caller = access.reader(user, now)
-  var inbox = Inbox { turn: none, replied: [] }
+  var inbox = Inbox { turn: none, replied: [], sent_back: sent_back(db, caller) }
   for row in db.questions.all_with_key(it => it.holder, caller.id) {
     if row.value().waits_for(caller.id, now) { inbox.turn = threads.thread(db, caller, row.key()) }
   }
@@ -22,4 +23,25 @@ export query mine(user: User, now: Now, db: State) -> Inbox {
   }
 
   inbox
+}
+
+// Nobody has to try again, so the reminder goes away by itself.
+const reminder_length = 72h
+
+fn sent_back(db: State, caller: Caller) -> List<Listing> {
+  var latest = Map<Text, Reply>(), listings = List<Listing>()
+  for reply in db.replies.all_with_key(it => it.author, caller.id).values() {
+    latest[reply.question_id] = reply
+  }
+
+  for id, reply in latest {
+    review = reply.review else continue
+    if review.verdict is :sent_back
+        and caller.now < review.at + reminder_length
+        and access.reply_refusal(db, caller, id) is none {
+      listings.push(board.listing(db, caller, id, access.find_question(db, id)))
+    }
+  }
+
+  listings
 }

@@ -38,3 +38,18 @@ test "an asker is told of replies once they're approved, until they accept one" 
     expect bo.open_tab("/").count(css(".replied")) == 0
   })
 }
+
+test "an author is told of a reply that was sent back, until they rewrite it or three days pass" {
+  play(() => {
+    (ann, bo) = (joined("ann"), joined("bo"))
+    id = ask(ann, "Blurry")
+    signed_in("admin").send(deciding(reply_to(bo, id), :sent_back, "No"))
+    tab = bo.open_tab("/")
+    expect tab.texts(css(".notice")) == ["A steward sent back your reply to Blurry"]
+    expect ann.send(Server.inbox.mine()).sent_back.is_empty()
+    tab.close()
+
+    if each(true, false) { _ = reply_to(bo, id) } else { wait(72h) }
+    expect bo.open_tab("/").count(css(".notice")) == 0
+  })
+}

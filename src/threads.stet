@@ -8,7 +8,7 @@ import ./saved/turn { Ending }
 import ./state { State }
 
 pub data ShownFollowUp { text: Text, at: Moment }
-pub data ShownTurn { member: Member, has_answered: Bool, ending: Ending? }
+pub data ShownTurn { member: Member, ending: Ending? }
 pub data ShownReview { verdict: Verdict, steward: Member, at: Moment, note: Text }
 
 // `text` is none if the reply has been taken down, and the reader may only know why.
@@ -62,7 +62,6 @@ pub fn thread(db: State, caller: Caller, id: Str) -> Thread {
     follow_ups: added.map(it => ShownFollowUp { text: it.text, at: it.at }),
     turn: question.turn.map(turn => ShownTurn {
       member: board.member(db, caller, turn.member_id),
-      has_answered: turn.has_answered,
       ending: turn.ending,
     }),
     replies,

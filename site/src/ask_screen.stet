@@ -1,5 +1,6 @@
 // The form for a new question.
 import router
+import ../../src/account
 import ../../src/questions
 import ../../src/subjects { ListedSubject }
 import ./layout { Field, Shell }
@@ -7,6 +8,7 @@ import ./parts { HowItWorks }
 
 view AskScreen(subject: Text = "") at "/ask" in Shell {
   live all_subjects = await Server.subjects.list()
+  live me = await Server.account.me()
 
   <title>"Ask a question"</title>
   <h1>"What are you stuck on?"</h1>
@@ -53,6 +55,11 @@ view AskScreen(subject: Text = "") at "/ask" in Shell {
         <h2>"What happens next"</h2>
         <HowItWorks/>
       </div>
+      if @me.is_steward {
+        <p class="alert">
+          "Since you're the one asking, another steward will have to check the replies."
+        </p>
+      }
       <p class="alert danger">
         "Fire, smoke or a strange smell? Stop the machine and find a steward now."
       </p>

@@ -7,12 +7,19 @@ pub view ForYou(inbox: Inbox) {
   <div class="stack for-you">
     if inbox.turn is some(thread) { <TurnBanner thread={thread} is_link={true}/> }
     for listed in inbox.replied {
-      <a class="replied" href="/questions/{listed.id}">
+      <a class="notice replied" href="/questions/{listed.id}">
         <Icon name={icons.message_square_text}/>
         <span>
           "You have {listed.approved_count.with_noun("reply", "replies")} to "
           <strong>{listed.title}</strong>
         </span>
+        <Icon name={icons.arrow_right}/>
+      </a>
+    }
+    for listed in inbox.sent_back {
+      <a class="notice sent-back" href="/questions/{listed.id}">
+        <Icon name={icons.undo_2}/>
+        <span>"A steward sent back your reply to "<strong>{listed.title}</strong></span>
         <Icon name={icons.arrow_right}/>
       </a>
     }

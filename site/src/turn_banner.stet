@@ -49,10 +49,11 @@ pub view TurnBanner(thread: Thread, is_link: Bool = false) {
 
 fn encouragement(thread: Thread) -> Text {
   asker = thread.listing.asker.name
-  if thread.turn?.has_answered == true { return "Your reply has reached {asker}. Thank you!" }
   match thread.replies.last_where(reply => reply.author.is_me) {
     none => "You were helped with {thread.listing.subject}, and now {asker} could use a hand."
     some(reply) if reply.review is none => "Your reply is with a steward, on its way to {asker}."
-    else => "A steward sent your reply back with a note. There's still time for another try."
+    some(reply) if reply.review?.verdict == :approved =>
+      "Your reply has reached {asker}. Thank you!"
+    else => "A steward has left a note on your reply. There's still time for another try."
   }
 }

@@ -23,8 +23,9 @@ pub data Reply {
 
 pub fn Reply.is_approved(self) -> Bool { @review is some(review) and review.verdict is :approved }
 
-// All of these go by question id.
+// `author` goes by member id, and the rest by question id.
 pub data ReplyIndexes {
+  author: store.Index<Text>,
   question: store.Index<Text>,
   approved: store.Index<Text>,
   unchecked: store.Index<Text>,
@@ -32,6 +33,7 @@ pub data ReplyIndexes {
 
 pub ReplyIndexes is store.Indexes<Text, Reply> {
   fn add_keys(edit self, _id: Text, reply: Reply) {
+    @author.add(reply.author_id)
     @question.add(reply.question_id)
     if reply.is_approved() { @approved.add(reply.question_id) }
     if reply.review is none { @unchecked.add(reply.question_id) }
