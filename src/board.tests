@@ -31,7 +31,7 @@ test "a withdrawn question is listed only among its asker's own" {
   })
 }
 
-test "the second page starts where the first one ends" {
+test "the second page starts where the first one ends" with test_tabs {
   play(() => {
     ann = joined("ann")
     for number in 1..=27 { _ = ask(ann, "{number}") }
@@ -39,6 +39,12 @@ test "the second page starts where the first one ends" {
     expect first.questions.size == 25 and first.questions[24].title == "3"
     second = ann.send(Server.board.list(Filter {}, first.next else ""))
     expect second.questions.map(listed => listed.title) == ["2", "1"] and second.next is none
+
+    tab = ann.open_tab("/")
+    tab.click("Older questions")
+    expect tab.texts(css(".questions a")) == ["2", "1"]
+    tab.type("Search", "7")  // A new search starts again from the newest.
+    expect tab.texts(css(".questions a")) == ["27", "17", "7"]
   })
 }
 

@@ -53,6 +53,9 @@ test "the diagram has an arrow from each helper to the member they helped" {
       "M194 58 q14 0 14 14 V176 q0 14 14 14 H264",
     ]
     expect [1, 2, 3, 4].map(n => tab.count(css(".arrow.on-turn:nth-child({n})"))) == [0, 1, 1, 0]
+
+    tab.click(css(".lesson", text: "Warped"))
+    expect tab.texts(css("h1")) == ["Warped"]
   })
 }
 

@@ -134,3 +134,15 @@ test "a disabled member's turn ends, and they're skipped until they're enabled" 
     expect goes_to(bo) == "ann"
   })
 }
+
+test "an accepted answer and the place in line are saved together, even through a crash" {
+  play(() => {
+    (ann, bo, admin) = (joined("ann"), joined("bo"), signed_in("admin"))
+    id = ask(ann)
+    reply_id = reply_to(bo, id)
+    admin.send(deciding(reply_id, :approved))
+    _ = simulate(() => ann.post_call(Server.questions.accept(reply_id)))
+    is_accepted = bo.send(Server.threads.one(id)).replies[0].is_accepted
+    expect goes_to(bo) == if is_accepted { "ann" } else { "everyone" }
+  })
+}
