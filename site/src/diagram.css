@@ -1,6 +1,6 @@
 figure { margin-inline: 0; overflow: hidden }
-.frame { position: relative; width: 100%; min-height: 14rem }
-.frame :global(.zoomable-frame) { background: none }
+figure :global(.zoomable-frame) { background: none }
+.diagram { display: block; width: 100% }
 
 text { fill: var(--on-bed); text-anchor: middle }
 circle { fill: var(--plywood); stroke: var(--plywood); stroke-width: 2 }

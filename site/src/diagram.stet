@@ -1,6 +1,8 @@
 // The picture of how a subject's knowledge has gone from member to member.
-import extra/zoomable { Zoom, Zoomable }
+import viewport
+import extra/zoomable { Zoomable }
 import ../../src/knowledge { ShownStop }
+import ./framing { Area }
 import ./tree_layout { Cell }
 import ./wording { initials, shortened, titled, two_lines }
 
@@ -11,8 +13,6 @@ const radius = 22
 const margin = 24
 const corner = 14
 
-const smallest_readable = 0.7  // as a share of its full size
-
 fn x_of(cell: Cell) -> Int { margin + cell.column * column_width + column_width / 2 }
 fn y_of(cell: Cell) -> Int { margin + cell.row * row_height + radius + 12 }
 
@@ -21,51 +21,39 @@ pub view Diagram(stops: [ShownStop]) {
   live width = 2 * margin + column_width * (@cells.map(it => it.column + 1).max() else 1)
   live height = 2 * margin + row_height * (@cells.map(it => it.row + 1).max() else 1)
 
-  // However large it grows, it can be zoomed to its full size on a phone.
-  live most_zoom = max(2.0, F64(max(@width, @height)) / 200.0)
+  live window = Area { width: F64(viewport.width), height: F64(viewport.height) }
+  live framed = framing.fit(Area { width: F64(@width), height: F64(@height) }, @window)
 
-  var zoom = first_zoom(@width, @height, @cells.last())
+  // A diagram that would be too small to read starts zoomed in on its newest stop.
+  live newest = @cells.last() else Cell { column: 0, row: 0 }
+  var zoom = @framed.zoom_to(F64(x_of(@newest)), F64(y_of(@newest)))
+
+  canvas = @framed.canvas
+  (left, top) = ((F64(@width) - canvas.width) / 2.0, (F64(@height) - canvas.height) / 2.0)
 
   <figure class="bed dark">
-    <div class="frame" style.height="min({@height}px, 70vh)">
-      <Zoomable
-        label="How this knowledge has traveled"
-        fills={true}
-        most={@most_zoom}
-        zoom={edit @zoom}
-      >
-        <svg class="diagram" viewBox="0 0 {@width} {@height}" width={@width} height={@height}>
-          for i, stop in stops key i {
-            if stop.arrival is some(arrival) {
-              <Arrow
-                from={@cells[arrival.from]}
-                to={@cells[i]}
-                is_turn={arrival.lesson.was_their_turn}
-              />
-            }
+    <Zoomable label="How this knowledge has traveled" most={@framed.scale * 3.0} zoom={edit @zoom}>
+      <svg class="diagram" viewBox="{left} {top} {canvas.width} {canvas.height}">
+        for i, stop in stops key i {
+          if stop.arrival is some(arrival) {
+            <Arrow
+              from={@cells[arrival.from]}
+              to={@cells[i]}
+              is_turn={arrival.lesson.was_their_turn}
+            />
           }
-          for i, stop in stops key i { <StopMark stop={stop} cell={@cells[i]}/> }
-        </svg>
-      </Zoomable>
-    </div>
+        }
+        for i, stop in stops key i { <StopMark stop={stop} cell={@cells[i]}/> }
+      </svg>
+    </Zoomable>
     <figcaption>
       <span>
         <span class="sample on-turn"></span>"Answered a question that was offered to them"
       </span>
       <span><span class="sample"></span>"Stepped in to help"</span>
+      if @zoom.scale > 1.0 { <span>"Drag to see more"</span> }
     </figcaption>
   </figure>
-}
-
-// A diagram that would be too small to read starts zoomed in on its newest stop. The frame's size
-// is only estimated, since it hasn't been drawn yet.
-fn first_zoom(width: Int, height: Int, newest: Cell?) -> Zoom {
-  cell = newest else return Zoom()
-  (window_width, window_height) = Window.size()
-  (frame_width, frame_height) = (F64(min(window_width, 1_100)), F64(window_height) * 0.7)
-  scale = smallest_readable * max(F64(width) / frame_width, F64(height) / frame_height)
-  if scale <= 1.0 { return Zoom() }
-  Zoom(scale, F64(x_of(cell)) / F64(width), F64(y_of(cell)) / F64(height))
 }
 
 view Arrow(from: Cell, to: Cell, is_turn: Bool) {

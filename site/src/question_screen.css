@@ -2,6 +2,7 @@
   display: flex;
   align-items: center;
   gap: .6rem;
+  max-width: none;
   padding: .9rem 1.1rem;
   border-radius: var(--radius);
   background: var(--muted);
