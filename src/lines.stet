@@ -1,7 +1,12 @@
 // Each subject has a line of the members who have been helped with it, most recently helped first.
 import ./state { State }
 
-pub fn line(db: State, subject_id: Str) -> List<Text> { db.lines.get(subject_id) else [] }
+pub fn line(db: State, subject_id: Str) -> List<Text> {
+  // The rules and the code both call this, so only this claim would notice a mistake in it.
+  claim if db.lines.row(subject_id) is some(saved) { result == saved } else { result.is_empty() }
+
+  db.lines.get(subject_id) else []
+}
 
 pub fn with_first(line: [Text], member_id: Str) -> List<Text> {
   claim result.first() == member_id

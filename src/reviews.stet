@@ -4,9 +4,10 @@ import server/backend { Now, Staff, Tx, User }
 import server/private_rows { Private }
 import ./access { Caller }
 import ./notices
-import ./saved/reply { Note, Review, Verdict }
+import ./saved/reply { Note, Reply, Review, Verdict }
 import ./state { State }
 import ./threads { Thread }
+import ./turns
 
 // Gives the questions that have replies for this steward to check, oldest first.
 export query queue(staff: Staff, now: Now, db: State) -> List<Thread> {
@@ -42,7 +43,7 @@ export mutation decide(
   note: Note,
 ) {
   var reply = access.find_reply(db, id)
-  var question = access.find_question(db, reply.question_id)
+  question = access.find_question(db, reply.question_id)
   access.enforce(access.verdict_refusal(access.writer(tx), question, reply, verdict))
   follow_up_count.check_unchanged(
     db.follow_ups.count_under(reply.question_id),
@@ -59,17 +60,18 @@ export mutation decide(
     note: Private(reply.author_id, note),
   }
 
-  if verdict is :approved
-      and edit question.turn is some(turn)
-      and turn.member_id == reply.author_id {
-    turn.has_answered = true
+  if verdict is :approved {
+    turns.note_answer(edit db, reply.question_id, reply.author_id)
   }
 
-  db.questions.put(reply.question_id, question)
+  announce(edit tx, verdict, reply, question.asker_id)
   db.replies.put(id, reply)
+}
+
+fn announce(edit tx: Tx, verdict: Verdict, reply: Reply, asker_id: Str) {
   match verdict {
-    :approved => notices.tell(edit tx, question.asker_id, :approved, reply.question_id)
+    :approved => notices.tell(edit tx, asker_id, :approved, reply.question_id)
     :sent_back => notices.tell(edit tx, reply.author_id, :sent_back, reply.question_id)
-    :taken_down => notices.tell(edit tx, question.asker_id, :taken_down, reply.question_id)
+    :taken_down => notices.tell(edit tx, asker_id, :taken_down, reply.question_id)
   }
 }

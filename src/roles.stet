@@ -11,8 +11,14 @@ pub table Role.rank(self) -> Int {
   :admin   => 5
 }
 
-// An admin is a steward too.
-pub fn is_steward(rank: Int) -> Bool { rank >= Role.steward.rank() }
+pub fn is_steward(rank: Int) -> Bool {
+  // The rules and the code both call this. An admin is a steward too, and a member isn't.
+  claim every role: Role {
+    if rank == role.rank() { result == (role != :member) }
+  }
+
+  rank >= Role.steward.rank()
+}
 
 pub fn with_rank(rank: Int) -> Role {
   Role.all.filter(role => role.rank() <= rank).max_by(role => role.rank()) else :member

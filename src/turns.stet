@@ -1,4 +1,4 @@
-// The ways that a turn ends, each of which opens the question to everyone.
+// What can happen to a turn. Each way that it ends opens the question to everyone.
 import server/backend { Tx }
 import server/jobs
 import ./access
@@ -10,6 +10,14 @@ export mutation pass(edit db: State, edit tx: Tx, id: Text) {
   question = access.find_question(db, id)
   access.enforce(access.pass_refusal(access.writer(tx), question))
   db.questions.put(id, with_ending(question, :passed))
+}
+
+// Once a member's reply to the question that they were offered is approved, they're free for
+// another.
+pub fn note_answer(edit db: State, question_id: Str, author_id: Str) {
+  _ = db.questions.update(question_id, question => {
+    if edit question.turn is some(turn) and turn.member_id == author_id { turn.has_answered = true }
+  })
 }
 
 // Someone whose account has been disabled can't answer, so the asker needn't wait for them.
