@@ -2,7 +2,8 @@ import test_tabs { css }
 import server/scenarios { TestClient }
 import ./account { joined, signed_in }
 import ./main { play }
-import ./scenes { answer, ask, get_help }
+import ./scenes { answer, ask, deciding, get_help }
+import ./threads
 
 with scenarios, test_tabs
 
@@ -74,5 +75,30 @@ test "a subject lists its answers newest first, and its line from the front" {
     tab.back()
     tab.click("Engraving glass")
     expect tab.screen().contains("The diagram begins when")
+  })
+}
+
+test "a long chain is shown from its end, even where its last question was the first to be asked" {
+  play(() => {
+    people = ["ann", "bo", "cy", "di"].map(name => joined(name))
+    oldest = ask(people[3])
+    get_help(people[0])
+    for i in 1..3 { answer(people[i - 1], people[i], ask(people[i])) }
+    answer(people[2], people[3], oldest)
+    expect people[0].open_tab("/subjects").texts(css(".chain small")) == ["You", "bo", "cy", "di"]
+  })
+}
+
+test "an accepted answer that's taken down is marked in the diagram and the table" {
+  play(() => {
+    (ann, admin) = (joined("ann"), signed_in("admin"))
+    get_help(ann)
+    id = ask(ann, "Vinyl?")
+    answer(admin, ann, id)
+    admin.send(deciding(ann.send(Server.threads.one(id)).replies[0].id, :taken_down, "It's PVC"))
+
+    tab = ann.open_tab("/subjects")
+    tab.click("Focusing")
+    expect tab.texts(css(".struck")) == ["Vinyl?"] and tab.texts(css("td .badge")) == ["Taken down"]
   })
 }
