@@ -17,9 +17,24 @@
 2. Nobody is offered their own question, and nobody replies to it.
 3. Nobody is offered a question while another is waiting for them.
 4. A turn lasts two days, and is never handed to someone else. The question opens sooner only if its member passes, or their account is disabled.
-5. During a turn, only its member or a steward can reply. After it, anyone but the asker can.
+5. During a turn, only its member or a steward can reply. After it, anyone but the asker can, until the question is answered or withdrawn.
 6. An asker never sees a reply that a steward hasn't approved, even if the asker is a steward.
 7. What a steward approved is what's shown: the words of a question or a reply never change.
 8. Only the asker accepts an answer, only an approved one, and only once.
 9. Accepting an answer puts the asker at the front of that subject's line. Nothing else changes a line.
 10. Nobody asks, replies or approves in someone else's name.
+
+## Other rules
+- Two days are 48 hours from when the question was asked.
+- If nobody in line is free, a question opens to everyone at once. A pass opens it to everyone too, and not to the next in line.
+- A question stops waiting for a member once a reply of theirs is approved, so they can be offered another. Its two days still run.
+- Everyone can see how many replies are with a steward, but not whose they are.
+- A member has at most one unchecked reply to a question. They can take it back to edit it.
+- A steward has to give a reason for sending a reply back, and may add a caution when approving one.
+- A steward can take an approved reply down for good, which leaves their warning in its place. If it had been accepted, the question stays answered, the asker stays in line, and the diagram strikes it out.
+- An asker can't edit a question, but can add to it up to ten times. A steward has to have seen each addition before deciding, and an earlier approval says that it came before one.
+- A withdrawn question is listed only for its asker, though its link still works. Its unchecked replies are never checked.
+- A new board has six subjects. Names are unique, whatever their case. A retired subject takes no new questions.
+- In the diagram, an answer follows from the last help that its author accepted on that subject before writing it. If there was none, it starts a chain.
+- Members are emailed about their turns, approved replies to their questions, and replies of theirs that are sent back or accepted. Stewards are emailed about replies to check. Anyone can turn these off, but an asker is always warned when a reply is taken down.
+- The board reminds an author of a reply that was sent back for three days.
