@@ -20,6 +20,7 @@ import ./subjects
 
 // Nothing else can look at a reply's words, or at a steward's note on it.
 claim never uses private_rows.read_as except [access.read_reply]
+claim never uses private_rows.Private.read_for_index
 
 fn main() {
   system.private_file_modes()  // so that this machine's other users can't read what it saves
