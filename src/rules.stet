@@ -93,6 +93,20 @@ pub fn stewards_check_replies(before: State, after: State, tx: Tx) -> Bool {
   })
 }
 
+// So a reply that was sent back or taken down never reaches the asker, and a steward's caution or
+// warning is never reworded.
+pub fn verdicts_are_final(before: State, after: State) -> Bool {
+  after.replies.all_changes(before.replies, (_, old_row, new_row) => {
+    was = old_row else return true
+    match (was.review?.verdict, new_row?.review?.verdict) {
+      (none, none) | (some(:approved), some(:taken_down)) => true
+      (none, some(:approved)) | (none, some(:sent_back)) =>
+        before.questions.get(was.question_id)?.status != :withdrawn
+      else => new_row?.review == was.review
+    }
+  })
+}
+
 // ## Lines
 
 pub fn helped_go_first(before: State, after: State) -> Bool {

@@ -4,7 +4,7 @@ import server/private_rows { Private }
 import ./roles { Role }
 import ./saved/profile { Profile }
 import ./saved/question { Answer, FollowUp, Status }
-import ./saved/reply { Note, ReplyText, Review }
+import ./saved/reply { Note, ReplyText, Review, Verdict }
 import ./saved/subject { Subject }
 
 const start = Moment.epoch()
@@ -96,6 +96,18 @@ fn approved_by(steward_id: Str, reply: Reply = written_by("bo")) -> Reply {
   Reply { ..reply, review }
 }
 
+// Returns Bo's reply with Sam's verdict, if there is one.
+fn judged(verdict: Verdict?, note: Note = "Careful") -> Reply {
+  review = verdict.map(it => Review {
+    verdict: it,
+    steward_id: "sam",
+    at: start,
+    note: Private("bo", note),
+  })
+
+  Reply { ..written_by("bo"), review }
+}
+
 fn with_reply(reply: Reply) -> State {
   var db = sample()
   db.replies.insert("r", reply)
@@ -131,6 +143,36 @@ test "only a steward who isn't the asker can check a reply" {
 
   unchecked.questions.put("q", asked_by("sam"))
   expect broken(unchecked, "sam", db => db.replies.put("r", approved_by("sam"))).contains(rule)
+}
+
+test "a reply is approved or sent back once, and only an approved one is taken down" {
+  verdicts: List<Verdict?> = [none, :approved, :sent_back, :taken_down]
+  steps: List<(Verdict?, Verdict)> = [
+    (none, :approved), (none, :sent_back), (:approved, :taken_down),
+  ]
+  for earlier in verdicts {
+    for next in Verdict.all {
+      rule = broken(
+        with_reply(judged(earlier)),
+        "sam",
+        db => db.replies.put("r", judged(next, "Another note")),
+      )
+      if steps.has((earlier, next)) {
+        expect rule == ""
+      } else {
+        expect rule.contains("checked once")
+      }
+    }
+  }
+}
+
+test "once a question is withdrawn, its replies can be taken down but not checked" {
+  var unchecked = with_reply(judged(none)), approved = with_reply(judged(:approved))
+  set_status(edit unchecked, :withdrawn)
+  set_status(edit approved, :withdrawn)
+  checked = judged(each(Verdict.approved, Verdict.sent_back))
+  expect broken(unchecked, "sam", db => db.replies.put("r", checked)).contains("checked once")
+  expect broken(approved, "sam", db => db.replies.put("r", judged(:taken_down))) == ""
 }
 
 // ## Answers and lines

@@ -98,6 +98,12 @@ pub State is saved_state.Stored {
     )
     proved require kept_reviews
 
+    kept_verdicts = tx.keeps_rule(
+      "a reply is checked once, unless its question is withdrawn, and only an approval is undone",
+      rules.verdicts_are_final(before, after),
+    )
+    proved require kept_verdicts
+
     kept_places = tx.keeps_rule(
       "accepting an answer puts the asker at the front of the line",
       rules.helped_go_first(before, after),
