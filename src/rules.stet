@@ -157,3 +157,20 @@ pub fn turns_run_their_course(before: State, after: State, tx: Tx) -> Bool {
         or (turn.has_answered and roles.is_steward(tx.role)))
   })
 }
+
+// ## Times
+
+// The diagram's order and its chains come from these times, and so does the warning that a question
+// has grown since a reply was approved. Other rules keep them from changing afterward.
+pub fn times_come_from_the_clock(before: State, after: State, tx: Tx) -> Bool {
+  after.replies.all_new_values(before.replies, reply => reply.written_at, at => at == tx.now)
+    and after.follow_ups.all_new_values(before.follow_ups, added => added.at, at => at == tx.now)
+    and after.replies.all_changes(before.replies, (_, old_row, new_row) => {
+      review = new_row?.review else return true
+      old_row?.review == review or review.at == tx.now
+    })
+    and after.questions.all_changes(before.questions, (_, old_row, new_row) => {
+      some(:answered(answer)) = new_row?.status else return true
+      old_row?.status == new_row?.status or answer.accepted_at == tx.now
+    })
+}

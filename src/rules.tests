@@ -257,6 +257,50 @@ test "a turn stays its member's until they pass, they leave or the time is up" {
 
 test "until the very end of a turn, only its member or a steward can reply" {
   (author, now) = (each("bo", "sam", "cy"), start + each(0s, 48h - 1ms, 48h))
-  rule = broken(in_bos_turn(), author, db => db.replies.put("r", written_by(author)), now)
-  expect (rule != "") == (author == "cy" and now != start + 48h)
+  reply = Reply { ..written_by(author), written_at: now }
+  rule = broken(in_bos_turn(), author, db => db.replies.put("r", reply), now)
+  is_too_soon = author == "cy" and now != start + 48h
+  if is_too_soon { expect rule.contains("who may reply") } else { expect rule == "" }
+}
+
+// ## Times
+
+test "nothing is dated earlier or later than the change that saves it" {
+  now = start + each(-1ms, 0ms, 1ms)
+  rules = [
+    broken(sample(), "bo", db => db.replies.put("r", written_by("bo")), now),
+    broken(
+      sample(),
+      "ann",
+      db => db.follow_ups.put(("q", "1"), FollowUp { text: "More", at: start }),
+      now,
+    ),
+    broken(with_reply(judged(none)), "sam", db => db.replies.put("r", judged(:approved)), now),
+    broken(
+      with_reply(judged(:approved)),
+      "sam",
+      db => db.replies.put("r", judged(:taken_down)),
+      now,
+    ),
+    broken(with_reply(judged(:approved)), "ann", db => force_answer(edit db, ["ann"]), now),
+  ]
+  for rule in rules {
+    if now == start { expect rule == "" } else { expect rule.contains("dated") }
+  }
+
+  asking = broken(sample(), "bo", db => db.questions.put("new", asked_by("bo")), now)
+  expect (asking == "") == (now == start)
+}
+
+test "a reply or an acceptance isn't dated again later" {
+  later = start + 1h
+  var before = with_reply(judged(:approved))
+  force_answer(edit before, ["ann"])
+  rewritten = Reply { ..judged(:approved), written_at: later }
+  expect broken(before, "sam", db => db.replies.put("r", rewritten), later)
+    .contains("stays as it was written")
+
+  again = Answer { reply_id: "r", helper_id: "bo", accepted_at: later }
+  expect broken(before, "ann", db => set_status(edit db, :answered(again)), later)
+    .contains("closed once")
 }

@@ -125,5 +125,11 @@ pub State is saved_state.Stored {
       rules.turns_run_their_course(before, after, tx),
     )
     proved require kept_turns
+
+    kept_times = tx.keeps_rule(
+      "a reply, a verdict, an addition and an acceptance are dated when they're saved",
+      rules.times_come_from_the_clock(before, after, tx),
+    )
+    proved require kept_times
   }
 }
