@@ -158,6 +158,28 @@ pub fn turns_run_their_course(before: State, after: State, tx: Tx) -> Bool {
   })
 }
 
+// `has_answered` is what frees a member for another question before their turn is over.
+pub fn only_approval_frees_a_member(before: State, after: State) -> Bool {
+  after.questions.all_changes(before.questions, (id, old_row, new_row) => {
+    turn = new_row?.turn else return true
+    if not turn.has_answered or old_row?.turn?.has_answered == true { return true }
+    after.replies.all_with_key(it => it.question, id).keys().any(reply_id => {
+      after.replies.get(reply_id) is some(reply)
+        and reply.question_id == id
+        and reply.author_id == turn.member_id
+        and reply.review?.verdict == :approved
+    })
+  })
+}
+
+pub fn approval_frees_a_member(before: State, after: State) -> Bool {
+  after.replies.all_changes(before.replies, (_, _, new_row) => {
+    reply = new_row else return true
+    turn = after.questions.get(reply.question_id)?.turn else return true
+    turn.has_answered or turn.member_id != reply.author_id or reply.review?.verdict != :approved
+  })
+}
+
 // ## Times
 
 // The diagram's order and its chains come from these times, and so does the warning that a question

@@ -263,6 +263,44 @@ test "until the very end of a turn, only its member or a steward can reply" {
   if is_too_soon { expect rule.contains("who may reply") } else { expect rule == "" }
 }
 
+const answered_turn = Turn { ..bos_turn, has_answered: true }
+
+// Returns the rule that Sam breaks by saving a reply's verdict along with the turn on "q".
+fn broken_by_checking(reply: Reply, turn: Turn) -> Text {
+  var before = in_bos_turn()
+  before.questions.insert("other", asked_by("ann"))
+  before.replies.insert("r", Reply { ..reply, review: none })
+  broken(before, "sam", db => {
+    db.replies.put("r", reply)
+    put_turn(edit db, "q", turn)
+  })
+}
+
+test "a member has answered just when their own reply to that question is approved" {
+  expect broken_by_checking(judged(:approved), answered_turn) == ""
+  expect broken_by_checking(judged(:approved), bos_turn).contains("stops waiting")
+
+  rule = "hasn't answered until"
+  expect broken(in_bos_turn(), "sam", db => put_turn(edit db, "q", answered_turn)).contains(rule)
+  others = [
+    judged(none),
+    judged(:sent_back),
+    approved_by("sam", written_by("sam")),
+    Reply { ..judged(:approved), question_id: "other" },
+  ]
+  for other in others {
+    expect broken_by_checking(other, bos_turn) == ""
+    expect broken_by_checking(other, answered_turn).contains(rule)
+  }
+}
+
+test "a question that has stopped waiting never waits again" {
+  var before = sample()
+  put_turn(edit before, "q", each(answered_turn, Turn { ..bos_turn, ending: :passed }))
+  expect broken(before, each("bo", "sam"), db => put_turn(edit db, "q", bos_turn))
+    .contains("a turn stays")
+}
+
 // ## Times
 
 test "nothing is dated earlier or later than the change that saves it" {

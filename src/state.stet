@@ -126,6 +126,18 @@ pub State is saved_state.Stored {
     )
     proved require kept_turns
 
+    kept_waiting = tx.keeps_rule(
+      "a member hasn't answered until their reply to that question is approved",
+      rules.only_approval_frees_a_member(before, after),
+    )
+    proved require kept_waiting
+
+    kept_freeing = tx.keeps_rule(
+      "a question stops waiting for a member once their reply is approved",
+      rules.approval_frees_a_member(before, after),
+    )
+    proved require kept_freeing
+
     kept_times = tx.keeps_rule(
       "a reply, a verdict, an addition and an acceptance are dated when they're saved",
       rules.times_come_from_the_clock(before, after, tx),
