@@ -7,6 +7,7 @@ import ./notices
 import ./saved/question { Answer, Details, Question, Title }
 import ./saved/turn { Turn, turn_length }
 import ./state { State }
+import ./turns
 
 // Returns the new question's id.
 export mutation ask(
@@ -22,6 +23,7 @@ export mutation ask(
 
   turn = lines.next_in_line(db, subject_id, tx.user_id, tx.now)
     .map(member_id => Turn { member_id, ends_at: tx.now + turn_length })
+  if turn is some(offered) { turns.end_overdue(edit db, offered.member_id, tx.now) }
   id = tx.new_id()
   asked = Question { asker_id: tx.user_id, subject_id, title, details, asked_at: tx.now, turn }
   db.questions.insert(id, asked)

@@ -180,6 +180,38 @@ pub fn approval_frees_a_member(before: State, after: State) -> Bool {
   })
 }
 
+pub fn one_question_at_a_time(before: State, after: State) -> Bool {
+  claim if before.questions.size() == 0 { result == after.is_valid() }
+
+  // A release starts with an empty `before`, and the proof needs a plain walk of its rows.
+  if before.questions.size() == 0 { return nobody_is_awaited_twice(after) }
+  after.questions.all_changes(before.questions, (id, _, new_row) => {
+    question = new_row else return true
+    member_id = question.awaited() else return true
+    not is_awaited_elsewhere(after, member_id, id)
+  })
+}
+
+fn nobody_is_awaited_twice(db: State) -> Bool {
+  claim result == db.is_valid()
+
+  db.questions.all().keys().all(id => {
+    question = db.questions.get(id) else return true
+    member_id = question.awaited() else return true
+    not is_awaited_elsewhere(db, member_id, id)
+  })
+}
+
+fn is_awaited_elsewhere(db: State, member_id: Str, question_id: Str) -> Bool {
+  claim result == (any id: Text {
+    id != question_id and db.questions.row(id) is some(other) and other.awaited() == member_id
+  })
+
+  db.questions.all_with_key(it => it.holder, member_id).keys().any(id => {
+    id != question_id and db.questions.get(id) is some(other) and other.awaited() == member_id
+  })
+}
+
 // ## Times
 
 // The diagram's order and its chains come from these times, and so does the warning that a question

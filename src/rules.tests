@@ -301,6 +301,27 @@ test "a question that has stopped waiting never waits again" {
     .contains("a turn stays")
 }
 
+test "a second question waits for a member only once the first is saved as no longer waiting" {
+  waiting = Question { ..asked_by("ann"), turn: bos_turn }
+  firsts = [
+    (waiting, false),
+    (Question { ..waiting, turn: Turn { ..bos_turn, ends_at: start - 1h } }, false),
+    (Question { ..waiting, subject_id: "wood" }, false),
+    (Question { ..waiting, turn: Turn { ..bos_turn, member_id: "cy" } }, true),
+    (Question { ..waiting, turn: Turn { ..bos_turn, ending: :timed_out } }, true),
+    (Question { ..waiting, turn: answered_turn }, true),
+    (Question { ..waiting, status: :withdrawn }, true),
+  ]
+  for (first, is_allowed) in firsts {
+    var before = sample()
+    before.questions.put("q", first)
+    var after = copy before
+    after.questions.put("new", waiting)
+    expect one_question_at_a_time(before, after) == is_allowed
+    expect one_question_at_a_time(State {}, after) == is_allowed  // as when a release starts
+  }
+}
+
 // ## Times
 
 test "nothing is dated earlier or later than the change that saves it" {

@@ -27,6 +27,27 @@ pub fn State.has_left(self, member_id: Str) -> Bool {
   @profiles.get(member_id)?.is_disabled == true
 }
 
+// No two questions wait for the same member, whatever the clock says.
+pub spec fn State.is_valid(self) -> Bool {
+  every id: Text {
+    every other_id: Text {
+      if @questions.row(id) is some(question)
+          and @questions.row(other_id) is some(other)
+          and is_waiting(question)
+          and is_waiting(other)
+          and question.turn?.member_id == other.turn?.member_id {
+        id == other_id
+      }
+    }
+  }
+}
+
+spec fn is_waiting(question: Question) -> Bool {
+  question.status is :unanswered and question.turn is some(turn) and turn.ending is none and not turn.has_answered
+}
+
+pub proof fn new_state_is_valid() { claim State {}.is_valid() }
+
 pub const database = saved_state.Database<State>.new()
 
 // Users sign in with an email address that they've shown is theirs. Their session is in a cookie.
@@ -143,5 +164,17 @@ pub State is saved_state.Stored {
       rules.times_come_from_the_clock(before, after, tx),
     )
     proved require kept_times
+
+    // No mutation or job relies on the guard below to stop it.
+    if not tx.skips_proof {
+      proved require if before.is_valid() { after.is_valid() }
+    }
+  }
+
+  // This runs after the rules, and a new release also runs it on the rows that it starts with.
+  fn invariants(before: State, after: State, edit checks: saved_state.Checks) {
+    one_each = rules.one_question_at_a_time(before, after)
+    checks.guard_rule("at most one question waits for a member", one_each)
+    proved require if before.is_valid() and checks.have_passed() and one_each { after.is_valid() }
   }
 }

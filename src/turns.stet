@@ -2,6 +2,7 @@
 import server/backend { Tx }
 import server/jobs
 import ./access
+import ./lines
 import ./saved/question { Question }
 import ./saved/turn { Ending }
 import ./state { database, State }
@@ -21,11 +22,26 @@ pub fn note_answer(edit db: State, question_id: Str, author_id: Str) {
 }
 
 // Someone whose account has been disabled can't answer, so the asker needn't wait for them.
-// No more than one question is ever waiting for a member.
 pub fn release(edit db: State, member_id: Str, now: Moment) {
+  claim if (old db).is_valid() { not lines.has_question_waiting(db, member_id, now) }
+
   held = db.questions.all_with_key(it => it.holder, member_id).to_list()
   (id, question) = held.first_where(((_, it)) => it.waits_for(member_id, now)) else return
   db.questions.put(id, with_ending(question, :member_left))
+}
+
+// A member can be offered a question before the job below has saved the end of their last turn. If
+// that were left unsaved and the clock were set back, both questions would be waiting for them.
+pub fn end_overdue(edit db: State, member_id: Str, now: Moment) {
+  claim if (old db).is_valid() and not lines.has_question_waiting(old db, member_id, now) {
+    every id: Text {
+      if db.questions.row(id) is some(question) { question.awaited() != member_id }
+    }
+  }
+
+  held = db.questions.all_with_key(it => it.holder, member_id).to_list()
+  (id, question) = held.first_where(((_, it)) => it.awaited() == member_id) else return
+  if question.holder(now) is none { db.questions.put(id, with_ending(question, :timed_out)) }
 }
 
 // A turn is over at its time even if this is late, since every check reads the clock. Saving the

@@ -1,10 +1,12 @@
 import tasks
+import server/saved_state { fake_tx }
 import server/scenarios { TestClient, kill, start, wait }
 import ./account { joined, signed_in }
 import ./main { play }
 import ./people { invited }
 import ./questions
 import ./replies
+import ./saved/subject { Subject }
 import ./scenes { ask, deciding, get_help, refusal, reply_to }
 import ./threads
 
@@ -109,6 +111,21 @@ test "a turn ends after two days, even if the server is down at the time" {
     wait(1m)
     expect bo.send(Server.threads.one(id)).turn?.ending == :timed_out
   })
+}
+
+test "a turn that ran out doesn't come back beside the next one if the clock is set back" {
+  var db = State {}
+  db.subjects.insert("glass", Subject { name: "Glass", summary: "" })
+  db.lines.put("glass", ["ann"])
+
+  // The second question comes before the job has saved the first one's ending.
+  for time in [0h, 48h] {
+    var tx = fake_tx("bo", Moment.epoch() + time)
+    _ = questions.ask(edit db, edit tx, "glass", "Why?", "")
+  }
+
+  waiting = db.questions.all().values().map(it => it.waits_for("ann", Moment.epoch() + 47h))
+  expect waiting == [false, true]
 }
 
 test "of four questions asked at once, each member in line gets just one" {

@@ -40,6 +40,16 @@ pub fn Question.waits_for(self, member_id: Str, now: Moment) -> Bool {
   @holder(now) == member_id and @turn?.has_answered == false
 }
 
+// Returns the member that it waits for as far as the saved data says, whatever the clock does.
+pub fn Question.awaited(self) -> Text? {
+  turn = try @turn
+  if @status is :unanswered and turn.ending is none and not turn.has_answered {
+    turn.member_id
+  } else {
+    none
+  }
+}
+
 // A turn stays in `holder` until its ending is saved, which may be a little after its time.
 pub data QuestionIndexes {
   answered: store.Index<Text>,    // by subject id
