@@ -1,12 +1,13 @@
 // Who may see and do what. Each `…_refusal` says why the caller may not do something, or gives none
 // if they may. Queries ask them too, so the page offers just what the server would allow.
 import calls
-import server/backend { Tx, User }
+import server/backend { Staff, Tx, User }
 import server/private_rows
 import ./roles
 import ./saved/question { Question }
 import ./saved/reply { Reply, Verdict }
 import ./saved/subject { Subject }
+import ./showing
 import ./state { State }
 
 // Who is calling, and when. Only this module can make one.
@@ -14,6 +15,10 @@ pub check Caller { pub readonly id: Text, pub readonly is_steward: Bool, pub rea
 
 pub fn reader(user: User, now: Moment) -> Caller {
   Caller { id: user.id, is_steward: roles.is_steward(user.role), now }
+}
+
+pub fn staff_reader(staff: Staff, now: Moment) -> Caller {
+  Caller { id: staff.id, is_steward: roles.is_steward(staff.role), now }
 }
 
 pub fn writer(tx: Tx) -> Caller {
@@ -87,6 +92,15 @@ pub fn read_reply(db: State, caller: Caller, reply: Reply) -> Words? {
   // The asker and other members only ever get the text of a reply that stands approved.
   claim if is_outsider and result is some(words) and words.text is not none { verdict == :approved }
   claim if is_outsider and (verdict is none or verdict == :sent_back) { result is none }
+
+  // These fix the whole result, so it can't depend on words that the caller may not read.
+  claim if showing.is_well_formed(db, reply) {
+    (result is not none) == showing.may_know_of(db, caller.id, caller.is_steward, reply)
+  }
+
+  claim if result is some(words) {
+    showing.are_right_words(db, caller.id, caller.is_steward, reply, words.text, words.note)
+  }
 
   question = try db.questions.get(reply.question_id)
   key = private_rows.read_as(reply.author_id)

@@ -4,8 +4,11 @@ import server/two_worlds
 import ./account { joined, signed_in }
 import ./main { play }
 import ./people { invited }
+import ./questions
+import ./saved/reply { Verdict }
 import ./scenes { ask, deciding, get_help, reply_to }
 import ./replies
+import ./threads
 
 // This fails if a user can see or change what's another's, or use what's only for staff. It finds
 // each export by itself. The board is for all members, so what they share is listed here.
@@ -50,6 +53,44 @@ test "nothing tells the asker or another member what an unapproved reply says" w
       outsiders: [asker, cy, anonymous()],
       () => bo.post_call(Server.replies.send(id, "Open the lid")),
       () => bo.post_call(Server.replies.send(id, "Shut the lid")),
+    )
+  })
+}
+
+test "nothing tells them what a reply said once it's been sent back or taken down" with scenarios {
+  set_time_limit(5m)
+  verdict = each(Verdict.sent_back, Verdict.taken_down)
+  two_worlds.run(play, worlds => {
+    ((asker, _), bo, cy) = (invited("sam", :steward), joined("bo"), joined("cy"))
+    (admin, id) = (signed_in("admin"), ask(asker))
+    _ = worlds.secretly_either(
+      owner: bo,
+      outsiders: [copy asker, copy cy, anonymous()],
+      () => bo.post_call(Server.replies.send(id, "Open the lid")),
+      () => bo.post_call(Server.replies.send(id, "Tape the switch down")),
+    )
+    reply_id = bo.send(Server.threads.one(id)).replies[0].id
+    if verdict is :taken_down {
+      // This gives the asker a turn, which comes with a reminder of the answer that they accepted.
+      admin.send(deciding(reply_id, :approved))
+      asker.send(Server.questions.accept(reply_id))
+      _ = ask(cy)
+    }
+
+    admin.send(deciding(reply_id, verdict, "Unsafe"))
+  })
+}
+
+test "nothing tells them why a reply was sent back" with scenarios {
+  set_time_limit(5m)
+  two_worlds.run(play, worlds => {
+    ((asker, _), cy, admin) = (invited("sam", :steward), joined("cy"), signed_in("admin"))
+    reply_id = reply_to(joined("bo"), ask(asker))
+    _ = worlds.secretly_either(
+      owner: admin,
+      outsiders: [asker, cy, anonymous()],
+      () => admin.post_call(deciding(reply_id, :sent_back, "Don't open the lid")),
+      () => admin.post_call(deciding(reply_id, :sent_back, "Don't tape the switch down")),
     )
   })
 }

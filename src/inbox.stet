@@ -2,7 +2,9 @@
 import server/backend { Now, User }
 import ./access { Caller }
 import ./board { Listing }
+import ./roles
 import ./saved/reply { Reply }
+import ./showing
 import ./state { State }
 import ./threads { Thread }
 
@@ -11,6 +13,10 @@ import ./threads { Thread }
 pub data Inbox { turn: Thread?, replied: List<Listing>, sent_back: List<Listing> }
 
 export query mine(user: User, now: Now, db: State) -> Inbox {
+  claim if succeeds and result.turn is some(thread) {
+    showing.is_fit_for(db, user.id, roles.is_steward(user.role), thread)
+  }
+
   caller = access.reader(user, now)
   var inbox = Inbox { turn: none, replied: [], sent_back: sent_back(db, caller) }
   for row in db.questions.all_with_key(it => it.holder, caller.id) {

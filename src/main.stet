@@ -13,14 +13,21 @@ import server/http
 import server/private_rows
 import server/saved_state
 import ./access
+import ./inbox
 import ./people
+import ./reviews
 import ./routes
 import ./state { database }
 import ./subjects
+import ./threads
 
 // Nothing else can look at a reply's words, or at a steward's note on it.
 claim never uses private_rows.read_as except [access.read_reply]
 claim never uses private_rows.Private.read_for_index
+
+// They leave only in a thread, and only by these queries, which each claim what they show to whom.
+claim never uses access.read_reply except [threads.thread]
+claim never uses threads.thread except [threads.one, inbox.mine, reviews.queue]
 
 fn main() {
   system.private_file_modes()  // so that this machine's other users can't read what it saves

@@ -1,22 +1,30 @@
 // The stewards' safety check, which every reply has to pass.
 import calls { Seen }
-import server/backend { Now, Staff, Tx, User }
+import server/backend { Now, Staff, Tx }
 import server/private_rows { Private }
 import ./access { Caller }
 import ./notices
+import ./roles
 import ./saved/reply { Note, Reply, Review, Verdict }
+import ./showing
 import ./state { State }
 import ./threads { Thread }
 import ./turns
 
 // Gives the questions that have replies for this steward to check, oldest first.
 export query queue(staff: Staff, now: Now, db: State) -> List<Thread> {
-  caller = access.reader(User.of_staff(staff), now)
+  claim if succeeds {
+    every thread in result {
+      showing.is_fit_for(db, staff.id, roles.is_steward(staff.role), thread)
+    }
+  }
+
+  caller = access.staff_reader(staff, now)
   to_check(db, caller).keys().map(id => threads.thread(db, caller, id))
 }
 
 export query waiting_count(staff: Staff, now: Now, db: State) -> Int {
-  to_check(db, access.reader(User.of_staff(staff), now)).values().sum()
+  to_check(db, access.staff_reader(staff, now)).values().sum()
 }
 
 // Returns how many replies the caller has to check, by question id.

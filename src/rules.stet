@@ -68,6 +68,7 @@ pub fn replies_are_allowed(before: State, after: State, tx: Tx) -> Bool {
       and turn.ending is none
       and tx.now < turn.ends_at
     reply.author_id == tx.user_id
+      and reply.text.owner == reply.author_id
       and question.status is :unanswered
       and question.asker_id != tx.user_id
       and (roles.is_steward(tx.role) or not is_anothers_turn)
@@ -89,6 +90,7 @@ pub fn stewards_check_replies(before: State, after: State, tx: Tx) -> Bool {
     review = reply.review else return was.review is none
     roles.is_steward(tx.role)
       and review.steward_id == tx.user_id
+      and review.note.owner == reply.author_id
       and before.questions.get(reply.question_id)?.asker_id != tx.user_id
   })
 }

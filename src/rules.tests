@@ -145,6 +145,15 @@ test "only a steward who isn't the asker can check a reply" {
   expect broken(unchecked, "sam", db => db.replies.put("r", approved_by("sam"))).contains(rule)
 }
 
+test "a reply's words and its note are saved under its author, or nobody could read them" {
+  misfiled = Reply { ..written_by("cy"), author_id: "bo" }
+  expect broken(sample(), "bo", db => db.replies.put("r", misfiled)).contains("who may reply")
+
+  noted = Reply { ..written_by("bo"), review: approved_by("sam", written_by("cy")).review }
+  expect broken(with_reply(judged(none)), "sam", db => db.replies.put("r", noted))
+    .contains("can check a reply")
+}
+
 test "a reply is approved or sent back once, and only an approved one is taken down" {
   verdicts: List<Verdict?> = [none, :approved, :sent_back, :taken_down]
   steps: List<(Verdict?, Verdict)> = [

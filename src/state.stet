@@ -43,7 +43,10 @@ pub spec fn State.is_valid(self) -> Bool {
 }
 
 spec fn is_waiting(question: Question) -> Bool {
-  question.status is :unanswered and question.turn is some(turn) and turn.ending is none and not turn.has_answered
+  question.status is :unanswered
+    and question.turn is some(turn)
+    and turn.ending is none
+    and not turn.has_answered
 }
 
 pub proof fn new_state_is_valid() { claim State {}.is_valid() }

@@ -2,9 +2,11 @@
 import server/backend { Now, User }
 import ./access { Caller }
 import ./board { Listing, Member }
+import ./roles
 import ./saved/question { Question }
 import ./saved/reply { Reply, Verdict }
 import ./saved/turn { Ending }
+import ./showing
 import ./state { State }
 
 pub data ShownFollowUp { text: Text, at: Moment }
@@ -43,17 +45,19 @@ pub data Thread {
 }
 
 export query one(user: User, now: Now, db: State, id: Text) -> Thread {
+  claim if succeeds {
+    showing.is_fit_for(db, user.id, roles.is_steward(user.role), result)
+  }
+
   thread(db, access.reader(user, now), id)
 }
 
 pub fn thread(db: State, caller: Caller, id: Str) -> Thread {
-  question = access.find_question(db, id)
-  var replies = List<ShownReply>()
-  for row in db.replies.all_with_key(it => it.question, id) {
-    shown = shown_reply(db, caller, question, row.key(), row.value()) else continue
-    replies.push(shown)
+  claim if succeeds {
+    result.listing.id == id and showing.is_fit_for(db, caller.id, caller.is_steward, result)
   }
 
+  question = access.find_question(db, id)
   added = db.follow_ups.all().under(id).values()
   may_pass = access.pass_refusal(caller, question) is none
   Thread {
@@ -64,13 +68,20 @@ pub fn thread(db: State, caller: Caller, id: Str) -> Thread {
       member: board.member(db, caller, turn.member_id),
       ending: turn.ending,
     }),
-    replies,
+    replies: shown_replies(db, caller, id, question),
     reply_refusal: access.reply_refusal(db, caller, id).map(reason => Text(reason)),
     refresher: if may_pass { refresher(db, caller, question.subject_id) } else { none },
     may_follow_up: access.follow_up_refusal(db, caller, id) is none,
     may_pass,
     may_withdraw: access.withdraw_refusal(caller, question) is none,
   }
+}
+
+fn shown_replies(db: State, caller: Caller, id: Str, question: Question) -> List<ShownReply> {
+  claim showing.are_right_replies(db, caller.id, caller.is_steward, id, result)
+
+  saved = db.replies.all_with_key(it => it.question, id).to_list()
+  saved.filter_map(((reply_id, reply)) => shown_reply(db, caller, question, reply_id, reply))
 }
 
 fn shown_reply(

@@ -1,0 +1,88 @@
+// What a reader may be shown of a reply. Only claims use this, and it calls none of the code that
+// decides, so that one mistake can't change both.
+import server/private_rows { Private }
+import ./saved/reply { Note, Reply, ReplyText }
+import ./state { State }
+import ./threads { ShownReply, Thread }
+
+// Its author and the stewards read all of a reply, unless they asked the question.
+spec fn is_insider(db: State, reader_id: Str, is_steward: Bool, reply: Reply) -> Bool {
+  db.questions.row(reply.question_id)?.asker_id != reader_id
+    and (is_steward or reply.author_id == reader_id)
+}
+
+pub spec fn may_know_of(db: State, reader_id: Str, is_steward: Bool, reply: Reply) -> Bool {
+  is_insider(db, reader_id, is_steward, reply)
+    or reply.review?.verdict == :approved
+    or reply.review?.verdict == :taken_down
+}
+
+// The text is the author's own words, or none if the reader may not have them. The note is the
+// steward's own words.
+pub spec fn are_right_words(
+  db: State,
+  reader_id: Str,
+  is_steward: Bool,
+  reply: Reply,
+  text: Text?,
+  note: Text,
+) -> Bool {
+  may_read = is_insider(db, reader_id, is_steward, reply) or reply.review?.verdict == :approved
+  may_know_of(db, reader_id, is_steward, reply)
+    and (if text is some(shown) {
+      may_read and holds_text(reply.text, shown)
+    } else {
+      not may_read
+    })
+    and (if reply.review is some(review) { holds_note(review.note, note) } else { note == "" })
+}
+
+spec fn holds_text(saved: Private<ReplyText>, words: Text) -> Bool {
+  saved.read(private_rows.read_as(saved.owner)) == words
+}
+
+spec fn holds_note(saved: Private<Note>, words: Text) -> Bool {
+  saved.read(private_rows.read_as(saved.owner)) == words
+}
+
+// `State.rules` only lets a reply be saved like this.
+pub spec fn is_well_formed(db: State, reply: Reply) -> Bool {
+  db.questions.row(reply.question_id) is not none
+    and reply.text.owner == reply.author_id
+    and (if reply.review is some(review) { review.note.owner == reply.author_id })
+}
+
+// Each reply that the reader may know of is there, with just the words that they may read.
+pub spec fn are_right_replies(
+  db: State,
+  reader_id: Str,
+  is_steward: Bool,
+  question_id: Str,
+  replies: [ShownReply],
+) -> Bool {
+  (every shown in replies {
+    db.replies.row(shown.id) is some(reply)
+      and reply.question_id == question_id
+      and are_right_words(db, reader_id, is_steward, reply, shown.text, shown.review?.note else "")
+  })
+    and (every id: Text {
+      if db.replies.row(id) is some(reply)
+          and reply.question_id == question_id
+          and is_well_formed(db, reply)
+          and may_know_of(db, reader_id, is_steward, reply) {
+        any shown in replies { shown.id == id }
+      }
+    })
+}
+
+// These are the two places where a thread has a reply's words.
+pub spec fn is_fit_for(db: State, reader_id: Str, is_steward: Bool, thread: Thread) -> Bool {
+  are_right_replies(db, reader_id, is_steward, thread.listing.id, thread.replies)
+    and (if thread.refresher is some(shown) {
+      any id: Text {
+        db.replies.row(id) is some(reply)
+          and reply.question_id == shown.question_id
+          and are_right_words(db, reader_id, is_steward, reply, shown.text, shown.note)
+      }
+    })
+}
