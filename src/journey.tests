@@ -37,6 +37,15 @@ test "an answer doesn't come from what its author only learned after writing it"
   expect paths([taught("sam", "ann", 2, 3), taught("ann", "bo", 1, 4)]) == ["sam ann", "ann bo"]
 }
 
+test "help that's accepted at the very moment of writing counts as coming first" {
+  expect paths([taught("sam", "ann", 1, 2), taught("ann", "bo", 2, 2)]).last() == "sam ann bo"
+}
+
+test "of several helps, an answer follows from the last one before it was written" {
+  helps = [taught("sam", "ann", 1, 2), taught("cy", "ann", 3, 4), taught("di", "ann", 3, 6)]
+  expect paths(helps + [taught("ann", "bo", 5, 7)]).last() == "cy ann bo"
+}
+
 test "knowledge that comes back to a member goes on from their latest stop" {
   handovers = [
     taught("sam", "ann", 1, 2),
