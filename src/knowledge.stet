@@ -18,9 +18,34 @@ pub data Lesson {
 
 // Returns a subject's accepted answers, in the order that they were accepted.
 fn accepted(db: State, subject_id: Str) -> List<(Handover, Lesson)> {
+  claim if succeeds {
+    every item in result { is_as_saved(db, subject_id, item.0, item.1) }
+  }
+
+  claim if succeeds {
+    every id: Text {
+      if db.questions.row(id) is some(question)
+          and question.subject_id == subject_id
+          and question.status is :answered(_) {
+        any item in result { item.1.question_id == id }
+      }
+    }
+  }
+
+  claim if succeeds {
+    result.size == db.questions.rows_with(it => it.answered, subject_id).size()
+  }
+
+  claim if succeeds {
+    every i in 1..result.size { result[i - 1].0.accepted_at <= result[i].0.accepted_at }
+  }
+
   var found = List<(Handover, Lesson)>()
-  for row in db.questions.all_with_key(it => it.answered, subject_id) {
-    question = row.value()
+  rows = db.questions.all_with_key(it => it.answered, subject_id).to_list()
+  for done, (question_id, question) in rows {
+    invariant found.size == done
+    invariant every i in 0..done { found[i].1.question_id == rows[i].0 }
+
     answer = question.answer() else continue
     reply = access.find_reply(db, answer.reply_id)
     handover = Handover {
@@ -34,7 +59,7 @@ fn accepted(db: State, subject_id: Str) -> List<(Handover, Lesson)> {
       (
         handover,
         Lesson {
-          question_id: row.key(),
+          question_id,
           title: question.title,
           accepted_at: answer.accepted_at,
           was_their_turn: question.turn?.member_id == answer.helper_id,
@@ -45,6 +70,19 @@ fn accepted(db: State, subject_id: Str) -> List<(Handover, Lesson)> {
   }
 
   found.sorted_by(((handover, _)) => handover.accepted_at)
+}
+
+spec fn is_as_saved(db: State, subject_id: Str, handover: Handover, lesson: Lesson) -> Bool {
+  db.questions.row(lesson.question_id) is some(question)
+    and question.subject_id == subject_id
+    and question.status is :answered(answer)
+    and db.replies.row(answer.reply_id) is some(reply)
+    and handover.helper_id == answer.helper_id
+    and handover.learner_id == question.asker_id
+    and handover.written_at == reply.written_at
+    and handover.accepted_at == answer.accepted_at
+    and lesson.accepted_at == answer.accepted_at
+    and lesson.is_taken_down == (reply.review?.verdict != :approved)
 }
 
 // ## Every subject
