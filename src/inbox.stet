@@ -17,10 +17,19 @@ export query mine(user: User, now: Now, db: State) -> Inbox {
     showing.is_fit_for(db, user.id, roles.is_steward(user.role), thread)
   }
 
+  // It's the question that's waiting for them, and no other is left out.
+  claim if succeeds and db.is_valid() {
+    every id: Text {
+      (result.turn?.listing.id == id)
+        == (db.questions.row(id) is some(question) and question.waits_for(user.id, now))
+    }
+  }
+
   caller = access.reader(user, now)
   var inbox = Inbox { turn: none, replied: [], sent_back: sent_back(db, caller) }
-  for row in db.questions.all_with_key(it => it.holder, caller.id) {
-    if row.value().waits_for(caller.id, now) { inbox.turn = threads.thread(db, caller, row.key()) }
+  held = db.questions.all_with_key(it => it.holder, caller.id).to_list()
+  if held.first_where(((_, it)) => it.waits_for(caller.id, now)) is some((id, _)) {
+    inbox.turn = threads.thread(db, caller, id)
   }
 
   for row in db.questions.all_with_key(it => it.unanswered, caller.id) {

@@ -13,6 +13,14 @@ pub fn own_profile_only(before: State, after: State, tx: Tx) -> Bool {
     or after.profiles.all_changes(before.profiles, (id, _, _) => id == tx.user_id)
 }
 
+pub fn stewards_disable(before: State, after: State, tx: Tx) -> Bool {
+  roles.is_steward(tx.role)
+    or after.profiles.all_changes(
+      before.profiles,
+      (id, _, _) => after.has_left(id) == before.has_left(id),
+    )
+}
+
 // The server adds the first subjects itself, before it takes any requests.
 pub fn stewards_keep_subjects(before: State, after: State, tx: Tx) -> Bool {
   may_edit = roles.is_steward(tx.role) or before.subjects.size() == 0
@@ -35,7 +43,11 @@ pub fn questions_stay_as_asked(before: State, after: State, tx: Tx) -> Bool {
 
 pub fn askers_follow_up(before: State, after: State, tx: Tx) -> Bool {
   after.follow_ups.all_changes(before.follow_ups, (key, old_row, _) => {
-    old_row is none and before.questions.get(key.0)?.asker_id == tx.user_id
+    question = before.questions.get(key.0) else return false
+    old_row is none
+      and question.asker_id == tx.user_id
+      and question.status is :unanswered
+      and after.follow_ups.count_under(key.0) <= 10
   })
 }
 
@@ -72,6 +84,15 @@ pub fn replies_are_allowed(before: State, after: State, tx: Tx) -> Bool {
       and question.status is :unanswered
       and question.asker_id != tx.user_id
       and (roles.is_steward(tx.role) or not is_anothers_turn)
+  })
+}
+
+pub fn one_unchecked_reply_each(before: State, after: State) -> Bool {
+  after.replies.all_changes(before.replies, (id, old_row, new_row) => {
+    if old_row is not none { return true }
+    reply = new_row else return true
+    unchecked = after.replies.all_with_key(it => it.unchecked, reply.question_id).keys()
+    unchecked.all(other => other == id or after.replies.get(other)?.author_id != reply.author_id)
   })
 }
 

@@ -41,6 +41,15 @@ test "only a steward can change someone else's profile" {
   expect broken(sample(), "bo", db => db.profiles.put("ann", renamed)).contains("profile")
 }
 
+test "members can't mark themselves as disabled, or as enabled again" {
+  is_disabled = each(false, true)
+  var before = sample()
+  before.profiles.put("ann", Profile { name: "Ann", is_disabled })
+  flipped = Profile { name: "Ann", is_disabled: not is_disabled }
+  expect broken(before, "sam", db => db.profiles.put("ann", flipped)) == ""
+  expect broken(before, "ann", db => db.profiles.put("ann", flipped)).contains("as disabled")
+}
+
 test "only a steward can change a subject, and nobody can remove one" {
   wood = Subject { name: "Wood", summary: "" }
   id = each("glass", "wood")
@@ -76,6 +85,18 @@ test "only the asker adds to a question, and what they add stays" {
 
   before.follow_ups.put(("q", "1"), added)
   expect broken(before, "ann", db => db.follow_ups.remove(("q", "1"))).contains(rule)
+}
+
+test "nothing is added to a question an eleventh time, or once it's closed" {
+  (rule, added) = ("up to ten times", FollowUp { text: "More", at: start })
+  var before = sample(), closed = sample()
+  for n in 1..=9 { before.follow_ups.put(("q", "{n}"), added) }
+  expect broken(before, "ann", db => db.follow_ups.put(("q", "10"), added)) == ""
+  before.follow_ups.put(("q", "10"), added)
+  expect broken(before, "ann", db => db.follow_ups.put(("q", "11"), added)).contains(rule)
+
+  set_status(edit closed, :withdrawn)
+  expect broken(closed, "ann", db => db.follow_ups.put(("q", "1"), added)).contains(rule)
 }
 
 // ## Replies
@@ -123,6 +144,14 @@ test "nobody replies in another's name, to their own question or to a closed one
   var closed = sample()
   set_status(edit closed, :withdrawn)
   expect broken(closed, "bo", db => db.replies.put("r", written_by("bo"))).contains(rule)
+}
+
+test "a member has at most one unchecked reply to a question" {
+  (unchecked, checked) = (with_reply(judged(none)), with_reply(judged(:sent_back)))
+  expect broken(checked, "bo", db => db.replies.put("new", written_by("bo"))) == ""
+  expect broken(unchecked, "cy", db => db.replies.put("new", written_by("cy"))) == ""
+  expect broken(unchecked, "bo", db => db.replies.put("new", written_by("bo")))
+    .contains("one unchecked")
 }
 
 test "a reply's words never change, and only an unchecked one is taken back" {

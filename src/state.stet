@@ -24,6 +24,9 @@ pub State is store.Tables
 pub fn State.name_of(self, member_id: Str) -> Text { @profiles.get(member_id)?.name else "" }
 
 pub fn State.has_left(self, member_id: Str) -> Bool {
+  // The rules and the code both call this, so only this claim would notice a mistake in it.
+  claim result == (@profiles.row(member_id) is some(profile) and profile.is_disabled)
+
   @profiles.get(member_id)?.is_disabled == true
 }
 
@@ -80,6 +83,12 @@ pub State is saved_state.Stored {
     )
     proved require kept_profiles
 
+    kept_marks = tx.keeps_rule(
+      "only a steward marks a member as disabled or enabled",
+      rules.stewards_disable(before, after, tx),
+    )
+    proved require kept_marks
+
     kept_subjects = tx.keeps_rule(
       "only a steward can change a subject, and nobody can remove one",
       rules.stewards_keep_subjects(before, after, tx),
@@ -93,7 +102,7 @@ pub State is saved_state.Stored {
     proved require kept_questions
 
     kept_follow_ups = tx.keeps_rule(
-      "only the asker adds to a question, and what they add stays",
+      "only the asker adds to a question, up to ten times while it's open, and that stays",
       rules.askers_follow_up(before, after, tx),
     )
     proved require kept_follow_ups
@@ -109,6 +118,12 @@ pub State is saved_state.Stored {
       rules.replies_are_allowed(before, after, tx),
     )
     proved require kept_replies
+
+    kept_queue = tx.keeps_rule(
+      "a member has at most one unchecked reply to a question",
+      rules.one_unchecked_reply_each(before, after),
+    )
+    proved require kept_queue
 
     kept_words = tx.keeps_rule(
       "a reply stays as it was written, unless its author takes it back unchecked",
