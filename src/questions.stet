@@ -17,6 +17,14 @@ export mutation ask(
   title: Title,
   details: Details,
 ) -> Text {
+  claim succeeds == ((old db).subjects.row(subject_id)?.is_retired == false)
+  claim if succeeds {
+    db.questions.row(result) is some(saved)
+      and saved.subject_id == subject_id
+      and saved.title == title
+      and saved.details == details
+  }
+
   if access.find_subject(db, subject_id).is_retired {
     fail calls.invalid("That subject has been retired. Choose another.")
   }
@@ -33,6 +41,19 @@ export mutation ask(
 
 // Having been helped, the asker goes to the front of the subject's line.
 export mutation accept(edit db: State, edit tx: Tx, reply_id: Text) {
+  claim succeeds
+    == ((old db).replies.row(reply_id) is some(chosen)
+      and chosen.review?.verdict == :approved
+      and (old db).questions.row(chosen.question_id) is some(asked)
+      and asked.asker_id == old tx.user_id
+      and asked.status is :unanswered)
+  claim if succeeds {
+    db.replies.row(reply_id) is some(chosen)
+      and db.questions.row(chosen.question_id) is some(saved)
+      and saved.status is :answered(answer)
+      and answer.reply_id == reply_id
+  }
+
   reply = access.find_reply(db, reply_id)
   var question = access.find_question(db, reply.question_id)
   access.enforce(access.accept_refusal(access.writer(tx), question, reply))

@@ -3,11 +3,19 @@ import server/backend { Tx }
 import server/private_rows { Private }
 import ./access
 import ./notices
+import ./roles
 import ./saved/reply { Reply, ReplyText }
 import ./state { State }
 
 // Returns the new reply's id.
 export mutation send(edit db: State, edit tx: Tx, question_id: Text, text: ReplyText) -> Text {
+  claim succeeds == may_reply(old db, old tx, question_id)
+  claim if succeeds {
+    db.replies.row(result) is some(saved)
+      and saved.question_id == question_id
+      and saved.text == Private(tx.user_id, text)
+  }
+
   access.enforce(access.reply_refusal(db, access.writer(tx), question_id))
   id = tx.new_id()
   db.replies.insert(id, Reply {
@@ -19,6 +27,21 @@ export mutation send(edit db: State, edit tx: Tx, question_id: Text, text: Reply
 
   notices.tell_stewards(edit tx, question_id, access.find_question(db, question_id).asker_id)
   id
+}
+
+spec fn may_reply(db: State, tx: Tx, question_id: Str) -> Bool {
+  db.questions.row(question_id) is some(question)
+    and question.status is :unanswered
+    and question.asker_id != tx.user_id
+    and (if question.turn is some(turn) and turn.ending is none and tx.now < turn.ends_at {
+      turn.member_id == tx.user_id or roles.is_steward(tx.role)
+    })
+    and not (any id: Text {
+      db.replies.row(id) is some(reply)
+        and reply.question_id == question_id
+        and reply.author_id == tx.user_id
+        and reply.review is none
+    })
 }
 
 // This is how a reply is edited. The new words get a new id, so a steward who has the old ones on

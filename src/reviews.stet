@@ -50,6 +50,16 @@ export mutation decide(
   verdict: Verdict,
   note: Note,
 ) {
+  claim succeeds
+    == (may_decide(old db, old tx, id, follow_up_count.value, verdict)
+      and (verdict is :approved or not note.is_blank()))
+  claim if succeeds {
+    db.replies.row(id) is some(saved)
+      and saved.review is some(review)
+      and review.verdict == verdict
+      and review.note == Private(saved.author_id, note)
+  }
+
   var reply = access.find_reply(db, id)
   question = access.find_question(db, reply.question_id)
   access.enforce(access.verdict_refusal(access.writer(tx), question, reply, verdict))
@@ -74,6 +84,19 @@ export mutation decide(
 
   announce(edit tx, verdict, reply, question.asker_id)
   db.replies.put(id, reply)
+}
+
+spec fn may_decide(db: State, tx: Tx, id: Str, follow_ups_seen: Int, verdict: Verdict) -> Bool {
+  roles.is_steward(tx.role)
+    and db.replies.row(id) is some(reply)
+    and db.questions.row(reply.question_id) is some(question)
+    and question.asker_id != tx.user_id
+    and follow_ups_seen == db.follow_ups.count_under(reply.question_id)
+    and (if verdict is :taken_down {
+      reply.review?.verdict == :approved
+    } else {
+      reply.review is none and question.status is not :withdrawn
+    })
 }
 
 fn announce(edit tx: Tx, verdict: Verdict, reply: Reply, asker_id: Str) {

@@ -8,6 +8,15 @@ import ./saved/turn { Ending }
 import ./state { database, State }
 
 export mutation pass(edit db: State, edit tx: Tx, id: Text) {
+  claim succeeds
+    == ((old db).questions.row(id) is some(asked)
+      and asked.status is :unanswered
+      and asked.turn is some(turn)
+      and turn.member_id == old tx.user_id
+      and turn.ending is none
+      and old tx.now < turn.ends_at)
+  claim if succeeds { db.questions.row(id)?.turn?.ending == :passed }
+
   question = access.find_question(db, id)
   access.enforce(access.pass_refusal(access.writer(tx), question))
   db.questions.put(id, with_ending(question, :passed))
