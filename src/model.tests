@@ -1,0 +1,275 @@
+// Plays random days at the makerspace on the real server and on a plain model, and compares them.
+// The model is written from NOTES.md. It has no lines and no flags, and works each answer out from
+// what has happened, so don't let it share code with the server.
+import calls
+import random
+import server/scenarios { TestClient, kill, start, wait }
+import ./account { signed_in }
+import ./inbox
+import ./knowledge
+import ./main { play }
+import ./people { invited }
+import ./questions
+import ./replies
+import ./saved/reply { ReplyText, Verdict }
+import ./scenes { ask, deciding, readable, refusal, subject_id }
+import ./threads
+import ./turns
+
+// A member or a subject is a position in one of these.
+const names: List<Text> = ["sam", "ann", "bo", "cy"]
+const subject_names: List<Text> = ["Focusing", "Engraving glass"]
+const steward = 0
+
+// `step` says when something happened, by counting the steps before it.
+data Written { id: Text, author: Int, step: Int, verdict: Verdict? = none }
+data Help { helper: Int, written_step: Int, step: Int }
+
+data Asked {
+  id: Text,
+  asker: Int,
+  subject: Int,
+  holder: Int?,
+  hours_old: Int = 0,
+  replies: List<Written> = [],
+  help: Help? = none,
+  is_closed: Bool = false,
+}
+
+fn Asked.waits_for(self, member: Int) -> Bool {
+  @holder == member
+    and not @replies.any(it => it.author == member and it.verdict is some(:approved | :taken_down))
+}
+
+fn Asked.close(edit self) {
+  @is_closed = true
+  @holder = none
+}
+
+fn Asked.readable_by(self, member: Int) -> List<Text> {
+  shown = @replies.filter(it => {
+    it.verdict == :approved or (member != @asker and (member == steward or member == it.author))
+  })
+
+  shown.map(it => "Reply {it.step}")
+}
+
+data Person { id: Text, client: TestClient, is_disabled: Bool = false }
+data Model { people: List<Person>, questions: List<Asked> = [], step: Int = 0 }
+
+// Returns a subject's answered questions, in the order that they were answered.
+fn Model.answered(self, subject: Int) -> List<Asked> {
+  found = @questions.filter(it => it.subject == subject and it.help is not none)
+  found.sorted_by(it => it.help?.step else 0)
+}
+
+// ## Steps
+// Each is tried on the server, which has to allow it just when the model does.
+
+fn Model.allows(self, who: Int, call: calls.ExportCall<()>, expected: Bool) -> Bool {
+  expect (refusal(@people[who].client, call) == "") == expected
+  expected
+}
+
+fn Model.ask_about(edit self, who: Int, subject: Int) {
+  holder = @answered(subject).map(it => it.asker).last_where(member => {
+    member != who
+      and not @people[member].is_disabled
+      and not @questions.any(it => it.waits_for(member))
+  })
+
+  id = ask(@people[who].client, on: subject_names[subject])
+  @questions.push(Asked { id, asker: who, subject, holder })
+}
+
+fn Model.reply(edit self, who: Int, at: Int) {
+  question = @questions[at]
+  text = ReplyText.of("Reply {@step}") else panic("it's short")
+  id = @people[who].client.send(Server.replies.send(question.id, text)) catch _ { "" }
+  is_allowed = not question.is_closed
+    and who != question.asker
+    and (question.holder is none or question.holder == who or who == steward)
+    and not question.replies.any(it => it.author == who and it.verdict is none)
+  expect (id != "") == is_allowed
+  if is_allowed {
+    @questions[at].replies.push(Written { id, author: who, step: @step })
+  }
+}
+
+fn Model.decide(edit self, who: Int, at: Int, nth: Int, verdict: Verdict) {
+  question = @questions[at]
+  reply = question.replies.get(nth) else return
+  is_withdrawn = question.is_closed and question.help is none
+  is_due = if verdict is :taken_down {
+    reply.verdict == :approved
+  } else {
+    reply.verdict is none and not is_withdrawn
+  }
+
+  if @allows(
+    who,
+    deciding(reply.id, verdict, "Careful"),
+    is_due and who == steward and who != question.asker,
+  ) {
+    @questions[at].replies[nth].verdict = verdict
+  }
+}
+
+fn Model.take_back(edit self, who: Int, at: Int, nth: Int) {
+  reply = @questions[at].replies.get(nth) else return
+  if @allows(
+    who,
+    Server.replies.take_back(reply.id),
+    who == reply.author and reply.verdict is none,
+  ) {
+    @questions[at].replies.remove(nth)
+  }
+}
+
+fn Model.accept(edit self, who: Int, at: Int, nth: Int) {
+  question = @questions[at]
+  reply = question.replies.get(nth) else return
+  is_allowed = who == question.asker and not question.is_closed and reply.verdict == :approved
+  if @allows(who, Server.questions.accept(reply.id), is_allowed) {
+    @questions[at].help = Help { helper: reply.author, written_step: reply.step, step: @step }
+    @questions[at].close()
+  }
+}
+
+fn Model.pass(edit self, who: Int, at: Int) {
+  if @allows(who, Server.turns.pass(@questions[at].id), @questions[at].holder == who) {
+    @questions[at].holder = none
+  }
+}
+
+fn Model.withdraw(edit self, who: Int, at: Int) {
+  question = @questions[at]
+  is_allowed = not question.is_closed and (who == question.asker or who == steward)
+  if @allows(who, Server.questions.withdraw(question.id), is_allowed) { @questions[at].close() }
+}
+
+fn Model.set_disabled(edit self, who: Int, is_disabled: Bool) {
+  if not @allows(
+    steward,
+    Server.people.set_disabled(@people[who].id, is_disabled),
+    who != steward,
+  ) {
+    return
+  }
+
+  @people[who].is_disabled = is_disabled
+  if not is_disabled { @people[who].client = signed_in(names[who]) }
+  for edit question in @questions {
+    if is_disabled and question.waits_for(who) { question.holder = none }
+  }
+}
+
+fn Model.sleep(edit self) {
+  wait(16h, jumps: 4)
+  for edit question in @questions {
+    question.hours_old += 16
+    if question.hours_old >= 48 { question.holder = none }
+  }
+}
+
+// Most steps are about a recent question, and many are by the member whose move it is. Otherwise
+// few questions would ever be answered.
+fn Model.take_step(edit self, edit dice: random.Rng) {
+  @step += 1
+  anyone = dice.below(names.size)
+  if @people[anyone].is_disabled { return @set_disabled(anyone, false) }
+  if @questions.is_empty() or dice.below(6) == 0 { return @ask_about(anyone, dice.below(3) / 2) }
+
+  at = max(0, @questions.size - 1 - dice.below(3))
+  nth = max(0, @questions[at].replies.size - 1 - dice.below(4) / 3)
+  asker = @or_if_disabled(@questions[at].asker, anyone)
+  holder = @or_if_disabled(@questions[at].holder else anyone, anyone)
+  match dice.below(24) {
+    0..=2 => @reply(anyone, at)
+    3..=6 => {
+      @reply(holder, at)
+      @decide(steward, at, @questions[at].replies.size - 1, :approved)
+    }
+    7 => @reply(holder, at)
+    8..=10 => @decide(steward, at, nth, Verdict.all[dice.below(3)])
+    11 => @decide(anyone, at, nth, :approved)
+    12..=15 => @accept(asker, at, nth)
+    16 => @accept(anyone, at, nth)
+    17 => @take_back(anyone, at, nth)
+    18 => @pass([holder, anyone][dice.below(2)], at)
+    19 => @withdraw(anyone, at)
+    20 => @set_disabled(holder, true)
+    21..=22 => @sleep()
+    else => {
+      kill()
+      start([])
+    }
+  }
+
+  @compare_question(at)
+}
+
+fn Model.or_if_disabled(self, member: Int, other: Int) -> Int {
+  if @people[member].is_disabled { other } else { member }
+}
+
+// ## What members are shown
+
+fn Model.compare_question(self, at: Int) {
+  question = @questions[at]
+  stage = @people[steward].client.send(Server.threads.one(question.id)).listing.stage
+  holder: Text? = if stage is :turn(member, _) { member.name } else { none }
+  expect holder == question.holder.map(it => names[it])
+  expect (stage is :answered(_) | :withdrawn) == question.is_closed
+  for who, person in @people {
+    if person.is_disabled { continue }
+    expect readable(person.client, question.id) == question.readable_by(who)
+    waiting = @questions.filter(it => it.waits_for(who)).map(it => it.id)
+    expect waiting.size <= 1
+      and person.client.send(Server.inbox.mine()).turn?.listing.id == waiting.first()
+  }
+}
+
+// An arrow is its helper, its learner, its question, and the question that it follows from.
+fn Model.compare_diagram(self, subject: Int) {
+  answered = @answered(subject)
+  expected = answered.filter_map(question => {
+    help = try question.help
+    earlier = answered.last_where(
+      it => it.asker == help.helper and (it.help?.step else 0) < help.written_step
+    )
+    some((names[help.helper], names[question.asker], question.id, earlier?.id))
+  })
+
+  client = @people[steward].client
+  stops = client.send(Server.knowledge.travels(subject_id(client, subject_names[subject]))).stops
+  drawn = stops.filter_map(stop => {
+    arrival = try stop.arrival
+    from = stops[arrival.from]
+    some(
+      (
+        from.member.name,
+        stop.member.name,
+        arrival.lesson.question_id,
+        from.arrival?.lesson.question_id,
+      )
+    )
+  })
+
+  expect drawn == expected
+}
+
+test "the server agrees with a plain model of the rules" (seed: u32) with scenarios {
+  set_time_limit(5m)
+  play(() => {
+    var model = Model { people: [] }, dice = random.new(seed)
+    for who, name in names {
+      (client, id) = invited(name, if who == steward { :steward } else { :member })
+      model.people.push(Person { id, client })
+    }
+
+    for _ in 0..120 { model.take_step(edit dice) }
+    for at in 0..model.questions.size { model.compare_question(at) }
+    for subject in 0..subject_names.size { model.compare_diagram(subject) }
+  })
+}
