@@ -188,7 +188,9 @@ fn Model.take_step(edit self, edit dice: random.Rng) {
     0..=2 => @reply(anyone, at)
     3..=6 => {
       @reply(holder, at)
-      @decide(steward, at, @questions[at].replies.size - 1, :approved)
+      newest = @questions[at].replies.size - 1
+      @decide(steward, at, newest, :approved)
+      if dice.below(2) == 0 { @accept(asker, at, newest) }
     }
     7 => @reply(holder, at)
     8..=10 => @decide(steward, at, nth, Verdict.all[dice.below(3)])
@@ -268,7 +270,7 @@ test "the server agrees with a plain model of the rules" (seed: u32) with scenar
       model.people.push(Person { id, client })
     }
 
-    for _ in 0..120 { model.take_step(edit dice) }
+    for _ in 0..160 { model.take_step(edit dice) }
     for at in 0..model.questions.size { model.compare_question(at) }
     for subject in 0..subject_names.size { model.compare_diagram(subject) }
   })
