@@ -68,6 +68,13 @@ test "a question is asked in the caller's name, and stays as it was asked" {
   expect broken(sample(), "ann", db => db.questions.put("q", reworded)).contains(rule)
 }
 
+test "a question isn't asked under a subject that's retired or missing" {
+  var before = sample()
+  before.subjects.put("glass", Subject { name: "Glass", summary: "", is_retired: true })
+  asked = Question { ..asked_by("bo"), subject_id: each("glass", "wood") }
+  expect broken(before, "bo", db => db.questions.put("new", asked)).contains("a question is asked")
+}
+
 test "only the asker or a steward withdraws a question, and it isn't reopened" {
   expect broken(sample(), each("ann", "sam"), db => set_status(edit db, :withdrawn)) == ""
   expect broken(sample(), "bo", db => set_status(edit db, :withdrawn)).contains("closed once")
@@ -229,6 +236,14 @@ test "only the asker accepts an answer, which has to be approved, and its author
 
   unchecked = with_reply(written_by("bo"))
   expect broken(unchecked, "ann", db => force_answer(edit db, ["ann"])).contains(rule)
+}
+
+test "a reply that was sent back, taken down or written for another question isn't accepted" {
+  elsewhere = Reply { ..judged(:approved), question_id: "other" }
+  for reply in [judged(:sent_back), judged(:taken_down), elsewhere] {
+    rule = broken(with_reply(reply), "ann", db => force_answer(edit db, ["ann"]))
+    expect rule.contains("closed once")
+  }
 }
 
 test "being helped moves the asker to the front, and nothing else changes a line" {

@@ -1,7 +1,8 @@
 import tasks
 import server/saved_state { fake_tx }
-import server/scenarios { TestClient, kill, start, wait }
+import server/scenarios { TestClient, kill, move_clock, start, wait }
 import ./account { joined, signed_in }
+import ./inbox
 import ./main { play }
 import ./people { invited }
 import ./questions
@@ -110,6 +111,18 @@ test "a turn ends after two days, even if the server is down at the time" {
     expect goes_to(bo) == "ann"
     wait(1m)
     expect bo.send(Server.threads.one(id)).turn?.ending == :timed_out
+  })
+}
+
+test "a question that has opened to everyone stays open if the clock is set back" {
+  play(() => {
+    (ann, bo, cy) = (joined("ann"), joined("bo"), joined("cy"))
+    get_help(ann)
+    id = ask(bo)
+    wait(48h + 1m)
+    move_clock(-1h)
+    expect ann.send(Server.inbox.mine()).turn is none
+    expect refusal(cy, Server.replies.send(id, "Me!")) == ""
   })
 }
 
