@@ -15,7 +15,7 @@
 ## Rules that always hold
 1. A question goes to the most recently helped member on its subject who has no other question waiting. A member whose account is disabled is skipped.
 2. Nobody is offered their own question, and nobody replies to it.
-3. Nobody is offered a question while another is waiting for them.
+3. Nobody is offered a question while another is waiting for them, so at most one ever is.
 4. A turn lasts two days, and is never handed to someone else. The question opens sooner only if its member passes, or their account is disabled.
 5. During a turn, only its member or a steward can reply. After it, anyone but the asker can, until the question is answered or withdrawn.
 6. An asker never sees a reply that a steward hasn't approved, even if the asker is a steward.
@@ -23,11 +23,13 @@
 8. Only the asker accepts an answer, only an approved one, and only once.
 9. Accepting an answer puts the asker at the front of that subject's line. Nothing else changes a line.
 10. Nobody asks, replies or approves in someone else's name.
+11. A reply that was sent back or taken down is never approved.
+12. Everything is dated by the server's clock when it's saved, and keeps that date.
 
 ## Other rules
 - Two days are 48 hours from when the question was asked.
 - If nobody in line is free, a question opens to everyone at once. A pass opens it to everyone too, and not to the next in line.
-- A question stops waiting for a member once a reply of theirs is approved, so they can be offered another. Its two days still run.
+- A question stops waiting for a member once a reply of theirs is approved, so they can be offered another. Its two days still run, even if they're then disabled. It doesn't wait for them again if that reply is taken down.
 - Everyone can see how many replies are with a steward, but not whose they are.
 - A member has at most one unchecked reply to a question. They can take it back to edit it.
 - A steward has to give a reason for sending a reply back, and may add a caution when approving one.

@@ -11,24 +11,48 @@ It needs Node 22.15 or later. It starts with no settings too, but replies then w
 Start reading at src/state.stet and src/rules.stet. src/lines.stet picks whose turn it is, src/access.stet says who may do what, and src/journey.stet traces the diagram. The screens are in site/src/.
 
 ## What's proved
-These hold for every mutation and job. The proofs trust Stet's store and its sign-in.
-- A new question is offered, for 48 hours, to the first member in its subject's line who isn't the asker, isn't marked as disabled and has no question waiting. It opens at once only if there's no such member.
-- Accepting an answer moves the asker to the front of the line, and nothing else changes a line.
-- A turn is never given to someone else. The question opens early only if its member passes or is marked as disabled.
-- During a turn, nobody but its member or a steward replies. An asker never replies.
-- Only a steward who isn't the asker checks a reply. The words of a question or a reply never change.
-- Only the asker accepts an answer, only an approved one, and only once.
+The proofs trust Stet's store and its sign-in. They say nothing of a call that panics, and none covers the page.
 
-Two more are about what's shown:
-- Just one function can read a saved reply. It gives the text of an unapproved one to nobody but its author and the stewards, and never to the asker.
-- Each link that's traced for the diagram leads from an answer's helper to its learner.
+**The saved data.** These hold for every mutation and job, and are also checked at each change.
+- A new question is offered, for 48 hours, to the first member in its subject's line who isn't the asker, isn't marked as disabled and has no question waiting. It opens at once only if there's no such member.
+- No two questions ever wait for the same member, even if the clock is set back.
+- A member counts as having answered their turn just when a reply of theirs to that question is approved.
+- Accepting an answer moves the asker to the front of the line, and nothing else changes a line.
+- A turn is never given to someone else. The question opens early only if its member passes or is marked as disabled, and only a steward can mark them.
+- During a turn, nobody but its member or a steward replies. An asker never replies, and nobody has two unchecked replies to one question.
+- Only a steward who isn't the asker checks a reply. The verdict and its note are final, except that an approved reply can be taken down. So one that was sent back or taken down is never approved.
+- The words of a question or a reply never change. Only the asker adds to a question, at most ten times, and not once it's closed.
+- Only the asker accepts an answer, only an approved one, and only once.
+- Each question, addition, reply, verdict and acceptance is dated by the server's clock as it's saved, and keeps that date. If that clock is wrong, the diagram's order can be too.
+
+They're about this release's changes, and not about rows that another release saved. The exception is the second, which a new release checks on the rows that it starts with. If that stops it from starting, run the earlier release for a minute, so that it saves the turns that have run out.
+
+**What's allowed works.** Asking, replying, passing, checking and accepting each succeed just when the rules allow, and save what was sent. A verdict is refused unless the steward's page sent the current number of additions, and sending back or taking down needs a reason.
+
+**Who reads a reply.**
+- Just one function can read a reply's words or a steward's note, and just three queries can reach it: a question, the inbox and the stewards' queue.
+- With each question that they show in full, they give the caller just the replies that the caller may know of. The text is the author's, and the note is the steward's.
+- The asker, and any member who is neither the author nor a steward, gets the text only while the reply stands approved. They get only the warning for one that was taken down, and neither text nor note for any other.
+- The inbox shows the question that's waiting for the caller, if there is one.
+
+This doesn't prove that nothing else *depends* on hidden words, since any code can compare them with a guess. That's only tested.
+
+**The diagram.**
+- The answers that are gathered for a subject are all of its accepted ones, once each, with their saved members and times, in order of when they were accepted.
+- Tracing gives each answer one arrow, from its helper to its learner. It follows from the last earlier help that its author had accepted when they wrote it, and starts a chain only if there was none.
+- A chain follows those arrows all the way from its start.
+
+Handing the gathered answers to the tracing, and its result to the page, is only tested.
 
 ## What's only tested
-- That people *can* do what they're allowed to, and are told why when they can't.
-- That a member is marked as disabled along with their account, and that a question stops waiting just when its member's reply is approved.
-- That each query asks as the person who called it. A test changes an unapproved reply, and checks that nothing sent to the asker or to another member differs.
-- Gathering the answers for the diagram, that each gets a link, and which earlier answer it follows from.
+- That withdrawing, taking a reply back, adding to a question and editing subjects work when they're allowed, and that people are told why when they can't do something.
+- That a member is marked as disabled along with their account, and that this opens the question that was waiting for them.
+- Roles, invitations, and that only stewards see email addresses.
+- That nothing sent to the asker or to another member depends on the words of a reply that's unchecked, sent back or taken down, or on why it was sent back. The tests change those words, and compare what every route sends.
+- The board's lists, counts and search, which questions are in the stewards' queue, and which buttons are offered.
 - Every screen and email, and what happens in races, lost requests, crashes and restarts.
+
+src/model.tests also plays random days on the real server and on a plain model of the rules. It compares what's allowed, whose turn it is, who can read each reply, and the diagram.
 
 ## Stet's parts
 The page uses Stet's look, data_table, zoomable, tabs, menus, dialog, toasts, relative_time, avatar and icons. The diagram is an SVG, since tree_view would draw a long chain as an ever deeper outline, with no arrows. There are no uploads, since this copy of Stet has no library to take a photo's location out of it.
