@@ -1,6 +1,6 @@
 import tasks
 import test_tabs { css }
-import server/scenarios
+import server/scenarios { wait }
 import ./account { joined, signed_in }
 import ./main { play }
 import ./people { invited }
@@ -144,5 +144,20 @@ test "a steward sends a reply back, approves the next with a caution, and takes 
     asker.reload()
     expect asker.texts(css(".reply p")) == ["It catches fire"]
     expect not asker.is_visible("Accept this answer")
+  })
+}
+
+test "a reply that's swapped while a steward reads it isn't approved by their next press"
+    with test_tabs {
+  play(() => {
+    (ann, bo) = (joined("ann"), joined("bo"))
+    id = ask(ann)
+    first = reply_to(bo, id, "Keep the lid shut")
+    tab = signed_in("admin").open_tab("/review")
+    bo.send(Server.replies.take_back(first))
+    _ = reply_to(bo, id, "Keep the lid open")
+    wait(5s)
+    if tab.is_visible("Approve") { tab.click("Approve") }
+    expect readable(ann, id).is_empty()
   })
 }
