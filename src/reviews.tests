@@ -1,5 +1,5 @@
 import tasks
-import test_tabs { css }
+import test_tabs { css, in_row }
 import server/scenarios { wait }
 import ./account { joined, signed_in }
 import ./main { play }
@@ -159,5 +159,43 @@ test "a reply that's swapped while a steward reads it isn't approved by their ne
     wait(5s)
     if tab.is_visible("Approve") { tab.click("Approve") }
     expect readable(ann, id).is_empty()
+  })
+}
+
+type Author = bo | cy
+
+// Each move sends that author's reply, or takes it back if it's with a steward.
+test "a first press approves just the replies that have been there since the screen opened" (
+  early: Author?,
+  moves: [Author?; 4],
+  is_on_queue: Bool,
+) with test_tabs {
+  set_time_limit(5m)
+  play(() => {
+    (ann, authors) = (joined("ann"), Author.all.map(author => joined(author.name)))
+    id = ask(ann)
+    var waiting = Map<Author, Text>(), stayed = List<Text>()
+    if early is some(author) {
+      waiting[author] = reply_to(authors[Int(author)], id, "Early")
+      if not moves.has(early) { stayed.push("Early") }
+    }
+
+    tab = signed_in("admin").open_tab(if is_on_queue { "/review" } else { "/questions/{id}" })
+    for author in moves.filter_map(move => move) {
+      if waiting.swap_remove(author) is some(reply_id) {
+        authors[Int(author)].send(Server.replies.take_back(reply_id))
+      } else {
+        waiting[author] = reply_to(authors[Int(author)], id, "Late")
+      }
+    }
+
+    wait(5s)
+    expect tab.count(css(".reply")) == waiting.size
+    for author, _ in waiting {
+      button = in_row(author.name, "Approve")
+      if tab.is_visible(button) { tab.click(button) }
+    }
+
+    expect readable(ann, id) == stayed
   })
 }
