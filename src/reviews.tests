@@ -159,6 +159,11 @@ test "a reply that's swapped while a steward reads it isn't approved by their ne
     wait(5s)
     if tab.is_visible("Approve") { tab.click("Approve") }
     expect readable(ann, id).is_empty()
+
+    expect tab.is_visible("This reply is new since you opened this screen.")
+    tab.click("Check it")
+    tab.click("Approve")
+    expect readable(ann, id) == ["Keep the lid open"]
   })
 }
 

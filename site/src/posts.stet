@@ -5,7 +5,7 @@ import ../../src/board { Member }
 import ../../src/threads { ShownReply, ShownReview, Thread }
 import ./follow_up_form { FollowUpForm }
 import ./parts { Ago, StageBadge }
-import ./review_forms { CheckForm, TakeDownButton }
+import ./review_forms { CheckControls, TakeDownButton }
 import ./wording { called, titled }
 
 pub view QuestionPost(thread: Thread) {
@@ -24,8 +24,9 @@ pub view QuestionPost(thread: Thread) {
   </article>
 }
 
-// `children` has any buttons for the asker or the author.
-pub view ReplyPost(thread: Thread, reply: ShownReply, children: view()) {
+// `is_new` says that it has come since the screen was opened. `children` has any buttons for the
+// asker or the author.
+pub view ReplyPost(thread: Thread, reply: ShownReply, is_new: Bool, children: view()) {
   <article
     class="card stack reply"
     class.accepted={reply.is_accepted}
@@ -49,7 +50,7 @@ pub view ReplyPost(thread: Thread, reply: ShownReply, children: view()) {
       children()
       if reply.may_take_down { <TakeDownButton thread={thread} reply={reply}/> }
     </div>
-    if reply.may_check { <CheckForm thread={thread} reply={reply}/> }
+    if reply.may_check { <CheckControls thread={thread} reply={reply} is_new={is_new}/> }
   </article>
 }
 

@@ -13,6 +13,7 @@ import ./turn_banner { TurnBanner }
 view QuestionScreen(id: Text) at "/questions/{id}" in Shell {
   live thread = await Server.threads.one(id)
   live listing = @thread.listing
+  var first_shown = @thread.replies.map(reply => reply.id)
   var draft = ""
 
   action take_back(reply: ShownReply) {
@@ -32,7 +33,7 @@ view QuestionScreen(id: Text) at "/questions/{id}" in Shell {
       if @thread.may_pass { <TurnBanner thread={@thread}/> }
       <QuestionPost thread={@thread}/>
       for reply in @thread.replies {
-        <ReplyPost thread={@thread} reply={reply}>
+        <ReplyPost thread={@thread} reply={reply} is_new={not @first_shown.has(reply.id)}>
           if reply.may_accept { <AcceptButton subject={@listing.subject} reply={reply}/> }
           if reply.may_take_back {
             <button on.click={take_back(reply)}>"Take back and edit"</button>

@@ -8,7 +8,22 @@ import ../../src/saved/reply { Note, Verdict }
 import ../../src/threads { ShownReply, Thread }
 import ./wording { called }
 
-pub view CheckForm(thread: Thread, reply: ShownReply) {
+// The screen follows changes, so a new reply can take the place of one that the steward has just
+// read. They have to open it first, or a press that was meant for the old words would approve it.
+pub view CheckControls(thread: Thread, reply: ShownReply, is_new: Bool) {
+  var is_open = not is_new or reply.author.is_me
+
+  if @is_open {
+    <CheckForm thread={thread} reply={reply}/>
+  } else {
+    <div class="row check-form">
+      <strong class="warning">"This reply is new since you opened this screen."</strong>
+      <button class="end" on.click={@is_open = true}>"Check it"</button>
+    </div>
+  }
+}
+
+view CheckForm(thread: Thread, reply: ShownReply) {
   live decision = calls.deciding_on(Int(thread.follow_ups.size))
   var note = ""
 

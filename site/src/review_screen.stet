@@ -6,6 +6,7 @@ import ./posts { QuestionPost, ReplyPost }
 
 view ReviewScreen() at "/review" in Shell {
   live waiting = await Server.reviews.queue()
+  var first_shown = @waiting.flat_map(thread => thread.replies.map(reply => reply.id))
 
   <title>"Safety check"</title>
   <hgroup>
@@ -29,7 +30,7 @@ view ReviewScreen() at "/review" in Shell {
           </hgroup>
           <QuestionPost thread={thread}/>
           for reply in thread.replies if reply.may_check {
-            <ReplyPost thread={thread} reply={reply}/>
+            <ReplyPost thread={thread} reply={reply} is_new={not @first_shown.has(reply.id)}/>
           }
         </div>
       }
