@@ -1,5 +1,5 @@
 import test_tabs { css }
-import server/scenarios { anonymous }
+import server/scenarios { anonymous, move_clock, wait }
 import ./account { joined, signed_in }
 import ./main { play }
 import ./scenes { ask, deciding, readable, refusal, reply_to }
@@ -61,5 +61,30 @@ test "an approved reply says so if the question has grown since it was checked" 
     admin.send(deciding(reply_to(admin, id), :approved, follow_ups_seen: 1))
     cards = ann.open_tab("/questions/{id}").texts(css(".reply"))
     expect cards.map(card => card.contains("after this was checked")) == [true, false]
+  })
+}
+
+test "it says so even if the clock was put back between the two" with test_tabs {
+  play(() => {
+    (ann, admin) = (joined("ann"), signed_in("admin"))
+    id = ask(ann)
+    admin.send(deciding(reply_to(admin, id), :approved))
+    move_clock(-30s)
+    wait(20s)
+    ann.send(Server.follow_ups.add(id, "The label says PVC"))
+    expect ann.open_tab("/questions/{id}").screen().contains("after this was checked")
+  })
+}
+
+test "it says so in the reminder of that answer, when the asker's own turn comes" with test_tabs {
+  play(() => {
+    (ann, admin) = (joined("ann"), signed_in("admin"))
+    id = ask(ann)
+    reply_id = reply_to(admin, id)
+    admin.send(deciding(reply_id, :approved))
+    ann.send(Server.follow_ups.add(id, "The label says PVC"))
+    ann.send(Server.questions.accept(reply_id))
+    tab = ann.open_tab("/questions/{ask(joined("bo"))}")
+    expect tab.texts(css(".refresher"))[0].contains("after this was checked")
   })
 }
