@@ -88,3 +88,41 @@ test "it says so in the reminder of that answer, when the asker's own turn comes
     expect tab.texts(css(".refresher"))[0].contains("after this was checked")
   })
 }
+
+type Move = add | approve | clock_back | clock_far_back | clock_forward
+
+test "wherever an approved reply is shown, it warns just if an addition came after its approval" (
+  moves: [Move; 6],
+) with test_tabs {
+  set_time_limit(5m)
+  play(() => {
+    (ann, bo, admin) = (joined("ann"), joined("bo"), signed_in("admin"))
+    id = ask(ann)
+    accepted = reply_to(admin, id)
+    var added = 0, is_outgrown = List<Bool>()
+    for move in moves[..] + [Move.approve] {
+      match move {
+        :add => {
+          ann.send(Server.follow_ups.add(id, "More"))
+          added += 1
+          is_outgrown.fill(true)
+        }
+        :approve => {
+          reply_id = if is_outgrown.is_empty() { copy accepted } else { reply_to(admin, id) }
+          admin.send(deciding(reply_id, :approved, follow_ups_seen: added))
+          is_outgrown.push(false)
+        }
+        :clock_back => move_clock(-30s)
+        :clock_far_back => move_clock(-1h)
+        :clock_forward => move_clock(1h)
+      }
+    }
+
+    ann.send(Server.questions.accept(accepted))
+    tab = ann.open_tab("/questions/{id}")
+    warning = "after this was checked"
+    expect tab.texts(css(".reply")).map(card => card.contains(warning)) == is_outgrown
+    tab.visit("/questions/{ask(bo)}")
+    expect tab.texts(css(".refresher"))[0].contains(warning) == is_outgrown[0]
+  })
+}
