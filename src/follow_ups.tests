@@ -1,7 +1,9 @@
 import test_tabs { css }
+import server/private_rows { Private }
 import server/scenarios { anonymous, move_clock, wait }
 import ./account { joined, signed_in }
 import ./main { play }
+import ./saved/reply { Note, ReplyText, Review }
 import ./scenes { ask, deciding, readable, refusal, reply_to }
 import ./questions
 
@@ -125,4 +127,21 @@ test "wherever an approved reply is shown, it warns just if an addition came aft
     tab.visit("/questions/{ask(bo)}")
     expect tab.texts(css(".refresher"))[0].contains(warning) == is_outgrown[0]
   })
+}
+
+test "an approval that was saved with no count goes by the times, and warns on a tie" {
+  (text, note, at): (ReplyText, Note, Moment) = ("Yes", "", Moment.epoch())
+  review = Review { verdict: :approved, steward_id: "sam", at, note: Private("bo", note) }
+  reply = Reply {
+    question_id: "q",
+    author_id: "bo",
+    written_at: at,
+    text: Private("bo", text),
+    review,
+  }
+
+  gap = each(-1ms, 0ms, 1ms)
+  var db = State {}
+  db.follow_ups.insert(("q", "1"), FollowUp { text: "More", at: at + gap })
+  expect have_outgrown(db, reply) == (gap != -1ms)
 }

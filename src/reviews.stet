@@ -76,6 +76,7 @@ export mutation decide(
     steward_id: tx.user_id,
     at: tx.now,
     note: Private(reply.author_id, note),
+    follow_ups_seen: follow_up_count.value,
   }
 
   if verdict is :approved {

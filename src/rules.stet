@@ -130,6 +130,16 @@ pub fn verdicts_are_final(before: State, after: State) -> Bool {
   })
 }
 
+// The warning that a question has grown since a reply was approved comes from this number.
+pub fn verdicts_count_follow_ups(before: State, after: State) -> Bool {
+  after.replies.all_changes(before.replies, (_, old_row, new_row) => {
+    reply = new_row else return true
+    review = reply.review else return true
+    old_row?.review == review
+      or review.follow_ups_seen == before.follow_ups.count_under(reply.question_id)
+  })
+}
+
 // ## Lines
 
 pub fn helped_go_first(before: State, after: State) -> Bool {
@@ -237,8 +247,8 @@ fn is_awaited_elsewhere(db: State, member_id: Str, question_id: Str) -> Bool {
 
 // ## Times
 
-// The diagram's order and its chains come from these times, and so does the warning that a question
-// has grown since a reply was approved. Other rules keep them from changing afterward.
+// The diagram's order and its chains come from these times. Other rules keep them from changing
+// afterward.
 pub fn times_come_from_the_clock(before: State, after: State, tx: Tx) -> Bool {
   after.replies.all_new_values(before.replies, reply => reply.written_at, at => at == tx.now)
     and after.follow_ups.all_new_values(before.follow_ups, added => added.at, at => at == tx.now)

@@ -119,6 +119,7 @@ fn approved_by(steward_id: Str, reply: Reply = written_by("bo")) -> Reply {
     steward_id,
     at: start,
     note: Private(reply.author_id, note),
+    follow_ups_seen: 0,
   }
 
   Reply { ..reply, review }
@@ -131,6 +132,7 @@ fn judged(verdict: Verdict?, note: Note = "Careful") -> Reply {
     steward_id: "sam",
     at: start,
     note: Private("bo", note),
+    follow_ups_seen: 0,
   })
 
   Reply { ..written_by("bo"), review }
@@ -218,6 +220,17 @@ test "once a question is withdrawn, its replies can be taken down but not checke
   checked = judged(each(Verdict.approved, Verdict.sent_back))
   expect broken(unchecked, "sam", db => db.replies.put("r", checked)).contains("checked once")
   expect broken(approved, "sam", db => db.replies.put("r", judged(:taken_down))) == ""
+}
+
+test "a verdict records how many additions its question had" {
+  var before = with_reply(judged(none))
+  before.follow_ups.put(("q", "1"), FollowUp { text: "More", at: start })
+  counts: List<Int?> = [none, 0, 1, 2]
+  for follow_ups_seen in counts {
+    review = judged(:approved).review.map(it => Review { ..it, follow_ups_seen })
+    rule = broken(before, "sam", db => db.replies.put("r", Reply { ..judged(none), review }))
+    if follow_ups_seen == 1 { expect rule == "" } else { expect rule.contains("how many") }
+  }
 }
 
 // ## Answers and lines

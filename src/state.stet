@@ -143,6 +143,12 @@ pub State is saved_state.Stored {
     )
     proved require kept_verdicts
 
+    kept_counts = tx.keeps_rule(
+      "a verdict records how many additions its question had",
+      rules.verdicts_count_follow_ups(before, after),
+    )
+    proved require kept_counts
+
     kept_places = tx.keeps_rule(
       "accepting an answer puts the asker at the front of the line",
       rules.helped_go_first(before, after),

@@ -2,6 +2,7 @@
 import server/backend { Now, User }
 import ./access { Caller }
 import ./board { Listing, Member }
+import ./follow_ups
 import ./roles
 import ./saved/question { Question }
 import ./saved/reply { Reply, Verdict }
@@ -14,12 +15,14 @@ pub data ShownTurn { member: Member, ending: Ending? }
 pub data ShownReview { verdict: Verdict, steward: Member, at: Moment, note: Text }
 
 // `text` is none if the reply has been taken down, and the reader may only know why.
+// `is_outgrown` says that the asker has added to the question since it was approved.
 pub data ShownReply {
   key id: Text,
   author: Member,
   written_at: Moment,
   text: Text?,
   review: ShownReview?,
+  is_outgrown: Bool,
   is_accepted: Bool,
   may_accept: Bool,
   may_take_back: Bool,
@@ -28,7 +31,7 @@ pub data ShownReply {
 }
 
 // The answer that put the reader in line, to remind them of it when their turn comes.
-pub data Refresher { question_id: Text, title: Text, helper: Member, text: Text, note: Text }
+pub data Refresher { question_id: Text, title: Text, helper: Member, text: Text, note: Text, is_outgrown: Bool }
 
 // `reply_refusal` says why the reader can't reply, and is none if they can.
 pub data Thread {
@@ -103,6 +106,7 @@ fn shown_reply(
       at: review.at,
       note: words.note,
     }),
+    is_outgrown: follow_ups.have_outgrown(db, reply),
     is_accepted: question.answer()?.reply_id == id,
     may_accept: access.accept_refusal(caller, question, reply) is none,
     may_take_back: access.take_back_refusal(caller, reply) is none,
@@ -123,5 +127,6 @@ fn refresher(db: State, caller: Caller, subject_id: Str) -> Refresher? {
     helper: board.member(db, caller, reply.author_id),
     text: try words.text,
     note: words.note,
+    is_outgrown: follow_ups.have_outgrown(db, reply),
   }
 }

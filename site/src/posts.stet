@@ -40,18 +40,18 @@ pub view ReplyPost(thread: Thread, reply: ShownReply, is_new: Bool, children: vi
       }
     </Byline>
     if reply.text is some(text) { <p class="words">{text}</p> }
-    if reply.review is some(review) {
-      <ReviewNote review={review}/>
-      if review.verdict is :approved and thread.follow_ups.any(added => added.at > review.at) {
-        <small class="warning">"The asker added to the question after this was checked."</small>
-      }
-    }
+    if reply.review is some(review) { <ReviewNote review={review}/> }
+    if reply.is_outgrown { <OutgrownWarning/> }
     <div class="row actions">
       children()
       if reply.may_take_down { <TakeDownButton thread={thread} reply={reply}/> }
     </div>
     if reply.may_check { <CheckControls thread={thread} reply={reply} is_new={is_new}/> }
   </article>
+}
+
+pub view OutgrownWarning() {
+  <small class="warning">"The asker added to the question after this was checked."</small>
 }
 
 view Byline(author: Member, verb: Str, at: Moment, children: view()) {

@@ -6,7 +6,7 @@ import ../../src/questions
 import ../../src/replies
 import ../../src/threads { Refresher, ShownReply, Thread }
 import ./layout { Shell }
-import ./posts { QuestionPost, ReplyPost }
+import ./posts { OutgrownWarning, QuestionPost, ReplyPost }
 import ./progress { Progress }
 import ./turn_banner { TurnBanner }
 
@@ -109,6 +109,7 @@ view RefresherCard(refresher: Refresher) {
     <a href="/questions/{refresher.question_id}">{refresher.title}</a>
     <blockquote>{refresher.text}</blockquote>
     if not refresher.note.is_blank() { <p class="success">"Safety note: {refresher.note}"</p> }
+    if refresher.is_outgrown { <OutgrownWarning/> }
   </div>
 }
 
