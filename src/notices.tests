@@ -1,5 +1,5 @@
 import test_tabs
-import server/scenarios { Checkpoint, checkpoint, wait }
+import server/scenarios { Checkpoint, checkpoint, set_peer, wait }
 import ./account { joined, signed_in }
 import ./main { play }
 import ./people { invited }
@@ -48,6 +48,23 @@ test "someone who turns email off is still warned of an unsafe reply" with test_
     reply_id = reply_to(admin, ask(ann))
     admin.send(deciding(reply_id, :approved))
     admin.send(deciding(reply_id, :taken_down, "It catches fire"))
+    expect mail_to("ann", since) == ["Don't follow a reply that you were given:"]
+  })
+}
+
+test "a warning is still sent once the mail relay is back from four days down" {
+  play(() => {
+    (ann, admin) = (joined("ann"), signed_in("admin"))
+    reply_id = reply_to(admin, ask(ann))
+    admin.send(deciding(reply_id, :approved))
+    wait(1m)
+    set_peer("smtp", :down)
+    admin.send(deciding(reply_id, :taken_down, "It catches fire"))
+    wait(96h)
+
+    since = checkpoint()
+    set_peer("smtp", :ok)
+    wait(1h)
     expect mail_to("ann", since) == ["Don't follow a reply that you were given:"]
   })
 }
