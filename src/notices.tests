@@ -1,5 +1,5 @@
 import test_tabs
-import server/scenarios { Checkpoint, checkpoint, set_peer, wait }
+import server/scenarios { Checkpoint, checkpoint, kill, set_peer, start, wait }
 import ./account { joined, signed_in }
 import ./main { play }
 import ./people { invited }
@@ -64,6 +64,41 @@ test "a warning is still sent once the mail relay is back from four days down" {
 
     since = checkpoint()
     set_peer("smtp", :ok)
+    wait(1h)
+    expect mail_to("ann", since) == ["Don't follow a reply that you were given:"]
+  })
+}
+
+type Obstacle = mail_turned_off | account_disabled | relay_down | relay_refuses | restart
+
+test "whatever is in the way for a while, an asker is warned of an unsafe reply" with test_tabs {
+  set_time_limit(5m)
+  (obstacle, delay) = (each(Obstacle.all), each(1h, 200h))
+  play(() => {
+    ((ann, ann_id), admin) = (invited("ann"), signed_in("admin"))
+    reply_id = reply_to(admin, ask(ann))
+    admin.send(deciding(reply_id, :approved))
+    wait(1m)
+    match obstacle {
+      :mail_turned_off => {
+        tab = ann.open_tab("/account")
+        tab.click("Email me about my turns, questions and replies")
+        tab.click("Save")
+        tab.close()
+      }
+      :account_disabled => admin.send(Server.people.set_disabled(ann_id, true))
+      :relay_down | :restart => set_peer("smtp", :down)
+      :relay_refuses => set_peer("smtp", :status(550))
+    }
+
+    var since = checkpoint()
+    admin.send(deciding(reply_id, :taken_down, "It catches fire"))
+    wait(1m)
+    if obstacle is :restart { kill() }
+    wait(delay)
+    if obstacle is :relay_refuses { since = checkpoint() }  // The refused tries don't count.
+    set_peer("smtp", :ok, optional: true)
+    if obstacle is :restart { start([]) }
     wait(1h)
     expect mail_to("ann", since) == ["Don't follow a reply that you were given:"]
   })
