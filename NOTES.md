@@ -39,5 +39,6 @@
 - A withdrawn question is listed only for its asker, though its link still works. Its unchecked replies are never checked.
 - A new board has six subjects. Names are unique, whatever their case. A retired subject takes no new questions.
 - In the diagram, an answer follows from the last help that its author accepted on that subject before writing it. If there was none, it starts a chain.
-- Members are emailed about their turns, approved replies to their questions, and replies of theirs that are sent back or accepted. Stewards are emailed about replies to check. Anyone can turn these off, but an asker is always warned when a reply is taken down.
+- Members are emailed about their turns, approved replies to their questions, and replies of theirs that are sent back or accepted. Stewards are emailed about replies to check. Anyone can turn these off, and they're given up if they can't be sent for three days.
+- An asker is always emailed when a reply is taken down, even if they've turned mail off or been disabled. That's tried until the mail relay takes it.
 - The board reminds an author of a reply that was sent back for three days.

@@ -33,8 +33,21 @@ Notices is jobs.Queue {
   Value = Notice
 }
 
+// Other mail is given up after three days, but a warning about unsafe advice never goes stale.
+data Warnings {}
+
+Warnings is jobs.Queue {
+  name = "warnings"
+  Value = Notice
+}
+
 pub fn tell(edit tx: Tx, member_id: Str, kind: Kind, question_id: Str) {
-  Notices {}.add(edit tx, member_id, Notice { kind, member_id, question_id })
+  notice = Notice { kind, member_id, question_id }
+  if kind is :taken_down {
+    Warnings {}.add(edit tx, member_id, notice)
+  } else {
+    Notices {}.add(edit tx, member_id, notice)
+  }
 }
 
 // This leaves out the asker, who may not check the reply, and its author, who knows about it.
@@ -53,11 +66,17 @@ pub fn send_queued() {
   Notices {}.run_calls(database, :one_peer, job => send(mailer, site_url, job))
 }
 
+pub fn send_warnings() {
+  (mailer, site_url) = account_mail.read_settings() catch _ { return }
+  options = jobs.Options { give_up: :not_ever }
+  Warnings {}.run_calls(database, :one_peer, job => send(mailer, site_url, job), options: options)
+}
+
 fn send(mailer: Mailer, site_url: Href, job: jobs.Job<Notice>) {
   Notice { kind, member_id, question_id } = job.value
   member = database.members().get(member_id) else return
   wants_mail = database.state().profiles.get(member_id)?.wants_mail == true
-  if member.disabled or member.invited or not (wants_mail or kind is :taken_down) { return }
+  if kind is not :taken_down and (member.disabled or member.invited or not wants_mail) { return }
 
   title = database.state().questions.get(question_id)?.title else return
   address =
