@@ -31,7 +31,14 @@ pub data ShownReply {
 }
 
 // The answer that put the reader in line, to remind them of it when their turn comes.
-pub data Refresher { question_id: Text, title: Text, helper: Member, text: Text, note: Text, is_outgrown: Bool }
+pub data Refresher {
+  question_id: Text,
+  title: Text,
+  helper: Member,
+  text: Text,
+  note: Text,
+  is_outgrown: Bool,
+}
 
 // `reply_refusal` says why the reader can't reply, and is none if they can.
 pub data Thread {

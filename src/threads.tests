@@ -3,7 +3,7 @@ import test_tabs { BrowserTab, css }
 import server/scenarios { becomes_true, wait }
 import ./account { joined, signed_in }
 import ./main { play }
-import ./scenes { ask, deciding, get_help, readable, reply_to }
+import ./scenes { answer, ask, deciding, get_help, readable, reply_to }
 
 with scenarios, test_tabs
 
@@ -99,5 +99,34 @@ test "someone whose reply arrives after the question is withdrawn is told so" {
     expect becomes_true(10s, () => helper.is_visible("This question has been withdrawn."))
     wait(10s)
     expect helper.count(css(".reply")) == 0
+  })
+}
+
+// ## Keeping what an author wrote
+
+test "a reply that's taken back is still there after a reload, or if it can't be sent again" {
+  play(() => {
+    (ann, bo) = (joined("ann"), joined("bo"))
+    id = ask(ann)
+    _ = reply_to(bo, id, "Use the gauge")
+    is_answered = each(false, true)
+    if is_answered { answer(signed_in("admin"), ann, id) }
+    tab = bo.open_tab("/questions/{id}")
+    tab.click("Take back and edit")
+    expect not readable(bo, id).has("Use the gauge")
+    if not is_answered { tab.reload() }
+    expect tab.value("Your reply") == "Use the gauge"
+    expect tab.is_visible("Send reply") == not is_answered
+  })
+}
+
+test "rewriting a reply doesn't replace what's been typed since" {
+  play(() => {
+    (bo, id) = (joined("bo"), ask(joined("ann")))
+    signed_in("admin").send(deciding(reply_to(bo, id, "Lift the lid"), :sent_back, "Keep it shut"))
+    tab = bo.open_tab("/questions/{id}")
+    tab.type("Your reply", "Use the gauge")
+    tab.click("Rewrite it")
+    expect tab.value("Your reply") == "Use the gauge\n\nLift the lid"
   })
 }
