@@ -130,3 +130,43 @@ test "rewriting a reply doesn't replace what's been typed since" {
     expect tab.value("Your reply") == "Use the gauge\n\nLift the lid"
   })
 }
+
+type Move = write | send | take_back | send_back | rewrite | reload | look_away | close
+
+test "whatever happens next, all that an author wrote is still on their screen" (moves: [Move; 8]) {
+  set_time_limit(5m)
+  play(() => {
+    (ann, bo, admin) = (joined("ann"), joined("bo"), signed_in("admin"))
+    id = ask(ann)
+    _ = reply_to(bo, id, "(first)")
+    tab = bo.open_tab("/questions/{id}")
+    var written: List<Text> = ["(first)"]
+    for step, move in moves {
+      thread = bo.send(Server.threads.one(id))
+      match move {
+        :write => if tab.is_visible("Send reply") {
+          written.push("({step})")
+          tab.type("Your reply", tab.value("Your reply") + "({step})")
+        }
+        :send => if tab.is_visible("Send reply") and tab.value("Your reply") != "" {
+          tab.click("Send reply")
+        }
+        :take_back => if tab.is_visible("Take back and edit") { tab.click("Take back and edit") }
+        :send_back => if thread.replies.first_where(it => it.may_take_back) is some(reply) {
+          admin.send(deciding(reply.id, :sent_back, "No"))
+        }
+        :rewrite => if tab.count("Rewrite it") == 1 { tab.click("Rewrite it") }
+        :reload => tab.reload()
+        :look_away => {
+          tab.click("Board")
+          tab.back()
+        }
+        :close => if thread.listing.stage is :open { answer(admin, ann, id) }
+      }
+
+      wait(3s)
+      screen = tab.screen()
+      expect written.filter(words => not screen.contains(words)) == []
+    }
+  })
+}
