@@ -31,7 +31,8 @@
 - If nobody in line is free, a question opens to everyone at once. A pass opens it to everyone too, and not to the next in line.
 - A question stops waiting for a member once a reply of theirs is approved, so they can be offered another. Its two days still run, even if they're then disabled. It doesn't wait for them again if that reply is taken down.
 - Everyone can see how many replies are with a steward, but not whose they are.
-- A member has at most one unchecked reply to a question. They can take it back to edit it.
+- A member has at most one unchecked reply to a question. They can take it back to edit it, which adds its words to their draft.
+- A reply's draft stays on its author's device until it's sent or discarded, for up to six months, even through a sign-out. They can still read it if the question has closed.
 - If someone else's reply arrives while a steward's screen is open, they press Check it before they can decide, since it may have replaced one that they'd read.
 - A steward has to give a reason for sending a reply back, and may add a caution when approving one.
 - A steward can take an approved reply down for good, which leaves their warning in its place. If it had been accepted, the question stays answered, the asker stays in line, and the diagram strikes it out.

@@ -1,9 +1,12 @@
 // One question, its replies, and whatever the reader can do about it.
+import drafts
+import editing { Draft }
 import icons { Icon }
 import widgets/dialog
 import widgets/toasts
 import ../../src/questions
 import ../../src/replies
+import ../../src/saved/reply { ReplyText }
 import ../../src/threads { Refresher, ShownReply, Thread }
 import ./layout { Shell }
 import ./posts { OutgrownWarning, QuestionPost, ReplyPost }
@@ -13,15 +16,6 @@ import ./turn_banner { TurnBanner }
 view QuestionScreen(id: Text) at "/questions/{id}" in Shell {
   live thread = await Server.threads.one(id)
   live listing = @thread.listing
-  var first_shown = @thread.replies.map(reply => reply.id)
-  var draft = ""
-
-  action take_back(reply: ShownReply) {
-    skip if running
-
-    await Server.replies.take_back(reply.id)
-    @draft = reply.text else ""
-  }
 
   <title>{@listing.title}</title>
   <hgroup>
@@ -32,25 +26,7 @@ view QuestionScreen(id: Text) at "/questions/{id}" in Shell {
     <div class="stack">
       if @thread.may_pass { <TurnBanner thread={@thread}/> }
       <QuestionPost thread={@thread}/>
-      for reply in @thread.replies {
-        <ReplyPost thread={@thread} reply={reply} is_new={not @first_shown.has(reply.id)}>
-          if reply.may_accept { <AcceptButton subject={@listing.subject} reply={reply}/> }
-          if reply.may_take_back {
-            <button on.click={take_back(reply)}>"Take back and edit"</button>
-          }
-          if may_rewrite(@thread, reply) {
-            <button on.click={@draft = reply.text else ""}>"Rewrite it"</button>
-          }
-        </ReplyPost>
-      }
-      <HiddenReplies thread={@thread}/>
-      if @thread.reply_refusal is some(reason) {
-        if not @listing.asker.is_me and @listing.stage is :turn(_, _) | :open {
-          <p class="aside-note"><Icon name={icons.lock}/>{reason}</p>
-        }
-      } else {
-        <ReplyForm thread={@thread} text={edit @draft}/>
-      }
+      <Replies thread={@thread}/>
     </div>
     <aside class="stack">
       if @thread.refresher is some(refresher) { <RefresherCard refresher={refresher}/> }
@@ -58,6 +34,74 @@ view QuestionScreen(id: Text) at "/questions/{id}" in Shell {
       if @thread.may_withdraw { <WithdrawButton id={id}/> }
     </aside>
   </div>
+}
+
+// The replies, and the form for another. Once a reply is taken back, the draft is the only copy of
+// its words. So that's kept on the device, and is shown even when it can't be sent.
+view Replies(thread: Thread) {
+  live listing = thread.listing
+  var first_shown = thread.replies.map(reply => reply.id)
+  var draft = Draft<ReplyText>.blank()
+  live has_form = thread.reply_refusal is none or not @draft.text().is_empty()
+
+  fn copy_to_draft(reply: ShownReply) {
+    (typed, words) = (Text(@draft.text()), reply.text else "")
+    if typed.contains(words) { return }
+    editing.enter(edit @draft, if typed.is_blank() { words } else { "{typed}\n\n{words}" })
+  }
+
+  action take_back(reply: ShownReply) {
+    skip if running
+
+    copy_to_draft(reply)
+    await Server.replies.take_back(reply.id)
+  }
+
+  for reply in thread.replies {
+    <ReplyPost thread={thread} reply={reply} is_new={not @first_shown.has(reply.id)}>
+      if reply.may_accept { <AcceptButton subject={@listing.subject} reply={reply}/> }
+      if reply.may_take_back {
+        <button on.click={take_back(reply)}>"Take back and edit"</button>
+      }
+      if may_rewrite(thread, reply) {
+        <button on.click={copy_to_draft(reply)}>"Rewrite it"</button>
+      }
+    </ReplyPost>
+  }
+  <HiddenReplies thread={thread}/>
+  if thread.reply_refusal is some(reason) {
+    if @has_form or (not @listing.asker.is_me and @listing.stage is :turn(_, _) | :open) {
+      <p class="aside-note"><Icon name={icons.lock}/>{reason}</p>
+    }
+  }
+  <form
+    class="card"
+    hidden={not @has_form}
+    edits={edit @draft}
+    key={@listing.id}
+    on.submit={
+      _ = await Server.replies.send(@listing.id, form)
+      form.reset()
+    }
+  >
+    <div>
+      <label>
+        "Your reply"
+        <textarea
+          value={edit @draft}
+          required
+          placeholder="What worked for you? You don't have to be an expert."
+        ></textarea>
+      </label>
+    </div>
+    <drafts.Autosave name="reply"/>
+    if thread.reply_refusal is none {
+      <div class="row">
+        <small class="muted">"A steward checks it before {@listing.asker.name} sees it."</small>
+        <button class="primary end">"Send reply"</button>
+      </div>
+    }
+  </form>
 }
 
 fn may_rewrite(thread: Thread, reply: ShownReply) -> Bool {
@@ -75,32 +119,6 @@ view HiddenReplies(thread: Thread) {
   } else if thread.replies.is_empty() and thread.listing.asker.is_me {
     <p class="aside-note"><Icon name={icons.message_square}/>"There are no replies."</p>
   }
-}
-
-view ReplyForm(thread: Thread, edit text: Text) {
-  <form
-    class="card"
-    on.submit={
-      _ = await Server.replies.send(thread.listing.id, form)
-      @text = ""
-    }
-  >
-    <div>
-      <label>
-        "Your reply"
-        <textarea
-          name="text"
-          value={edit @text}
-          required
-          placeholder="What worked for you? You don't have to be an expert."
-        ></textarea>
-      </label>
-    </div>
-    <div class="row">
-      <small class="muted">"A steward checks it before {thread.listing.asker.name} sees it."</small>
-      <button class="primary end">"Send reply"</button>
-    </div>
-  </form>
 }
 
 view RefresherCard(refresher: Refresher) {
