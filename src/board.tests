@@ -22,6 +22,16 @@ test "a search needs every word, in the title or the details, in any order or ca
   })
 }
 
+test "a search that would keep the server busy for seconds is refused" {
+  play(() => {
+    ann = joined("ann")
+    _ = ask(ann)
+    search = "s ".repeat(30_000)
+    body = `{"filter":{"shelf":"latest","subject_id":"","search":"` + search + `"},"cursor":""}`
+    expect ann.post("/_calls/board/list", body).contains("Search for up to 200 characters.")
+  })
+}
+
 test "a withdrawn question is listed only among its asker's own" {
   play(() => {
     (ann, bo) = (joined("ann"), joined("bo"))
