@@ -68,6 +68,10 @@ fn Shelf.holds(self, listed: Listing) -> Bool {
   }
 }
 
+// Each word is looked for in every question, so a long search would keep the server busy. The limit
+// leaves room to paste any title.
+pub type Search = Text where it.char_count() <= 200, "Search for up to 200 characters."
+
 // An empty `subject_id` stands for every subject.
 pub data Filter { shelf: Shelf = :latest, subject_id: Text = "", search: Text = "" }
 
@@ -92,7 +96,7 @@ export query list(user: User, now: Now, db: State, filter: Filter, cursor: Text)
   BoardPage { questions: page.items, next: page.next }
 }
 
-fn has_words(question: Question, search: Str) -> Bool {
+fn has_words(question: Question, search: Search) -> Bool {
   if search.is_blank() { return true }
   text = text_search.fold("{question.title} {question.details}")
   for word in text_search.fold(search).words() {
