@@ -38,6 +38,7 @@
 - A steward can take an approved reply down for good, which leaves their warning in its place. If it had been accepted, the question stays answered, the asker stays in line, and the diagram strikes it out.
 - An asker can't edit a question, but can add to it up to ten times. A steward has to have seen each addition before deciding, and an earlier approval says that it came before one.
 - A withdrawn question is listed only for its asker, though its link still works. Its unchecked replies are never checked.
+- A search has at most 200 characters.
 - A new board has six subjects. Names are unique, whatever their case. A retired subject takes no new questions.
 - In the diagram, an answer follows from the last help that its author accepted on that subject before writing it. If there was none, it starts a chain.
 - Members are emailed about their turns, approved replies to their questions, and replies of theirs that are sent back or accepted. Stewards are emailed about replies to check. Anyone can turn these off, and they're given up if they can't be sent for three days.

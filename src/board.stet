@@ -73,7 +73,7 @@ fn Shelf.holds(self, listed: Listing) -> Bool {
 pub type Search = Text where it.char_count() <= 200, "Search for up to 200 characters."
 
 // An empty `subject_id` stands for every subject.
-pub data Filter { shelf: Shelf = :latest, subject_id: Text = "", search: Text = "" }
+pub data Filter { shelf: Shelf = :latest, subject_id: Text = "", search: Search = "" }
 
 // `next` is the cursor for the following page, if there is one.
 pub data BoardPage { questions: List<Listing>, next: Text? }

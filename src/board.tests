@@ -32,6 +32,14 @@ test "a search that would keep the server busy for seconds is refused" {
   })
 }
 
+test "the search box takes 200 characters, and no more" with test_tabs {
+  play(() => {
+    tab = joined("ann").open_tab("/")
+    tab.paste("Search", "é".repeat(201))
+    expect tab.value("Search") == "é".repeat(200) and tab.is_visible("No questions match.")
+  })
+}
+
 test "a withdrawn question is listed only among its asker's own" {
   play(() => {
     (ann, bo) = (joined("ann"), joined("bo"))

@@ -2,7 +2,7 @@
 import avatar { Avatar }
 import icons { Icon }
 import widgets/tabs
-import ../../src/board { Filter, Listing, Shelf }
+import ../../src/board { Filter, Listing, Search, Shelf }
 import ../../src/inbox
 import ../../src/subjects { ListedSubject }
 import ./for_you { ForYou }
@@ -27,7 +27,7 @@ table empty_message(shelf: Shelf) -> Str {
 view BoardScreen(
   edit shelf: Shelf = :latest,
   edit subject: Text = "",
-  edit search: Text = "",
+  edit search: Search = "",
   edit cursor: Text = "",
 ) at "/" in Shell {
   live page = await Server.board.list(
@@ -60,7 +60,7 @@ view BoardScreen(
         view label(it) { {shelf_label(it)} }
       </tabs.Tabs>
       <div class="filters" on.input={@cursor = ""}>
-        <input type="search" aria-label="Search" placeholder="Search" value={edit @search}/>
+        <input type="search" aria-label="Search" placeholder="Search" maxlength="200" value={edit @search}/>
         <select aria-label="Subject" value={edit @subject}>
           <option value="">"All subjects"</option>
           for it in @all_subjects { <option value={it.id}>{it.name}</option> }
