@@ -52,7 +52,8 @@ pub spec fn is_well_formed(db: State, reply: Reply) -> Bool {
     and (if reply.review is some(review) { review.note.owner == reply.author_id })
 }
 
-// Each reply that the reader may know of is there, with just the words that they may read.
+// Each reply that the reader may know of is there, with its verdict and just the words that they
+// may read.
 pub spec fn are_right_replies(
   db: State,
   reader_id: Str,
@@ -64,6 +65,7 @@ pub spec fn are_right_replies(
     db.replies.row(shown.id) is some(reply)
       and reply.question_id == question_id
       and are_right_words(db, reader_id, is_steward, reply, shown.text, shown.review?.note else "")
+      and shown.review?.verdict == reply.review?.verdict
   })
     and (every id: Text {
       if db.replies.row(id) is some(reply)
