@@ -19,6 +19,15 @@ export query queue(staff: Staff, now: Now, db: State) -> List<Thread> {
     }
   }
 
+  // No reply that this steward could approve is left waiting unseen.
+  claim if succeeds and roles.is_steward(staff.role) {
+    every id: Text {
+      if db.replies.row(id) is some(reply) and is_due(db, staff.id, reply) {
+        any thread in result { thread.listing.id == reply.question_id }
+      }
+    }
+  }
+
   caller = access.staff_reader(staff, now)
   to_check(db, caller).keys().map(id => threads.thread(db, caller, id))
 }
@@ -29,8 +38,23 @@ export query waiting_count(staff: Staff, now: Now, db: State) -> Int {
 
 // Returns how many replies the caller has to check, by question id.
 fn to_check(db: State, caller: Caller) -> Map<Text, Int> {
+  claim if succeeds and caller.is_steward {
+    every id: Text {
+      if db.replies.row(id) is some(reply) and is_due(db, caller.id, reply) {
+        result.has(reply.question_id)
+      }
+    }
+  }
+
   var counts = Map<Text, Int>()
-  for reply in db.replies.all_by(it => it.unchecked).values() {
+  unchecked = db.replies.all_by(it => it.unchecked).values()
+  for done, reply in unchecked {
+    invariant every i in 0..done {
+      if caller.is_steward and is_due(db, caller.id, unchecked[i]) {
+        counts.has(unchecked[i].question_id)
+      }
+    }
+
     question = access.find_question(db, reply.question_id)
     if access.verdict_refusal(caller, question, reply, :approved) is none {
       counts.get_or_insert(reply.question_id, 0) += 1
@@ -38,6 +62,13 @@ fn to_check(db: State, caller: Caller) -> Map<Text, Int> {
   }
 
   counts
+}
+
+spec fn is_due(db: State, steward_id: Str, reply: Reply) -> Bool {
+  reply.review is none
+    and db.questions.row(reply.question_id) is some(question)
+    and question.asker_id != steward_id
+    and question.status is not :withdrawn
 }
 
 // Whether a reply is safe depends on the question, so the steward has to have seen all of that.
