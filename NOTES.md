@@ -2,9 +2,12 @@
 
 ## Open questions
 - **What is "no other question waiting"?** We read it as no question that's waiting for *them to answer*, on any subject. A member whose own question is unanswered still takes turns.
-- **Does taking a turn, or passing, cost a member their place in line?** The brief doesn't say so, so it doesn't. They stay at the front until someone else is helped with that subject.
-- **May a steward approve their own reply?** We allow it, as a separate step, since a makerspace may have only one steward. The reply shows who approved it.
-- **What if a steward is the asker?** They're treated as any asker, so another steward has to approve the replies. A lone steward has to appoint a second to get an answer.
+- **Does taking a turn, or passing, cost a member their place in line?** The brief doesn't say so, so it doesn't. They stay at the front until someone else is helped with that subject. So one who has stopped visiting holds up a question for two days, again and again.
+- **May a steward approve their own reply?** We allow it, as a separate step, since a makerspace may have only one steward. The reply shows who approved it, but nobody else has read it first.
+- **What if a steward is the asker?** They're treated as any asker, so another steward has to approve the replies. A lone steward has to appoint a second to get an answer, or to take down an unsafe reply to their own question.
+- **Should taking a member's reply down change their turn?** It doesn't. Their board no longer reminds them of the question, and it stays closed to other members for the two days, even if they're then disabled. The alternative is to open it when they're disabled, or as soon as the reply is taken down.
+- **Who should be told when a reply is taken down?** Only its asker is. Its author isn't, and nor is anyone further down its chain, so they may go on giving that advice.
+- **How much may one member post?** There's no limit. Anyone who joins can give every member in line a question, or mail the stewards hundreds of times a second by sending a reply and taking it back. A steward can disable them, which doesn't stop mail that's already queued. The alternatives are a daily limit, or joining by invitation.
 
 ## Who may see and do what
 - **A visitor** can only join, sign in or reset a password.

@@ -11,7 +11,7 @@ It needs Node 22.15 or later. It starts with no settings too, but replies then w
 Start reading at src/state.stet and src/rules.stet. src/lines.stet picks whose turn it is, src/access.stet says who may do what, and src/journey.stet traces the diagram. The screens are in site/src/.
 
 ## What's proved
-The proofs trust Stet's store and its sign-in. They say nothing of a call that panics, and none covers the page.
+The proofs trust Stet's store and its sign-in. They say nothing of a call that panics or a query that fails, and none covers the page.
 
 **The saved data.** These hold for every mutation and job, and are also checked at each change.
 - A new question is offered, for 48 hours, to the first member in its subject's line who isn't the asker, isn't marked as disabled and has no question waiting. It opens at once only if there's no such member.
@@ -21,9 +21,10 @@ The proofs trust Stet's store and its sign-in. They say nothing of a call that p
 - A turn is never given to someone else. The question opens early only if its member passes or is marked as disabled, and only a steward can mark them.
 - During a turn, nobody but its member or a steward replies. An asker never replies, and nobody has two unchecked replies to one question.
 - Only a steward who isn't the asker checks a reply. The verdict and its note are final, except that an approved reply can be taken down. So one that was sent back or taken down is never approved.
+- A verdict records how many additions its question had.
 - The words of a question or a reply never change. Only the asker adds to a question, at most ten times, and not once it's closed.
 - Only the asker accepts an answer, only an approved one, and only once.
-- Each question, addition, reply, verdict and acceptance is dated by the server's clock as it's saved, and keeps that date. If that clock is wrong, the diagram's order can be too.
+- Each question, addition, reply, verdict and acceptance is dated by the server's clock as it's saved, and keeps that date. If that clock is set back, the diagram can put answers in the wrong order, and split a chain in two.
 
 They're about this release's changes, and not about rows that another release saved. The exception is the second, which a new release checks on the rows that it starts with. If that stops it from starting, run the earlier release for a minute, so that it saves the turns that have run out.
 
@@ -31,9 +32,10 @@ They're about this release's changes, and not about rows that another release sa
 
 **Who reads a reply.**
 - Just one function can read a reply's words or a steward's note, and just three queries can reach it: a question, the inbox and the stewards' queue.
-- With each question that they show in full, they give the caller just the replies that the caller may know of. The text is the author's, and the note is the steward's.
+- With each question that they show in full, they give the caller just the replies that the caller may know of. The text is the author's, and the verdict and the note are the steward's.
 - The asker, and any member who is neither the author nor a steward, gets the text only while the reply stands approved. They get only the warning for one that was taken down, and neither text nor note for any other.
 - The inbox shows the question that's waiting for the caller, if there is one.
+- The stewards' queue has every question with a reply that's waiting for the caller's check.
 
 This doesn't prove that nothing else *depends* on hidden words, since any code can compare them with a guess. That's only tested.
 
@@ -49,13 +51,15 @@ Handing the gathered answers to the tracing, and its result to the page, is only
 - That a member is marked as disabled along with their account, and that this opens the question that was waiting for them.
 - Roles, invitations, and that only stewards see email addresses.
 - That nothing sent to the asker or to another member depends on the words of a reply that's unchecked, sent back or taken down, or on why it was sent back. The tests change those words, and compare what every route sends.
-- The board's lists, counts and search, which questions are in the stewards' queue, and which buttons are offered.
+- The board's lists, counts and search, that the stewards' queue has nothing extra, the names beside a reply, and which buttons are offered.
+- That an approved reply warns when its question has grown since, and that a steward has to open a reply that arrives under their screen.
+- That an author's draft is kept, and that the warning about an unsafe reply is emailed in the end.
 - Every screen and email, and what happens in races, lost requests, crashes and restarts.
 
 src/model.tests also plays random days on the real server and on a plain model of the rules. It compares what's allowed, whose turn it is, who can read each reply, and the diagram.
 
 ## Stet's parts
-The page uses Stet's look, data_table, zoomable, tabs, menus, dialog, toasts, relative_time, avatar and icons. The diagram is an SVG, since tree_view would draw a long chain as an ever deeper outline, with no arrows. There are no uploads, since this copy of Stet has no library to take a photo's location out of it.
+The page uses Stet's look, data_table, zoomable, tabs, menus, dialog, drafts, toasts, relative_time, avatar and icons. The diagram is an SVG, since tree_view would draw a long chain as an ever deeper outline, with no arrows. There are no uploads, since this copy of Stet has no library to take a photo's location out of it.
 
 ## Putting it online
 Stet's pages are experimental.
