@@ -60,7 +60,13 @@ view BoardScreen(
         view label(it) { {shelf_label(it)} }
       </tabs.Tabs>
       <div class="filters" on.input={@cursor = ""}>
-        <input type="search" aria-label="Search" placeholder="Search" maxlength="200" value={edit @search}/>
+        <input
+          type="search"
+          aria-label="Search"
+          placeholder="Search"
+          maxlength="200"
+          value={edit @search}
+        />
         <select aria-label="Subject" value={edit @subject}>
           <option value="">"All subjects"</option>
           for it in @all_subjects { <option value={it.id}>{it.name}</option> }

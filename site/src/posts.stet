@@ -46,7 +46,9 @@ pub view ReplyPost(thread: Thread, reply: ShownReply, is_new: Bool, children: vi
       children()
       if reply.may_take_down { <TakeDownButton thread={thread} reply={reply}/> }
     </div>
-    if reply.may_check { <CheckControls thread={thread} reply={reply} is_new={is_new}/> }
+    if reply.may_check {
+      <CheckControls thread={thread} reply={reply} is_new={is_new}/>
+    }
   </article>
 }
 
