@@ -1,17 +1,11 @@
 import test_tabs
-import server/scenarios { Checkpoint, checkpoint, kill, set_peer, start, wait }
+import server/scenarios { checkpoint, kill, set_peer, start, wait }
 import ./account { joined, signed_in }
 import ./main { play }
 import ./people { invited }
-import ./scenes { answer, ask, deciding, get_help, reply_to }
+import ./scenes { answer, ask, deciding, get_help, mail_to, reply_to }
 
 with scenarios
-
-// Returns the first line of each mail to them, in alphabetical order.
-fn mail_to(name: Str, since: Checkpoint) -> List<Text> {
-  wait(1m)
-  since.outgoing_calls("MAIL {name}@example.com").map(sent => Text(sent.body.lines()[0])).sorted()
-}
 
 test "each person is mailed when it's their move" {
   play(() => {

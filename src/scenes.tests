@@ -1,6 +1,6 @@
 // The steps that many scenes share. They call the server as the page would.
 import calls { ExportCall, Seen }
-import server/scenarios { TestClient }
+import server/scenarios { Checkpoint, TestClient, wait }
 import ./account { signed_in }
 import ./saved/question { Title }
 import ./saved/reply { Note, ReplyText, Verdict }
@@ -55,4 +55,10 @@ pub fn readable(member: TestClient, question_id: Str) -> List<Text> {
 pub fn refusal<T: Owned>(member: TestClient, call: ExportCall<T>) -> Text {
   _ = member.send(call) catch error { return "{error.message}" }
   ""
+}
+
+// Returns the first line of each mail to them, in alphabetical order.
+pub fn mail_to(name: Str, since: Checkpoint) -> List<Text> {
+  wait(1m)
+  since.outgoing_calls("MAIL {name}@example.com").map(sent => Text(sent.body.lines()[0])).sorted()
 }
