@@ -1,5 +1,6 @@
 import tasks
 import test_tabs { css }
+import server/saved_state { Tx, fake_tx }
 import server/scenarios { checkpoint, kill, start, wait }
 import ./account { joined, signed_in }
 import ./board { Filter }
@@ -7,6 +8,9 @@ import ./inbox
 import ./main { play }
 import ./questions
 import ./replies
+import ./roles { Role }
+import ./saved/subject { Subject }
+import ./state { State }
 import ./scenes { ask, get_help, mail_to, readable, refusal, reply_to, subject_id }
 import ./threads
 import ./turns
@@ -104,4 +108,62 @@ test "of two questions sent at once when there's room for one, just one is saved
       expect bo.send(Server.board.list(Filter {}, "")).questions.size == 11
     })
   })
+}
+
+// ## Any run of posts
+// These call the mutations with no server, so that the clock can be set to the millisecond.
+
+type Poster = bo | cy
+
+table Pause     | length: Duration {
+  no_time       | 0ms
+  an_instant    | 1ms
+  half_a_day    | 12h
+  nearly_a_day  | 24h - 1ms
+  a_day         | 24h
+  clock_back    | -12h
+  clock_far_off | 1000h
+  clock_mended  | -1000h
+}
+
+type Tries = u8 where it <= 32
+data Burst { after: Pause, poster: Poster, role: Role, is_asking: Bool, tries: Tries }
+
+// Posts and undoes it at once, and returns whether it was saved.
+fn try_post(edit db: State, edit tx: Tx, is_asking: Bool, open_id: Str) -> Bool {
+  if is_asking {
+    id = questions.ask(edit db, edit tx, "glass", "Why?", "") catch _ { return false }
+    questions.withdraw(edit db, edit tx, id)
+  } else {
+    id = replies.send(edit db, edit tx, open_id, "Like this") catch _ { return false }
+    replies.take_back(edit db, edit tx, id)
+  }
+
+  true
+}
+
+test "a post is saved just when its member has room for it, whatever came before" (
+  bursts: [Burst; 12],
+) {
+  var db = State {}, now = Moment.epoch() + 20_000h, first_tx = fake_tx("ann", now)
+  db.subjects.insert("glass", Subject { name: "Glass", summary: "" })
+  open_id = questions.ask(edit db, edit first_tx, "glass", "Why?", "")
+
+  var saved_as_member = Map<(Poster, Bool), List<Moment>>()
+  for done, burst in bursts {
+    now += burst.after.length
+    var tx = fake_tx(burst.poster.name, now, burst.role.rank())
+    for _ in 0..(done + 1) * 32 { _ = tx.new_id() }  // Fakes with the same time give the same ids.
+    most = if burst.is_asking { 10 } else { 30 }
+    edit times = saved_as_member.get_or_insert((burst.poster, burst.is_asking), [])
+    for _ in 0..burst.tries {
+      has_room = burst.role is not :member or times.count(at => now < at + 24h) < most
+      is_saved = try_post(edit db, edit tx, burst.is_asking, open_id)
+      expect is_saved == has_room
+      if is_saved and burst.role is :member { times.push(now) }
+    }
+
+    // No 24 hours have too many, wherever they begin.
+    for from in times { expect times.count(at => from <= at < from + 24h) <= most }
+  }
 }
