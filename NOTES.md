@@ -7,7 +7,6 @@
 - **What if a steward is the asker?** They're treated as any asker, so another steward has to approve the replies. A lone steward has to appoint a second to get an answer, or to take down an unsafe reply to their own question.
 - **Should taking a member's reply down change their turn?** It doesn't. Their board no longer reminds them of the question, and it stays closed to other members for the two days, even if they're then disabled. The alternative is to open it when they're disabled, or as soon as the reply is taken down.
 - **Who should be told when a reply is taken down?** Only its asker is. Its author isn't, and nor is anyone further down its chain, so they may go on giving that advice.
-- **How much may one member post?** There's no limit. Anyone who joins can give every member in line a question, or mail the stewards hundreds of times a second by sending a reply and taking it back. A steward can disable them, which doesn't stop mail that's already queued. The alternatives are a daily limit, or joining by invitation.
 
 ## Who may see and do what
 - **A visitor** can only join, sign in or reset a password.
@@ -28,9 +27,13 @@
 10. Nobody asks, replies or approves in someone else's name.
 11. A reply that was sent back or taken down is never approved.
 12. Everything is dated by the server's clock when it's saved, and keeps that date.
+13. Nobody gets more than 10 questions or 30 replies saved as a member in any 24 hours, even by sending many at once or across a restart.
 
 ## Other rules
 - Two days are 48 hours from when the question was asked.
+- A question or a reply counts toward its limit for exactly 24 hours from when it was saved, even if it's withdrawn, taken back or sent back. That goes by its date, so setting the clock back makes no room. A refused attempt doesn't count, and nor does a post from before there were limits.
+- One more is refused when it's sent, even on the member's own turn, with a message that gives the limit. Nothing is saved, nobody is offered a turn or emailed, and what was typed stays.
+- Stewards aren't limited, and what they post as stewards isn't counted. Nothing else has a daily limit, and anyone may join.
 - If nobody in line is free, a question opens to everyone at once. A pass opens it to everyone too, and not to the next in line.
 - A question stops waiting for a member once a reply of theirs is approved, so they can be offered another. Its two days still run, even if they're then disabled. It doesn't wait for them again if that reply is taken down.
 - Everyone can see how many replies are with a steward, but not whose they are.

@@ -29,6 +29,9 @@ pub fn enforce(refusal: Literal?) {
   if refusal is some(reason) { fail calls.forbidden(reason) }
 }
 
+// Whether the daily limits apply to the caller, and count what they post.
+pub fn is_limited(caller: Caller) -> Bool { not caller.is_steward }
+
 // ## Subjects and questions
 // Every member may read all of these.
 

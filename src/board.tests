@@ -51,8 +51,8 @@ test "a withdrawn question is listed only among its asker's own" {
 
 test "the second page starts where the first one ends" with test_tabs {
   play(() => {
-    ann = joined("ann")
-    for number in 1..=27 { _ = ask(ann, "{number}") }
+    (ann, admin) = (joined("ann"), signed_in("admin"))
+    for number in 1..=27 { _ = ask(admin, "{number}") }
     first = ann.send(Server.board.list(Filter {}, ""))
     expect first.questions.size == 25 and first.questions[24].title == "3"
     second = ann.send(Server.board.list(Filter {}, first.next else ""))

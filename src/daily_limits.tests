@@ -27,6 +27,7 @@ fn wait_until(then: Moment, later: Duration) {
 
 test "a 31st reply is refused for 24 hours, even after a restart, and its words stay"
     with test_tabs {
+  set_time_limit(2m)
   play(() => {
     (cy, id) = (joined("cy"), ask(joined("bo")))
     since = checkpoint()

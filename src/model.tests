@@ -54,8 +54,20 @@ fn Asked.readable_by(self, member: Int) -> List<Text> {
   shown.map(it => "Reply {it.step}")
 }
 
-data Person { id: Text, client: TestClient, is_disabled: Bool = false }
-data Model { people: List<Person>, questions: List<Asked> = [], step: Int = 0 }
+// `asked` and `replied` have the hour of each post that was saved.
+data Person {
+  id: Text,
+  client: TestClient,
+  is_disabled: Bool = false,
+  asked: List<Int> = [],
+  replied: List<Int> = [],
+}
+
+data Model { people: List<Person>, questions: List<Asked> = [], step: Int = 0, hour: Int = 0 }
+
+fn Model.has_room(self, who: Int, hours: [Int], most: Int) -> Bool {
+  who == steward or hours.count(hour => @hour - hour < 24) < most
+}
 
 // Returns a subject's answered questions, in the order that they were answered.
 fn Model.answered(self, subject: Int) -> List<Asked> {
@@ -78,7 +90,11 @@ fn Model.ask_about(edit self, who: Int, subject: Int) {
       and not @questions.any(it => it.waits_for(member))
   })
 
-  id = ask(@people[who].client, on: subject_names[subject])
+  id = ask(@people[who].client, on: subject_names[subject]) catch _ { "" }
+  is_allowed = @has_room(who, @people[who].asked, 10)
+  expect (id != "") == is_allowed
+  if not is_allowed { return }
+  @people[who].asked.push(@hour)
   @questions.push(Asked { id, asker: who, subject, holder })
 }
 
@@ -90,8 +106,10 @@ fn Model.reply(edit self, who: Int, at: Int) {
     and who != question.asker
     and (question.holder is none or question.holder == who or who == steward)
     and not question.replies.any(it => it.author == who and it.verdict is none)
+    and @has_room(who, @people[who].replied, 30)
   expect (id != "") == is_allowed
   if is_allowed {
+    @people[who].replied.push(@hour)
     @questions[at].replies.push(Written { id, author: who, step: @step })
   }
 }
@@ -166,6 +184,7 @@ fn Model.set_disabled(edit self, who: Int, is_disabled: Bool) {
 
 fn Model.sleep(edit self) {
   wait(16h, jumps: 4)
+  @hour += 16
   for edit question in @questions {
     question.hours_old += 16
     if question.hours_old >= 48 { question.holder = none }

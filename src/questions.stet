@@ -2,6 +2,7 @@
 import calls
 import server/backend { Tx }
 import ./access
+import ./daily_limits
 import ./lines
 import ./notices
 import ./saved/question { Answer, Details, Question, Title }
@@ -17,7 +18,9 @@ export mutation ask(
   title: Title,
   details: Details,
 ) -> Text {
-  claim succeeds == ((old db).subjects.row(subject_id)?.is_retired == false)
+  claim succeeds
+    == ((old db).subjects.row(subject_id)?.is_retired == false
+      and daily_limits.has_room((old db).asked, old tx, 10))
   claim if succeeds {
     db.questions.row(result) is some(saved)
       and saved.subject_id == subject_id
@@ -29,6 +32,7 @@ export mutation ask(
     fail calls.invalid("That subject has been retired. Choose another.")
   }
 
+  daily_limits.count_question(edit db, access.writer(tx))
   turn = lines.next_in_line(db, subject_id, tx.user_id, tx.now)
     .map(member_id => Turn { member_id, ends_at: tx.now + turn_length })
   if turn is some(offered) { turns.end_overdue(edit db, offered.member_id, tx.now) }

@@ -2,6 +2,7 @@
 import server/backend { Tx }
 import server/private_rows { Private }
 import ./access
+import ./daily_limits
 import ./notices
 import ./roles
 import ./saved/reply { Reply, ReplyText }
@@ -9,7 +10,9 @@ import ./state { State }
 
 // Returns the new reply's id.
 export mutation send(edit db: State, edit tx: Tx, question_id: Text, text: ReplyText) -> Text {
-  claim succeeds == may_reply(old db, old tx, question_id)
+  claim succeeds
+    == (may_reply(old db, old tx, question_id)
+      and daily_limits.has_room((old db).replied, old tx, 30))
   claim if succeeds {
     db.replies.row(result) is some(saved)
       and saved.question_id == question_id
@@ -17,6 +20,7 @@ export mutation send(edit db: State, edit tx: Tx, question_id: Text, text: Reply
   }
 
   access.enforce(access.reply_refusal(db, access.writer(tx), question_id))
+  daily_limits.count_reply(edit db, access.writer(tx))
   id = tx.new_id()
   db.replies.insert(id, Reply {
     question_id,

@@ -5,6 +5,7 @@ import server/saved_state
 import server/store
 import ./roles { Role }
 import ./rules
+import ./saved/post_times { PostTimes }
 import ./saved/profile { Profile }
 import ./saved/question { FollowUp, Question, QuestionIndexes }
 import ./saved/reply { Reply, ReplyIndexes }
@@ -17,6 +18,8 @@ pub type State {
   pub replies: store.Table<Text, Reply, store.InMemory, ReplyIndexes> = store.Table(),
   pub lines: store.Table<Text, List<Text>> = store.Table(),  // members' ids, by subject id
   pub follow_ups: store.Table<(Text, Text), FollowUp> = store.Table(),  // by question id and id
+  pub asked: PostTimes = store.Table(),
+  pub replied: PostTimes = store.Table(),
 }
 
 pub State is store.Tables
@@ -75,7 +78,16 @@ pub State is saved_state.Stored {
   // has `stet prove` show that no mutation or job can break that rule.
   fn rules(before: State, after: State, edit tx: saved_state.Tx) {
     // A new table won't compile until it's listed here, as a reminder to give it a rule.
-    State { profiles: _, subjects: _, questions: _, replies: _, lines: _, follow_ups: _ } = after
+    State {
+      profiles: _,
+      subjects: _,
+      questions: _,
+      replies: _,
+      lines: _,
+      follow_ups: _,
+      asked: _,
+      replied: _,
+    } = after
 
     kept_profiles = tx.keeps_rule(
       "only a steward can change someone else's profile",
