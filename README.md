@@ -24,11 +24,12 @@ The proofs trust Stet's store and its sign-in. They say nothing of a call that p
 - A verdict records how many additions its question had.
 - The words of a question or a reply never change. Only the asker adds to a question, at most ten times, and not once it's closed.
 - Only the asker accepts an answer, only an approved one, and only once.
+- The time of each question and reply that a member saves is recorded for good, and nothing else is, so a steward's posts aren't counted. No 24 hours of that record have over 10 of a member's questions or 30 of their replies, even if the clock is set back.
 - Each question, addition, reply, verdict and acceptance is dated by the server's clock as it's saved, and keeps that date. If that clock is set back, the diagram can put answers in the wrong order, and split a chain in two.
 
 They're about this release's changes, and not about rows that another release saved. The exception is the second, which a new release checks on the rows that it starts with. If that stops it from starting, run the earlier release for a minute, so that it saves the turns that have run out.
 
-**What's allowed works.** Asking, replying, passing, checking and accepting each succeed just when the rules allow, and save what was sent. A verdict is refused unless the steward's page sent the current number of additions, and sending back or taking down needs a reason.
+**What's allowed works.** Asking, replying, passing, checking and accepting each succeed just when the rules allow, which includes the daily limits, and save what was sent. A verdict is refused unless the steward's page sent the current number of additions, and sending back or taking down needs a reason.
 
 **Who reads a reply.**
 - Just one function can read a reply's words or a steward's note, and just three queries can reach it: a question, the inbox and the stewards' queue.

@@ -3,6 +3,7 @@
 import server/saved_state { Tx }
 import ./lines
 import ./roles
+import ./saved/post_times { PostTimes }
 import ./saved/question { Question }
 import ./saved/reply { Reply }
 import ./saved/turn { Turn }
@@ -138,6 +139,63 @@ pub fn verdicts_count_follow_ups(before: State, after: State) -> Bool {
     old_row?.review == review
       or review.follow_ups_seen == before.follow_ups.count_under(reply.question_id)
   })
+}
+
+// ## Daily limits
+
+// A change adds one time to the count, so it may add only one row.
+pub fn posts_are_counted(before: State, after: State, tx: Tx) -> Bool {
+  if roles.is_steward(tx.role) { return true }
+  after.questions.all_changes(before.questions, (_, old_row, _) => {
+    old_row is not none
+      or (after.questions.size() == before.questions.size() + 1
+        and has_one_more(before.asked, after.asked, tx))
+  })
+    and after.replies.all_changes(before.replies, (_, old_row, _) => {
+      old_row is not none
+        or (after.replies.size() == before.replies.size() + 1
+          and has_one_more(before.replied, after.replied, tx))
+    })
+}
+
+pub fn only_posts_are_counted(before: State, after: State, tx: Tx) -> Bool {
+  is_member = not roles.is_steward(tx.role)
+  after.asked.all_changes(before.asked, (id, _, _) => {
+    is_member
+      and id == tx.user_id
+      and after.questions.size() > before.questions.size()
+      and has_one_more(before.asked, after.asked, tx)
+  })
+    and after.replied.all_changes(before.replied, (id, _, _) => {
+      is_member
+        and id == tx.user_id
+        and after.replies.size() > before.replies.size()
+        and has_one_more(before.replied, after.replied, tx)
+    })
+}
+
+fn has_one_more(before: PostTimes, after: PostTimes, tx: Tx) -> Bool {
+  var times = before.get(tx.user_id) else []
+  times.push(tx.now)
+  after.get(tx.user_id) == times
+}
+
+pub fn within_daily_limits(before: State, after: State, tx: Tx) -> Bool {
+  after.asked.all_changes(before.asked, (_, _, times) => is_within(times else [], tx.now, 10))
+    and after.replied.all_changes(
+      before.replied,
+      (_, _, times) => is_within(times else [], tx.now, 30),
+    )
+}
+
+fn is_within(times: [Moment], now: Moment, most: Int) -> Bool {
+  // No 24 hours that this post falls in have too many, wherever they begin, and whatever the clock
+  // has done.
+  claim every from: Moment {
+    if result and from <= now < from + 24h { times.count(at => from <= at < from + 24h) <= most }
+  }
+
+  times.count(at => now < at + 24h) <= most
 }
 
 // ## Lines

@@ -26,8 +26,18 @@ fn set_status(edit db: State, status: Status) {
   _ = db.questions.update("q", question => { question.status = status })
 }
 
-// Returns the name of the first rule that the change breaks, or "". Sam is the steward.
+// Returns the name of the first rule that the change breaks, or "". Sam is the steward. Anyone
+// else's new question or reply is counted toward their limit.
 fn broken(before: State, user_id: Str, change: fn(edit State), now: Moment = start) -> Text {
+  broken_as_is(before, user_id, now, db => {
+    change(edit db)
+    if user_id == "sam" { return }
+    if db.questions.size() > before.questions.size() { db.asked.put(user_id, [now]) }
+    if db.replies.size() > before.replies.size() { db.replied.put(user_id, [now]) }
+  })
+}
+
+fn broken_as_is(before: State, user_id: Str, now: Moment, change: fn(edit State)) -> Text {
   role = if user_id == "sam" { Role.steward } else { Role.member }
   var after = copy before, tx = saved_state.fake_tx(user_id, now, role.rank())
   change(edit after)
@@ -230,6 +240,77 @@ test "a verdict records how many additions its question had" {
     review = judged(:approved).review.map(it => Review { ..it, follow_ups_seen })
     rule = broken(before, "sam", db => db.replies.put("r", Reply { ..judged(none), review }))
     if follow_ups_seen == 1 { expect rule == "" } else { expect rule.contains("how many") }
+  }
+}
+
+// ## Daily limits
+
+type Post = question | reply
+
+fn add_post(edit db: State, post: Post, user_id: Str) {
+  match post {
+    :question => db.questions.put("new", asked_by(user_id))
+    :reply => db.replies.put("new", written_by(user_id))
+  }
+}
+
+fn put_times(edit db: State, post: Post, user_id: Str, times: List<Moment>) {
+  if post is :question { db.asked.put(user_id, times) } else { db.replied.put(user_id, times) }
+}
+
+// Returns the rule that Bo breaks by posting, if that takes his times from `earlier` to `later`.
+fn broken_by_posting(post: Post, earlier: List<Moment>, later: List<Moment>) -> Text {
+  var before = sample()
+  put_times(edit before, post, "bo", earlier)
+  broken_as_is(before, "bo", start, db => {
+    add_post(edit db, post, "bo")
+    put_times(edit db, post, "bo", later)
+  })
+}
+
+test "a member's post adds its time to those that they had" {
+  (post, earlier) = (each(Post.all), start - 30h)
+  expect broken_by_posting(post, [earlier], [earlier, start]) == ""
+  wrong: List<List<Moment>> = [[earlier], [start], [earlier, earlier], [earlier, start, start]]
+  for later in wrong {
+    expect broken_by_posting(post, [earlier], later).contains("is counted")
+  }
+}
+
+test "two questions aren't counted as one" {
+  rule = broken(sample(), "bo", db => {
+    for id in ["first", "second"] { db.questions.put(id, asked_by("bo")) }
+  })
+
+  expect rule.contains("is counted")
+}
+
+test "nothing is counted for a steward, for someone else or without a post, and no time is lost" {
+  (post, rule) = (each(Post.all), "nothing else changes what's counted")
+  expect broken_as_is(sample(), "sam", start, db => add_post(edit db, post, "sam")) == ""
+  for (poster, counted) in [("sam", "sam"), ("bo", "cy")] {
+    miscounted = broken(sample(), poster, db => {
+      add_post(edit db, post, poster)
+      put_times(edit db, post, counted, [start])
+    })
+
+    expect miscounted == rule
+  }
+
+  var before = sample()
+  expect broken(before, "bo", db => put_times(edit db, post, "bo", [start])) == rule
+  put_times(edit before, post, "bo", [start])
+  expect broken(before, each("bo", "sam"), db => put_times(edit db, post, "bo", [])) == rule
+}
+
+test "an 11th question or a 31st reply isn't saved until the others are 24 hours old" {
+  (post, most) = each((Post.question, 10), (Post.reply, 30))
+  for count in [most - 1, most] {
+    for age in [-48h, 0h, 24h - 1ms, 24h] {
+      earlier = List.filled(count, start - age)
+      rule = broken_by_posting(post, earlier, earlier + [start])
+      if count == most and age < 24h { expect rule.contains("24 hours") } else { expect rule == "" }
+    }
   }
 }
 

@@ -201,6 +201,24 @@ pub State is saved_state.Stored {
     )
     proved require kept_times
 
+    kept_counting = tx.keeps_rule(
+      "each question and reply of a member's is counted",
+      rules.posts_are_counted(before, after, tx),
+    )
+    proved require kept_counting
+
+    kept_post_times = tx.keeps_rule(
+      "nothing else changes what's counted",
+      rules.only_posts_are_counted(before, after, tx),
+    )
+    proved require kept_post_times
+
+    kept_limits = tx.keeps_rule(
+      "a member posts at most 10 questions and 30 replies in 24 hours",
+      rules.within_daily_limits(before, after, tx),
+    )
+    proved require kept_limits
+
     // No mutation or job relies on the guard below to stop it.
     if not tx.skips_proof {
       proved require if before.is_valid() { after.is_valid() }
