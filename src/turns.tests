@@ -1,4 +1,5 @@
 import tasks
+import test_tabs
 import server/saved_state { fake_tx }
 import server/scenarios { TestClient, kill, move_clock, start, wait }
 import ./account { joined, signed_in }
@@ -162,6 +163,49 @@ test "a disabled member's turn ends, and they're skipped until they're enabled" 
     expect goes_to(bo) == "everyone"
     admin.send(Server.people.set_disabled(ann_id, false))
     expect goes_to(bo) == "ann"
+  })
+}
+
+test "disabling a member opens each question that's held for them, answered or not, for good"
+    with test_tabs {
+  play(() => {
+    ((ann, ann_id), admin) = (invited("ann"), signed_in("admin"))
+    (bo, cy, dee) = (joined("bo"), joined("cy"), joined("dee"))
+    get_help(ann)
+    answered = ask(bo)
+    reply_id = reply_to(ann, answered)
+    admin.send(deciding(reply_id, :approved))
+    waiting = ask(cy)
+    expect offered_to(cy, waiting) == "ann"
+    wait(1h)
+
+    admin.send(Server.people.set_disabled(ann_id, true))
+    if each(false, true) { admin.send(Server.people.set_disabled(ann_id, false)) }
+    for id in [answered, waiting] {
+      expect refusal(dee, Server.replies.send(id, "Me!")) == ""
+      tab = dee.open_tab("/questions/{id}")
+      expect tab.is_visible("They had left the board") and tab.is_visible("Any member may reply")
+    }
+
+    expect refusal(bo, Server.questions.accept(reply_id)) == ""
+  })
+}
+
+test "a turn runs on when its reply is taken down, until its member is disabled" {
+  play(() => {
+    ((ann, ann_id), cy, admin) = (invited("ann"), joined("cy"), signed_in("admin"))
+    get_help(ann)
+    id = ask(joined("bo"))
+    reply_id = reply_to(ann, id)
+    admin.send(deciding(reply_id, :approved))
+    admin.send(deciding(reply_id, :taken_down, "It catches fire"))
+    expect refusal(cy, Server.replies.send(id, "Me!")).contains("someone else's turn")
+    hers = ann.send(Server.threads.one(id))
+    expect hers.reply_refusal is none and hers.may_pass
+
+    wait(47h)
+    admin.send(Server.people.set_disabled(ann_id, true))
+    expect refusal(cy, Server.replies.send(id, "Me!")) == ""
   })
 }
 
