@@ -178,7 +178,7 @@ fn Model.set_disabled(edit self, who: Int, is_disabled: Bool) {
   @people[who].is_disabled = is_disabled
   if not is_disabled { @people[who].client = signed_in(names[who]) }
   for edit question in @questions {
-    if is_disabled and question.waits_for(who) { question.holder = none }
+    if is_disabled and question.holder == who { question.holder = none }
   }
 }
 

@@ -249,6 +249,27 @@ pub fn turns_run_their_course(before: State, after: State, tx: Tx) -> Bool {
   })
 }
 
+// Other rules keep them from being offered a question while they're disabled, or getting a turn
+// back.
+pub fn disabling_ends_turns(before: State, after: State) -> Bool {
+  after.profiles.all_changes(before.profiles, (id, _, _) => {
+    before.has_left(id) or not after.has_left(id) or not holds_a_question(after, id)
+  })
+}
+
+// A turn that has run out counts until its ending is saved, since the clock may be set back.
+fn holds_a_question(db: State, member_id: Str) -> Bool {
+  claim result == (any id: Text {
+    db.questions.row(id) is some(question)
+      and question.status is :unanswered
+      and question.turn is some(turn)
+      and turn.member_id == member_id
+      and turn.ending is none
+  })
+
+  not db.questions.all_with_key(it => it.holder, member_id).keys().is_empty()
+}
+
 // `has_answered` is what frees a member for another question before their turn is over.
 pub fn only_approval_frees_a_member(before: State, after: State) -> Bool {
   after.questions.all_changes(before.questions, (id, old_row, new_row) => {

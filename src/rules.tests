@@ -448,6 +448,27 @@ test "a question that has stopped waiting never waits again" {
     .contains("a turn stays")
 }
 
+test "a member isn't disabled while a question is held for them, even one that they've answered" {
+  (turn, now) = (each(bos_turn, answered_turn), start + each(0h, 48h))
+  var before = sample()
+  put_turn(edit before, "q", turn)
+  put_turn(edit before, "other", answered_turn)
+  for ended_count in 0..=2 {
+    rule = broken(before, "sam", db => {
+      db.profiles.put("bo", Profile { name: "Bo", is_disabled: true })
+      if ended_count >= 1 {
+        put_turn(edit db, "other", Turn { ..answered_turn, ending: :member_left })
+      }
+
+      if ended_count == 2 {
+        put_turn(edit db, "q", Turn { ..turn, ending: :member_left })
+      }
+    }, now)
+
+    if ended_count == 2 { expect rule == "" } else { expect rule.contains("no question held") }
+  }
+}
+
 test "a second question waits for a member only once the first is saved as no longer waiting" {
   waiting = Question { ..asked_by("ann"), turn: bos_turn }
   firsts = [

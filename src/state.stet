@@ -183,6 +183,12 @@ pub State is saved_state.Stored {
     )
     proved require kept_turns
 
+    kept_leaving = tx.keeps_rule(
+      "disabling a member leaves no question held for them",
+      rules.disabling_ends_turns(before, after),
+    )
+    proved require kept_leaving
+
     kept_waiting = tx.keeps_rule(
       "a member hasn't answered until their reply to that question is approved",
       rules.only_approval_frees_a_member(before, after),
