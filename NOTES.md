@@ -5,7 +5,6 @@
 - **Does taking a turn, or passing, cost a member their place in line?** The brief doesn't say so, so it doesn't. They stay at the front until someone else is helped with that subject. So one who has stopped visiting holds up a question for two days, again and again.
 - **May a steward approve their own reply?** We allow it, as a separate step, since a makerspace may have only one steward. The reply shows who approved it, but nobody else has read it first.
 - **What if a steward is the asker?** They're treated as any asker, so another steward has to approve the replies. A lone steward has to appoint a second to get an answer, or to take down an unsafe reply to their own question.
-- **Should taking a member's reply down change their turn?** It doesn't. Their board no longer reminds them of the question, and it stays closed to other members for the two days, even if they're then disabled. The alternative is to open it when they're disabled, or as soon as the reply is taken down.
 - **Who should be told when a reply is taken down?** Only its asker is. Its author isn't, and nor is anyone further down its chain, so they may go on giving that advice.
 
 ## Who may see and do what
@@ -28,6 +27,7 @@
 11. A reply that was sent back or taken down is never approved.
 12. Everything is dated by the server's clock when it's saved, and keeps that date.
 13. Nobody gets more than 10 questions or 30 replies saved as a member in any 24 hours, even by sending many at once or across a restart.
+14. Disabling a member leaves no question held for them.
 
 ## Other rules
 - Two days are 48 hours from when the question was asked.
@@ -35,7 +35,9 @@
 - One more is refused when it's sent, even on the member's own turn, with a message that gives the limit. Nothing is saved, nobody is offered a turn or emailed, and what was typed stays.
 - Stewards aren't limited, and what they post as stewards isn't counted. Nothing else has a daily limit, and anyone may join.
 - If nobody in line is free, a question opens to everyone at once. A pass opens it to everyone too, and not to the next in line.
-- A question stops waiting for a member once a reply of theirs is approved, so they can be offered another. Its two days still run, even if they're then disabled. It doesn't wait for them again if that reply is taken down.
+- A question stops waiting for a member once a reply of theirs is approved, so they can be offered another. Its two days still run.
+- Taking a reply down doesn't end a turn. Its member can reply again or pass, though the question doesn't wait for them again, so their board doesn't remind them of it.
+- Disabling a member ends every turn of theirs that's still running on an unanswered question, whatever became of their replies. Those questions open to everyone, and say that the member had left. Their approved replies stay, and can be accepted. Enabling them gives no turn back.
 - Everyone can see how many replies are with a steward, but not whose they are.
 - A member has at most one unchecked reply to a question. They can take it back to edit it, which adds its words to their draft.
 - A reply's draft stays on its author's device until it's sent or discarded, for up to six months, even through a sign-out. They can still read it if the question has closed.

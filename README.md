@@ -19,6 +19,7 @@ The proofs trust Stet's store and its sign-in. They say nothing of a call that p
 - A member counts as having answered their turn just when a reply of theirs to that question is approved.
 - Accepting an answer moves the asker to the front of the line, and nothing else changes a line.
 - A turn is never given to someone else. The question opens early only if its member passes or is marked as disabled, and only a steward can mark them.
+- Marking a member as disabled leaves no question held for them, whatever became of their replies. A turn that has ended never starts again.
 - During a turn, nobody but its member or a steward replies. An asker never replies, and nobody has two unchecked replies to one question.
 - Only a steward who isn't the asker checks a reply. The verdict and its note are final, except that an approved reply can be taken down. So one that was sent back or taken down is never approved.
 - A verdict records how many additions its question had.
@@ -49,7 +50,7 @@ Handing the gathered answers to the tracing, and its result to the page, is only
 
 ## What's only tested
 - That withdrawing, taking a reply back, adding to a question and editing subjects work when they're allowed, and that people are told why when they can't do something.
-- That a member is marked as disabled along with their account, and that this opens the question that was waiting for them.
+- That a member is marked as disabled along with their account, and that the questions which this opens say that they had left.
 - Roles, invitations, and that only stewards see email addresses.
 - That nothing sent to the asker or to another member depends on the words of a reply that's unchecked, sent back or taken down, or on why it was sent back. The tests change those words, and compare what every route sends.
 - The board's lists, counts and search, that the stewards' queue has nothing extra, the names beside a reply, and which buttons are offered.

@@ -4,7 +4,7 @@ import server/jobs
 import ./access
 import ./lines
 import ./saved/question { Question }
-import ./saved/turn { Ending }
+import ./saved/turn { Ending, Turn }
 import ./state { database, State }
 
 export mutation pass(edit db: State, edit tx: Tx, id: Text) {
@@ -30,13 +30,39 @@ pub fn note_answer(edit db: State, question_id: Str, author_id: Str) {
   })
 }
 
-// Someone whose account has been disabled can't answer, so the asker needn't wait for them.
+// Someone whose account has been disabled can neither reply nor pass, so nobody need wait for them.
+// A turn that has just run out is ended too, or it would come back if the clock were set back.
 pub fn release(edit db: State, member_id: Str, now: Moment) {
-  claim if (old db).is_valid() { not lines.has_question_waiting(db, member_id, now) }
+  claim every id: Text {
+    db.questions.row(id) == (old db).questions.row(id).map(it => released(it, member_id, now))
+  }
 
   held = db.questions.all_with_key(it => it.holder, member_id).to_list()
-  (id, question) = held.first_where(((_, it)) => it.waits_for(member_id, now)) else return
-  db.questions.put(id, with_ending(question, :member_left))
+  for done, (id, question) in held {
+    invariant every other: Text {
+      db.questions.row(other)
+        == if (any i in 0..done { held[i].0 == other }) {
+          (old db).questions.row(other).map(it => released(it, member_id, now))
+        } else {
+          (old db).questions.row(other)
+        }
+    }
+
+    ending: Ending = if question.holder(now) is none { :timed_out } else { :member_left }
+    db.questions.put(id, with_ending(question, ending))
+  }
+}
+
+spec fn released(question: Question, member_id: Str, now: Moment) -> Question {
+  turn = question.turn else return question
+  if turn.member_id != member_id or turn.ending is not none or question.status is not :unanswered {
+    return question
+  }
+
+  Question {
+    ..question,
+    turn: Turn { ..turn, ending: if now < turn.ends_at { :member_left } else { :timed_out } },
+  }
 }
 
 // A member can be offered a question before the job below has saved the end of their last turn. If

@@ -3,13 +3,14 @@ import test_tabs
 import server/saved_state { fake_tx }
 import server/scenarios { TestClient, kill, move_clock, start, wait }
 import ./account { joined, signed_in }
+import ./board { Filter }
 import ./inbox
 import ./main { play }
 import ./people { invited }
 import ./questions
 import ./replies
 import ./saved/subject { Subject }
-import ./scenes { ask, deciding, get_help, refusal, reply_to }
+import ./scenes { ask, deciding, get_help, refusal, reply_to, subject_id }
 import ./threads
 
 with scenarios
@@ -206,6 +207,45 @@ test "a turn runs on when its reply is taken down, until its member is disabled"
     wait(47h)
     admin.send(Server.people.set_disabled(ann_id, true))
     expect refusal(cy, Server.replies.send(id, "Me!")) == ""
+  })
+}
+
+test "disabling a member saves why each of their turns ended, and leaves the others alone" {
+  var db = State {}
+  (now, running) = (Moment.epoch() + 48h, Turn { member_id: "ann", ends_at: Moment.epoch() + 49h })
+  asked = Question {
+    asker_id: "bo",
+    subject_id: "glass",
+    title: "Why?",
+    details: "",
+    asked_at: now,
+  }
+
+  cases: List<(Question, Ending?)> = [
+    (Question { ..asked, turn: running }, :member_left),
+    (Question { ..asked, turn: Turn { ..running, has_answered: true } }, :member_left),
+    (Question { ..asked, turn: Turn { ..running, has_answered: true, ends_at: now } }, :timed_out),
+    (Question { ..asked, turn: Turn { ..running, ending: :passed } }, :passed),
+    (Question { ..asked, turn: Turn { ..running, member_id: "cy" } }, none),
+    (Question { ..asked, turn: running, status: :withdrawn }, none),
+  ]
+  for i, (question, _) in cases { db.questions.insert("{i}", question) }
+  release(edit db, "ann", now)
+  expect db.questions.all().values().map(it => it.turn?.ending) == cases.map(it => it.1)
+}
+
+test "a question that's asked as its member is disabled isn't left held for them" {
+  play(() => {
+    ((ann, ann_id), bo, admin) = (invited("ann"), joined("bo"), signed_in("admin"))
+    get_help(ann)
+    calls = [
+      bo.new_call(Server.questions.ask(subject_id(bo, "Focusing"), "Why?", "")),
+      admin.new_call(Server.people.set_disabled(ann_id, true)),
+    ]
+    simulate(only: [], () => {
+      expect tasks.map_index(2, i => calls[i].send().status() < 300) == [true, true]
+      expect bo.send(Server.board.list(Filter {}, "")).questions[0].stage is :open
+    })
   })
 }
 
