@@ -1,11 +1,17 @@
+import calls { Edit }
 import test_tabs
-import server/scenarios { checkpoint, kill, set_peer, start, wait }
-import ./account { joined, signed_in }
+import server/scenarios { TestClient, checkpoint, kill, set_peer, start, wait }
+import ./account { Preferences, joined, signed_in }
 import ./main { play }
 import ./people { invited }
 import ./scenes { answer, ask, deciding, get_help, mail_to, reply_to }
 
 with scenarios
+
+fn turn_mail_off(member: TestClient) {
+  was = Preferences { name: member.send(Server.account.me()).name, wants_mail: true }
+  _ = member.send(Server.account.update(Edit.of(was, Preferences { ..was, wants_mail: false })))
+}
 
 test "each person is mailed when it's their move" {
   play(() => {
@@ -43,6 +49,41 @@ test "someone who turns email off is still warned of an unsafe reply" with test_
     admin.send(deciding(reply_id, :approved))
     admin.send(deciding(reply_id, :taken_down, "It catches fire"))
     expect mail_to("ann", since) == ["Don't follow a reply that you were given:"]
+  })
+}
+
+test "the author of an unsafe reply is told too, with a link and none of its words" {
+  play(() => {
+    (ann, bo, admin) = (joined("ann"), joined("bo"), signed_in("admin"))
+    for member in [copy ann, copy bo] { turn_mail_off(member) }
+    get_help(ann)
+    id = ask(bo)
+    reply_id = reply_to(ann, id, "Vinyl is fine")
+    admin.send(deciding(reply_id, :approved))
+    wait(1m)
+
+    since = checkpoint()
+    admin.send(deciding(reply_id, :taken_down, "That gives off chlorine"))
+    expect mail_to("bo", since) == ["Don't follow a reply that you were given:"]
+    expect mail_to("ann", since) == ["A reply of yours was taken down:"]
+    sent = since.outgoing_calls("MAIL ann@example.com")[0]
+    expect sent.header("subject") == "A reply of yours was taken down"
+    expect sent.body.contains("https://app.example/questions/{id}")
+    expect not sent.contains("Vinyl") and not sent.contains("chlorine")
+  })
+}
+
+test "a steward who takes down their own reply isn't mailed about it" {
+  play(() => {
+    admin = signed_in("admin")
+    reply_id = reply_to(admin, ask(joined("bo")))
+    admin.send(deciding(reply_id, :approved))
+    wait(1m)
+
+    since = checkpoint()
+    admin.send(deciding(reply_id, :taken_down, "It catches fire"))
+    expect mail_to("bo", since) == ["Don't follow a reply that you were given:"]
+    expect mail_to("admin", since) == []
   })
 }
 
