@@ -4,6 +4,7 @@ import server/scenarios { TestClient, checkpoint, kill, set_peer, start, wait }
 import ./account { Preferences, joined, signed_in }
 import ./main { play }
 import ./people { invited }
+import ./roles { Role }
 import ./scenes { answer, ask, deciding, get_help, mail_to, reply_to }
 
 with scenarios
@@ -106,22 +107,27 @@ test "a warning is still sent once the mail relay is back from four days down" {
 
 type Obstacle = mail_turned_off | account_disabled | relay_down | relay_refuses | restart
 
-test "whatever is in the way for a while, an asker is warned of an unsafe reply" with test_tabs {
+test "whatever is in the way for a while, an unsafe reply's asker and author are warned"
+    with test_tabs {
   set_time_limit(5m)
   (obstacle, delay) = (each(Obstacle.all), each(1h, 200h))
+  authors_role = each(Role.member, Role.steward)
   play(() => {
-    ((ann, ann_id), admin) = (invited("ann"), signed_in("admin"))
-    reply_id = reply_to(admin, ask(ann))
+    ((ann, ann_id), (bo, bo_id)) = (invited("ann"), invited("bo", authors_role))
+    admin = signed_in("admin")
+    reply_id = reply_to(bo, ask(ann))
     admin.send(deciding(reply_id, :approved))
     wait(1m)
     match obstacle {
-      :mail_turned_off => {
-        tab = ann.open_tab("/account")
+      :mail_turned_off => for member in [copy ann, copy bo] {
+        tab = member.open_tab("/account")
         tab.click("Email me about my turns, questions and replies")
         tab.click("Save")
         tab.close()
       }
-      :account_disabled => admin.send(Server.people.set_disabled(ann_id, true))
+      :account_disabled => for id in [copy ann_id, copy bo_id] {
+        admin.send(Server.people.set_disabled(id, true))
+      }
       :relay_down | :restart => set_peer("smtp", :down)
       :relay_refuses => set_peer("smtp", :status(550))
     }
@@ -136,5 +142,7 @@ test "whatever is in the way for a while, an asker is warned of an unsafe reply"
     if obstacle is :restart { start([]) }
     wait(1h)
     expect mail_to("ann", since) == ["Don't follow a reply that you were given:"]
+    expect mail_to("bo", since) == ["A reply of yours was taken down:"]
+    expect since.outgoing_calls("MAIL").size == 2
   })
 }

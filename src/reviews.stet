@@ -91,6 +91,15 @@ export mutation decide(
       and review.note == Private(saved.author_id, note)
   }
 
+  // Nobody who may be following an unsafe reply is left untold.
+  claim if succeeds and verdict is :taken_down {
+    db.replies.row(id) is some(saved)
+      and db.questions.row(saved.question_id) is some(asked)
+      and notices.tell(member_id: asked.asker_id, question_id: saved.question_id) called
+      and (saved.author_id == old tx.user_id
+        or notices.tell(member_id: saved.author_id, question_id: saved.question_id) called)
+  }
+
   var reply = access.find_reply(db, id)
   question = access.find_question(db, reply.question_id)
   access.enforce(access.verdict_refusal(access.writer(tx), question, reply, verdict))
