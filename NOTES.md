@@ -5,7 +5,6 @@
 - **Does taking a turn, or passing, cost a member their place in line?** The brief doesn't say so, so it doesn't. They stay at the front until someone else is helped with that subject. So one who has stopped visiting holds up a question for two days, again and again.
 - **May a steward approve their own reply?** We allow it, as a separate step, since a makerspace may have only one steward. The reply shows who approved it, but nobody else has read it first.
 - **What if a steward is the asker?** They're treated as any asker, so another steward has to approve the replies. A lone steward has to appoint a second to get an answer, or to take down an unsafe reply to their own question.
-- **Who should be told when a reply is taken down?** Only its asker is. Its author isn't, and nor is anyone further down its chain, so they may go on giving that advice.
 
 ## Who may see and do what
 - **A visitor** can only join, sign in or reset a password.
@@ -28,6 +27,7 @@
 12. Everything is dated by the server's clock when it's saved, and keeps that date.
 13. Nobody gets more than 10 questions or 30 replies saved as a member in any 24 hours, even by sending many at once or across a restart.
 14. Disabling a member leaves no question held for them.
+15. Whenever a reply is taken down, its asker is warned, and so is its author unless they took it down.
 
 ## Other rules
 - Two days are 48 hours from when the question was asked.
@@ -50,5 +50,5 @@
 - A new board has six subjects. Names are unique, whatever their case. A retired subject takes no new questions.
 - In the diagram, an answer follows from the last help that its author accepted on that subject before writing it. If there was none, it starts a chain.
 - Members are emailed about their turns, approved replies to their questions, and replies of theirs that are sent back or accepted. Stewards are emailed about replies to check. Anyone can turn these off, and they're given up if they can't be sent for three days.
-- An asker is always emailed when a reply is taken down, even if they've turned mail off or been disabled. That's tried until the mail relay takes it.
+- When a reply is taken down, its asker gets "Don't follow a reply that you were given", and its author gets "A reply of yours was taken down". Each links to the question, and quotes neither the reply nor the warning. They're sent even to someone who has turned mail off or been disabled, and are tried until the mail relay takes them. Members further down the chain aren't emailed.
 - The board reminds an author of a reply that was sent back for three days.

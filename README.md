@@ -32,6 +32,8 @@ They're about this release's changes, and not about rows that another release sa
 
 **What's allowed works.** Asking, replying, passing, checking and accepting each succeed just when the rules allow, which includes the daily limits, and save what was sent. A verdict is refused unless the steward's page sent the current number of additions, and sending back or taking down needs a reason.
 
+**Who is warned.** Taking a reply down asks for a warning to be mailed to its asker, and to its author unless they took it down. Queuing and sending those is only tested.
+
 **Who reads a reply.**
 - Just one function can read a reply's words or a steward's note, and just three queries can reach it: a question, the inbox and the stewards' queue.
 - With each question that they show in full, they give the caller just the replies that the caller may know of. The text is the author's, and the verdict and the note are the steward's.
@@ -55,7 +57,7 @@ Handing the gathered answers to the tracing, and its result to the page, is only
 - That nothing sent to the asker or to another member depends on the words of a reply that's unchecked, sent back or taken down, or on why it was sent back. The tests change those words, and compare what every route sends.
 - The board's lists, counts and search, that the stewards' queue has nothing extra, the names beside a reply, and which buttons are offered.
 - That an approved reply warns when its question has grown since, and that a steward has to open a reply that arrives under their screen.
-- That an author's draft is kept, and that the warning about an unsafe reply is emailed in the end.
+- That an author's draft is kept, and that both warnings about an unsafe reply are emailed in the end.
 - Every screen and email, and what happens in races, lost requests, crashes and restarts.
 
 src/model.tests also plays random days on the real server and on a plain model of the rules. It compares what's allowed, whose turn it is, who can read each reply, and the diagram.

@@ -19,7 +19,11 @@ pub table Kind | subject: Str                               | body: Str {
   sent_back    | "Your reply was sent back"                 | "A steward has left you a note about what to change."
   accepted     | "Your answer was accepted"                 | "Thank you for passing it on."
   taken_down   | "Don't follow a reply that you were given" | "A steward has found it unsafe, and left a warning."
+  yours_unsafe | "A reply of yours was taken down"          | "A steward has found it unsafe, and left a warning. Don't use or teach that advice."
 }
+
+// Nothing that a member sets, or that's done to their account, stops a warning.
+fn Kind.is_warning(self) -> Bool { self is :taken_down | :yours_unsafe }
 
 Kind is Json { is_saved = true }
 
@@ -43,7 +47,7 @@ Warnings is jobs.Queue {
 
 pub fn tell(edit tx: Tx, member_id: Str, kind: Kind, question_id: Str) {
   notice = Notice { kind, member_id, question_id }
-  if kind is :taken_down {
+  if kind.is_warning() {
     Warnings {}.add(edit tx, member_id, notice)
   } else {
     Notices {}.add(edit tx, member_id, notice)
@@ -76,7 +80,7 @@ fn send(mailer: Mailer, site_url: Href, job: jobs.Job<Notice>) {
   Notice { kind, member_id, question_id } = job.value
   member = database.members().get(member_id) else return
   wants_mail = database.state().profiles.get(member_id)?.wants_mail == true
-  if kind is not :taken_down and (member.disabled or member.invited or not wants_mail) { return }
+  if not kind.is_warning() and (member.disabled or member.invited or not wants_mail) { return }
 
   title = database.state().questions.get(question_id)?.title else return
   address =

@@ -95,9 +95,9 @@ export mutation decide(
   claim if succeeds and verdict is :taken_down {
     db.replies.row(id) is some(saved)
       and db.questions.row(saved.question_id) is some(asked)
-      and notices.tell(member_id: asked.asker_id, question_id: saved.question_id) called
+      and notices.tell(_, asked.asker_id, :taken_down, saved.question_id) called
       and (saved.author_id == old tx.user_id
-        or notices.tell(member_id: saved.author_id, question_id: saved.question_id) called)
+        or notices.tell(_, saved.author_id, :yours_unsafe, saved.question_id) called)
   }
 
   var reply = access.find_reply(db, id)
@@ -144,6 +144,11 @@ fn announce(edit tx: Tx, verdict: Verdict, reply: Reply, asker_id: Str) {
   match verdict {
     :approved => notices.tell(edit tx, asker_id, :approved, reply.question_id)
     :sent_back => notices.tell(edit tx, reply.author_id, :sent_back, reply.question_id)
-    :taken_down => notices.tell(edit tx, asker_id, :taken_down, reply.question_id)
+    :taken_down => {
+      notices.tell(edit tx, asker_id, :taken_down, reply.question_id)
+      if reply.author_id != tx.user_id {
+        notices.tell(edit tx, reply.author_id, :yours_unsafe, reply.question_id)
+      }
+    }
   }
 }
