@@ -5,7 +5,8 @@ import ./account { Preferences, joined, signed_in }
 import ./main { play }
 import ./people { invited }
 import ./roles { Role }
-import ./scenes { answer, ask, deciding, get_help, mail_to, reply_to }
+import ./scenes { answer, ask, deciding, get_help, mail_to, readable, reply_to }
+import ./questions
 
 with scenarios
 
@@ -33,6 +34,33 @@ test "each person is mailed when it's their move" {
       expect sent.body.contains("https://app.example/questions/{id}")
         and not sent.body.contains("the lid")
     }
+  })
+}
+
+test "a reply that's approved after the answer is announced with nothing about accepting" {
+  play(() => {
+    (ann, bo, cy, admin) = (joined("ann"), joined("bo"), joined("cy"), signed_in("admin"))
+    wants_mail = each(true, false)
+    if not wants_mail { turn_mail_off(bo) }
+    id = ask(bo)
+    (anns, cys) = (reply_to(ann, id, "Use the gauge"), reply_to(cy, id, "Try a ramp"))
+    since = checkpoint()
+    admin.send(deciding(anns, :approved))
+    wait(1m)
+    bo.send(Server.questions.accept(anns))
+    admin.send(deciding(cys, :approved))
+    expect readable(bo, id) == ["Use the gauge", "Try a ramp"]
+    if not wants_mail {
+      expect mail_to("bo", since) == []
+      return
+    }
+
+    expect mail_to("bo", since)
+      == ["Your question has a reply:", "Your question has another reply:"]
+    sent = since.outgoing_calls("MAIL bo@example.com")
+    expect sent[0].body.contains("If it helps, accept it.")
+    expect sent[1].header("subject") == "Your question has another reply"
+    expect not sent[1].body.lower_ascii().contains("accept")
   })
 }
 
