@@ -5,8 +5,9 @@ import ./account { Preferences, joined, signed_in }
 import ./main { play }
 import ./people { invited }
 import ./roles { Role }
-import ./scenes { answer, ask, deciding, get_help, mail_to, readable, reply_to }
+import ./scenes { answer, ask, deciding, get_help, mail_to, readable, refusal, reply_to }
 import ./questions
+import ./threads
 
 with scenarios
 
@@ -61,6 +62,43 @@ test "a reply that's approved after the answer is announced with nothing about a
     expect sent[0].body.contains("If it helps, accept it.")
     expect sent[1].header("subject") == "Your question has another reply"
     expect not sent[1].body.lower_ascii().contains("accept")
+  })
+}
+
+type Move = approve | accept | take_down
+
+// Three replies are written first. A move approves the next, or tries something on the last one.
+test "an approval's email suggests accepting just when the asker can accept" (moves: [Move; 6]) {
+  set_time_limit(5m)
+  play(() => {
+    (bo, admin) = (joined("bo"), signed_in("admin"))
+    id = ask(bo)
+    var unchecked = ["ann", "cy", "dee"].map(name => reply_to(joined(name), id)), newest = ""
+    for move in moves {
+      match move {
+        :approve => {
+          newest = unchecked.pop() else return
+          since = checkpoint()
+          admin.send(deciding(newest, :approved))
+          subjects = mail_to("bo", since)
+          can_accept =
+            bo.send(Server.threads.one(id)).replies.any(it => it.id == newest and it.may_accept)
+          expect subjects == [
+            if can_accept {
+              "Your question has a reply:"
+            } else {
+              "Your question has another reply:"
+            },
+          ]
+          expect since.outgoing_calls("MAIL bo@")[0].body.lower_ascii().contains("accept")
+            == can_accept
+        }
+        :accept => _ = refusal(bo, Server.questions.accept(newest))
+        :take_down => _ = refusal(admin, deciding(newest, :taken_down, "Unsafe"))
+      }
+
+      wait(1m)
+    }
   })
 }
 
