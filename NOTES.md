@@ -50,5 +50,6 @@
 - A new board has six subjects. Names are unique, whatever their case. A retired subject takes no new questions.
 - In the diagram, an answer follows from the last help that its author accepted on that subject before writing it. If there was none, it starts a chain.
 - Members are emailed about their turns, approved replies to their questions, and replies of theirs that are sent back or accepted. Stewards are emailed about replies to check. Anyone can turn these off, and they're given up if they can't be sent for three days.
+- If a question is already answered when a reply is approved, the asker's email is "Your question has another reply", and says nothing of accepting.
 - When a reply is taken down, its asker gets "Don't follow a reply that you were given", and its author gets "A reply of yours was taken down". Each links to the question, and quotes neither the reply nor the warning. They're sent even to someone who has turned mail off or been disabled, and are tried until the mail relay takes them. Members further down the chain aren't emailed.
 - The board reminds an author of a reply that was sent back for three days.

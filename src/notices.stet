@@ -12,14 +12,15 @@ import ./mail_settings { Mailer }
 import ./roles
 import ./state { database }
 
-pub table Kind | subject: Str                               | body: Str {
-  your_turn    | "It's your turn to answer"                 | "You have two days to try this question, or you can pass."
-  needs_check  | "A reply needs a safety check"             | "The asker can't see it until a steward approves it."
-  approved     | "Your question has a reply"                | "A steward has checked it for safety. If it helps, accept it."
-  sent_back    | "Your reply was sent back"                 | "A steward has left you a note about what to change."
-  accepted     | "Your answer was accepted"                 | "Thank you for passing it on."
-  taken_down   | "Don't follow a reply that you were given" | "A steward has found it unsafe, and left a warning."
-  yours_unsafe | "A reply of yours was taken down"          | "A steward has found it unsafe, and left a warning. Don't use or teach that advice."
+pub table Kind  | subject: Str                               | body: Str {
+  your_turn     | "It's your turn to answer"                 | "You have two days to try this question, or you can pass."
+  needs_check   | "A reply needs a safety check"             | "The asker can't see it until a steward approves it."
+  approved      | "Your question has a reply"                | "A steward has checked it for safety. If it helps, accept it."
+  another_reply | "Your question has another reply"          | "A steward has checked it for safety."
+  sent_back     | "Your reply was sent back"                 | "A steward has left you a note about what to change."
+  accepted      | "Your answer was accepted"                 | "Thank you for passing it on."
+  taken_down    | "Don't follow a reply that you were given" | "A steward has found it unsafe, and left a warning."
+  yours_unsafe  | "A reply of yours was taken down"          | "A steward has found it unsafe, and left a warning. Don't use or teach that advice."
 }
 
 // Nothing that a member sets, or that's done to their account, stops a warning.

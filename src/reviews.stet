@@ -5,6 +5,7 @@ import server/private_rows { Private }
 import ./access { Caller }
 import ./notices
 import ./roles
+import ./saved/question { Question }
 import ./saved/reply { Note, Reply, Review, Verdict }
 import ./showing
 import ./state { State }
@@ -123,7 +124,7 @@ export mutation decide(
     turns.note_answer(edit db, reply.question_id, reply.author_id)
   }
 
-  announce(edit tx, verdict, reply, question.asker_id)
+  announce(edit tx, verdict, reply, question)
   db.replies.put(id, reply)
 }
 
@@ -140,8 +141,11 @@ spec fn may_decide(db: State, tx: Tx, id: Str, follow_ups_seen: Int, verdict: Ve
     })
 }
 
-fn announce(edit tx: Tx, verdict: Verdict, reply: Reply, asker_id: Str) {
+fn announce(edit tx: Tx, verdict: Verdict, reply: Reply, question: Question) {
+  asker_id = question.asker_id
   match verdict {
+    :approved if question.status is :answered(_) =>
+      notices.tell(edit tx, asker_id, :another_reply, reply.question_id)
     :approved => notices.tell(edit tx, asker_id, :approved, reply.question_id)
     :sent_back => notices.tell(edit tx, reply.author_id, :sent_back, reply.question_id)
     :taken_down => {
