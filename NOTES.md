@@ -1,10 +1,7 @@
 # Notes
 
 ## Open questions
-- **What is "no other question waiting"?** We read it as no question that's waiting for *them to answer*, on any subject. A member whose own question is unanswered still takes turns.
-- **Does taking a turn, or passing, cost a member their place in line?** The brief doesn't say so, so it doesn't. They stay at the front until someone else is helped with that subject. So one who has stopped visiting holds up a question for two days, again and again.
-- **May a steward approve their own reply?** We allow it, as a separate step, since a makerspace may have only one steward. The reply shows who approved it, but nobody else has read it first.
-- **What if a steward is the asker?** They're treated as any asker, so another steward has to approve the replies. A lone steward has to appoint a second to get an answer, or to take down an unsafe reply to their own question.
+There are none.
 
 ## Who may see and do what
 - **A visitor** can only join, sign in or reset a password.
@@ -31,9 +28,8 @@
 
 ## Other rules
 - Two days are 48 hours from when the question was asked.
-- A question or a reply counts toward its limit for exactly 24 hours from when it was saved, even if it's withdrawn, taken back or sent back. That goes by its date, so setting the clock back makes no room. A refused attempt doesn't count, and nor does a post from before there were limits.
-- One more is refused when it's sent, even on the member's own turn, with a message that gives the limit. Nothing is saved, nobody is offered a turn or emailed, and what was typed stays.
-- Stewards aren't limited, and what they post as stewards isn't counted. Nothing else has a daily limit, and anyone may join.
+- "Waiting" means waiting for that member to answer, on any subject. A member whose own question is unanswered still takes turns.
+- Passing, answering or letting a turn run out costs no place in line.
 - If nobody in line is free, a question opens to everyone at once. A pass opens it to everyone too, and not to the next in line.
 - A question stops waiting for a member once a reply of theirs is approved, so they can be offered another. Its two days still run.
 - Taking a reply down doesn't end a turn. Its member can reply again or pass, though the question doesn't wait for them again, so their board doesn't remind them of it.
@@ -42,13 +38,18 @@
 - A member has at most one unchecked reply to a question. They can take it back to edit it, which adds its words to their draft.
 - A reply's draft stays on its author's device until it's sent or discarded, for up to six months, even through a sign-out. They can still read it if the question has closed.
 - If someone else's reply arrives while a steward's screen is open, they press Check it before they can decide, since it may have replaced one that they'd read.
+- A steward may approve their own reply, as a separate step.
+- A steward who asks needs another steward, both to check the replies and to take them down.
 - A steward has to give a reason for sending a reply back, and may add a caution when approving one.
 - A steward can take an approved reply down for good, which leaves their warning in its place. If it had been accepted, the question stays answered, the asker stays in line, and the diagram strikes it out.
 - An asker can't edit a question, but can add to it up to ten times. A steward has to have seen each addition before deciding, and an earlier approval says that it came before one.
 - A withdrawn question is listed only for its asker, though its link still works. Its unchecked replies are never checked.
+- A question or a reply counts toward its limit for exactly 24 hours from when it was saved, even if it's withdrawn, taken back or sent back. That goes by its date, so setting the clock back makes no room. A refused attempt doesn't count, and nor does a post from before there were limits.
+- One more is refused when it's sent, even on the member's own turn, with a message that gives the limit. Nothing is saved, nobody is offered a turn or emailed, and what was typed stays.
+- Stewards aren't limited, and what they post as stewards isn't counted. Nothing else has a daily limit, and anyone may join.
 - A search has at most 200 characters.
 - A new board has six subjects. Names are unique, whatever their case. A retired subject takes no new questions.
-- In the diagram, an answer follows from the last help that its author accepted on that subject before writing it. If there was none, it starts a chain.
+- In the diagram, an answer follows from the last help that its author accepted on that subject before writing it. If there was none, it starts a chain. A clock that's set back may split a chain, as README.md says.
 - Members are emailed about their turns, approved replies to their questions, and replies of theirs that are sent back or accepted. Stewards are emailed about replies to check. Anyone can turn these off, and they're given up if they can't be sent for three days.
 - If a question is already answered when a reply is approved, the asker's email is "Your question has another reply", and says nothing of accepting.
 - When a reply is taken down, its asker gets "Don't follow a reply that you were given", and its author gets "A reply of yours was taken down". Each links to the question, and quotes neither the reply nor the warning. They're sent even to someone who has turned mail off or been disabled, and are tried until the mail relay takes them. Members further down the chain aren't emailed.

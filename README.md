@@ -8,7 +8,7 @@ A help board for a makerspace's laser cutter. Each question goes first to the la
 
 It needs Node 22.15 or later. It starts with no settings too, but replies then wait until there's an admin, who is the first steward and appoints the others under People. Admins can demote or disable each other. Anyone can join with a mailed code, unless share/joining.stet says otherwise, and `stet run` prints the mail.
 
-Start reading at src/state.stet and src/rules.stet. src/lines.stet picks whose turn it is, src/access.stet says who may do what, and src/journey.stet traces the diagram. The screens are in site/src/.
+Start reading at src/state.stet and src/rules.stet. src/lines.stet picks whose turn it is, src/access.stet says who may do what, src/daily_limits.stet how often, and src/journey.stet traces the diagram. The screens are in site/src/.
 
 ## What's proved
 The proofs trust Stet's store and its sign-in. They say nothing of a call that panics or a query that fails, and none covers the page.
@@ -19,7 +19,7 @@ The proofs trust Stet's store and its sign-in. They say nothing of a call that p
 - A member counts as having answered their turn just when a reply of theirs to that question is approved.
 - Accepting an answer moves the asker to the front of the line, and nothing else changes a line.
 - A turn is never given to someone else. The question opens early only if its member passes or is marked as disabled, and only a steward can mark them.
-- Marking a member as disabled leaves no question held for them, whatever became of their replies. A turn that has ended never starts again.
+- Marking a member as disabled leaves no question held for them, whatever became of their replies. Enabling them gives no turn back.
 - During a turn, nobody but its member or a steward replies. An asker never replies, and nobody has two unchecked replies to one question.
 - Only a steward who isn't the asker checks a reply. The verdict and its note are final, except that an approved reply can be taken down. So one that was sent back or taken down is never approved.
 - A verdict records how many additions its question had.
@@ -58,6 +58,7 @@ Handing the gathered answers to the tracing, and its result to the page, is only
 - The board's lists, counts and search, that the stewards' queue has nothing extra, the names beside a reply, and which buttons are offered.
 - That an approved reply warns when its question has grown since, and that a steward has to open a reply that arrives under their screen.
 - That an author's draft is kept, and that both warnings about an unsafe reply are emailed in the end.
+- That an approval's email suggests accepting only if the question is unanswered.
 - Every screen and email, and what happens in races, lost requests, crashes and restarts.
 
 src/model.tests also plays random days on the real server and on a plain model of the rules. It compares what's allowed, whose turn it is, who can read each reply, and the diagram.
