@@ -143,7 +143,7 @@ pub fn verdicts_count_follow_ups(before: State, after: State) -> Bool {
 
 // ## Daily limits
 
-// A change adds one time to the count, so it may add only one row.
+// A change adds one time to the count, so it may add only one row, and then remove none.
 pub fn posts_are_counted(before: State, after: State, tx: Tx) -> Bool {
   if roles.is_steward(tx.role) { return true }
   after.questions.all_changes(before.questions, (_, old_row, _) => {
@@ -151,7 +151,8 @@ pub fn posts_are_counted(before: State, after: State, tx: Tx) -> Bool {
       or (after.questions.size() == before.questions.size() + 1
         and has_one_more(before.asked, after.asked, tx))
   })
-    and after.replies.all_changes(before.replies, (_, old_row, _) => {
+    and after.replies.all_changes(before.replies, (_, old_row, new_row) => {
+      if new_row is none { return after.replies.size() < before.replies.size() }
       old_row is not none
         or (after.replies.size() == before.replies.size() + 1
           and has_one_more(before.replied, after.replied, tx))

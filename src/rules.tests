@@ -285,6 +285,19 @@ test "two questions aren't counted as one" {
   expect rule.contains("is counted")
 }
 
+test "two replies aren't counted as one by taking a third back" {
+  var before = with_reply(written_by("bo"))
+  before.questions.put("other", asked_by("ann"))
+  rule = broken(before, "bo", db => {
+    db.replies.remove("r")
+    for id in ["q", "other"] {
+      db.replies.put(id, Reply { ..written_by("bo"), question_id: id })
+    }
+  })
+
+  expect rule.contains("is counted")
+}
+
 test "nothing is counted for a steward, for someone else or without a post, and no time is lost" {
   (post, rule) = (each(Post.all), "nothing else changes what's counted")
   expect broken_as_is(sample(), "sam", start, db => add_post(edit db, post, "sam")) == ""
