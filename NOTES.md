@@ -5,15 +5,15 @@ There are none.
 
 ## Who may see and do what
 - **A visitor** can only join, sign in or reset a password.
-- **A member** sees every question, approved reply, line and diagram, and their own replies. They ask, reply, pass their own turn, and accept an answer to their own question.
+- **A member** sees every question, approved reply, line and diagram, and their own replies. They ask, reply, pass their own turn, accept an answer to their own question, and start or end their own break.
 - **A steward** also reads and checks the replies to other people's questions, replies during anyone's turn, withdraws questions, looks after the subjects, and invites and disables members. Only stewards see email addresses.
 - **An admin** is a steward who also gives out roles.
 
 ## Rules that always hold
-1. A question goes to the most recently helped member on its subject who has no other question waiting. A member whose account is disabled is skipped.
+1. A question goes to the most recently helped member on its subject who has no other question waiting. A member who's disabled or on a break is skipped.
 2. Nobody is offered their own question, and nobody replies to it.
 3. Nobody is offered a question while another is waiting for them, so at most one ever is.
-4. A turn lasts two days, and is never handed to someone else. The question opens sooner only if its member passes, or their account is disabled.
+4. A turn lasts two days, and is never handed to someone else. The question opens sooner only if its member passes, which starting a break does for them, or their account is disabled.
 5. During a turn, only its member or a steward can reply. After it, anyone but the asker can, until the question is answered or withdrawn.
 6. An asker never sees a reply that a steward hasn't approved, even if the asker is a steward.
 7. What a steward approved is what's shown: the words of a question or a reply never change.
@@ -25,6 +25,9 @@ There are none.
 13. Nobody gets more than 10 questions or 30 replies saved as a member in any 24 hours, even by sending many at once or across a restart.
 14. Disabling a member leaves no question held for them.
 15. Whenever a reply is taken down, its asker is warned, and so is its author unless they took it down.
+16. No question is offered to, or held for, a member who's on a break, even one asked as the break begins or just after a restart.
+17. A break never changes the order of a line, and never hands a turn to someone else.
+18. Nobody sets or ends another member's break. Only its member is shown when it ends or why it began.
 
 ## Other rules
 - Two days are 48 hours from when the question was asked.
@@ -54,3 +57,19 @@ There are none.
 - If a question is already answered when a reply is approved, the asker's email is "Your question has another reply", and says nothing of accepting.
 - When a reply is taken down, its asker gets "Don't follow a reply that you were given", and its author gets "A reply of yours was taken down". Each links to the question, and quotes neither the reply nor the warning. They're sent even to someone who has turned mail off or been disabled, and are tried until the mail relay takes them. Members further down the chain aren't emailed.
 - The board reminds an author of a reply that was sent back for three days.
+- The diagram first appears with its names and titles at least 11 pixels in size, even if it then has to be panned.
+
+### Breaks
+- A break lasts until its member comes back, or for 1 to 90 whole days of 24 hours from when it's saved. A new one replaces the old, and they can end it at any time. Nothing else ends it, not even being disabled and enabled.
+- A member on a break keeps their places, and lines show them as "On a break". They can do all that they could before, and accepting still moves them to the front.
+- Starting a break passes every turn of theirs that's still running, even one that they've answered, once they've confirmed that. Their replies stay, and coming back gives no turn back.
+- Their board and their account screen say when the break ends or why it began, beside "I'm back".
+
+### Turns that nobody takes
+- A question *needs help* while it's neither answered nor withdrawn, and no reply to it stands approved. A turn is *idle* while its question needs help and its member has no reply on it. A reply that they took back doesn't count, but any other does.
+- If a turn is running and idle 24 hours after it began, its member gets "One day left on your turn", once. If the server or its mail was down then, that's sent later, provided that the turn is still running and idle. A turn that only becomes idle later gets none.
+- A turn that's idle when it runs out is missed. A member's second miss, on any subject, starts a break until they come back, and they get "We've paused your turns". The break begins the instant the turn runs out, even if the server is stopped.
+- Sending any reply, passing, or the start of a break sets a member's count of misses to zero. Nothing else does.
+- If a question needs help when it opens to everyone, for any reason, every steward and the first five in its line get "A question is open to everyone", once each. Left out, before the five are counted, are the asker, the member whose turn it was, and anyone who's disabled, on a break or has mail off. For a turn that ran out while the server was stopped, that's judged when it starts again.
+- A question that's already open gets no call, even if its approved reply is then taken down.
+- Those three emails link to their question, quote no reply, and are turned off with the rest. A break stops no other email.
