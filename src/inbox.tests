@@ -21,7 +21,7 @@ test "a member's turn comes to the top of their board, with the answer that last
     tab = ann.open_tab("/")
     expect tab.texts(css(".turn h2, .turn strong")) == ["Blurry", "36 hours left"]
     expect (tab.attribute(css(".beam div"), "style") else "").contains("75%")
-    tab.click("Open the question")
+    tab.click("Read and reply")
     expect tab.texts(css(".refresher a, .refresher blockquote")) == ["Which gauge?", "Like this"]
   })
 }

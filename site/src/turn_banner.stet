@@ -40,7 +40,7 @@ pub view TurnBanner(thread: Thread, is_link: Bool = false) {
       <div class="row">
         <button on.click={pass()}>"Pass"</button>
         if is_link {
-          <a class="button primary" href="/questions/{@listing.id}">"Open the question"</a>
+          <a class="button primary" href="/questions/{@listing.id}">"Read and reply"</a>
         }
       </div>
     </div>
