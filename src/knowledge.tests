@@ -40,6 +40,7 @@ test "the diagram has an arrow from each helper to the member they helped" {
     tab = pass_it_along().open_tab("/subjects")
     tab.click("Focusing")
     expect tab.texts(css(".stop .name")) == ["Admin", "ann", "You", "cy", "ann"]
+    expect tab.texts(css(".stop .initials")) == ["A", "A", "B", "C", "A"]
 
     // The four arrows are drawn first, and then the five stops.
     places =

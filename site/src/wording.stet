@@ -1,4 +1,5 @@
 // How the page puts names and times into words.
+import unicode
 import ../../src/board { Member }
 
 // What to call a member in the middle of a sentence.
@@ -14,10 +15,12 @@ pub fn titled(member: Member) -> Text {
 pub fn initials(name: Str) -> Text {
   words = name.words().list()
   first = first_chars(words.first() else "", 1)
-  if words.size > 1 { first + first_chars(words[words.size - 1], 1) } else { first }
+  last = if words.size > 1 { first_chars(words[words.size - 1], 1) } else { "" }
+  unicode.upper(first + last)
 }
 
 expect initials("Élodie van Dijk") == "ÉD" and initials(" Bo ") == "B"
+expect initials("ann") == "A" and initials("élodie van dijk") == "ÉD"
 
 fn first_chars(text: Str, count: Int) -> Text {
   var start = ""
