@@ -1,5 +1,5 @@
-import test_tabs { css }
-import server/scenarios { TestClient }
+import test_tabs { BrowserTab, css }
+import server/scenarios { TestClient, wait }
 import ./account { joined, signed_in }
 import ./main { play }
 import ./scenes { answer, ask, deciding, get_help }
@@ -101,5 +101,47 @@ test "an accepted answer that's taken down is marked in the diagram and the tabl
     tab = ann.open_tab("/subjects")
     tab.click("Focusing")
     expect tab.texts(css(".struck")) == ["Vinyl?"] and tab.texts(css("td .badge")) == ["Taken down"]
+  })
+}
+
+// Whether each of the stop's labels is wholly inside the diagram's frame.
+fn is_in_view(tab: BrowserTab, stop: Str) -> Bool {
+  frame = tab.bounding_box(css(".zoomable-frame"))
+  tab.bounding_boxes(css("{stop} text")).all(box => {
+    frame.x <= box.x
+      and box.x + box.width <= frame.x + frame.width
+      and frame.y <= box.y
+      and box.y + box.height <= frame.y + frame.height
+  })
+}
+
+test "a chain of four first appears large enough to read, and all of it can be reached" {
+  set_time_limit(2m)
+  play(() => {
+    (ann, bo, cy) = (joined("ann"), joined("bo"), joined("cy"))
+    get_help(ann)
+    answer(ann, bo, ask(bo))
+    answer(bo, cy, ask(cy, "Why is my cut wider on one side of the bed?"))
+    tab = bo.open_tab("/subjects")
+    for width in [320, 390, 700, 1_280] {
+      tab.resize(width, 800)
+      tab.click("Focusing")
+
+      // The smallest text is a title's, which is 12 of the picture's units.
+      units = (tab.attribute(css(".diagram"), "viewBox") else "").words().list()[2].to_float()
+      pixels_per_unit = tab.bounding_box(css(".diagram")).width / (units else panic("no width"))
+      expect 12.0 * pixels_per_unit >= 11.0
+      expect is_in_view(tab, ".stop:last-child")
+
+      var unseen = [4, 5, 6, 7].map(n => ".stop:nth-child({n})")
+      for _ in 0..20 {
+        unseen.retain(stop => not is_in_view(tab, stop))
+        tab.press_in(css(".zoomable-frame"), "arrowleft")
+        wait(1s)
+      }
+
+      expect unseen == []
+      tab.back()
+    }
   })
 }

@@ -3,7 +3,8 @@ import extra/zoomable { Zoom }
 
 pub data Area { width: F64, height: F64 }
 
-const smallest_readable = 0.8  // as a share of the diagram's full size
+// This share of the diagram's full size keeps its 12-pixel titles above 11.
+const smallest_readable = 0.95
 
 // `canvas` is the diagram with enough room around it to have the shape of its frame. `scale` is the
 // least zoom at which it can be read.
@@ -35,6 +36,7 @@ fn middle(point: F64, diagram: F64, canvas: F64, scale: F64) -> F64 {
 test "a small diagram is shown whole, and a wide one from its end" {
   phone = Area { width: 440.0, height: 800.0 }
   expect fit(Area { width: 400.0, height: 180.0 }, phone).zoom_to(300.0, 60.0) == Zoom()
-  expect fit(Area { width: 2_000.0, height: 180.0 }, phone).zoom_to(1_900.0, 60.0)
-    == Zoom(4.0, 0.875, 0.5)
+  wide = fit(Area { width: 2_000.0, height: 180.0 }, phone).zoom_to(1_900.0, 60.0)
+  expect [wide.scale, wide.x, wide.y].map(it => it.to_fixed(6))
+    == ["4.750000", "0.894737", "0.500000"]
 }
