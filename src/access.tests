@@ -2,6 +2,7 @@ import server/access_test { Customer }
 import server/scenarios { anonymous }
 import server/two_worlds
 import ./account { joined, signed_in }
+import ./breaks
 import ./main { play }
 import ./people { invited }
 import ./questions
@@ -91,6 +92,20 @@ test "nothing tells them why a reply was sent back" with scenarios {
       outsiders: [asker, cy, anonymous()],
       () => admin.post_call(deciding(reply_id, :sent_back, "Don't open the lid")),
       () => admin.post_call(deciding(reply_id, :sent_back, "Don't tape the switch down")),
+    )
+  })
+}
+
+test "nothing tells another member or a steward when a break ends" with scenarios {
+  set_time_limit(5m)
+  two_worlds.run(play, worlds => {
+    ann = joined("ann")
+    get_help(ann)
+    _ = worlds.secretly_either(
+      owner: ann,
+      outsiders: [invited("bo").0, signed_in("admin"), anonymous()],
+      () => ann.post_call(Server.breaks.begin(3, true)),
+      () => ann.post_call(Server.breaks.begin(none, true)),
     )
   })
 }

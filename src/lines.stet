@@ -1,4 +1,5 @@
 // Each subject has a line of the members who have been helped with it, most recently helped first.
+import ./breaks
 import ./state { State }
 
 pub fn line(db: State, subject_id: Str) -> List<Text> {
@@ -53,12 +54,18 @@ pub fn next_in_line(db: State, subject_id: Str, asker_id: Str, now: Moment) -> T
   }
 
   line(db, subject_id).first_where(id => {
-    id != asker_id and not db.has_left(id) and not has_question_waiting(db, id, now)
+    id != asker_id
+      and not db.has_left(id)
+      and not breaks.is_on_one(db, id, now)
+      and not has_question_waiting(db, id, now)
   })
 }
 
 spec fn is_skipped(db: State, member_id: Str, asker_id: Str, now: Moment) -> Bool {
-  member_id == asker_id or db.has_left(member_id) or has_question_waiting(db, member_id, now)
+  member_id == asker_id
+    or db.has_left(member_id)
+    or breaks.is_on_one(db, member_id, now)
+    or has_question_waiting(db, member_id, now)
 }
 
 // Whatever order a line is in, no question is held for someone who can't answer it, and nobody has
@@ -73,6 +80,7 @@ pub proof fn offers_do_no_harm(
   claim if next_in_line(db, subject_id, asker_id, now) is some(chosen) {
     chosen != asker_id
       and db.profiles.row(chosen)?.is_disabled != true
+      and (if db.breaks.row(chosen) is some(taken) { taken is :until(ends_at) and ends_at <= now })
       and not (db.questions.row(other_id) is some(other) and other.waits_for(chosen, now))
   }
 }

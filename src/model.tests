@@ -5,6 +5,7 @@ import calls
 import random
 import server/scenarios { TestClient, kill, start, wait }
 import ./account { signed_in }
+import ./breaks
 import ./inbox
 import ./knowledge
 import ./main { play }
@@ -12,6 +13,7 @@ import ./people { invited }
 import ./questions
 import ./replies
 import ./saved/reply { ReplyText, Verdict }
+import ./saved/turn_break { Days }
 import ./scenes { ask, deciding, readable, refusal, subject_id }
 import ./threads
 import ./turns
@@ -54,20 +56,26 @@ fn Asked.readable_by(self, member: Int) -> List<Text> {
   shown.map(it => "Reply {it.step}")
 }
 
-// `asked` and `replied` have the hour of each post that was saved.
+// `asked` and `replied` have the hour of each post that was saved. `back_at` is the hour at which
+// their break ends.
 data Person {
   id: Text,
   client: TestClient,
   is_disabled: Bool = false,
   asked: List<Int> = [],
   replied: List<Int> = [],
+  back_at: Int = 0,
 }
+
+const no_end = Int.max_value()
 
 data Model { people: List<Person>, questions: List<Asked> = [], step: Int = 0, hour: Int = 0 }
 
 fn Model.has_room(self, who: Int, hours: [Int], most: Int) -> Bool {
   who == steward or hours.count(hour => @hour - hour < 24) < most
 }
+
+fn Model.is_on_break(self, who: Int) -> Bool { @hour < @people[who].back_at }
 
 // Returns a subject's answered questions, in the order that they were answered.
 fn Model.answered(self, subject: Int) -> List<Asked> {
@@ -87,6 +95,7 @@ fn Model.ask_about(edit self, who: Int, subject: Int) {
   holder = @answered(subject).map(it => it.asker).last_where(member => {
     member != who
       and not @people[member].is_disabled
+      and not @is_on_break(member)
       and not @questions.any(it => it.waits_for(member))
   })
 
@@ -182,6 +191,21 @@ fn Model.set_disabled(edit self, who: Int, is_disabled: Bool) {
   }
 }
 
+fn Model.take_break(edit self, who: Int, days: Days?, may_pass: Bool) {
+  is_started = may_pass or not @questions.any(it => it.holder == who)
+  expect (@people[who].client.send(Server.breaks.begin(days, may_pass)) == :started) == is_started
+  if not is_started { return }
+  @people[who].back_at = if days is some(count) { @hour + 24 * count } else { no_end }
+  for edit question in @questions {
+    if question.holder == who { question.holder = none }
+  }
+}
+
+fn Model.come_back(edit self, who: Int) {
+  @people[who].client.send(Server.breaks.end())
+  @people[who].back_at = 0
+}
+
 fn Model.sleep(edit self) {
   wait(16h, jumps: 4)
   @hour += 16
@@ -203,7 +227,7 @@ fn Model.take_step(edit self, edit dice: random.Rng) {
   nth = max(0, @questions[at].replies.size - 1 - dice.below(4) / 3)
   asker = @or_if_disabled(@questions[at].asker, anyone)
   holder = @or_if_disabled(@questions[at].holder else anyone, anyone)
-  match dice.below(24) {
+  match dice.below(28) {
     0..=2 => @reply(anyone, at)
     3..=6 => {
       @reply(holder, at)
@@ -221,6 +245,8 @@ fn Model.take_step(edit self, edit dice: random.Rng) {
     19 => @withdraw(anyone, at)
     20 => @set_disabled(holder, true)
     21..=22 => @sleep()
+    23 => @take_break(holder, Days.of(dice.below(3)), dice.below(3) > 0)
+    24..=26 => @come_back(anyone)
     else => {
       kill()
       start([])
@@ -245,6 +271,7 @@ fn Model.compare_question(self, at: Int) {
   for who, person in @people {
     if person.is_disabled { continue }
     expect readable(person.client, question.id) == question.readable_by(who)
+    expect (person.client.send(Server.breaks.mine()) is not none) == @is_on_break(who)
     waiting = @questions.filter(it => it.waits_for(who)).map(it => it.id)
     expect waiting.size <= 1
       and person.client.send(Server.inbox.mine()).turn?.listing.id == waiting.first()

@@ -2,6 +2,7 @@
 import calls
 import server/backend { Tx }
 import ./access
+import ./breaks
 import ./daily_limits
 import ./lines
 import ./notices
@@ -35,7 +36,11 @@ export mutation ask(
   daily_limits.count_question(edit db, access.writer(tx))
   turn = lines.next_in_line(db, subject_id, tx.user_id, tx.now)
     .map(member_id => Turn { member_id, ends_at: tx.now + turn_length })
-  if turn is some(offered) { turns.end_overdue(edit db, offered.member_id, tx.now) }
+  if turn is some(offered) {
+    turns.end_overdue(edit db, offered.member_id, tx.now)
+    breaks.remove_if_over(edit db, edit tx, offered.member_id)
+  }
+
   id = tx.new_id()
   asked = Question { asker_id: tx.user_id, subject_id, title, details, asked_at: tx.now, turn }
   db.questions.insert(id, asked)

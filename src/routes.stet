@@ -4,6 +4,7 @@ import server/http
 import ./account
 import ./account_mail
 import ./board
+import ./breaks
 import ./follow_ups
 import ./inbox
 import ./knowledge
@@ -28,6 +29,7 @@ pub fn config() -> http.Config {
 pub fn add(edit router: backend.Router) {
   account.add_routes(edit router)
   board.add_routes(edit router)
+  breaks.add_routes(edit router)
   follow_ups.add_routes(edit router)
   inbox.add_routes(edit router)
   knowledge.add_routes(edit router)
@@ -42,6 +44,7 @@ pub fn add(edit router: backend.Router) {
   backend.add_sign_out(edit router, database)
   router.background(() => account_mail.send_codes(database))
   router.background(() => account_mail.send_links(database))
+  router.background(() => breaks.remove_when_over())
   router.background(() => notices.send_queued())
   router.background(() => notices.send_warnings())
   router.background(() => turns.time_out_when_due())

@@ -325,6 +325,29 @@ fn is_awaited_elsewhere(db: State, member_id: Str, question_id: Str) -> Bool {
   })
 }
 
+// ## Breaks
+
+pub fn own_breaks_only(before: State, after: State, tx: Tx) -> Bool {
+  after.breaks.all_changes(before.breaks, (id, old_row, new_row) => match new_row {
+    none => id == tx.user_id or (old_row is some(:until(ends_at)) and ends_at <= tx.now)
+    some(:until(ends_at)) => id == tx.user_id and tx.now + 24h <= ends_at <= tx.now + 2_160h
+    some(:until_back) => id == tx.user_id
+  })
+}
+
+// A break counts until it's removed, since the clock may be set back. Other rules keep a turn that
+// has ended from coming back.
+pub fn no_turns_on_a_break(before: State, after: State) -> Bool {
+  after.breaks.all_changes(
+    before.breaks,
+    (id, _, new_row) => new_row is none or not holds_a_question(after, id),
+  )
+    and after.questions.all_changes(before.questions, (_, old_row, new_row) => {
+      turn = new_row?.turn else return true
+      old_row is not none or not after.breaks.has(turn.member_id)
+    })
+}
+
 // ## Times
 
 // The diagram's order and its chains come from these times. Other rules keep them from changing

@@ -6,6 +6,7 @@ import ./saved/profile { Profile }
 import ./saved/question { Answer, FollowUp, Status }
 import ./saved/reply { Note, ReplyText, Review, Verdict }
 import ./saved/subject { Subject }
+import ./saved/turn_break { Break }
 
 const start = Moment.epoch()
 
@@ -501,6 +502,53 @@ test "a second question waits for a member only once the first is saved as no lo
     expect one_question_at_a_time(before, after) == is_allowed
     expect one_question_at_a_time(State {}, after) == is_allowed  // as when a release starts
   }
+}
+
+// ## Breaks
+
+test "nobody sets or ends another's break, though anyone may remove one that's over" {
+  (rule, taken) = ("by its own member", each(Break.until_back, Break.until(start + 24h)))
+  var before = sample()
+  expect broken(before, "bo", db => db.breaks.put("bo", taken)) == ""
+  other = each("cy", "sam", "")
+  expect broken(before, other, db => db.breaks.put("bo", taken)).contains(rule)
+
+  before.breaks.put("bo", taken)
+  expect broken(before, "bo", db => db.breaks.remove("bo")) == ""
+  expect broken(before, other, db => db.breaks.remove("bo"), start + 24h - 1ms).contains(rule)
+  expect (broken(before, other, db => db.breaks.remove("bo"), start + 24h) == "")
+    == (taken is :until(_))
+}
+
+test "a break with an end lasts 1 to 90 days" {
+  for (length, is_allowed) in [(23h, false), (24h, true), (24h * 90, true), (24h * 91, false)] {
+    rule = broken(sample(), "bo", db => db.breaks.put("bo", :until(start + length)))
+    if is_allowed { expect rule == "" } else { expect rule.contains("1 to 90 days") }
+  }
+}
+
+test "a break doesn't begin while a question is held for its member, even an answered one" {
+  turn = each(bos_turn, answered_turn)
+  var before = sample()
+  put_turn(edit before, "q", turn)
+  expect broken(before, "bo", db => db.breaks.put("bo", :until_back)).contains("on a break")
+  rule = broken(before, "bo", db => {
+    db.breaks.put("bo", :until_back)
+    put_turn(edit db, "q", Turn { ..turn, ending: :passed })
+  })
+
+  expect rule == ""
+}
+
+test "a question isn't offered to a member on a break, or one whose break could come back" {
+  var before = sample()
+  before.lines.put("glass", ["bo"])
+  before.breaks.put("bo", :until_back)
+  expect broken(before, "ann", db => put_turn(edit db, "new", none)) == ""
+  expect broken(before, "ann", db => put_turn(edit db, "new", bos_turn)).contains("next free")
+
+  before.breaks.put("bo", :until(start))
+  expect broken(before, "ann", db => put_turn(edit db, "new", bos_turn)).contains("on a break")
 }
 
 // ## Times

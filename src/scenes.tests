@@ -1,9 +1,11 @@
 // The steps that many scenes share. They call the server as the page would.
 import calls { ExportCall, Seen }
 import server/scenarios { Checkpoint, TestClient, wait }
-import ./account { signed_in }
+import ./account { joined, signed_in }
+import ./breaks
 import ./saved/question { Title }
 import ./saved/reply { Note, ReplyText, Verdict }
+import ./saved/turn_break { Days }
 import ./subjects
 import ./questions
 import ./replies
@@ -44,6 +46,29 @@ pub fn answer(helper: TestClient, asker: TestClient, question_id: Str) {
 // Puts the member at the front of a line, by having the admin answer a question of theirs.
 pub fn get_help(member: TestClient, on: Str = "Focusing") {
   answer(signed_in("admin"), member, ask(member, "Where do I start?", on))
+}
+
+// Returns Ann, Bo and Cy, on a board whose Focusing line is Ann and then Cy, and that has no mail
+// left to send.
+pub fn ann_then_cy() -> (TestClient, TestClient, TestClient) {
+  (ann, bo, cy) = (joined("ann"), joined("bo"), joined("cy"))
+  get_help(cy)
+  get_help(ann)
+  wait(1m)
+  (ann, bo, cy)
+}
+
+// Returns the name of the member who was offered the question, or "everyone".
+pub fn offered_to(reader: TestClient, question_id: Str) -> Text {
+  reader.send(Server.threads.one(question_id)).turn?.member.name else "everyone"
+}
+
+pub fn goes_to(asker: TestClient, on: Str = "Focusing") -> Text {
+  offered_to(asker, ask(asker, on: on))
+}
+
+pub fn take_break(member: TestClient, days: Days? = none) {
+  expect member.send(Server.breaks.begin(days, true)) == :started
 }
 
 // Returns the text of each reply that the member can read.

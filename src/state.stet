@@ -10,6 +10,7 @@ import ./saved/profile { Profile }
 import ./saved/question { FollowUp, Question, QuestionIndexes }
 import ./saved/reply { Reply, ReplyIndexes }
 import ./saved/subject { Subject, SubjectIndexes }
+import ./saved/turn_break { Break, BreakIndexes }
 
 pub type State {
   pub profiles: store.Table<Text, Profile> = store.Table(),  // by account id
@@ -20,6 +21,7 @@ pub type State {
   pub follow_ups: store.Table<(Text, Text), FollowUp> = store.Table(),  // by question id and id
   pub asked: PostTimes = store.Table(),
   pub replied: PostTimes = store.Table(),
+  pub breaks: store.Table<Text, Break, store.InMemory, BreakIndexes> = store.Table(),  // by member
 }
 
 pub State is store.Tables
@@ -87,6 +89,7 @@ pub State is saved_state.Stored {
       follow_ups: _,
       asked: _,
       replied: _,
+      breaks: _,
     } = after
 
     kept_profiles = tx.keeps_rule(
@@ -188,6 +191,18 @@ pub State is saved_state.Stored {
       rules.disabling_ends_turns(before, after),
     )
     proved require kept_leaving
+
+    kept_breaks = tx.keeps_rule(
+      "a break is set and ended by its own member, and lasts 1 to 90 days or until they're back",
+      rules.own_breaks_only(before, after, tx),
+    )
+    proved require kept_breaks
+
+    kept_rest = tx.keeps_rule(
+      "no question is offered to or held for a member on a break",
+      rules.no_turns_on_a_break(before, after),
+    )
+    proved require kept_rest
 
     kept_waiting = tx.keeps_rule(
       "a member hasn't answered until their reply to that question is approved",

@@ -30,11 +30,16 @@ pub fn note_answer(edit db: State, question_id: Str, author_id: Str) {
   })
 }
 
-// Someone whose account has been disabled can neither reply nor pass, so nobody need wait for them.
+pub fn has_one_running(db: State, member_id: Str, now: Moment) -> Bool {
+  held = db.questions.all_with_key(it => it.holder, member_id).values()
+  held.any(question => question.holder(now) is not none)
+}
+
+// Ends every turn of a member who's been disabled or is starting a break, so nobody waits for them.
 // A turn that has just run out is ended too, or it would come back if the clock were set back.
-pub fn release(edit db: State, member_id: Str, now: Moment) {
+pub fn release(edit db: State, member_id: Str, why: Ending, now: Moment) {
   claim every id: Text {
-    db.questions.row(id) == (old db).questions.row(id).map(it => released(it, member_id, now))
+    db.questions.row(id) == (old db).questions.row(id).map(it => released(it, member_id, why, now))
   }
 
   held = db.questions.all_with_key(it => it.holder, member_id).to_list()
@@ -42,18 +47,18 @@ pub fn release(edit db: State, member_id: Str, now: Moment) {
     invariant every other: Text {
       db.questions.row(other)
         == if (any i in 0..done { held[i].0 == other }) {
-          (old db).questions.row(other).map(it => released(it, member_id, now))
+          (old db).questions.row(other).map(it => released(it, member_id, why, now))
         } else {
           (old db).questions.row(other)
         }
     }
 
-    ending: Ending = if question.holder(now) is none { :timed_out } else { :member_left }
+    ending: Ending = if question.holder(now) is none { :timed_out } else { why }
     db.questions.put(id, with_ending(question, ending))
   }
 }
 
-spec fn released(question: Question, member_id: Str, now: Moment) -> Question {
+spec fn released(question: Question, member_id: Str, why: Ending, now: Moment) -> Question {
   turn = question.turn else return question
   if turn.member_id != member_id or turn.ending is not none or question.status is not :unanswered {
     return question
@@ -61,7 +66,7 @@ spec fn released(question: Question, member_id: Str, now: Moment) -> Question {
 
   Question {
     ..question,
-    turn: Turn { ..turn, ending: if now < turn.ends_at { :member_left } else { :timed_out } },
+    turn: Turn { ..turn, ending: if now < turn.ends_at { why } else { :timed_out } },
   }
 }
 

@@ -1,7 +1,7 @@
 import tasks
 import test_tabs
 import server/saved_state { fake_tx }
-import server/scenarios { TestClient, kill, move_clock, start, wait }
+import server/scenarios { kill, move_clock, start, wait }
 import ./account { joined, signed_in }
 import ./board { Filter }
 import ./inbox
@@ -10,19 +10,10 @@ import ./people { invited }
 import ./questions
 import ./replies
 import ./saved/subject { Subject }
-import ./scenes { ask, deciding, get_help, refusal, reply_to, subject_id }
+import ./scenes { ask, deciding, get_help, goes_to, offered_to, refusal, reply_to, subject_id }
 import ./threads
 
 with scenarios
-
-// Returns the name of the member who was offered the question, or "everyone".
-fn offered_to(reader: TestClient, question_id: Str) -> Text {
-  reader.send(Server.threads.one(question_id)).turn?.member.name else "everyone"
-}
-
-fn goes_to(asker: TestClient, on: Str = "Focusing") -> Text {
-  offered_to(asker, ask(asker, on: on))
-}
 
 test "questions go down the line from the most recently helped, and then to everyone" {
   play(() => {
@@ -230,7 +221,7 @@ test "disabling a member saves why each of their turns ended, and leaves the oth
     (Question { ..asked, turn: running, status: :withdrawn }, none),
   ]
   for i, (question, _) in cases { db.questions.insert("{i}", question) }
-  release(edit db, "ann", now)
+  release(edit db, "ann", :member_left, now)
   expect db.questions.all().values().map(it => it.turn?.ending) == cases.map(it => it.1)
 }
 

@@ -1,0 +1,47 @@
+// Breaks from turns. A member on one is skipped in every line, and keeps their places.
+import server/backend { Now, Tx, User }
+import server/jobs
+import ./saved/turn_break { Break, Days }
+import ./state { database, State }
+import ./turns
+
+// Returns the break that the member is on, if they're on one.
+pub fn current(db: State, member_id: Str, now: Moment) -> Break? {
+  saved = try db.breaks.get(member_id)
+  if saved.is_over(now) { none } else { saved }
+}
+
+pub fn is_on_one(db: State, member_id: Str, now: Moment) -> Bool {
+  current(db, member_id, now) is not none
+}
+
+// Other members only learn that someone is on a break, and not when it ends or why it began.
+export query mine(user: User, now: Now, db: State) -> Break? { current(db, user.id, now) }
+
+pub type Outcome = started | needs_confirming
+
+// With no `days`, it lasts until they come back. Nothing is saved if a turn would be passed without
+// `may_pass`. The server decides that, since the turn may be newer than their screen.
+export mutation begin(edit db: State, edit tx: Tx, days: Days?, may_pass: Bool) -> Outcome {
+  member_id = copy tx.user_id
+  if not may_pass and turns.has_one_running(db, member_id, tx.now) { return :needs_confirming }
+  taken: Break = if days is some(count) { :until(tx.now + 24h * count) } else { :until_back }
+  turns.release(edit db, member_id, :passed, tx.now)
+  db.breaks.put(member_id, taken)
+  :started
+}
+
+export mutation end(edit db: State, edit tx: Tx) { db.breaks.remove(tx.user_id) }
+
+// A break is over at its time even if this is late. Removing it refreshes the screens that are
+// open.
+pub fn remove_when_over() {
+  jobs.when_due(database, db => db.breaks.times(it => it.ends), remove_if_over)
+}
+
+// Ask calls this too, or setting the clock back could bring a break back during a turn.
+pub fn remove_if_over(edit db: State, edit tx: Tx, member_id: Str) {
+  if db.breaks.get(member_id) is some(saved) and saved.is_over(tx.now) {
+    db.breaks.remove(member_id)
+  }
+}
