@@ -2,6 +2,7 @@
 import server/backend { Now, User }
 import ./access { Caller }
 import ./board { Member }
+import ./breaks
 import ./journey { Handover }
 import ./lines
 import ./state { State }
@@ -120,7 +121,7 @@ fn overview_of(db: State, caller: Caller, id: Str) -> Overview {
 // `from` is the position of an earlier stop.
 pub data ShownArrival { from: Size, lesson: Lesson }
 pub data ShownStop { member: Member, arrival: ShownArrival? }
-pub data Place { member: Member, is_busy: Bool }
+pub data Place { member: Member, is_busy: Bool, is_on_break: Bool }
 pub data Travels { subject: ListedSubject, stops: List<ShownStop>, line: List<Place> }
 
 export query travels(user: User, now: Now, db: State, id: Text) -> Travels {
@@ -138,5 +139,6 @@ fn places(db: State, caller: Caller, subject_id: Str) -> List<Place> {
   lines.line(db, subject_id).filter(id => not db.has_left(id)).map(id => Place {
     member: board.member(db, caller, id),
     is_busy: lines.has_question_waiting(db, id, caller.now),
+    is_on_break: breaks.is_on_one(db, id, caller.now),
   })
 }

@@ -2,15 +2,21 @@
 import editing { Draft }
 import widgets/toasts
 import ../../src/account { Preferences }
+import ../../src/breaks
+import ./break_forms { BreakForm }
 import ./layout { Field, Shell }
 
 view AccountScreen() at "/account" in Shell {
   live me = await Server.account.me()
+  live own_break = await Server.breaks.mine()
 
   <title>"Your account"</title>
   <h1>"Your account"</h1>
   <div class="with-aside">
-    <PreferencesForm saved={Preferences { name: @me.name, wants_mail: @me.wants_mail }}/>
+    <div class="stack">
+      <PreferencesForm saved={Preferences { name: @me.name, wants_mail: @me.wants_mail }}/>
+      <BreakForm current={@own_break}/>
+    </div>
     <PasswordForm/>
   </div>
 }

@@ -3,6 +3,7 @@ import avatar { Avatar }
 import icons { Icon }
 import widgets/tabs
 import ../../src/board { Filter, Listing, Search, Shelf }
+import ../../src/breaks
 import ../../src/inbox
 import ../../src/subjects { ListedSubject }
 import ./for_you { ForYou }
@@ -36,6 +37,7 @@ view BoardScreen(
   )
   live all_subjects = await Server.subjects.list()
   live mine = await Server.inbox.mine()
+  live own_break = await Server.breaks.mine()
 
   <header>
     <hgroup>
@@ -44,7 +46,7 @@ view BoardScreen(
     </hgroup>
     <a class="button primary" href="/ask"><Icon name={icons.plus}/>"Ask a question"</a>
   </header>
-  <ForYou inbox={@mine}/>
+  <ForYou inbox={@mine} own_break={@own_break}/>
   <div class="with-aside">
     <div class="stack">
       <tabs.Tabs

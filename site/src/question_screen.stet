@@ -4,6 +4,7 @@ import editing { Draft }
 import icons { Icon }
 import widgets/dialog
 import widgets/toasts
+import ../../src/breaks
 import ../../src/questions
 import ../../src/replies
 import ../../src/saved/reply { ReplyText }
@@ -135,7 +136,12 @@ view AcceptButton(subject: Text, reply: ShownReply) {
   action accept() {
     skip if running
 
-    detail = "You'll be first in line for the next question on {subject}. You can always pass."
+    detail = if await Server.breaks.mine() is none {
+      "You'll be first in line for the next question on {subject}. You can always pass."
+    } else {
+      "You'll be first in line for {subject}, but questions will skip you during your break."
+    }
+
     if await dialog.confirm("Accept {reply.author.name}'s answer?", detail, accept: "Accept") {
       await Server.questions.accept(reply.id)
       toasts.show("You're now first in line for {subject}.", kind: :success)

@@ -99,7 +99,7 @@ view AnswerTable(stops: [ShownStop]) {
 }
 
 view Line(places: [Place]) {
-  live next = places.find_where(place => not place.is_busy)
+  live next = places.find_where(place => not place.is_busy and not place.is_on_break)
 
   <aside class="card stack">
     <hgroup>
@@ -113,6 +113,7 @@ view Line(places: [Place]) {
           <div>
             <span class="who">{titled(place.member)}</span>
             if place.is_busy { <small>"Has a question waiting"</small> }
+            if place.is_on_break { <small>"On a break"</small> }
           </div>
           if @next == i { <span class="badge primary">"Next"</span> }
         </li>
