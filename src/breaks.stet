@@ -26,7 +26,7 @@ export mutation begin(edit db: State, edit tx: Tx, days: Days?, may_pass: Bool) 
   member_id = copy tx.user_id
   if not may_pass and turns.has_one_running(db, member_id, tx.now) { return :needs_confirming }
   taken: Break = if days is some(count) { :until(tx.now + 24h * count) } else { :until_back }
-  turns.release(edit db, member_id, :passed, tx.now)
+  turns.release(edit db, edit tx, member_id, :passed)
   db.breaks.put(member_id, taken)
   :started
 }

@@ -21,6 +21,7 @@ pub table Kind  | subject: Str                               | body: Str {
   accepted      | "Your answer was accepted"                 | "Thank you for passing it on."
   taken_down    | "Don't follow a reply that you were given" | "A steward has found it unsafe, and left a warning."
   yours_unsafe  | "A reply of yours was taken down"          | "A steward has found it unsafe, and left a warning. Don't use or teach that advice."
+  open_to_all   | "A question is open to everyone"           | "It has no approved reply yet. If you can help, please do."
 }
 
 // Nothing that a member sets, or that's done to their account, stops a warning.
@@ -55,13 +56,14 @@ pub fn tell(edit tx: Tx, member_id: Str, kind: Kind, question_id: Str) {
   }
 }
 
+pub fn steward_ids(tx: Tx) -> List<Text> {
+  tx.members.list().items.filter(member => roles.is_steward(member.role)).map(member => member.id)
+}
+
 // This leaves out the asker, who may not check the reply, and its author, who knows about it.
 pub fn tell_stewards(edit tx: Tx, question_id: Str, asker_id: Str) {
-  stewards = tx.members.list().items.filter(member => roles.is_steward(member.role))
-  for steward in stewards {
-    if steward.id != asker_id and steward.id != tx.user_id {
-      tell(edit tx, steward.id, :needs_check, question_id)
-    }
+  for id in steward_ids(tx) {
+    if id != asker_id and id != tx.user_id { tell(edit tx, id, :needs_check, question_id) }
   }
 }
 

@@ -1,20 +1,16 @@
-import calls { Edit }
 import test_tabs
-import server/scenarios { TestClient, checkpoint, kill, set_peer, start, wait }
-import ./account { Preferences, joined, signed_in }
+import server/scenarios { checkpoint, kill, set_peer, start, wait }
+import ./account { joined, signed_in }
 import ./main { play }
 import ./people { invited }
 import ./roles { Role }
-import ./scenes { answer, ask, deciding, get_help, mail_to, readable, refusal, reply_to }
+import ./scenes {
+  answer, ask, deciding, get_help, mail_to, readable, refusal, reply_to, turn_mail_off,
+}
 import ./questions
 import ./threads
 
 with scenarios
-
-fn turn_mail_off(member: TestClient) {
-  was = Preferences { name: member.send(Server.account.me()).name, wants_mail: true }
-  _ = member.send(Server.account.update(Edit.of(was, Preferences { ..was, wants_mail: false })))
-}
 
 test "each person is mailed when it's their move" {
   play(() => {

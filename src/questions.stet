@@ -4,6 +4,7 @@ import server/backend { Tx }
 import ./access
 import ./breaks
 import ./daily_limits
+import ./help
 import ./lines
 import ./notices
 import ./saved/question { Answer, Details, Question, Title }
@@ -37,14 +38,18 @@ export mutation ask(
   turn = lines.next_in_line(db, subject_id, tx.user_id, tx.now)
     .map(member_id => Turn { member_id, ends_at: tx.now + turn_length })
   if turn is some(offered) {
-    turns.end_overdue(edit db, offered.member_id, tx.now)
+    turns.end_overdue(edit db, edit tx, offered.member_id)
     breaks.remove_if_over(edit db, edit tx, offered.member_id)
   }
 
   id = tx.new_id()
   asked = Question { asker_id: tx.user_id, subject_id, title, details, asked_at: tx.now, turn }
   db.questions.insert(id, asked)
-  if turn is some(offered) { notices.tell(edit tx, offered.member_id, :your_turn, id) }
+  match turn {
+    some(offered) => notices.tell(edit tx, offered.member_id, :your_turn, id)
+    none => help.call_if_needed(db, edit tx, id, asked)
+  }
+
   id
 }
 
@@ -74,6 +79,7 @@ export mutation accept(edit db: State, edit tx: Tx, reply_id: Text) {
 }
 
 export mutation withdraw(edit db: State, edit tx: Tx, id: Text) {
+  turns.time_out_if_due(edit db, edit tx, id)
   var question = access.find_question(db, id)
   access.enforce(access.withdraw_refusal(access.writer(tx), question))
   question.status = :withdrawn

@@ -1,7 +1,7 @@
 // The steps that many scenes share. They call the server as the page would.
-import calls { ExportCall, Seen }
+import calls { Edit, ExportCall, Seen }
 import server/scenarios { Checkpoint, TestClient, wait }
-import ./account { joined, signed_in }
+import ./account { Preferences, joined, signed_in }
 import ./breaks
 import ./saved/question { Title }
 import ./saved/reply { Note, ReplyText, Verdict }
@@ -81,6 +81,24 @@ pub fn refusal<T: Owned>(member: TestClient, call: ExportCall<T>) -> Text {
   _ = member.send(call) catch error { return "{error.message}" }
   ""
 }
+
+pub fn turn_mail_off(member: TestClient) {
+  was = Preferences { name: member.send(Server.account.me()).name, wants_mail: true }
+  _ = member.send(Server.account.update(Edit.of(was, Preferences { ..was, wants_mail: false })))
+}
+
+// Returns a name for each mail that has this subject and links to the question, in alphabetical
+// order. With no question, any will do.
+pub fn told(subject: Str, since: Checkpoint, question_id: Str = "") -> List<Text> {
+  wait(1m)
+  link = "https://app.example/questions/{question_id}"
+  sent = since.outgoing_calls("MAIL")
+    .filter(it => { it.header("subject") == subject and it.body.contains(link) })
+
+  sent.map(it => Text(it.text.cut('@').0.words().list()[1])).sorted()
+}
+
+pub const call_for_help = "A question is open to everyone"
 
 // Returns the first line of each mail to them, in alphabetical order.
 pub fn mail_to(name: Str, since: Checkpoint) -> List<Text> {

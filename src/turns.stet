@@ -2,6 +2,7 @@
 import server/backend { Tx }
 import server/jobs
 import ./access
+import ./help
 import ./lines
 import ./saved/question { Question }
 import ./saved/turn { Ending, Turn }
@@ -19,7 +20,7 @@ export mutation pass(edit db: State, edit tx: Tx, id: Text) {
 
   question = access.find_question(db, id)
   access.enforce(access.pass_refusal(access.writer(tx), question))
-  db.questions.put(id, with_ending(question, :passed))
+  open(edit db, edit tx, id, question, :passed)
 }
 
 // Once a member's reply to the question that they were offered is approved, they're free for
@@ -37,9 +38,10 @@ pub fn has_one_running(db: State, member_id: Str, now: Moment) -> Bool {
 
 // Ends every turn of a member who's been disabled or is starting a break, so nobody waits for them.
 // A turn that has just run out is ended too, or it would come back if the clock were set back.
-pub fn release(edit db: State, member_id: Str, why: Ending, now: Moment) {
+pub fn release(edit db: State, edit tx: Tx, member_id: Str, why: Ending) {
   claim every id: Text {
-    db.questions.row(id) == (old db).questions.row(id).map(it => released(it, member_id, why, now))
+    db.questions.row(id)
+      == (old db).questions.row(id).map(it => released(it, member_id, why, old tx.now))
   }
 
   held = db.questions.all_with_key(it => it.holder, member_id).to_list()
@@ -47,14 +49,14 @@ pub fn release(edit db: State, member_id: Str, why: Ending, now: Moment) {
     invariant every other: Text {
       db.questions.row(other)
         == if (any i in 0..done { held[i].0 == other }) {
-          (old db).questions.row(other).map(it => released(it, member_id, why, now))
+          (old db).questions.row(other).map(it => released(it, member_id, why, old tx.now))
         } else {
           (old db).questions.row(other)
         }
     }
 
-    ending: Ending = if question.holder(now) is none { :timed_out } else { why }
-    db.questions.put(id, with_ending(question, ending))
+    ending: Ending = if question.holder(tx.now) is none { :timed_out } else { why }
+    open(edit db, edit tx, id, question, ending)
   }
 }
 
@@ -72,32 +74,33 @@ spec fn released(question: Question, member_id: Str, why: Ending, now: Moment) -
 
 // A member can be offered a question before the job below has saved the end of their last turn. If
 // that were left unsaved and the clock were set back, both questions would be waiting for them.
-pub fn end_overdue(edit db: State, member_id: Str, now: Moment) {
-  claim if (old db).is_valid() and not lines.has_question_waiting(old db, member_id, now) {
+pub fn end_overdue(edit db: State, edit tx: Tx, member_id: Str) {
+  claim if (old db).is_valid() and not lines.has_question_waiting(old db, member_id, old tx.now) {
     every id: Text {
       if db.questions.row(id) is some(question) { question.awaited() != member_id }
     }
   }
 
   held = db.questions.all_with_key(it => it.holder, member_id).to_list()
-  (id, question) = held.first_where(((_, it)) => it.awaited() == member_id) else return
-  if question.holder(now) is none { db.questions.put(id, with_ending(question, :timed_out)) }
+  (id, _) = held.first_where(((_, it)) => it.awaited() == member_id) else return
+  time_out_if_due(edit db, edit tx, id)
 }
 
 // A turn is over at its time even if this is late, since every check reads the clock. Saving the
-// ending is what refreshes the screens that are open.
+// ending is what calls for help, and refreshes the screens that are open.
 pub fn time_out_when_due() {
-  jobs.when_due(database, db => db.questions.times(it => it.turn_ends), time_out)
+  jobs.when_due(database, db => db.questions.times(it => it.turn_ends), time_out_if_due)
 }
 
-fn time_out(edit db: State, edit tx: Tx, id: Str) {
-  question = db.questions.get(id) else panic("a row that's due is there")
-  if question.turn is some(turn) and turn.ending is none and turn.ends_at <= tx.now {
-    db.questions.put(id, with_ending(question, :timed_out))
-  }
+// What follows from a turn's end depends on how things stood at that instant. The job may be late,
+// so a mutation that could change them calls this first.
+pub fn time_out_if_due(edit db: State, edit tx: Tx, id: Str) {
+  question = db.questions.get(id) else return
+  if question.is_overdue(tx.now) { open(edit db, edit tx, id, question, :timed_out) }
 }
 
-fn with_ending(take question: Question, ending: Ending) -> Question {
+fn open(edit db: State, edit tx: Tx, id: Str, take question: Question, ending: Ending) {
   if edit question.turn is some(turn) { turn.ending = ending }
-  question
+  help.call_if_needed(db, edit tx, id, question)
+  db.questions.put(id, question)
 }

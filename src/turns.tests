@@ -221,7 +221,8 @@ test "disabling a member saves why each of their turns ended, and leaves the oth
     (Question { ..asked, turn: running, status: :withdrawn }, none),
   ]
   for i, (question, _) in cases { db.questions.insert("{i}", question) }
-  release(edit db, "ann", :member_left, now)
+  var tx = fake_tx("sam", now)
+  release(edit db, edit tx, "ann", :member_left)
   expect db.questions.all().values().map(it => it.turn?.ending) == cases.map(it => it.1)
 }
 

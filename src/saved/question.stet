@@ -36,6 +36,11 @@ pub fn Question.holder(self, now: Moment) -> Text? {
   }
 }
 
+// Whether its turn has run out, and that has yet to be saved.
+pub fn Question.is_overdue(self, now: Moment) -> Bool {
+  @status is :unanswered and @turn is some(turn) and turn.ending is none and turn.ends_at <= now
+}
+
 pub fn Question.waits_for(self, member_id: Str, now: Moment) -> Bool {
   @holder(now) == member_id and @turn?.has_answered == false
 }
