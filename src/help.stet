@@ -13,6 +13,14 @@ pub fn is_needed(db: State, id: Str) -> Bool {
     and db.replies.all_with_key(it => it.approved, id).keys().is_empty()
 }
 
+// Whether its turn's member has no reply on a question that needs help. A reply that's taken back
+// leaves no row.
+pub fn is_idle(db: State, id: Str) -> Bool {
+  member_id = db.questions.get(id)?.awaited() else return false
+  replies = db.replies.all_with_key(it => it.question, id).values()
+  is_needed(db, id) and not replies.any(reply => reply.author_id == member_id)
+}
+
 // Call this once, in the change that opens the question.
 pub fn call_if_needed(db: State, edit tx: Tx, id: Str, question: Question) {
   if not is_needed(db, id) { return }

@@ -9,6 +9,7 @@ import server/mail
 import server/saved_state { Tx }
 import ./account_mail
 import ./mail_settings { Mailer }
+import ./reminders
 import ./roles
 import ./state { database }
 
@@ -22,6 +23,7 @@ pub table Kind  | subject: Str                               | body: Str {
   taken_down    | "Don't follow a reply that you were given" | "A steward has found it unsafe, and left a warning."
   yours_unsafe  | "A reply of yours was taken down"          | "A steward has found it unsafe, and left a warning. Don't use or teach that advice."
   open_to_all   | "A question is open to everyone"           | "It has no approved reply yet. If you can help, please do."
+  one_day_left  | "One day left on your turn"                | "You can still reply, or pass so that someone else can."
 }
 
 // Nothing that a member sets, or that's done to their account, stops a warning.
@@ -84,6 +86,9 @@ fn send(mailer: Mailer, site_url: Href, job: jobs.Job<Notice>) {
   member = database.members().get(member_id) else return
   wants_mail = database.state().profiles.get(member_id)?.wants_mail == true
   if not kind.is_warning() and (member.disabled or member.invited or not wants_mail) { return }
+  if kind is :one_day_left and not reminders.is_wanted(database.state(), question_id, Clock.now()) {
+    return
+  }
 
   title = database.state().questions.get(question_id)?.title else return
   address =

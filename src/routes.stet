@@ -11,6 +11,7 @@ import ./knowledge
 import ./notices
 import ./people
 import ./questions
+import ./reminders
 import ./replies
 import ./reset
 import ./reviews
@@ -47,6 +48,7 @@ pub fn add(edit router: backend.Router) {
   router.background(() => breaks.remove_when_over())
   router.background(() => notices.send_queued())
   router.background(() => notices.send_warnings())
+  router.background(() => reminders.send_when_due())
   router.background(() => turns.time_out_when_due())
 }
 

@@ -250,6 +250,15 @@ pub fn turns_run_their_course(before: State, after: State, tx: Tx) -> Bool {
   })
 }
 
+pub fn reminded_once(before: State, after: State, tx: Tx) -> Bool {
+  after.questions.all_changes(before.questions, (_, old_row, new_row) => {
+    was = old_row?.turn else return true
+    turn = new_row?.turn else return true
+    turn.is_past_reminding == was.is_past_reminding
+      or (turn.is_past_reminding and tx.now >= was.ends_at - 24h)
+  })
+}
+
 // Other rules keep them from being offered a question while they're disabled, or getting a turn
 // back.
 pub fn disabling_ends_turns(before: State, after: State) -> Bool {

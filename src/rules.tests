@@ -416,6 +416,15 @@ test "a turn stays its member's until they pass, they leave or the time is up" {
   }
 }
 
+test "a turn's reminder isn't dealt with early, or made due again" {
+  (rule, reminded) = ("reminder", Turn { ..bos_turn, is_past_reminding: true })
+  var before = in_bos_turn()
+  expect broken(before, "", db => put_turn(edit db, "q", reminded), start + 24h) == ""
+  expect broken(before, "", db => put_turn(edit db, "q", reminded), start + 23h).contains(rule)
+  put_turn(edit before, "q", reminded)
+  expect broken(before, "", db => put_turn(edit db, "q", bos_turn), start + 25h).contains(rule)
+}
+
 test "until the very end of a turn, only its member or a steward can reply" {
   (author, now) = (each("bo", "sam", "cy"), start + each(0s, 48h - 1ms, 48h))
   reply = Reply { ..written_by(author), written_at: now }

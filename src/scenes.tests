@@ -98,6 +98,7 @@ pub fn told(subject: Str, since: Checkpoint, question_id: Str = "") -> List<Text
   sent.map(it => Text(it.text.cut('@').0.words().list()[1])).sorted()
 }
 
+pub const reminder = "One day left on your turn"
 pub const call_for_help = "A question is open to everyone"
 
 // Returns the first line of each mail to them, in alphabetical order.

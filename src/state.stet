@@ -186,6 +186,12 @@ pub State is saved_state.Stored {
     )
     proved require kept_turns
 
+    kept_reminders = tx.keeps_rule(
+      "a turn's reminder is dealt with once, and not in its first 24 hours",
+      rules.reminded_once(before, after, tx),
+    )
+    proved require kept_reminders
+
     kept_leaving = tx.keeps_rule(
       "disabling a member leaves no question held for them",
       rules.disabling_ends_turns(before, after),

@@ -1,6 +1,6 @@
 // A question, and what has become of it.
 import server/store
-import ./turn { Turn }
+import ./turn { Turn, last_day }
 
 pub type Title = Text
   where not it.is_blank() and it.char_count() <= 140, "Ask in up to 140 characters."
@@ -55,12 +55,15 @@ pub fn Question.awaited(self) -> Text? {
   }
 }
 
+pub data Reminding {}
+
 // A turn stays in `holder` until its ending is saved, which may be a little after its time.
 pub data QuestionIndexes {
   answered: store.Index<Text>,    // by subject id
   unanswered: store.Index<Text>,  // by asker id
   holder: store.Index<Text>,      // by member id
   turn_ends: store.Due,
+  reminders: store.Due<Reminding>,
 }
 
 pub QuestionIndexes is store.Indexes<Text, Question> {
@@ -70,6 +73,7 @@ pub QuestionIndexes is store.Indexes<Text, Question> {
     if question.status is :unanswered and question.turn is some(turn) and turn.ending is none {
       @holder.add(turn.member_id)
       @turn_ends.add(turn.ends_at)
+      if not turn.is_past_reminding { @reminders.add(turn.ends_at - last_day) }
     }
   }
 }
