@@ -1,7 +1,8 @@
+import calls { Edit }
 import server/access_test { Customer }
-import server/scenarios { anonymous }
+import server/scenarios { anonymous, wait }
 import server/two_worlds
-import ./account { joined, signed_in }
+import ./account { Preferences, joined, signed_in }
 import ./breaks
 import ./main { play }
 import ./people { invited }
@@ -106,6 +107,27 @@ test "nothing tells another member or a steward when a break ends" with scenario
       outsiders: [invited("bo").0, signed_in("admin"), anonymous()],
       () => ann.post_call(Server.breaks.begin(3, true)),
       () => ann.post_call(Server.breaks.begin(none, true)),
+    )
+  })
+}
+
+test "nothing tells them whether a break was chosen, or came of missed turns" with scenarios {
+  set_time_limit(5m)
+  two_worlds.run(play, worlds => {
+    (ann, (bo, _)) = (joined("ann"), invited("bo"))
+    get_help(ann)
+    for _ in 0..2 {
+      _ = ask(bo)
+      wait(49h, jumps: 4)
+    }
+
+    // She replaces the break with one of her own, or else saves something that changes nothing.
+    same = Preferences { name: "ann", wants_mail: true }
+    _ = worlds.secretly_either(
+      owner: ann,
+      outsiders: [bo, signed_in("admin"), anonymous()],
+      () => ann.post_call(Server.breaks.begin(none, true)),
+      () => ann.post_call(Server.account.update(Edit.of(same, same))),
     )
   })
 }

@@ -1,12 +1,14 @@
 // Breaks from turns. A member on one is skipped in every line, and keeps their places.
 import server/backend { Now, Tx, User }
 import server/jobs
+import ./misses
 import ./saved/turn_break { Break, Days }
 import ./state { database, State }
 import ./turns
 
 // Returns the break that the member is on, if they're on one.
 pub fn current(db: State, member_id: Str, now: Moment) -> Break? {
+  if misses.has_unsaved_second(db, member_id, now) { return :after_misses }
   saved = try db.breaks.get(member_id)
   if saved.is_over(now) { none } else { saved }
 }
@@ -26,12 +28,22 @@ export mutation begin(edit db: State, edit tx: Tx, days: Days?, may_pass: Bool) 
   member_id = copy tx.user_id
   if not may_pass and turns.has_one_running(db, member_id, tx.now) { return :needs_confirming }
   taken: Break = if days is some(count) { :until(tx.now + 24h * count) } else { :until_back }
-  turns.release(edit db, edit tx, member_id, :passed)
-  db.breaks.put(member_id, taken)
+  turns.end_overdue(edit db, edit tx, member_id)
+  start_for(edit db, edit tx, member_id, taken)
   :started
 }
 
-export mutation end(edit db: State, edit tx: Tx) { db.breaks.remove(tx.user_id) }
+pub fn start_for(edit db: State, edit tx: Tx, member_id: Str, taken: Break) {
+  turns.release(edit db, edit tx, member_id, :passed)
+  db.breaks.put(member_id, taken)
+  db.first_misses.remove(member_id)
+}
+
+export mutation end(edit db: State, edit tx: Tx) {
+  member_id = copy tx.user_id
+  turns.end_overdue(edit db, edit tx, member_id)
+  db.breaks.remove(member_id)
+}
 
 // A break is over at its time even if this is late. Removing it refreshes the screens that are
 // open.

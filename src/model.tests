@@ -43,6 +43,14 @@ fn Asked.waits_for(self, member: Int) -> Bool {
     and not @replies.any(it => it.author == member and it.verdict is some(:approved | :taken_down))
 }
 
+fn Asked.needs_help(self) -> Bool {
+  not @is_closed and not @replies.any(it => it.verdict == :approved)
+}
+
+fn Asked.is_idle(self) -> Bool {
+  @needs_help() and not @replies.any(it => @holder == it.author)
+}
+
 fn Asked.close(edit self) {
   @is_closed = true
   @holder = none
@@ -65,6 +73,7 @@ data Person {
   asked: List<Int> = [],
   replied: List<Int> = [],
   back_at: Int = 0,
+  misses: Int = 0,
 }
 
 const no_end = Int.max_value()
@@ -119,6 +128,7 @@ fn Model.reply(edit self, who: Int, at: Int) {
   expect (id != "") == is_allowed
   if is_allowed {
     @people[who].replied.push(@hour)
+    @people[who].misses = 0
     @questions[at].replies.push(Written { id, author: who, step: @step })
   }
 }
@@ -166,6 +176,7 @@ fn Model.accept(edit self, who: Int, at: Int, nth: Int) {
 fn Model.pass(edit self, who: Int, at: Int) {
   if @allows(who, Server.turns.pass(@questions[at].id), @questions[at].holder == who) {
     @questions[at].holder = none
+    @people[who].misses = 0
   }
 }
 
@@ -196,6 +207,7 @@ fn Model.take_break(edit self, who: Int, days: Days?, may_pass: Bool) {
   expect (@people[who].client.send(Server.breaks.begin(days, may_pass)) == :started) == is_started
   if not is_started { return }
   @people[who].back_at = if days is some(count) { @hour + 24 * count } else { no_end }
+  @people[who].misses = 0
   for edit question in @questions {
     if question.holder == who { question.holder = none }
   }
@@ -211,7 +223,12 @@ fn Model.sleep(edit self) {
   @hour += 16
   for edit question in @questions {
     question.hours_old += 16
-    if question.hours_old >= 48 { question.holder = none }
+    holder = question.holder else continue
+    if question.hours_old < 48 { continue }
+    edit person = @people[holder]
+    if question.is_idle() { person.misses += 1 }
+    if person.misses == 2 { (person.misses, person.back_at) = (0, no_end) }
+    question.holder = none
   }
 }
 
@@ -227,7 +244,7 @@ fn Model.take_step(edit self, edit dice: random.Rng) {
   nth = max(0, @questions[at].replies.size - 1 - dice.below(4) / 3)
   asker = @or_if_disabled(@questions[at].asker, anyone)
   holder = @or_if_disabled(@questions[at].holder else anyone, anyone)
-  match dice.below(28) {
+  match dice.below(30) {
     0..=2 => @reply(anyone, at)
     3..=6 => {
       @reply(holder, at)
@@ -247,6 +264,10 @@ fn Model.take_step(edit self, edit dice: random.Rng) {
     21..=22 => @sleep()
     23 => @take_break(holder, Days.of(dice.below(3)), dice.below(3) > 0)
     24..=26 => @come_back(anyone)
+    27..=28 => {
+      @ask_about(anyone, 0)
+      for _ in 0..3 { @sleep() }
+    }
     else => {
       kill()
       start([])

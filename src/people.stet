@@ -97,6 +97,7 @@ export mutation set_disabled(
   saved = db.profiles.get(id) else fail calls.not_found("There's no such member.")
   db.profiles.put(id, Profile { ..saved, is_disabled })
   if is_disabled {
+    turns.end_overdue(edit db, edit tx, id)
     turns.release(edit db, edit tx, id, :member_left)
     members.disable(edit tx, id, members.as_staff(staff), database)
   } else {

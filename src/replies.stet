@@ -3,10 +3,12 @@ import server/backend { Tx }
 import server/private_rows { Private }
 import ./access
 import ./daily_limits
+import ./misses
 import ./notices
 import ./roles
 import ./saved/reply { Reply, ReplyText }
 import ./state { State }
+import ./turns
 
 // Returns the new reply's id.
 export mutation send(edit db: State, edit tx: Tx, question_id: Text, text: ReplyText) -> Text {
@@ -21,6 +23,7 @@ export mutation send(edit db: State, edit tx: Tx, question_id: Text, text: Reply
 
   access.enforce(access.reply_refusal(db, access.writer(tx), question_id))
   daily_limits.count_reply(edit db, access.writer(tx))
+  misses.clear(edit db, edit tx)
   id = tx.new_id()
   db.replies.insert(id, Reply {
     question_id,
@@ -51,6 +54,8 @@ spec fn may_reply(db: State, tx: Tx, question_id: Str) -> Bool {
 // This is how a reply is edited. The new words get a new id, so a steward who has the old ones on
 // their screen can't approve the new ones unread.
 export mutation take_back(edit db: State, edit tx: Tx, id: Text) {
-  access.enforce(access.take_back_refusal(access.writer(tx), access.find_reply(db, id)))
+  reply = access.find_reply(db, id)
+  access.enforce(access.take_back_refusal(access.writer(tx), reply))
+  turns.time_out_if_due(edit db, edit tx, reply.question_id)
   db.replies.remove(id)
 }

@@ -2,6 +2,7 @@
 // change with the State after it. `State.rules` names them, and has them proved.
 import server/saved_state { Tx }
 import ./lines
+import ./misses
 import ./roles
 import ./saved/post_times { PostTimes }
 import ./saved/question { Question }
@@ -237,7 +238,8 @@ pub fn turns_run_their_course(before: State, after: State, tx: Tx) -> Bool {
     turn = new_row?.turn else return false
     may_end = was.ending is none and match turn.ending {
       none => false
-      some(:passed) => tx.user_id == was.member_id
+      some(:passed) =>
+        tx.user_id == was.member_id or after.breaks.get(was.member_id) == :after_misses
       some(:member_left) => after.has_left(was.member_id)
       some(:timed_out) => tx.now >= was.ends_at
     }
@@ -341,6 +343,7 @@ pub fn own_breaks_only(before: State, after: State, tx: Tx) -> Bool {
     none => id == tx.user_id or (old_row is some(:until(ends_at)) and ends_at <= tx.now)
     some(:until(ends_at)) => id == tx.user_id and tx.now + 24h <= ends_at <= tx.now + 2_160h
     some(:until_back) => id == tx.user_id
+    some(:after_misses) => misses.has_unsaved_second(before, id, tx.now)
   })
 }
 
@@ -355,6 +358,51 @@ pub fn no_turns_on_a_break(before: State, after: State) -> Bool {
       turn = new_row?.turn else return true
       old_row is not none or not after.breaks.has(turn.member_id)
     })
+}
+
+// ## Missed turns
+
+// The member's own change may go on to clear their count, or to end or replace the break.
+pub fn misses_are_counted(before: State, after: State, tx: Tx) -> Bool {
+  after.questions.all_changes(before.questions, (id, old_row, _) => {
+    member_id = old_row?.turn?.member_id else return true
+    if not misses.is_unsaved(before, id, tx.now) or misses.is_unsaved(after, id, tx.now) {
+      return true
+    }
+
+    member_id == tx.user_id
+      or if before.first_misses.has(member_id) {
+        after.breaks.get(member_id) == :after_misses
+      } else {
+        after.first_misses.has(member_id)
+      }
+  })
+}
+
+pub fn only_misses_are_counted(before: State, after: State, tx: Tx) -> Bool {
+  after.first_misses.all_changes(before.first_misses, (id, _, new_row) => {
+    question_id = new_row else return id == tx.user_id or after.breaks.has(id)
+    misses.is_unsaved(before, question_id, tx.now)
+      and before.questions.get(question_id)?.turn?.member_id == id
+      and after.questions.get(question_id)?.turn?.ending == :timed_out
+  })
+}
+
+pub fn taking_part_clears_misses(before: State, after: State) -> Bool {
+  after.replies.all_changes(before.replies, (_, old_row, new_row) => {
+    reply = new_row else return true
+    old_row is not none or not after.first_misses.has(reply.author_id)
+  })
+    and after.questions.all_changes(before.questions, (_, old_row, new_row) => {
+      turn = new_row?.turn else return true
+      turn.ending != :passed
+        or old_row?.turn?.ending == :passed
+        or not after.first_misses.has(turn.member_id)
+    })
+    and after.breaks.all_changes(
+      before.breaks,
+      (id, _, new_row) => new_row is none or not after.first_misses.has(id),
+    )
 }
 
 // ## Times

@@ -400,7 +400,7 @@ test "a turn stays its member's until they pass, they leave or the time is up" {
   (passed, timed_out) =
     (Turn { ..bos_turn, ending: :passed }, Turn { ..bos_turn, ending: :timed_out })
   expect broken(in_bos_turn(), "bo", db => put_turn(edit db, "q", passed)) == ""
-  expect broken(in_bos_turn(), "", db => put_turn(edit db, "q", timed_out), start + 48h) == ""
+  expect broken(in_bos_turn(), "", db => miss_turn(edit db), start + 48h) == ""
 
   wrong_turns: List<Turn?> = [
     none,
@@ -485,6 +485,7 @@ test "a member isn't disabled while a question is held for them, even one that t
 
       if ended_count == 2 {
         put_turn(edit db, "q", Turn { ..turn, ending: :member_left })
+        if turn == bos_turn and now == turn.ends_at { miss_turn(edit db) }
       }
     }, now)
 
@@ -558,6 +559,57 @@ test "a question isn't offered to a member on a break, or one whose break could 
 
   before.breaks.put("bo", :until(start))
   expect broken(before, "ann", db => put_turn(edit db, "new", bos_turn)).contains("on a break")
+}
+
+// ## Missed turns
+
+fn time_out(edit db: State) {
+  put_turn(edit db, "q", Turn { ..bos_turn, ending: :timed_out })
+}
+
+fn miss_turn(edit db: State) {
+  time_out(edit db)
+  db.first_misses.put("bo", "q")
+}
+
+fn pause_bo(edit db: State) {
+  time_out(edit db)
+  db.first_misses.remove("bo")
+  db.breaks.put("bo", :after_misses)
+}
+
+test "a first miss is counted, and only a second starts a break" {
+  (now, rule) = (start + 48h, "a missed turn is counted")
+  var before = in_bos_turn()
+  expect broken(before, "", db => time_out(edit db), now).contains(rule)
+  expect broken(before, "ann", db => set_status(edit db, :withdrawn), now).contains(rule)
+  expect broken(before, "", db => pause_bo(edit db), now).contains("by a second miss")
+
+  before.first_misses.put("bo", "earlier")
+  expect broken(before, "", db => pause_bo(edit db), now) == ""
+  expect broken(before, "", db => miss_turn(edit db), now).contains(rule)
+}
+
+test "a turn that isn't idle isn't counted, and nobody else clears a count" {
+  (now, rule) = (start + 48h, "only a missed turn adds")
+  var before = in_bos_turn()
+  expect broken(before, "", db => db.first_misses.put("cy", "q"), now).contains(rule)
+  before.replies.put("r", each(judged(:sent_back), approved_by("sam", written_by("sam"))))
+  expect broken(before, "", db => time_out(edit db), now) == ""
+  expect broken(before, "", db => miss_turn(edit db), now).contains(rule)
+
+  before.first_misses.put("cy", "earlier")
+  expect broken(before, "sam", db => db.first_misses.remove("cy")).contains(rule)
+}
+
+test "a reply, a pass or a break doesn't leave a miss counted" {
+  rule = "a reply, a pass or a break clears it"
+  var before = in_bos_turn()
+  for id in ["bo", "cy"] { before.first_misses.put(id, "earlier") }
+  expect broken(before, "bo", db => db.replies.put("r", written_by("bo"))).contains(rule)
+  expect broken(before, "bo", db => put_turn(edit db, "q", Turn { ..bos_turn, ending: :passed }))
+    .contains(rule)
+  expect broken(before, "cy", db => db.breaks.put("cy", :until_back)).contains(rule)
 }
 
 // ## Times

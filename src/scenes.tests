@@ -99,6 +99,7 @@ pub fn told(subject: Str, since: Checkpoint, question_id: Str = "") -> List<Text
 }
 
 pub const reminder = "One day left on your turn"
+pub const pause = "We've paused your turns"
 pub const call_for_help = "A question is open to everyone"
 
 // Returns the first line of each mail to them, in alphabetical order.

@@ -22,6 +22,7 @@ pub type State {
   pub asked: PostTimes = store.Table(),
   pub replied: PostTimes = store.Table(),
   pub breaks: store.Table<Text, Break, store.InMemory, BreakIndexes> = store.Table(),  // by member
+  pub first_misses: store.Table<Text, Text> = store.Table(),  // the question's id, by member
 }
 
 pub State is store.Tables
@@ -90,6 +91,7 @@ pub State is saved_state.Stored {
       asked: _,
       replied: _,
       breaks: _,
+      first_misses: _,
     } = after
 
     kept_profiles = tx.keeps_rule(
@@ -199,7 +201,7 @@ pub State is saved_state.Stored {
     proved require kept_leaving
 
     kept_breaks = tx.keeps_rule(
-      "a break is set and ended by its own member, and lasts 1 to 90 days or until they're back",
+      "a break is set by its own member, for 1 to 90 days if it has an end, or by a second miss",
       rules.own_breaks_only(before, after, tx),
     )
     proved require kept_breaks
@@ -209,6 +211,19 @@ pub State is saved_state.Stored {
       rules.no_turns_on_a_break(before, after),
     )
     proved require kept_rest
+
+    kept_misses = tx.keeps_rule(
+      "a missed turn is counted, and the second starts a break",
+      rules.misses_are_counted(before, after, tx),
+    )
+    proved require kept_misses
+
+    kept_miss_counts = tx.keeps_rule(
+      "only a missed turn adds to a count, and a reply, a pass or a break clears it",
+      rules.only_misses_are_counted(before, after, tx)
+        and rules.taking_part_clears_misses(before, after),
+    )
+    proved require kept_miss_counts
 
     kept_waiting = tx.keeps_rule(
       "a member hasn't answered until their reply to that question is approved",

@@ -4,6 +4,7 @@ import server/jobs
 import ./access
 import ./help
 import ./lines
+import ./misses
 import ./saved/question { Question }
 import ./saved/turn { Ending, Turn }
 import ./state { database, State }
@@ -21,6 +22,7 @@ export mutation pass(edit db: State, edit tx: Tx, id: Text) {
   question = access.find_question(db, id)
   access.enforce(access.pass_refusal(access.writer(tx), question))
   open(edit db, edit tx, id, question, :passed)
+  misses.clear(edit db, edit tx)
 }
 
 // Once a member's reply to the question that they were offered is approved, they're free for
@@ -72,8 +74,9 @@ spec fn released(question: Question, member_id: Str, why: Ending, now: Moment) -
   }
 }
 
-// A member can be offered a question before the job below has saved the end of their last turn. If
-// that were left unsaved and the clock were set back, both questions would be waiting for them.
+// Saves the end of the turn that waited for this member, if the job below is late with it. Their
+// count of misses and their break may depend on that. And if they were offered another question and
+// the clock were set back, both would be waiting for them.
 pub fn end_overdue(edit db: State, edit tx: Tx, member_id: Str) {
   claim if (old db).is_valid() and not lines.has_question_waiting(old db, member_id, old tx.now) {
     every id: Text {
@@ -87,7 +90,7 @@ pub fn end_overdue(edit db: State, edit tx: Tx, member_id: Str) {
 }
 
 // A turn is over at its time even if this is late, since every check reads the clock. Saving the
-// ending is what calls for help, and refreshes the screens that are open.
+// ending is what calls for help, counts a miss and refreshes the screens that are open.
 pub fn time_out_when_due() {
   jobs.when_due(database, db => db.questions.times(it => it.turn_ends), time_out_if_due)
 }
@@ -96,7 +99,10 @@ pub fn time_out_when_due() {
 // so a mutation that could change them calls this first.
 pub fn time_out_if_due(edit db: State, edit tx: Tx, id: Str) {
   question = db.questions.get(id) else return
-  if question.is_overdue(tx.now) { open(edit db, edit tx, id, question, :timed_out) }
+  if not question.is_overdue(tx.now) { return }
+  missed_by = if help.is_idle(db, id) { question.awaited() } else { none }
+  open(edit db, edit tx, id, question, :timed_out)
+  if missed_by is some(member_id) { misses.count(edit db, edit tx, member_id, id) }
 }
 
 fn open(edit db: State, edit tx: Tx, id: Str, take question: Question, ending: Ending) {

@@ -25,6 +25,7 @@ pub view BreakNotice(taken: Break) {
 table description(taken: Break) -> Text {
   :until(ends_at) => "You're on a break from turns until {locale.date_time(ends_at)}."
   :until_back     => "You're on a break from turns until you come back."
+  :after_misses   => "We've paused your turns until you come back, since you missed two."
 }
 
 pub view BreakForm(current: Break?) {

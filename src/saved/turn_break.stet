@@ -3,7 +3,8 @@ import server/store
 
 pub type Days = Int where 1 <= it <= 90, "Enter a whole number of days, from 1 to 90."
 
-pub type Break = until(Moment) | until_back
+// A break `after_misses` began by itself, and also lasts until they come back.
+pub type Break = until(Moment) | until_back | after_misses
 
 pub fn Break.is_over(self, now: Moment) -> Bool { self is :until(ends_at) and ends_at <= now }
 
