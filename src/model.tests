@@ -3,7 +3,7 @@
 // what has happened, so don't let it share code with the server.
 import calls
 import random
-import server/scenarios { TestClient, kill, start, wait }
+import server/scenarios { Checkpoint, TestClient, checkpoint, kill, start, wait }
 import ./account { signed_in }
 import ./breaks
 import ./inbox
@@ -14,7 +14,9 @@ import ./questions
 import ./replies
 import ./saved/reply { ReplyText, Verdict }
 import ./saved/turn_break { Days }
-import ./scenes { ask, deciding, readable, refusal, subject_id }
+import ./scenes {
+  ask, call_for_help, deciding, pause, readable, refusal, recipient, reminder, subject_id,
+}
 import ./threads
 import ./turns
 
@@ -78,7 +80,16 @@ data Person {
 
 const no_end = Int.max_value()
 
-data Model { people: List<Person>, questions: List<Asked> = [], step: Int = 0, hour: Int = 0 }
+data Mail { subject: Text, to: Text, at: Int }
+
+// `mail` has the reminders, pauses and calls for help that this step should send.
+data Model {
+  people: List<Person>,
+  questions: List<Asked> = [],
+  mail: List<Mail> = [],
+  step: Int = 0,
+  hour: Int = 0,
+}
 
 fn Model.has_room(self, who: Int, hours: [Int], most: Int) -> Bool {
   who == steward or hours.count(hour => @hour - hour < 24) < most
@@ -90,6 +101,29 @@ fn Model.is_on_break(self, who: Int) -> Bool { @hour < @people[who].back_at }
 fn Model.answered(self, subject: Int) -> List<Asked> {
   found = @questions.filter(it => it.subject == subject and it.help is not none)
   found.sorted_by(it => it.help?.step else 0)
+}
+
+// Opens a question to everyone. There are too few members for anyone to be sixth in line.
+fn Model.open(edit self, at: Int) {
+  question = copy @questions[at]
+  @questions[at].holder = none
+  if not question.needs_help() { return }
+  for who, name in names {
+    is_near = who == steward or @answered(question.subject).any(it => it.asker == who)
+    is_away = @people[who].is_disabled or @is_on_break(who)
+    if is_near and not is_away and who != question.asker and question.holder != who {
+      @mail.push(Mail { subject: call_for_help, to: name, at })
+    }
+  }
+
+  // The admin is a steward too, and takes no other part.
+  @mail.push(Mail { subject: call_for_help, to: "admin", at })
+}
+
+fn Model.open_all_held_for(edit self, who: Int) {
+  for at in 0..@questions.size {
+    if @questions[at].holder == who { @open(at) }
+  }
 }
 
 // ## Steps
@@ -114,6 +148,7 @@ fn Model.ask_about(edit self, who: Int, subject: Int) {
   if not is_allowed { return }
   @people[who].asked.push(@hour)
   @questions.push(Asked { id, asker: who, subject, holder })
+  if holder is none { @open(@questions.size - 1) }
 }
 
 fn Model.reply(edit self, who: Int, at: Int) {
@@ -175,7 +210,7 @@ fn Model.accept(edit self, who: Int, at: Int, nth: Int) {
 
 fn Model.pass(edit self, who: Int, at: Int) {
   if @allows(who, Server.turns.pass(@questions[at].id), @questions[at].holder == who) {
-    @questions[at].holder = none
+    @open(at)
     @people[who].misses = 0
   }
 }
@@ -197,9 +232,7 @@ fn Model.set_disabled(edit self, who: Int, is_disabled: Bool) {
 
   @people[who].is_disabled = is_disabled
   if not is_disabled { @people[who].client = signed_in(names[who]) }
-  for edit question in @questions {
-    if is_disabled and question.holder == who { question.holder = none }
-  }
+  if is_disabled { @open_all_held_for(who) }
 }
 
 fn Model.take_break(edit self, who: Int, days: Days?, may_pass: Bool) {
@@ -208,9 +241,7 @@ fn Model.take_break(edit self, who: Int, days: Days?, may_pass: Bool) {
   if not is_started { return }
   @people[who].back_at = if days is some(count) { @hour + 24 * count } else { no_end }
   @people[who].misses = 0
-  for edit question in @questions {
-    if question.holder == who { question.holder = none }
-  }
+  @open_all_held_for(who)
 }
 
 fn Model.come_back(edit self, who: Int) {
@@ -221,14 +252,27 @@ fn Model.come_back(edit self, who: Int) {
 fn Model.sleep(edit self) {
   wait(16h, jumps: 4)
   @hour += 16
-  for edit question in @questions {
-    question.hours_old += 16
+  for who, edit person in @people {
+    // A session would run out after 30 days.
+    if not person.is_disabled and @hour % 240 == 0 { person.client = signed_in(names[who]) }
+  }
+
+  for at in 0..@questions.size {
+    @questions[at].hours_old += 16
+    question = copy @questions[at]
     holder = question.holder else continue
+    if question.hours_old == 32 and question.is_idle() {
+      @mail.push(Mail { subject: reminder, to: names[holder], at })
+    }
+
     if question.hours_old < 48 { continue }
+    @open(at)
     edit person = @people[holder]
     if question.is_idle() { person.misses += 1 }
-    if person.misses == 2 { (person.misses, person.back_at) = (0, no_end) }
-    question.holder = none
+    if person.misses == 2 {
+      (person.misses, person.back_at) = (0, no_end)
+      @mail.push(Mail { subject: pause, to: names[holder], at })
+    }
   }
 }
 
@@ -262,7 +306,8 @@ fn Model.take_step(edit self, edit dice: random.Rng) {
     19 => @withdraw(anyone, at)
     20 => @set_disabled(holder, true)
     21..=22 => @sleep()
-    23 => @take_break(holder, Days.of(dice.below(3)), dice.below(3) > 0)
+    // Breaks last 1 or 3 days, so that none ends at the same hour as a turn.
+    23 => @take_break(holder, Days.of([0, 1, 3][dice.below(3)]), dice.below(3) > 0)
     24..=26 => @come_back(anyone)
     27..=28 => {
       @ask_about(anyone, 0)
@@ -297,6 +342,19 @@ fn Model.compare_question(self, at: Int) {
     expect waiting.size <= 1
       and person.client.send(Server.inbox.mine()).turn?.listing.id == waiting.first()
   }
+}
+
+fn Model.compare_mail(edit self, since: Checkpoint) {
+  wait(2s)
+  sent = since.outgoing_calls("MAIL").filter_map(it => {
+    subject = it.header("subject")
+    if not [reminder, pause, call_for_help].has(subject) { return none }
+    at = @questions.find_where(question => it.body.contains(question.id)) else panic("no link")
+    some((subject, recipient(it), Int(at)))
+  })
+
+  expect sent.sorted() == @mail.map(it => (it.subject, it.to, it.at)).sorted()
+  @mail.clear()
 }
 
 // An arrow is its helper, its learner, its question, and the question that it follows from.
@@ -337,7 +395,12 @@ test "the server agrees with a plain model of the rules" (seed: u32) with scenar
       model.people.push(Person { id, client })
     }
 
-    for _ in 0..160 { model.take_step(edit dice) }
+    for _ in 0..160 {
+      since = checkpoint()
+      model.take_step(edit dice)
+      model.compare_mail(since)
+    }
+
     for at in 0..model.questions.size { model.compare_question(at) }
     for subject in 0..subject_names.size { model.compare_diagram(subject) }
   })

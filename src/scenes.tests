@@ -1,6 +1,6 @@
 // The steps that many scenes share. They call the server as the page would.
 import calls { Edit, ExportCall, Seen }
-import server/scenarios { Checkpoint, TestClient, wait }
+import server/scenarios { Checkpoint, OutgoingCall, TestClient, wait }
 import ./account { Preferences, joined, signed_in }
 import ./breaks
 import ./saved/question { Title }
@@ -95,8 +95,10 @@ pub fn told(subject: Str, since: Checkpoint, question_id: Str = "") -> List<Text
   sent = since.outgoing_calls("MAIL")
     .filter(it => { it.header("subject") == subject and it.body.contains(link) })
 
-  sent.map(it => Text(it.text.cut('@').0.words().list()[1])).sorted()
+  sent.map(recipient).sorted()
 }
+
+pub fn recipient(sent: OutgoingCall) -> Text { sent.text.cut('@').0.words().list()[1] }
 
 pub const reminder = "One day left on your turn"
 pub const pause = "We've paused your turns"
