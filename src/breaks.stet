@@ -8,9 +8,18 @@ import ./turns
 
 // Returns the break that the member is on, if they're on one.
 pub fn current(db: State, member_id: Str, now: Moment) -> Break? {
+  // The rules and the code both call this, so only this claim would notice a mistake in it.
+  claim result == in_force(db, member_id, now)
+
   if misses.has_unsaved_second(db, member_id, now) { return :after_misses }
   saved = try db.breaks.get(member_id)
   if saved.is_over(now) { none } else { saved }
+}
+
+pub spec fn in_force(db: State, member_id: Str, now: Moment) -> Break? {
+  if misses.has_missed_again(db, member_id, now) { return :after_misses }
+  if db.breaks.row(member_id) is some(:until(ends_at)) and now >= ends_at { return none }
+  db.breaks.row(member_id)
 }
 
 pub fn is_on_one(db: State, member_id: Str, now: Moment) -> Bool {
@@ -25,6 +34,20 @@ pub type Outcome = started | needs_confirming
 // With no `days`, it lasts until they come back. Nothing is saved if a turn would be passed without
 // `may_pass`. The server decides that, since the turn may be newer than their screen.
 export mutation begin(edit db: State, edit tx: Tx, days: Days?, may_pass: Bool) -> Outcome {
+  spec would_pass = any id: Text {
+    (old db).questions.row(id)?.holder(old tx.now) == old tx.user_id
+  }
+
+  claim succeeds and (result == :started) == (may_pass or not would_pass)
+  claim if succeeds and result == :needs_confirming { identical(db, old db) }
+  claim if succeeds and result == :started {
+    match days {
+      none => db.breaks.row(tx.user_id) == :until_back
+      some(count) =>
+        db.breaks.row(tx.user_id) is some(:until(ends_at)) and ends_at == tx.now + 24h * count
+    }
+  }
+
   member_id = copy tx.user_id
   if not may_pass and turns.has_one_running(db, member_id, tx.now) { return :needs_confirming }
   taken: Break = if days is some(count) { :until(tx.now + 24h * count) } else { :until_back }
@@ -40,6 +63,8 @@ pub fn start_for(edit db: State, edit tx: Tx, member_id: Str, taken: Break) {
 }
 
 export mutation end(edit db: State, edit tx: Tx) {
+  claim succeeds and (if (old db).is_valid() { in_force(db, tx.user_id, tx.now) is none })
+
   member_id = copy tx.user_id
   turns.end_overdue(edit db, edit tx, member_id)
   db.breaks.remove(member_id)

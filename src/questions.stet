@@ -42,6 +42,12 @@ export mutation ask(
     breaks.remove_if_over(edit db, edit tx, offered.member_id)
   }
 
+  prove if (old db).is_valid() and turn is some(offered) {
+    every other_id: Text {
+      if db.questions.row(other_id) is some(other) { other.awaited() != offered.member_id }
+    }
+  }
+
   id = tx.new_id()
   asked = Question { asker_id: tx.user_id, subject_id, title, details, asked_at: tx.now, turn }
   db.questions.insert(id, asked)

@@ -11,6 +11,16 @@ pub fn send_when_due() {
 }
 
 fn remind(edit db: State, edit tx: Tx, id: Str) {
+  spec offered = (old db).questions.row(id)?.turn
+  claim if offered is some(was) {
+    (notices.tell(_, was.member_id, :one_day_left, id) called)
+      == (not was.is_past_reminding
+        and was.ends_at - 24h <= old tx.now < was.ends_at
+        and help.has_idle_turn(old db, id))
+  }
+
+  claim if notices.tell called { db.questions.row(id)?.turn?.is_past_reminding == true }
+
   var question = db.questions.get(id) else panic("a row that's due is there")
   turn = question.turn else panic("only a turn has a reminder")
   if turn.is_past_reminding or tx.now < turn.ends_at - last_day { return }

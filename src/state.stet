@@ -3,6 +3,7 @@
 import server/members
 import server/saved_state
 import server/store
+import ./breaks
 import ./roles { Role }
 import ./rules
 import ./saved/post_times { PostTimes }
@@ -212,11 +213,12 @@ pub State is saved_state.Stored {
     )
     proved require kept_rest
 
-    kept_misses = tx.keeps_rule(
-      "a missed turn is counted, and the second starts a break",
-      rules.misses_are_counted(before, after, tx),
-    )
-    proved require kept_misses
+    // This one rests on there being only one question that waits for a member.
+    kept_misses = rules.misses_are_counted(before, after, tx)
+    tx.guard_rule("a missed turn is counted, and the second starts a break", kept_misses)
+    if not tx.skips_proof {
+      proved require if before.is_valid() { kept_misses }
+    }
 
     kept_miss_counts = tx.keeps_rule(
       "only a missed turn adds to a count, and a reply, a pass or a break clears it",
@@ -260,6 +262,17 @@ pub State is saved_state.Stored {
       rules.within_daily_limits(before, after, tx),
     )
     proved require kept_limits
+
+    // However late the jobs are, nothing that one member does starts, ends or alters another's
+    // break.
+    if not tx.skips_proof {
+      proved require if before.is_valid() {
+        every id: Text {
+          id == tx.user_id
+            or breaks.in_force(after, id, tx.now) == breaks.in_force(before, id, tx.now)
+        }
+      }
+    }
 
     // No mutation or job relies on the guard below to stop it.
     if not tx.skips_proof {

@@ -78,6 +78,28 @@ spec fn released(question: Question, member_id: Str, why: Ending, now: Moment) -
 // count of misses and their break may depend on that. And if they were offered another question and
 // the clock were set back, both would be waiting for them.
 pub fn end_overdue(edit db: State, edit tx: Tx, member_id: Str) {
+  // Unless that's their second miss, it changes one question and their count, and nothing else.
+  claim if not misses.has_missed_again(old db, member_id, old tx.now) {
+    identical(db.breaks, (old db).breaks)
+      and db.questions.size() == (old db).questions.size()
+      and (every id: Text {
+        db.questions.row(id) == (old db).questions.row(id)
+          or db.questions.row(id)
+            == (old db).questions.row(id).map(it => released(it, member_id, :timed_out, old tx.now))
+      })
+  }
+
+  // If it is, their break has begun, and nothing is held for them.
+  claim if (old db).is_valid() and misses.has_missed_again(old db, member_id, old tx.now) {
+    db.breaks.row(member_id) == :after_misses
+      and db.first_misses.row(member_id) is none
+      and (every id: Text {
+        db.questions.row(id)
+          == (old db).questions.row(id).map(it => released(it, member_id, :passed, old tx.now))
+      })
+  }
+
+  claim if (old db).is_valid() { db.is_valid() }
   claim if (old db).is_valid() and not lines.has_question_waiting(old db, member_id, old tx.now) {
     every id: Text {
       if db.questions.row(id) is some(question) { question.awaited() != member_id }
@@ -85,7 +107,14 @@ pub fn end_overdue(edit db: State, edit tx: Tx, member_id: Str) {
   }
 
   held = db.questions.all_with_key(it => it.holder, member_id).to_list()
-  (id, _) = held.first_where(((_, it)) => it.awaited() == member_id) else return
+  (id, _) = held.first_where(((_, it)) => it.awaited() == member_id) else {
+    prove every id: Text {
+      if db.questions.row(id) is some(question) { question.awaited() != member_id }
+    }
+
+    return
+  }
+
   time_out_if_due(edit db, edit tx, id)
 }
 

@@ -46,6 +46,7 @@ pub view BreakForm(current: Break?) {
 
   fn begin_with_end(days: Days) { await begin(days) }
 
+  // allow(unchecked-edit): A new break replaces any other, and the fields never show the old one.
   <form
     class="card"
     on.submit={if @has_end { await begin_with_end(form) } else { await begin(none) }}
