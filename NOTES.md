@@ -60,7 +60,7 @@ There are none.
 - The diagram first appears with its names and titles at least 11 pixels in size, even if it then has to be panned.
 
 ### Breaks
-- A break lasts until its member comes back, or for 1 to 90 whole days of 24 hours from when it's saved. A new one replaces the old, and they can end it at any time. Nothing else ends it, not even being disabled and enabled.
+- A break lasts until its member comes back, or for 1 to 90 whole days of 24 hours from when it's saved. A new one replaces the old, and they can end it at any time. Nothing else ends it early, not even being disabled and enabled.
 - A member on a break keeps their places, and lines show them as "On a break". They can do all that they could before, and accepting still moves them to the front.
 - Starting a break passes every turn of theirs that's still running, even one that they've answered, once they've confirmed that. Their replies stay, and coming back gives no turn back.
 - Their board and their account screen say when the break ends or why it began, beside "I'm back".
@@ -70,6 +70,7 @@ There are none.
 - If a turn is running and idle 24 hours after it began, its member gets "One day left on your turn", once. If the server or its mail was down then, that's sent later, provided that the turn is still running and idle. A turn that only becomes idle later gets none.
 - A turn that's idle when it runs out is missed. A member's second miss, on any subject, starts a break until they come back, and they get "We've paused your turns". The break begins the instant the turn runs out, even if the server is stopped.
 - Sending any reply, passing, or the start of a break sets a member's count of misses to zero. Nothing else does.
+- A turn that was running when reminders and misses were introduced is reminded and counted like any other.
 - If a question needs help when it opens to everyone, for any reason, every steward and the first five in its line get "A question is open to everyone", once each. Left out, before the five are counted, are the asker, the member whose turn it was, and anyone who's disabled, on a break or has mail off. For a turn that ran out while the server was stopped, that's judged when it starts again.
 - A question that's already open gets no call, even if its approved reply is then taken down.
 - Those three emails link to their question, quote no reply, and are turned off with the rest. A break stops no other email.

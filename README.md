@@ -1,6 +1,6 @@
 # Your Turn to Answer
 
-A help board for a makerspace's laser cutter. Each question goes first to the last member who was helped with its subject. They have two days to try, or can pass, before it opens to everyone. A steward checks every reply for safety, and a diagram shows how the knowledge has traveled from member to member. NOTES.md has the rules.
+A help board for a makerspace's laser cutter. Each question goes first to the last member who was helped with its subject. They have two days to try, or can pass, before it opens to everyone and others are emailed to help. Members can take a break from turns, and one begins by itself when they miss two. A steward checks every reply for safety, and a diagram shows how the knowledge has traveled from member to member. NOTES.md has the rules.
 
     ADMIN_EMAIL=you@example.com ADMIN_PASSWORD=… stet run --watch    # http://127.0.0.1:8081
     stet test
@@ -8,18 +8,22 @@ A help board for a makerspace's laser cutter. Each question goes first to the la
 
 It needs Node 22.15 or later. It starts with no settings too, but replies then wait until there's an admin, who is the first steward and appoints the others under People. Admins can demote or disable each other. Anyone can join with a mailed code, unless share/joining.stet says otherwise, and `stet run` prints the mail.
 
-Start reading at src/state.stet and src/rules.stet. src/lines.stet picks whose turn it is, src/access.stet says who may do what, src/daily_limits.stet how often, and src/journey.stet traces the diagram. The screens are in site/src/.
+Start reading at src/state.stet and src/rules.stet. src/lines.stet picks whose turn it is, src/breaks.stet and src/misses.stet say who is away, src/help.stet who is called instead, src/access.stet says who may do what, src/daily_limits.stet how often, and src/journey.stet traces the diagram. The screens are in site/src/.
 
 ## What's proved
 The proofs trust Stet's store and its sign-in. They say nothing of a call that panics or a query that fails, and none covers the page.
 
 **The saved data.** These hold for every mutation and job, and are also checked at each change.
-- A new question is offered, for 48 hours, to the first member in its subject's line who isn't the asker, isn't marked as disabled and has no question waiting. It opens at once only if there's no such member.
+- A new question is offered, for 48 hours, to the first member in its subject's line who isn't the asker, isn't marked as disabled, isn't on a break and has no question waiting. It opens at once only if there's no such member.
 - No two questions ever wait for the same member, even if the clock is set back.
 - A member counts as having answered their turn just when a reply of theirs to that question is approved.
 - Accepting an answer moves the asker to the front of the line, and nothing else changes a line.
-- A turn is never given to someone else. The question opens early only if its member passes or is marked as disabled, and only a steward can mark them.
+- A turn is never given to someone else. The question opens early only if its member passes, goes on a break or is marked as disabled, and only a steward can mark them.
 - Marking a member as disabled leaves no question held for them, whatever became of their replies. Enabling them gives no turn back.
+- Saving a break leaves no question held for its member. None is offered to them until the break is removed, even if the clock is set back, and coming back gives no turn back.
+- A break is only set by its own member, or by their second miss. Nobody else ends it before its time.
+- A turn is only counted as missed if it ran out idle. Saving the end of such a turn counts it, and if it's the second, starts a break, unless that same change is the member's own.
+- A reply, a pass or a new break leaves its member with no misses, and nobody else's change clears a count without starting a break.
 - During a turn, nobody but its member or a steward replies. An asker never replies, and nobody has two unchecked replies to one question.
 - Only a steward who isn't the asker checks a reply. The verdict and its note are final, except that an approved reply can be taken down. So one that was sent back or taken down is never approved.
 - A verdict records how many additions its question had.
@@ -30,9 +34,15 @@ The proofs trust Stet's store and its sign-in. They say nothing of a call that p
 
 They're about this release's changes, and not about rows that another release saved. The exception is the second, which a new release checks on the rows that it starts with. If that stops it from starting, run the earlier release for a minute, so that it saves the turns that have run out.
 
-**What's allowed works.** Asking, replying, passing, checking and accepting each succeed just when the rules allow, which includes the daily limits, and save what was sent. A verdict is refused unless the steward's page sent the current number of additions, and sending back or taking down needs a reason.
+**A break doesn't wait for a job.** It's in force from the instant of a second miss, and over at the instant of its end, whether or not that has been saved. No job, and nothing that another member does, changes what break someone is on. This is proved, and not checked at each change.
+
+**What's allowed works.** Asking, replying, passing, checking and accepting each succeed just when the rules allow, which includes the daily limits, and save what was sent. A verdict is refused unless the steward's page sent the current number of additions, and sending back or taking down needs a reason. Starting a break saves the length that was sent, unless it would pass a turn without that being confirmed, when it saves nothing. Coming back always works.
 
 **Who is warned.** Taking a reply down asks for a warning to be mailed to its asker, and to its author unless they took it down. Queuing and sending those is only tested.
+
+**Who is reminded or called.**
+- When the reminder job looks at a turn, it asks for a reminder just if the turn is idle, is in its last 24 hours and hasn't been looked at in them before. That the job runs on time is only tested.
+- Those chosen for a call for help never include the asker, the member whose turn it was, or anyone who's disabled, on a break or has mail off. That all the others are chosen, and that each opening calls once if help is needed, is only tested.
 
 **Who reads a reply.**
 - Just one function can read a reply's words or a steward's note, and just three queries can reach it: a question, the inbox and the stewards' queue.
@@ -53,6 +63,8 @@ Handing the gathered answers to the tracing, and its result to the page, is only
 ## What's only tested
 - That withdrawing, taking a reply back, adding to a question and editing subjects work when they're allowed, and that people are told why when they can't do something.
 - That a member is marked as disabled along with their account, and that the questions which this opens say that they had left.
+- That a member's own asking, replying, checking or accepting doesn't end their break, or lose a miss that the job hasn't yet saved, and that nothing else of theirs clears their count.
+- That nothing sent to anyone else depends on when a break ends or why it began.
 - Roles, invitations, and that only stewards see email addresses.
 - That nothing sent to the asker or to another member depends on the words of a reply that's unchecked, sent back or taken down, or on why it was sent back. The tests change those words, and compare what every route sends.
 - The board's lists, counts and search, that the stewards' queue has nothing extra, the names beside a reply, and which buttons are offered.
@@ -61,7 +73,7 @@ Handing the gathered answers to the tracing, and its result to the page, is only
 - That an approval's email suggests accepting only if the question is unanswered.
 - Every screen and email, and what happens in races, lost requests, crashes and restarts.
 
-src/model.tests also plays random days on the real server and on a plain model of the rules. It compares what's allowed, whose turn it is, who can read each reply, and the diagram.
+src/model.tests also plays random days on the real server and on a plain model of the rules. It compares what's allowed, whose turn it is, who is on a break, who can read each reply, the diagram, and who gets each reminder, pause and call for help.
 
 ## Stet's parts
 The page uses Stet's look, data_table, zoomable, tabs, menus, dialog, drafts, toasts, relative_time, avatar and icons. The diagram is an SVG, since tree_view would draw a long chain as an ever deeper outline, with no arrows. There are no uploads, since this copy of Stet has no library to take a photo's location out of it.
