@@ -23,7 +23,7 @@ The proofs trust Stet's store and its sign-in. They say nothing of a call that p
 - Saving a break leaves no question held for its member. None is offered to them until the break is removed, even if the clock is set back, and coming back gives no turn back.
 - A break is only set by its own member, or by their second miss. Nobody else ends it before its time.
 - A turn is only counted as missed if it ran out idle. Saving the end of such a turn counts it, and if it's the second, starts a break, unless that same change is the member's own.
-- A reply, a pass or a new break leaves its member with no misses, and nobody else's change clears a count without starting a break.
+- A reply, a pass or a new break leaves its member with no misses, and nobody else's change clears a count unless it leaves them on a break.
 - During a turn, nobody but its member or a steward replies. An asker never replies, and nobody has two unchecked replies to one question.
 - Only a steward who isn't the asker checks a reply. The verdict and its note are final, except that an approved reply can be taken down. So one that was sent back or taken down is never approved.
 - A verdict records how many additions its question had.
