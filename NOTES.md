@@ -1,7 +1,7 @@
 # Notes
 
 ## Open questions
-There are none.
+- **Should a search look only in approved replies, for everyone?** The ticket says "replies", and its cases have only approved ones. Searching them all would give away their words, against rule 6. So a search looks in just those that the searcher may read, which for an author or a steward includes some that are unchecked, sent back or taken down.
 
 ## Who may see and do what
 - **A visitor** can only join, sign in or reset a password.
@@ -28,6 +28,8 @@ There are none.
 16. No question is offered to, or held for, a member who's on a break, even one asked as the break begins or just after a restart.
 17. A break never changes the order of a line, and never hands a turn to someone else.
 18. Nobody sets or ends another member's break. Only its member is shown when it ends or why it began.
+19. A search tells nobody anything about the words of a reply that they may not read.
+20. A search finds every question on its tab and subject whose title and details have all its words, and lists each question once.
 
 ## Other rules
 - Two days are 48 hours from when the question was asked.
@@ -50,7 +52,6 @@ There are none.
 - A question or a reply counts toward its limit for exactly 24 hours from when it was saved, even if it's withdrawn, taken back or sent back. That goes by its date, so setting the clock back makes no room. A refused attempt doesn't count, and nor does a post from before there were limits.
 - One more is refused when it's sent, even on the member's own turn, with a message that gives the limit. Nothing is saved, nobody is offered a turn or emailed, and what was typed stays.
 - Stewards aren't limited, and what they post as stewards isn't counted. Nothing else has a daily limit, and anyone may join.
-- A search has at most 200 characters.
 - A new board has six subjects. Names are unique, whatever their case. A retired subject takes no new questions.
 - In the diagram, an answer follows from the last help that its author accepted on that subject before writing it. If there was none, it starts a chain. A clock that's set back may split a chain, as README.md says.
 - Members are emailed about their turns, approved replies to their questions, and replies of theirs that are sent back or accepted. Stewards are emailed about replies to check. Anyone can turn these off, and they're given up if they can't be sent for three days.
@@ -58,6 +59,14 @@ There are none.
 - When a reply is taken down, its asker gets "Don't follow a reply that you were given", and its author gets "A reply of yours was taken down". Each links to the question, and quotes neither the reply nor the warning. They're sent even to someone who has turned mail off or been disabled, and are tried until the mail relay takes them. Members further down the chain aren't emailed.
 - The board reminds an author of a reply that was sent back for three days.
 - The diagram first appears with its names and titles at least 11 pixels in size, even if it then has to be panned.
+
+### Search
+- A search has at most 200 characters. Its words match in any order, as part of a longer word, and whatever their case or accents.
+- A question matches if each word is in its title, its details, an addition or a reply that the searcher may read, accepted or not. Different words may be in different places, but one word can't run from one place into the next.
+- Members' names, subjects' names and stewards' notes aren't searched.
+- If a question matches only thanks to its replies, its row says "Found in a reply by Ann", or "by you". That's the author of the oldest such reply with a word that the title, the details and the additions all lack. The oldest is the first that was sent, even if another was approved sooner.
+- A search that's on screen keeps up with the board.
+- A search answers within a second on a board of 2,000 questions, each with a reply of 500 characters.
 
 ### Breaks
 - A break lasts until its member comes back, or for 1 to 90 whole days of 24 hours from when it's saved. A new one replaces the old, and they can end it at any time. Nothing else ends it early, not even being disabled and enabled.
