@@ -1,8 +1,8 @@
 // Questions as a list shows them.
-import text_search
 import server/backend { Now, User }
 import ./access { Caller }
 import ./saved/question { Question }
+import ./search
 import ./state { State }
 
 // A member as other members see them.
@@ -83,10 +83,11 @@ const page_size = 25
 // Gives the newest questions first.
 export query list(user: User, now: Now, db: State, filter: Filter, cursor: Text) -> BoardPage {
   caller = access.reader(user, now)
+  words = search.words_of(filter.search)
   page = db.questions.all().reversed().page(cursor, page_size, (id, question) => {
     if not filter.subject_id.is_empty() and question.subject_id != filter.subject_id { return none }
     listed = listing(db, caller, id, question)
-    if filter.shelf.holds(listed) and has_words(question, filter.search) {
+    if filter.shelf.holds(listed) and search.matches(db, id, question, words) {
       some(listed)
     } else {
       none
@@ -94,14 +95,4 @@ export query list(user: User, now: Now, db: State, filter: Filter, cursor: Text)
   })
 
   BoardPage { questions: page.items, next: page.next }
-}
-
-fn has_words(question: Question, search: Search) -> Bool {
-  if search.is_blank() { return true }
-  text = text_search.fold("{question.title} {question.details}")
-  for word in text_search.fold(search).words() {
-    if not text.contains(word) { return false }
-  }
-
-  true
 }
