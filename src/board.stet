@@ -14,6 +14,7 @@ pub fn member(db: State, caller: Caller, id: Str) -> Member {
 
 pub type Stage = turn(holder: Member, ends_at: Moment) | open | answered(by: Member) | withdrawn
 
+// `found_in_reply_by` is only set by a search that needed the replies to match this question.
 pub data Listing {
   key id: Text,
   title: Text,
@@ -24,6 +25,7 @@ pub data Listing {
   stage: Stage,
   approved_count: Int,
   unchecked_count: Int,
+  found_in_reply_by: Member? = none,
 }
 
 pub fn listing(db: State, caller: Caller, id: Str, question: Question) -> Listing {
@@ -87,10 +89,11 @@ export query list(user: User, now: Now, db: State, filter: Filter, cursor: Text)
   page = db.questions.all().reversed().page(cursor, page_size, (id, question) => {
     if not filter.subject_id.is_empty() and question.subject_id != filter.subject_id { return none }
     listed = listing(db, caller, id, question)
-    if filter.shelf.holds(listed) and search.matches(db, id, question, words) {
-      some(listed)
-    } else {
-      none
+    if not filter.shelf.holds(listed) { return none }
+    match try search.find(db, caller, id, question, words) {
+      :in_question => some(listed)
+      :in_reply(author_id) =>
+        some(Listing { ..listed, found_in_reply_by: member(db, caller, author_id) })
     }
   })
 

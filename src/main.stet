@@ -17,6 +17,7 @@ import ./inbox
 import ./people
 import ./reviews
 import ./routes
+import ./search
 import ./state { database }
 import ./subjects
 import ./threads
@@ -26,7 +27,8 @@ claim never uses private_rows.read_as except [access.read_reply]
 claim never uses private_rows.Private.read_for_index
 
 // They leave only in a thread, and only by these queries, which each claim what they show to whom.
-claim never uses access.read_reply except [threads.thread]
+// A search reads them too, but gives back only whether they matched, and whose reply did.
+claim never uses access.read_reply except [threads.thread, search.find]
 claim never uses threads.thread except [threads.one, inbox.mine, reviews.queue]
 
 fn main() {

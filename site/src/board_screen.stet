@@ -9,7 +9,7 @@ import ../../src/subjects { ListedSubject }
 import ./for_you { ForYou }
 import ./layout { Shell }
 import ./parts { Ago, StageBadge }
-import ./wording { time_left, titled }
+import ./wording { called, time_left, titled }
 
 table shelf_label(shelf: Shelf) -> Str {
   :latest   => "Latest"
@@ -107,6 +107,9 @@ view QuestionRow(listed: Listing) {
         "{listed.subject} · {titled(listed.asker)} · "
         <Ago at={listed.asked_at}/>
       </small>
+      if listed.found_in_reply_by is some(author) {
+        <small class="muted found">"Found in a reply by {called(author)}"</small>
+      }
     </div>
     <div class="standing">
       <StageBadge stage={listed.stage}/>
