@@ -5,13 +5,16 @@ import calls
 import random
 import server/scenarios { Checkpoint, TestClient, checkpoint, kill, start, wait }
 import ./account { signed_in }
+import ./board { Filter, Search }
 import ./breaks
+import ./follow_ups
 import ./inbox
 import ./knowledge
 import ./main { play }
 import ./people { invited }
 import ./questions
 import ./replies
+import ./saved/question { FollowUpText }
 import ./saved/reply { ReplyText, Verdict }
 import ./saved/turn_break { Days }
 import ./scenes {
@@ -24,6 +27,7 @@ import ./turns
 const names: List<Text> = ["sam", "ann", "bo", "cy"]
 const subject_names: List<Text> = ["Focusing", "Engraving glass"]
 const steward = 0
+const title = "how do i focus?"
 
 // `step` says when something happened, by counting the steps before it.
 data Written { id: Text, author: Int, step: Int, verdict: Verdict? = none }
@@ -35,6 +39,7 @@ data Asked {
   subject: Int,
   holder: Int?,
   hours_old: Int = 0,
+  additions: List<Text> = [],
   replies: List<Written> = [],
   help: Help? = none,
   is_closed: Bool = false,
@@ -58,12 +63,14 @@ fn Asked.close(edit self) {
   @holder = none
 }
 
-fn Asked.readable_by(self, member: Int) -> List<Text> {
-  shown = @replies.filter(it => {
+fn Asked.is_withdrawn(self) -> Bool { @is_closed and @help is none }
+
+fn Written.text(self) -> Text { "reply {@step}" }
+
+fn Asked.readable_by(self, member: Int) -> List<Written> {
+  @replies.filter(it => {
     it.verdict == :approved or (member != @asker and (member == steward or member == it.author))
   })
-
-  shown.map(it => "Reply {it.step}")
 }
 
 // `asked` and `replied` have the hour of each post that was saved. `back_at` is the hour at which
@@ -142,7 +149,7 @@ fn Model.ask_about(edit self, who: Int, subject: Int) {
       and not @questions.any(it => it.waits_for(member))
   })
 
-  id = ask(@people[who].client, on: subject_names[subject]) catch _ { "" }
+  id = ask(@people[who].client, title, on: subject_names[subject]) catch _ { "" }
   is_allowed = @has_room(who, @people[who].asked, 10)
   expect (id != "") == is_allowed
   if not is_allowed { return }
@@ -151,9 +158,18 @@ fn Model.ask_about(edit self, who: Int, subject: Int) {
   if holder is none { @open(@questions.size - 1) }
 }
 
+fn Model.add_to(edit self, who: Int, at: Int) {
+  question = @questions[at]
+  text = FollowUpText.of("added {@step}") else panic("it's short")
+  is_allowed = who == question.asker and not question.is_closed and question.additions.size < 10
+  if @allows(who, Server.follow_ups.add(question.id, text), is_allowed) {
+    @questions[at].additions.push(text)
+  }
+}
+
 fn Model.reply(edit self, who: Int, at: Int) {
   question = @questions[at]
-  text = ReplyText.of("Reply {@step}") else panic("it's short")
+  text = ReplyText.of("reply {@step}") else panic("it's short")
   id = @people[who].client.send(Server.replies.send(question.id, text)) catch _ { "" }
   is_allowed = not question.is_closed
     and who != question.asker
@@ -171,16 +187,15 @@ fn Model.reply(edit self, who: Int, at: Int) {
 fn Model.decide(edit self, who: Int, at: Int, nth: Int, verdict: Verdict) {
   question = @questions[at]
   reply = question.replies.get(nth) else return
-  is_withdrawn = question.is_closed and question.help is none
   is_due = if verdict is :taken_down {
     reply.verdict == :approved
   } else {
-    reply.verdict is none and not is_withdrawn
+    reply.verdict is none and not question.is_withdrawn()
   }
 
   if @allows(
     who,
-    deciding(reply.id, verdict, "Careful"),
+    deciding(reply.id, verdict, "Careful", follow_ups_seen: question.additions.size),
     is_due and who == steward and who != question.asker,
   ) {
     @questions[at].replies[nth].verdict = verdict
@@ -288,7 +303,7 @@ fn Model.take_step(edit self, edit dice: random.Rng) {
   nth = max(0, @questions[at].replies.size - 1 - dice.below(4) / 3)
   asker = @or_if_disabled(@questions[at].asker, anyone)
   holder = @or_if_disabled(@questions[at].holder else anyone, anyone)
-  match dice.below(30) {
+  match dice.below(32) {
     0..=2 => @reply(anyone, at)
     3..=6 => {
       @reply(holder, at)
@@ -313,6 +328,7 @@ fn Model.take_step(edit self, edit dice: random.Rng) {
       @ask_about(anyone, 0)
       for _ in 0..3 { @sleep() }
     }
+    29..=30 => @add_to([asker, anyone][dice.below(2)], at)
     else => {
       kill()
       start([])
@@ -320,6 +336,11 @@ fn Model.take_step(edit self, edit dice: random.Rng) {
   }
 
   @compare_question(at)
+
+  // Digits match parts of the numbers in replies and additions. Only a steward's note has
+  // "careful".
+  choices: List<Text> = ["focus", "reply", "reply", "added", "careful", "{@step % 10}", "1"]
+  @compare_search(List.filled_by(dice.below(4), _ => copy choices[dice.below(choices.size)]))
 }
 
 fn Model.or_if_disabled(self, member: Int, other: Int) -> Int {
@@ -336,11 +357,31 @@ fn Model.compare_question(self, at: Int) {
   expect (stage is :answered(_) | :withdrawn) == question.is_closed
   for who, person in @people {
     if person.is_disabled { continue }
-    expect readable(person.client, question.id) == question.readable_by(who)
+    expect readable(person.client, question.id) == question.readable_by(who).map(it => it.text())
     expect (person.client.send(Server.breaks.mine()) is not none) == @is_on_break(who)
     waiting = @questions.filter(it => it.waits_for(who)).map(it => it.id)
     expect waiting.size <= 1
       and person.client.send(Server.inbox.mine()).turn?.listing.id == waiting.first()
+  }
+}
+
+// A row is its question, and the author of the reply that it was found in.
+fn Model.compare_search(self, words: [Text]) {
+  search = Search.of(words.join(" ")) else panic("it's short")
+  for who, person in @people {
+    if person.is_disabled { continue }
+    expected = @questions.reversed().filter(it => not it.is_withdrawn()).filter_map(question => {
+      asked = "{title} {question.additions.join(" ")}"
+      lacking = words.filter(word => not asked.contains(word))
+      shown = question.readable_by(who)
+      if not lacking.all(word => shown.any(it => it.text().contains(word))) { return none }
+      oldest = shown.first_where(it => lacking.any(word => it.text().contains(word)))
+      some((question.id, oldest.map(it => names[it.author])))
+    })
+
+    listed = person.client.send(Server.board.list(Filter { search }, "")).questions
+    expect listed.map(it => (it.id, it.found_in_reply_by?.name))
+      == expected[..min(25, expected.size)]
   }
 }
 
