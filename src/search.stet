@@ -2,6 +2,7 @@
 import text_search
 import ./access { Caller }
 import ./saved/question { Question }
+import ./showing
 import ./state { State }
 
 // Returns the words to look for, in lower case and without accents.
@@ -16,32 +17,82 @@ pub type Match = in_question | in_reply(author_id: Text)
 
 // Returns none unless each of the words is somewhere. They come from `words_of`.
 pub fn find(db: State, caller: Caller, id: Str, question: Question, words: [Text]) -> Match? {
+  // So a reply that the caller may not read never decides whether a question matches.
+  claim (result is not none) == (every word in words {
+    asker_wrote(db, id, question, word)
+      or any reply_id: Text { reply_has(db, caller, id, reply_id, word) }
+  })
+
+  claim (result is some(:in_question))
+    == (every word in words { asker_wrote(db, id, question, word) })
+  claim if result is some(:in_reply(author_id)) {
+    any reply_id: Text {
+      db.replies.row(reply_id)?.author_id == author_id and any word in words {
+        not asker_wrote(db, id, question, word) and reply_has(db, caller, id, reply_id, word)
+      }
+    }
+  }
+
   if words.is_empty() { return :in_question }
   asked = askers_texts(db, id, question)
   replies = readable_replies(db, caller, id)
-  var oldest: Int? = none
-  for word in words {
-    if asked.any(text => text.contains(word)) { continue }
-    at = try replies.find_where(reply => reply.text.contains(word))
-    oldest = min(at, oldest else at)
+  if not words.all(word => has(asked, word) or replies.any(it => it.text.contains(word))) {
+    return none
   }
 
-  if oldest is some(at) { :in_reply(replies[at].author_id) } else { :in_question }
+  lacking = words.filter(word => not has(asked, word))
+  oldest = replies.first_where(reply => lacking.any(word => reply.text.contains(word)))
+  if oldest is some(reply) { :in_reply(reply.author_id) } else { :in_question }
 }
+
+fn has(texts: [Text], word: Str) -> Bool { texts.any(text => text.contains(word)) }
 
 // The texts are kept apart, so that a word can't run from one into the next.
 fn askers_texts(db: State, id: Str, question: Question) -> List<Text> {
+  claim every word: Text { has(result, word) == asker_wrote(db, id, question, word) }
+
   added = db.follow_ups.all().under(id).values().map(it => text_search.fold(it.text))
   [text_search.fold(question.title), text_search.fold(question.details)] + added
 }
 
-data FoldedReply { author_id: Text, text: Text }
+data FoldedReply { id: Text, author_id: Text, text: Text }
 
 // Gives the oldest first. A reply that the caller may not read is left out, or they could work out
 // what it says by guessing words.
 fn readable_replies(db: State, caller: Caller, id: Str) -> List<FoldedReply> {
-  db.replies.all_with_key(it => it.question, id).values().filter_map(reply => {
+  claim every reply in result {
+    db.replies.row(reply.id)?.author_id == reply.author_id and every word: Text {
+      reply.text.contains(word) == reply_has(db, caller, id, reply.id, word)
+    }
+  }
+
+  claim every reply_id: Text {
+    every word: Text {
+      if reply_has(db, caller, id, reply_id, word) {
+        any reply in result { reply.id == reply_id }
+      }
+    }
+  }
+
+  db.replies.all_with_key(it => it.question, id).to_list().filter_map(((reply_id, reply)) => {
     text = try access.read_reply(db, caller, reply)?.text
-    FoldedReply { author_id: reply.author_id, text: text_search.fold(text) }
+    FoldedReply { id: reply_id, author_id: reply.author_id, text: text_search.fold(text) }
   })
+}
+
+spec fn asker_wrote(db: State, id: Str, question: Question, word: Str) -> Bool {
+  text_search.fold(question.title).contains(word)
+    or text_search.fold(question.details).contains(word)
+    or any key: (Text, Text) {
+      key.0 == id
+        and db.follow_ups.row(key) is some(added)
+        and text_search.fold(added.text).contains(word)
+    }
+}
+
+// Only a reply that the caller may read counts.
+spec fn reply_has(db: State, caller: Caller, id: Str, reply_id: Text, word: Str) -> Bool {
+  db.replies.row(reply_id) is some(reply)
+    and reply.question_id == id
+    and showing.shows_word(db, caller.id, caller.is_steward, reply, word)
 }

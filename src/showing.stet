@@ -1,5 +1,6 @@
 // What a reader may be shown of a reply. Only claims use this, and it calls none of the code that
 // decides, so that one mistake can't change both.
+import text_search
 import server/private_rows { Private }
 import ./saved/reply { Note, Reply, ReplyText }
 import ./state { State }
@@ -17,6 +18,10 @@ pub spec fn may_know_of(db: State, reader_id: Str, is_steward: Bool, reply: Repl
     or reply.review?.verdict == :taken_down
 }
 
+spec fn may_read(db: State, reader_id: Str, is_steward: Bool, reply: Reply) -> Bool {
+  is_insider(db, reader_id, is_steward, reply) or reply.review?.verdict == :approved
+}
+
 // The text is the author's own words, or none if the reader may not have them. The note is the
 // steward's own words.
 pub spec fn are_right_words(
@@ -27,12 +32,11 @@ pub spec fn are_right_words(
   text: Text?,
   note: Text,
 ) -> Bool {
-  may_read = is_insider(db, reader_id, is_steward, reply) or reply.review?.verdict == :approved
   may_know_of(db, reader_id, is_steward, reply)
     and (if text is some(shown) {
-      may_read and holds_text(reply.text, shown)
+      may_read(db, reader_id, is_steward, reply) and holds_text(reply.text, shown)
     } else {
-      not may_read
+      not may_read(db, reader_id, is_steward, reply)
     })
     and (if reply.review is some(review) { holds_note(review.note, note) } else { note == "" })
 }
@@ -43,6 +47,20 @@ spec fn holds_text(saved: Private<ReplyText>, words: Text) -> Bool {
 
 spec fn holds_note(saved: Private<Note>, words: Text) -> Bool {
   saved.read(private_rows.read_as(saved.owner)) == words
+}
+
+// Whether a search of the reader's may find the word in this reply.
+pub spec fn shows_word(
+  db: State,
+  reader_id: Str,
+  is_steward: Bool,
+  reply: Reply,
+  word: Str,
+) -> Bool {
+  is_well_formed(db, reply)
+    and may_read(db, reader_id, is_steward, reply)
+    and reply.text.read(private_rows.read_as(reply.text.owner)) is some(text)
+    and text_search.fold(text).contains(word)
 }
 
 // `State.rules` only lets a reply be saved like this.
