@@ -131,3 +131,23 @@ test "a pass and a break at the same time call for help once" {
     })
   })
 }
+
+test "someone who's paused seconds after a question opens is called, unless the server was stopped" {
+  play(() => {
+    (_, bo, cy) = ann_then_cy()
+    _ = ask(bo)
+    wait(49h)  // This is Ann's first miss.
+    get_help(cy)
+    for_cy = ask(bo)
+    wait(2s)
+    expect offered_to(bo, ask(bo)) == "ann"
+    wait(48h - 1m)
+
+    (since, is_stopped) = (checkpoint(), each(false, true))
+    if is_stopped { kill() }
+    wait(2m)
+    if is_stopped { start([]) }
+    expect told(call_for_help, since, for_cy)
+      == if is_stopped { ["admin"] } else { ["admin", "ann"] }
+  })
+}

@@ -265,7 +265,10 @@ fn Model.come_back(edit self, who: Int) {
 }
 
 fn Model.sleep(edit self) {
-  wait(16h, jumps: 4)
+  // Turns run out in a sleep's last minutes, so the clock mustn't jump then. To the server a jump is
+  // a stop, after which it judges all the calls for help together.
+  wait(16h - 10m, jumps: 4)
+  wait(10m)
   @hour += 16
   for who, edit person in @people {
     // A session would run out after 30 days.
