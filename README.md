@@ -1,6 +1,6 @@
 # Your Turn to Answer
 
-A help board for a makerspace's laser cutter. Each question goes first to the last member who was helped with its subject. They have two days to try, or can pass, before it opens to everyone and others are emailed to help. Members can take a break from turns, and one begins by itself when they miss two. A steward checks every reply for safety, and a diagram shows how the knowledge has traveled from member to member. NOTES.md has the rules.
+A help board for a makerspace's laser cutter. Each question goes first to the last member who was helped with its subject. They have two days to try, or can pass, before it opens to everyone and others are emailed to help. Members can take a break from turns, and one begins by itself when they miss two. A steward checks every reply for safety, a search looks in the replies as well as the questions, and a diagram shows how the knowledge has traveled from member to member. NOTES.md has the rules.
 
     ADMIN_EMAIL=you@example.com ADMIN_PASSWORD=… stet run --watch    # http://127.0.0.1:8081
     stet test
@@ -8,7 +8,7 @@ A help board for a makerspace's laser cutter. Each question goes first to the la
 
 It needs Node 22.15 or later. It starts with no settings too, but replies then wait until there's an admin, who is the first steward and appoints the others under People. Admins can demote or disable each other. Anyone can join with a mailed code, unless share/joining.stet says otherwise, and `stet run` prints the mail.
 
-Start reading at src/state.stet and src/rules.stet. src/lines.stet picks whose turn it is, src/breaks.stet and src/misses.stet say who is away, src/help.stet who is called instead, src/access.stet says who may do what, src/daily_limits.stet how often, and src/journey.stet traces the diagram. The screens are in site/src/.
+Start reading at src/state.stet and src/rules.stet. src/lines.stet picks whose turn it is, src/breaks.stet and src/misses.stet say who is away, src/help.stet who is called instead, src/access.stet says who may do what, src/daily_limits.stet how often, src/search.stet what a search finds, and src/journey.stet traces the diagram. The screens are in site/src/.
 
 ## What's proved
 The proofs trust Stet's store and its sign-in. They say nothing of a call that panics or a query that fails, and none covers the page.
@@ -45,13 +45,19 @@ They're about this release's changes, and not about rows that another release sa
 - Those chosen for a call for help never include the asker, the member whose turn it was, or anyone who's disabled, on a break or has mail off. That all the others are chosen, and that each opening calls once if help is needed, is only tested.
 
 **Who reads a reply.**
-- Just one function can read a reply's words or a steward's note, and just three queries can reach it: a question, the inbox and the stewards' queue.
-- With each question that they show in full, they give the caller just the replies that the caller may know of. The text is the author's, and the verdict and the note are the steward's.
+- Just one function can read a reply's words or a steward's note, and just three queries can show them: a question, the inbox and the stewards' queue. Search is the only other code that calls it, and gives back none of the words.
+- With each question that those three show in full, they give the caller just the replies that the caller may know of. The text is the author's, and the verdict and the note are the steward's.
 - The asker, and any member who is neither the author nor a steward, gets the text only while the reply stands approved. They get only the warning for one that was taken down, and neither text nor note for any other.
 - The inbox shows the question that's waiting for the caller, if there is one.
 - The stewards' queue has every question with a reply that's waiting for the caller's check.
 
 This doesn't prove that nothing else *depends* on hidden words, since any code can compare them with a guess. That's only tested.
+
+**What a search matches.**
+- A question matches just when each word is in its title, its details, one of its additions or a reply to it that the searcher may read. So a steward's note, or a reply that they may not read, never decides that.
+- A match names a member just when the title, the details and the additions lack a word. That member wrote a reply which the searcher may read, and which has such a word.
+
+That it's the oldest such reply is only tested. So are splitting a search into words, ignoring case and accents, and making the board's rows from the matches.
 
 **The diagram.**
 - The answers that are gathered for a subject are all of its accepted ones, once each, with their saved members and times, in order of when they were accepted.
@@ -67,13 +73,15 @@ Handing the gathered answers to the tracing, and its result to the page, is only
 - That nothing sent to anyone else depends on when a break ends or why it began.
 - Roles, invitations, and that only stewards see email addresses.
 - That nothing sent to the asker or to another member depends on the words of a reply that's unchecked, sent back or taken down, or on why it was sent back. The tests change those words, and compare what every route sends.
-- The board's lists, counts and search, that the stewards' queue has nothing extra, the names beside a reply, and which buttons are offered.
+- The board's lists, counts and pages, that a search on screen keeps up, that the stewards' queue has nothing extra, the names beside a reply, and which buttons are offered.
 - That an approved reply warns when its question has grown since, and that a steward has to open a reply that arrives under their screen.
 - That an author's draft is kept, and that both warnings about an unsafe reply are emailed in the end.
 - That an approval's email suggests accepting only if the question is unanswered.
 - Every screen and email, and what happens in races, lost requests, crashes and restarts.
 
-src/model.tests also plays random days on the real server and on a plain model of the rules. It compares what's allowed, whose turn it is, who is on a break, who can read each reply, the diagram, and who gets each reminder, pause and call for help.
+src/model.tests also plays random days on the real server and on a plain model of the rules. It compares what's allowed, whose turn it is, who is on a break, who can read each reply, what each member's search finds, the diagram, and who gets each reminder, pause and call for help.
+
+test/search_speed.py, which needs Python 3.9 or later, checks that the built server searches 2,000 questions with replies within a second.
 
 ## Stet's parts
 The page uses Stet's look, data_table, zoomable, tabs, menus, dialog, drafts, toasts, relative_time, avatar and icons. The diagram is an SVG, since tree_view would draw a long chain as an ever deeper outline, with no arrows. There are no uploads, since this copy of Stet has no library to take a photo's location out of it.
