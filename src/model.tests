@@ -265,8 +265,8 @@ fn Model.come_back(edit self, who: Int) {
 }
 
 fn Model.sleep(edit self) {
-  // Turns run out in a sleep's last minutes, so the clock mustn't jump then. To the server a jump is
-  // a stop, after which it judges all the calls for help together.
+  // Turns run out in a sleep's last minutes, so the clock mustn't jump then. To the server a jump
+  // is a stop, after which it judges all the calls for help together.
   wait(16h - 10m, jumps: 4)
   wait(10m)
   @hour += 16
