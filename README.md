@@ -11,60 +11,66 @@ It needs Node 22.15 or later. It starts with no settings too, but replies then w
 Start reading at src/state.stet and src/rules.stet. src/lines.stet picks whose turn it is, src/breaks.stet and src/misses.stet say who is away, src/help.stet who is called instead, src/access.stet says who may do what, src/daily_limits.stet how often, src/search.stet what a search finds, and src/journey.stet traces the diagram. The screens are in site/src/.
 
 ## What's proved
-The proofs trust Stet's store and its sign-in. They say nothing of a call that panics or a query that fails, and none covers the page.
+The proofs are about the server, and none covers the page. They trust Stet's store and its sign-in, and say nothing of a call that panics or a query that fails. Where they mention an email, it's proved to be asked for. That it's then sent, and that timed jobs run on time, is only tested.
 
-**The saved data.** These hold for every mutation and job, and are also checked at each change.
+**The saved data.** Every change that this release makes keeps the rules below, which are also checked as it's saved. Data that an earlier release saved is only checked for the second. If that stops a new release from starting, run the earlier one for a minute, so that it saves the turns that have run out.
+
+*Turns*
 - A new question is offered, for 48 hours, to the first member in its subject's line who isn't the asker, isn't marked as disabled, isn't on a break and has no question waiting. It opens at once only if there's no such member.
 - No two questions ever wait for the same member, even if the clock is set back.
-- A member counts as having answered their turn just when a reply of theirs to that question is approved.
+- A member counts as having answered their turn once a reply of theirs to that question is approved, and no sooner. They still do if it's then taken down.
 - Accepting an answer moves the asker to the front of the line, and nothing else changes a line.
-- A turn is never given to someone else. The question opens early only if its member passes, goes on a break or is marked as disabled, and only a steward can mark them.
-- Marking a member as disabled leaves no question held for them, whatever became of their replies. Enabling them gives no turn back.
-- Saving a break leaves no question held for its member. None is offered to them until the break is removed, even if the clock is set back, and coming back gives no turn back.
-- A break is only set by its own member, or by their second miss. Nobody else ends it before its time.
-- A turn is only counted as missed if it ran out idle. Saving the end of such a turn counts it, and if it's the second, starts a break, unless that same change is the member's own.
-- A reply, a pass or a new break leaves its member with no misses, and nobody else's change clears a count unless it leaves them on a break.
-- During a turn, nobody but its member or a steward replies. An asker never replies, and nobody has two unchecked replies to one question.
-- Only a steward who isn't the asker checks a reply. The verdict and its note are final, except that an approved reply can be taken down. So one that was sent back or taken down is never approved.
+- A turn is never given to someone else, and one that has ended never comes back. The question opens early only if its member passes, goes on a break or is marked as disabled, which only a steward can do.
+- No question stays held for a member who's marked as disabled or starts a break. None is offered to them during the break, even if the clock is set back.
+
+*Breaks and misses.* A turn is *idle* if its question is neither answered nor withdrawn, has no approved reply, and has no reply from the turn's member.
+- Only the member, or their second miss, starts their break. Nobody else ends it early.
+- A turn is only counted as missed if it ran out idle. Each such turn is counted, and the second starts a break. If the member acts before the server has saved the turn's end, that it's still counted is only tested.
+- Replying, passing or starting a break clears a member's misses. Nobody else can clear them, unless that leaves the member on a break.
+
+*Questions and replies*
+- During a turn, only its member or a steward replies. An asker never replies, and nobody has two unchecked replies to one question.
+- Only a steward who isn't the asker checks a reply, though that may be the steward who wrote it.
+- A verdict and its note are final, except that an approved reply can be taken down. So one that was sent back or taken down is never approved.
 - A verdict records how many additions its question had.
 - The words of a question or a reply never change. Only the asker adds to a question, at most ten times, and not once it's closed.
 - Only the asker accepts an answer, only an approved one, and only once.
-- The time of each question and reply that a member saves is recorded for good, and nothing else is, so a steward's posts aren't counted. No 24 hours of that record have over 10 of a member's questions or 30 of their replies, even if the clock is set back.
+- No member has over 10 questions or 30 replies dated within any 24 hours, counting those that were withdrawn or taken back. What they post as a steward isn't counted.
 - Each question, addition, reply, verdict and acceptance is dated by the server's clock as it's saved, and keeps that date. If that clock is set back, the diagram can put answers in the wrong order, and split a chain in two.
 
-They're about this release's changes, and not about rows that another release saved. The exception is the second, which a new release checks on the rows that it starts with. If that stops it from starting, run the earlier release for a minute, so that it saves the turns that have run out.
+**A break starts and ends on time.** It begins at the instant of a second miss, and is over at the instant of its end, even if the server is late in saving that. Nothing that another member does changes what break someone is on.
 
-**A break doesn't wait for a job.** It's in force from the instant of a second miss, and over at the instant of its end, whether or not that has been saved. No job, and nothing that another member does, changes what break someone is on. This is proved, and not checked at each change.
+**What's allowed works.**
+- Asking, replying, passing, checking and accepting each succeed just when the rules and the daily limits allow, and save what was sent.
+- A verdict is refused unless the steward's page sent the current number of additions. Sending back or taking down needs a reason.
+- Starting a break saves the length that was sent. If it would pass a turn and that wasn't confirmed, it saves nothing. Coming back always works.
 
-**What's allowed works.** Asking, replying, passing, checking and accepting each succeed just when the rules allow, which includes the daily limits, and save what was sent. A verdict is refused unless the steward's page sent the current number of additions, and sending back or taking down needs a reason. Starting a break saves the length that was sent, unless it would pass a turn without that being confirmed, when it saves nothing. Coming back always works.
-
-**Who is warned.** Taking a reply down asks for a warning to be mailed to its asker, and to its author unless they took it down. Queuing and sending those is only tested.
-
-**Who is reminded or called.**
-- When the reminder job looks at a turn, it asks for a reminder just if the turn is idle, is in its last 24 hours and hasn't been looked at in them before. That the job runs on time is only tested.
-- Those chosen for a call for help never include the asker, the member whose turn it was, or anyone who's disabled, on a break or has mail off. That all the others are chosen, and that each opening calls once if help is needed, is only tested.
+**Who is emailed.**
+- When a reply is taken down, its asker is warned, and so is its author unless they took it down.
+- A member is reminded at most once in a turn: just if it's idle when the server first looks at it in its last 24 hours.
+- A call for help never goes to the asker, the member whose turn it was, or anyone who's disabled, on a break or has mail off. That it's made when it's needed, once, and goes to the other stewards and the first five in line, is only tested.
 
 **Who reads a reply.**
-- Just one function can read a reply's words or a steward's note, and just three queries can show them: a question, the inbox and the stewards' queue. Search is the only other code that calls it, and gives back none of the words.
-- With each question that those three show in full, they give the caller just the replies that the caller may know of. The text is the author's, and the verdict and the note are the steward's.
-- The asker, and any member who is neither the author nor a steward, gets the text only while the reply stands approved. They get only the warning for one that was taken down, and neither text nor note for any other.
-- The inbox shows the question that's waiting for the caller, if there is one.
-- The stewards' queue has every question with a reply that's waiting for the caller's check.
+- A reply's words and its steward's note are only sent for a question's screen, the turn at the top of a member's board, and the stewards' queue. Search looks at the words too, but gives back none of them.
+- In those three places, the reply's author and the stewards get all of it, unless they asked the question.
+- Everyone else gets it only while it stands approved. They get just the warning for one that was taken down, and neither words nor note for any other.
+- No reply that the reader may see is left out of its question. Its words are the author's, and its verdict and note are the steward's.
+- A member's board is sent the question that's waiting for them, if there is one. A steward's queue has every question with a reply that's waiting for their check.
 
-This doesn't prove that nothing else *depends* on hidden words, since any code can compare them with a guess. That's only tested.
+That nothing else gives hidden words away, such as by comparing them with a guess, is only tested.
 
 **What a search matches.**
 - A question matches just when each word is in its title, its details, one of its additions or a reply to it that the searcher may read. So a steward's note, or a reply that they may not read, never decides that.
-- A match names a member just when the title, the details and the additions lack a word. That member wrote a reply which the searcher may read, and which has such a word.
+- A match names a reply's author just when the title, the details and the additions lack a word. The searcher may read that reply, and it has such a word.
 
-That it's the oldest such reply is only tested. So are splitting a search into words, ignoring case and accents, and making the board's rows from the matches.
+That it's the oldest such reply is only tested. So is the board's use of this: searching as the member who's signed in, splitting what they typed into words, ignoring case and accents, and listing the matches.
 
 **The diagram.**
-- The answers that are gathered for a subject are all of its accepted ones, once each, with their saved members and times, in order of when they were accepted.
-- Tracing gives each answer one arrow, from its helper to its learner. It follows from the last earlier help that its author had accepted when they wrote it, and starts a chain only if there was none.
+- A subject's accepted answers are all gathered, once each, with the right members and times, in the order that they were accepted.
+- Each answer gets one arrow, from its helper to its learner. It follows from the last help that its author had accepted when they wrote it, and starts a chain only if there was none.
 - A chain follows those arrows all the way from its start.
 
-Handing the gathered answers to the tracing, and its result to the page, is only tested.
+That the arrows are worked out from those answers, and reach the page as they are, is only tested.
 
 ## What's only tested
 - That withdrawing, taking a reply back, adding to a question and editing subjects work when they're allowed, and that people are told why when they can't do something.
