@@ -208,3 +208,53 @@ test "whatever is in the way for a while, an unsafe reply's asker and author are
     expect since.outgoing_calls("MAIL").size == 2
   })
 }
+
+// ## Mail that was waiting when its reply was taken down
+
+const has_reply = "Your question has a reply:"
+const dont_follow = "Don't follow a reply that you were given:"
+const yours_unsafe = "A reply of yours was taken down:"
+
+test "after an outage, a reply that was accepted and taken down brings only its warnings" {
+  set_time_limit(2m)
+  is_restarted = each(false, true)
+  play(() => {
+    (ann, bo, admin) = (joined("ann"), joined("bo"), signed_in("admin"))
+    reply_id = reply_to(bo, ask(ann))
+    wait(1m)
+    set_peer("smtp", :down)
+    admin.send(deciding(reply_id, :approved))
+    ann.send(Server.questions.accept(reply_id))
+    wait(10m)
+    admin.send(deciding(reply_id, :taken_down, "It catches fire"))
+    if is_restarted {
+      kill()
+      start([])
+    }
+
+    wait(1m)
+    since = checkpoint()
+    set_peer("smtp", :ok)
+    wait(1h)
+    expect mail_to("ann", since) == [dont_follow]
+    expect mail_to("bo", since) == [yours_unsafe]
+  })
+}
+
+test "after an outage, the asker still hears of a reply that wasn't taken down" {
+  play(() => {
+    (ann, admin) = (joined("ann"), signed_in("admin"))
+    id = ask(ann)
+    (bos, cys) = (reply_to(joined("bo"), id), reply_to(joined("cy"), id))
+    wait(1m)
+    set_peer("smtp", :down)
+    admin.send(deciding(bos, :approved))
+    admin.send(deciding(cys, :approved))
+    admin.send(deciding(bos, :taken_down, "It catches fire"))
+    wait(1m)
+    since = checkpoint()
+    set_peer("smtp", :ok)
+    wait(1h)
+    expect mail_to("ann", since) == [dont_follow, has_reply]
+  })
+}
