@@ -4,8 +4,9 @@ import ./account { joined, signed_in }
 import ./main { play }
 import ./people { invited }
 import ./roles { Role }
+import ./saved/reply { Verdict }
 import ./scenes {
-  answer, ask, deciding, get_help, mail_to, readable, refusal, reply_to, turn_mail_off,
+  answer, ask, deciding, get_help, mail_to, readable, recipient, refusal, reply_to, turn_mail_off,
 }
 import ./questions
 import ./threads
@@ -256,5 +257,65 @@ test "after an outage, the asker still hears of a reply that wasn't taken down" 
     set_peer("smtp", :ok)
     wait(1h)
     expect mail_to("ann", since) == [dont_follow, has_reply]
+  })
+}
+
+// To `judge` a reply is to approve it, and the next time to take it down.
+type Nth = Int where 0 <= it <= 2
+type OutageMove = judge(Nth) | accept(Nth) | restart | let_mail_through
+
+data Owed { to: Text, subject: Text, speaks_well_of: Int? = none }
+
+test "an outage ends with every email that's owed, but none that speaks well of an unsafe reply" (
+  moves: [OutageMove; 10],
+) {
+  set_time_limit(5m)
+  play(() => {
+    (ann, admin) = (joined("ann"), signed_in("admin"))
+    (id, authors) = (ask(ann), ["bo", "cy", "dee"])
+    replies = authors.map(name => reply_to(joined(name), id))
+    var verdicts: List<Verdict?> = [none, none, none], is_answered = false, owed = List<Owed>()
+    wait(1m)
+    set_peer("smtp", :down, optional: true)
+    for move in moves[..] + [OutageMove.let_mail_through] {
+      match move {
+        :judge(n) if verdicts[n] is none => {
+          admin.send(deciding(replies[n], :approved))
+          verdicts[n] = :approved
+          subject = if is_answered { "Your question has another reply:" } else { has_reply }
+          owed.push(Owed { to: "ann", subject, speaks_well_of: n })
+        }
+        :judge(n) if verdicts[n] == :approved => {
+          admin.send(deciding(replies[n], :taken_down, "Unsafe"))
+          verdicts[n] = :taken_down
+          owed.retain(it => it.speaks_well_of != n)
+          owed.push(Owed { to: "ann", subject: dont_follow })
+          owed.push(Owed { to: authors[n], subject: yours_unsafe })
+        }
+        :accept(n) if verdicts[n] == :approved and not is_answered => {
+          ann.send(Server.questions.accept(replies[n]))
+          is_answered = true
+          owed.push(Owed {
+            to: authors[n],
+            subject: "Your answer was accepted:",
+            speaks_well_of: n,
+          })
+        }
+        :judge(_) | :accept(_) => {}
+        :restart => {
+          kill()
+          start([])
+        }
+        :let_mail_through => {
+          since = checkpoint()
+          set_peer("smtp", :ok, optional: true)
+          wait(30m, jumps: 10)
+          sent = since.outgoing_calls("MAIL").map(it => (recipient(it), Text(it.body.lines()[0])))
+          expect sent.sorted() == owed.map(it => (it.to, it.subject)).sorted()
+          owed.clear()
+          set_peer("smtp", :down, optional: true)
+        }
+      }
+    }
   })
 }
