@@ -11,7 +11,7 @@ import ./account_mail
 import ./mail_settings { Mailer }
 import ./reminders
 import ./roles
-import ./state { database }
+import ./state { database, State }
 
 pub table Kind  | subject: Str                               | body: Str {
   your_turn     | "It's your turn to answer"                 | "You have two days to try this question, or you can pass."
@@ -30,9 +30,13 @@ pub table Kind  | subject: Str                               | body: Str {
 // Nothing that a member sets, or that's done to their account, stops a warning.
 fn Kind.is_warning(self) -> Bool { self is :taken_down | :yours_unsafe }
 
+// These would read as an all-clear if they came after a warning about the same reply.
+fn Kind.speaks_well(self) -> Bool { self is :approved | :another_reply | :accepted }
+
 Kind is Json { is_saved = true }
 
-data Notice { kind: Kind, member_id: Text, question_id: Text }
+// `reply_id` is the reply that it speaks well of. Earlier releases didn't save it.
+data Notice { kind: Kind, member_id: Text, question_id: Text, reply_id: Text? = none }
 Notice is Json { is_saved = true }
 
 data Notices {}
@@ -50,8 +54,10 @@ Warnings is jobs.Queue {
   Value = Notice
 }
 
-pub fn tell(edit tx: Tx, member_id: Str, kind: Kind, question_id: Str) {
-  notice = Notice { kind, member_id, question_id }
+pub fn tell(edit tx: Tx, member_id: Str, kind: Kind, question_id: Str, reply_id: Text? = none) {
+  proved require kind.speaks_well() == (reply_id is not none)
+
+  notice = Notice { kind, member_id, question_id, reply_id }
   if kind.is_warning() {
     Warnings {}.add(edit tx, member_id, notice)
   } else {
@@ -83,7 +89,9 @@ pub fn send_warnings() {
 }
 
 fn send(mailer: Mailer, site_url: Href, job: jobs.Job<Notice>) {
-  Notice { kind, member_id, question_id } = job.value
+  claim before mail.try_send(_, _) { last is_recalled(_, job.value, _) returned false }
+
+  Notice { kind, member_id, question_id, .. } = job.value
   member = database.members().get(member_id) else return
   wants_mail = database.state().profiles.get(member_id)?.wants_mail == true
   if not kind.is_warning() and (member.disabled or member.invited or not wants_mail) { return }
@@ -91,6 +99,7 @@ fn send(mailer: Mailer, site_url: Href, job: jobs.Job<Notice>) {
     return
   }
 
+  if is_recalled(database.state(), job.value, job.added_at) { return }
   title = database.state().questions.get(question_id)?.title else return
   address =
     smtp.Address.parse_international(member.name) else fail jobs.give_up(error.other("bad address"))
@@ -105,4 +114,23 @@ fn send(mailer: Mailer, site_url: Href, job: jobs.Job<Notice>) {
   with mail.Transport = mailer.relay {
     jobs.require_sent(mail.try_send(job.idempotency_key, message))
   }
+}
+
+// Whether it speaks well of a reply that has been taken down. This is asked at each try.
+fn is_recalled(db: State, notice: Notice, queued_at: Moment) -> Bool {
+  claim if notice.kind is :approved | :another_reply | :accepted {
+    if notice.reply_id is some(id) { result == (db.replies.row(id)?.review?.verdict != :approved) }
+  } else {
+    not result
+  }
+
+  if not notice.kind.speaks_well() { return false }
+  if notice.reply_id is some(id) { return db.replies.get(id)?.review?.verdict != :approved }
+
+  // An earlier release queued it, in the change that accepted or approved its reply.
+  accepted_id = db.questions.get(notice.question_id)?.answer()?.reply_id
+  standing = db.replies.all_with_key(it => it.approved, notice.question_id).to_list()
+  not standing.any(((id, reply)) => {
+    if notice.kind is :accepted { accepted_id == id } else { reply.review?.at == queued_at }
+  })
 }

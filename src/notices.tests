@@ -1,10 +1,12 @@
 import test_tabs
+import server/private_rows { Private }
 import server/scenarios { checkpoint, kill, set_peer, start, wait }
 import ./account { joined, signed_in }
 import ./main { play }
 import ./people { invited }
 import ./roles { Role }
-import ./saved/reply { Verdict }
+import ./saved/question { Answer, Question }
+import ./saved/reply { Note, Reply, ReplyText, Review, Verdict }
 import ./scenes {
   answer, ask, deciding, get_help, mail_to, readable, recipient, refusal, reply_to, turn_mail_off,
 }
@@ -318,4 +320,33 @@ test "an outage ends with every email that's owed, but none that speaks well of 
       }
     }
   })
+}
+
+fn judged(verdict: Verdict, at: Moment) -> Reply {
+  (text, note): (ReplyText, Note) = ("Yes", "")
+  review = Review { verdict, steward_id: "sam", at, note: Private("bo", note) }
+  Reply { question_id: "q", author_id: "bo", written_at: at, text: Private("bo", text), review }
+}
+
+test "mail that an earlier release queued names no reply, and is still recalled just for its own" {
+  (at, reply_id) = (Moment.epoch(), each("unsafe", "safe"))
+  var db = State {}
+  db.replies.insert("unsafe", judged(:taken_down, at + 10m))  // It was approved at `at`.
+  db.replies.insert("safe", judged(:approved, at + 1ms))
+  db.questions.insert("q", Question {
+    asker_id: "ann",
+    subject_id: "glass",
+    title: "Why?",
+    details: "",
+    asked_at: at,
+    status: :answered(Answer { reply_id, helper_id: "bo", accepted_at: at + 5m }),
+  })
+
+  for kind in [Kind.approved, Kind.another_reply] {
+    notice = Notice { kind, member_id: "ann", question_id: "q" }
+    expect is_recalled(db, notice, at) and not is_recalled(db, notice, at + 1ms)
+  }
+
+  thanks = Notice { kind: :accepted, member_id: "bo", question_id: "q" }
+  expect is_recalled(db, thanks, at + 5m) == (reply_id == "unsafe")
 }

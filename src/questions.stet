@@ -81,7 +81,7 @@ export mutation accept(edit db: State, edit tx: Tx, reply_id: Text) {
   line = lines.line(db, question.subject_id)
   db.lines.put(question.subject_id, lines.with_first(line, tx.user_id))
   db.questions.put(reply.question_id, question)
-  notices.tell(edit tx, reply.author_id, :accepted, reply.question_id)
+  notices.tell(edit tx, reply.author_id, :accepted, reply.question_id, reply_id: reply_id)
 }
 
 export mutation withdraw(edit db: State, edit tx: Tx, id: Text) {

@@ -125,7 +125,7 @@ export mutation decide(
     turns.note_answer(edit db, reply.question_id, reply.author_id)
   }
 
-  announce(edit tx, verdict, reply, question)
+  announce(edit tx, verdict, id, reply, question)
   db.replies.put(id, reply)
 }
 
@@ -142,12 +142,12 @@ spec fn may_decide(db: State, tx: Tx, id: Str, follow_ups_seen: Int, verdict: Ve
     })
 }
 
-fn announce(edit tx: Tx, verdict: Verdict, reply: Reply, question: Question) {
+fn announce(edit tx: Tx, verdict: Verdict, id: Text, reply: Reply, question: Question) {
   asker_id = question.asker_id
   match verdict {
     :approved if question.status is :answered(_) =>
-      notices.tell(edit tx, asker_id, :another_reply, reply.question_id)
-    :approved => notices.tell(edit tx, asker_id, :approved, reply.question_id)
+      notices.tell(edit tx, asker_id, :another_reply, reply.question_id, reply_id: id)
+    :approved => notices.tell(edit tx, asker_id, :approved, reply.question_id, reply_id: id)
     :sent_back => notices.tell(edit tx, reply.author_id, :sent_back, reply.question_id)
     :taken_down => {
       notices.tell(edit tx, asker_id, :taken_down, reply.question_id)
