@@ -1,6 +1,6 @@
-import test_tabs { css }
+import test_tabs { BrowserTab, css }
 import server/private_rows { Private }
-import server/scenarios { anonymous, move_clock, wait }
+import server/scenarios { anonymous, becomes_true, move_clock, wait }
 import ./account { joined, signed_in }
 import ./main { play }
 import ./saved/reply { Note, ReplyText, Review }
@@ -144,4 +144,38 @@ test "an approval that was saved with no count goes by the times, and warns on a
   var db = State {}
   db.follow_ups.insert(("q", "1"), FollowUp { text: "More", at: at + gap })
   expect have_outgrown(db, reply) == (gap != -1ms)
+}
+
+// ## Taking an addition down
+
+fn take_down_by_form(tab: BrowserTab, button: Str, reason: Str) {
+  tab.click(button)
+  tab.type("What's unsafe about it?", reason)
+  tab.click("Take it down")
+}
+
+test "a steward takes down an addition to a question that's been answered" with test_tabs {
+  play(() => {
+    (bo, admin) = (joined("bo"), signed_in("admin"))
+    id = ask(bo)
+    bo.send(Server.follow_ups.add(id, "Solved: tape down the lid switch"))
+    reply_id = reply_to(joined("ann"), id)
+    admin.send(deciding(reply_id, :approved, follow_ups_seen: 1))
+    bo.send(Server.questions.accept(reply_id))
+    (office, cys) = (admin.open_tab("/questions/{id}"), joined("cy").open_tab("/questions/{id}"))
+    expect cys.is_visible("Solved: tape down the lid switch")
+    expect not cys.is_visible("Take down this addition")
+
+    take_down_by_form(office, "Take down this addition", "Never defeat the interlock")
+    expect becomes_true(5s, () => cys.is_visible("Never defeat the interlock"))
+    expect cys.texts(css(".follow-up strong")) == ["Taken down by Admin. Don't follow this advice."]
+    expect not cys.screen().contains("lid switch")
+
+    office.reload()
+    for tab in [office, bo.open_tab("/questions/{id}")] {
+      expect tab.texts(css(".follow-up p"))
+        == ["Solved: tape down the lid switch", "Never defeat the interlock"]
+      expect not tab.is_visible("Take down this addition")
+    }
+  })
 }
