@@ -2,7 +2,10 @@ import test_tabs { BrowserTab, css }
 import server/private_rows { Private }
 import server/scenarios { anonymous, becomes_true, move_clock, wait }
 import ./account { joined, signed_in }
+import ./board { Filter }
 import ./main { play }
+import ./people { invited }
+import ./roles { Role }
 import ./saved/reply { Note, ReplyText, Review }
 import ./scenes { ask, deciding, readable, refusal, reply_to }
 import ./questions
@@ -177,5 +180,33 @@ test "a steward takes down an addition to a question that's been answered" with 
         == ["Solved: tape down the lid switch", "Never defeat the interlock"]
       expect not tab.is_visible("Take down this addition")
     }
+  })
+}
+
+type Advice = in_a_reply | in_an_addition
+type Outcome = unanswered | answered | withdrawn
+
+test "wherever advice was added to a question, a steward can put it out of a member's reach"
+    with test_tabs {
+  set_time_limit(5m)
+  (advice, outcome) = (each(Advice.all), each(Outcome.all))
+  askers_role = each(Role.member, Role.steward)
+  play(() => {
+    ((bo, _), cy, admin) = (invited("bo", askers_role), joined("cy"), signed_in("admin"))
+    (id, is_reply) = (ask(bo), advice is :in_a_reply)
+    reply_id = reply_to(joined("ann"), id, if is_reply { "Tape the switch" } else { "Clean it" })
+    admin.send(deciding(reply_id, :approved))
+    if not is_reply { bo.send(Server.follow_ups.add(id, "Tape the switch")) }
+    if outcome is :answered { bo.send(Server.questions.accept(reply_id)) }
+    if outcome is :withdrawn { bo.send(Server.questions.withdraw(id)) }
+    searching = Server.board.list(Filter { search: "switch" }, "")
+    expect cy.send(searching).questions.is_empty() == (outcome is :withdrawn)
+
+    button = if is_reply { "Take down" } else { "Take down this addition" }
+    take_down_by_form(admin.open_tab("/questions/{id}"), button, "Unsafe")
+    tab = cy.open_tab("/questions/{id}")
+    expect tab.is_visible("Taken down by Admin. Don't follow this advice.")
+    expect not tab.received_text().contains("Tape the switch")
+    expect cy.send(searching).questions.is_empty()
   })
 }
