@@ -1,12 +1,12 @@
 # Notes
 
 ## Open questions
-- **Should a search look only in approved replies, for everyone?** The ticket says "replies", and its cases have only approved ones. Searching them all would give away their words, against rule 6. So a search looks in just those that the searcher may read, which for an author or a steward includes some that are unchecked, sent back or taken down.
+None.
 
 ## Who may see and do what
 - **A visitor** can only join, sign in or reset a password.
 - **A member** sees every question, approved reply, line and diagram, and their own replies. They ask, reply, pass their own turn, accept an answer to their own question, and start or end their own break.
-- **A steward** also reads and checks the replies to other people's questions, replies during anyone's turn, withdraws questions, looks after the subjects, and invites and disables members. Only stewards see email addresses.
+- **A steward** also reads and checks the replies to other people's questions, replies during anyone's turn, takes additions down, withdraws questions, looks after the subjects, and invites and disables members. Only stewards see email addresses.
 - **An admin** is a steward who also gives out roles.
 
 ## Rules that always hold
@@ -31,6 +31,7 @@
 19. A search tells nobody anything about the words of a reply that they may not read.
 20. A search finds every question on its tab and subject whose title and details have all its words, and lists each question once.
 21. No email speaks well of a reply that was taken down before it was sent.
+22. Once an addition is taken down, only its asker and stewards are told anything of its words.
 
 ## Other rules
 - Two days are 48 hours from when the question was asked.
@@ -49,6 +50,8 @@
 - A steward has to give a reason for sending a reply back, and may add a caution when approving one.
 - A steward can take an approved reply down for good, which leaves their warning in its place. If it had been accepted, the question stays answered, the asker stays in line, and the diagram strikes it out.
 - An asker can't edit a question, but can add to it up to ten times. A steward has to have seen each addition before deciding, and an earlier approval says that it came before one.
+- Any steward can take an addition down for good, with a reason, even on their own question or a closed one. Everyone then sees the warning and the reason, as for a reply. It still counts as one of the ten, and nothing else about the question changes.
+- Its asker then gets "An addition of yours was taken down", unless they took it down. That's sent as the warnings about a reply are, and quotes neither the addition nor the reason.
 - A withdrawn question is listed only for its asker, though its link still works. Its unchecked replies are never checked.
 - A question or a reply counts toward its limit for exactly 24 hours from when it was saved, even if it's withdrawn, taken back or sent back. That goes by its date, so setting the clock back makes no room. A refused attempt doesn't count, and nor does a post from before there were limits.
 - One more is refused when it's sent, even on the member's own turn, with a message that gives the limit. Nothing is saved, nobody is offered a turn or emailed, and what was typed stays.
@@ -64,9 +67,9 @@
 
 ### Search
 - A search has at most 200 characters. Its words match in any order, as part of a longer word, and whatever their case or accents.
-- A question matches if each word is in its title, its details, an addition or a reply that the searcher may read, accepted or not. Different words may be in different places, but one word can't run from one place into the next.
-- Members' names, subjects' names and stewards' notes aren't searched.
-- If a question matches only thanks to its replies, its row says "Found in a reply by Ann", or "by you". That's the author of the oldest such reply with a word that the title, the details and the additions all lack. The oldest is the first that was sent, even if another was approved sooner.
+- A question matches if each word is in its title, its details, or an addition or a reply that the searcher may read, accepted or not. For an author or a steward, that includes some that are unchecked, sent back or taken down. Different words may be in different places, but one word can't run from one place into the next.
+- Members' names, subjects' names and stewards' notes and reasons aren't searched.
+- If a question matches only thanks to its replies, its row says "Found in a reply by Ann", or "by you". That's the author of the oldest such reply with a word that the title, the details and the additions that the searcher may read all lack. The oldest is the first that was sent, even if another was approved sooner.
 - A search that's on screen keeps up with the board.
 - A search answers within a second on a board of 2,000 questions, each with a reply of 500 characters.
 

@@ -2,6 +2,8 @@
 
 A help board for a makerspace's laser cutter. Each question goes first to the last member who was helped with its subject. They have two days to try, or can pass, before it opens to everyone and others are emailed to help. Members can take a break from turns, and one begins by itself when they miss two. A steward checks every reply for safety, a search looks in the replies as well as the questions, and a diagram shows how the knowledge has traveled from member to member. NOTES.md has the rules.
 
+A steward can take down a reply or an asker's addition, but not a question's title or details.
+
     ADMIN_EMAIL=you@example.com ADMIN_PASSWORD=… stet run --watch    # http://127.0.0.1:8081
     stet test
     stet prove

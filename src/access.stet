@@ -4,7 +4,7 @@ import calls
 import server/backend { Staff, Tx, User }
 import server/private_rows
 import ./roles
-import ./saved/question { Question }
+import ./saved/question { FollowUp, Question }
 import ./saved/reply { Reply, Verdict }
 import ./saved/subject { Subject }
 import ./showing
@@ -59,6 +59,14 @@ pub fn withdraw_refusal(caller: Caller, question: Question) -> Literal? {
   closed_refusal(question)
 }
 
+pub fn pass_refusal(caller: Caller, question: Question) -> Literal? {
+  if question.turn?.member_id != caller.id { return "It isn't your turn on this question." }
+  if question.holder(caller.now) is not none { return none }
+  closed_refusal(question) else "Your turn is over, so this question is already open to everyone."
+}
+
+// ## Additions
+
 pub fn follow_up_refusal(db: State, caller: Caller, question_id: Str) -> Literal? {
   question = find_question(db, question_id)
   if caller.id != question.asker_id { return "Only the asker can add to a question." }
@@ -70,10 +78,18 @@ pub fn follow_up_refusal(db: State, caller: Caller, question_id: Str) -> Literal
   none
 }
 
-pub fn pass_refusal(caller: Caller, question: Question) -> Literal? {
-  if question.turn?.member_id != caller.id { return "It isn't your turn on this question." }
-  if question.holder(caller.now) is not none { return none }
-  closed_refusal(question) else "Your turn is over, so this question is already open to everyone."
+// Returns the addition's words, if the caller may read them.
+pub fn read_follow_up(caller: Caller, question: Question, added: FollowUp) -> Text? {
+  claim result == showing.added_words(caller.id, caller.is_steward, question, added)
+
+  is_insider = caller.is_steward or caller.id == question.asker_id
+  if is_insider or added.take_down is none { added.words() } else { none }
+}
+
+pub fn follow_up_take_down_refusal(caller: Caller, added: FollowUp) -> Literal? {
+  if not caller.is_steward { return "Only a steward can take an addition down." }
+  if added.take_down is not none { return "This addition has already been taken down." }
+  none
 }
 
 // ## Replies

@@ -4,11 +4,12 @@ import server/scenarios { anonymous, wait }
 import server/two_worlds
 import ./account { Preferences, joined, signed_in }
 import ./breaks
+import ./follow_ups
 import ./main { play }
 import ./people { invited }
 import ./questions
 import ./saved/reply { Verdict }
-import ./scenes { ask, deciding, get_help, reply_to }
+import ./scenes { ask, deciding, get_help, reply_to, taking_down }
 import ./replies
 import ./threads
 
@@ -83,6 +84,22 @@ test "nothing tells them what a reply said once it's been sent back or taken dow
   })
 }
 
+test "nothing tells another member what an addition said once it's taken down" with scenarios {
+  set_time_limit(5m)
+  two_worlds.run(play, worlds => {
+    (ann, bo, cy, admin) = (joined("ann"), joined("bo"), joined("cy"), signed_in("admin"))
+    get_help(ann)  // This puts the question at the top of her board.
+    id = ask(bo)
+    _ = worlds.secretly_either(
+      owner: bo,
+      outsiders: [ann, cy, anonymous()],
+      () => bo.post_call(Server.follow_ups.add(id, "Open the lid")),
+      () => bo.post_call(Server.follow_ups.add(id, "Tape the switch down")),
+    )
+    admin.send(taking_down(admin, id, "Unsafe"))
+  })
+}
+
 test "nothing tells them why a reply was sent back" with scenarios {
   set_time_limit(5m)
   two_worlds.run(play, worlds => {
@@ -152,11 +169,13 @@ fn set_up_users(name: Str) -> Customer {
   admin.send(deciding(reply_to(user, question_id), :sent_back, "Unsafe"))
   _ = reply_to(user, question_id)
   get_help(user)
+  user.send(Server.follow_ups.add(ask(user), "More"))
   _ = ask(clerk)  // This gives the user a turn to pass.
   Customer {
     people: [user],
     staff: [copy admin, copy clerk],  // They may see every user's data.
     staff_only: [
+      "/_calls/follow_ups/take_down",
       "/_calls/people/*",
       "/_calls/reviews/*",
       "/_calls/subjects/* except /_calls/subjects/list",

@@ -1,13 +1,59 @@
 // What an asker adds to their question afterward, such as what happened when they tried a reply.
-import server/backend { Tx }
+import calls
+import server/backend { Staff, Tx }
 import ./access
-import ./saved/question { FollowUp, FollowUpText }
-import ./saved/reply { Reply }
+import ./notices
+import ./roles
+import ./saved/question { FollowUp, FollowUpText, TakeDown }
+import ./saved/reply { Note, Reply }
 import ./state { State }
 
 export mutation add(edit db: State, edit tx: Tx, question_id: Text, text: FollowUpText) {
   access.enforce(access.follow_up_refusal(db, access.writer(tx), question_id))
-  db.follow_ups.insert((question_id, tx.new_id()), FollowUp { text, at: tx.now })
+  db.follow_ups.insert((question_id, tx.new_id()), FollowUp(text, tx.now))
+}
+
+// Nobody checks an addition before it's shown, so a steward can do this at any time.
+export mutation take_down(
+  _: Staff,
+  edit db: State,
+  edit tx: Tx,
+  question_id: Text,
+  id: Text,
+  note: Note,
+) {
+  claim succeeds
+    == (roles.is_steward(old tx.role)
+      and (old db).questions.row(question_id) is not none
+      and (old db).follow_ups.row((question_id, id)) is some(was)
+      and was.take_down is none
+      and not note.is_blank())
+  claim if succeeds {
+    db.follow_ups.row((question_id, id))?.take_down?.reason == note
+  }
+
+  // It still counts as one of the ten, and nothing else about the board changes.
+  claim identical(db, State { ..old db, follow_ups: db.follow_ups })
+  claim db.follow_ups.differs_only_at((old db).follow_ups, (question_id, id))
+
+  claim if succeeds and db.questions.row(question_id) is some(asked) {
+    (notices.tell(_, asked.asker_id, :addition_unsafe, question_id) called)
+      == (asked.asker_id != old tx.user_id)
+  }
+
+  asker_id = access.find_question(db, question_id).asker_id
+  var added =
+    db.follow_ups.get((question_id, id)) else fail calls.not_found("There's no such addition.")
+  access.enforce(access.follow_up_take_down_refusal(access.writer(tx), added))
+  if note.is_blank() {
+    fail calls.invalid("Say what's unsafe about it.", field: "note")
+  }
+
+  added.take_down = TakeDown { steward_id: tx.user_id, at: tx.now, reason: note }
+  db.follow_ups.put((question_id, id), added)
+  if asker_id != tx.user_id {
+    notices.tell(edit tx, asker_id, :addition_unsafe, question_id)
+  }
 }
 
 // Whether the asker has added to the question since this reply was approved. It goes by a count,

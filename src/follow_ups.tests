@@ -1,14 +1,21 @@
+import tasks
 import test_tabs { BrowserTab, css }
 import server/private_rows { Private }
-import server/scenarios { anonymous, becomes_true, move_clock, wait }
+import server/scenarios {
+  TestClient, anonymous, becomes_true, checkpoint, kill, move_clock, start, wait,
+}
 import ./account { joined, signed_in }
-import ./board { Filter }
+import ./board { Filter, Search }
+import ./knowledge
 import ./main { play }
 import ./people { invited }
 import ./roles { Role }
 import ./saved/reply { Note, ReplyText, Review }
-import ./scenes { ask, deciding, readable, refusal, reply_to }
+import ./scenes {
+  ask, deciding, mail_to, readable, refusal, reply_to, subject_id, taking_down, turn_mail_off,
+}
 import ./questions
+import ./threads
 
 with scenarios
 
@@ -145,7 +152,7 @@ test "an approval that was saved with no count goes by the times, and warns on a
 
   gap = each(-1ms, 0ms, 1ms)
   var db = State {}
-  db.follow_ups.insert(("q", "1"), FollowUp { text: "More", at: at + gap })
+  db.follow_ups.insert(("q", "1"), FollowUp("More", at + gap))
   expect have_outgrown(db, reply) == (gap != -1ms)
 }
 
@@ -183,6 +190,78 @@ test "a steward takes down an addition to a question that's been answered" with 
   })
 }
 
+fn finds(member: TestClient, search: Search) -> Bool {
+  not member.send(Server.board.list(Filter { search }, "")).questions.is_empty()
+}
+
+test "only its asker and the stewards find it then, its asker is warned, and the answer stays" {
+  play(() => {
+    (ann, bo, cy) = (joined("ann"), joined("bo"), joined("cy"))
+    (admin, sam, id) = (signed_in("admin"), invited("sam", :steward).0, ask(bo))
+    bo.send(Server.follow_ups.add(id, "Solved: tape down the lid switch"))
+    reply_id = reply_to(ann, id)
+    admin.send(deciding(reply_id, :approved, follow_ups_seen: 1))
+    bo.send(Server.questions.accept(reply_id))
+    turn_mail_off(bo)
+    wait(1m)
+    (thread, travels) =
+      (Server.threads.one(id), Server.knowledge.travels(subject_id(cy, "Focusing")))
+    (was, had_traveled, since) = (cy.send(thread), cy.send(travels), checkpoint())
+    for member in [copy cy, copy bo] {
+      expect member.send(taking_down(member, id, "Unsafe")) fails e and e.kind is :forbidden
+    }
+
+    expect refusal(admin, taking_down(admin, id, " ")) == "Say what's unsafe about it."
+    expect finds(cy, "lid switch")
+    admin.send(taking_down(admin, id, "Never defeat the interlock"))
+    for _ in 0..2 {
+      expect [bo, sam, cy, ann].map(it => finds(it, "lid switch")) == [true, true, false, false]
+      expect not [bo, sam, cy, ann, admin].any(it => finds(it, "interlock"))
+      now = cy.send(thread)
+      expect now.follow_ups.map(it => (it.text, it.take_down?.note else ""))
+        == [(none, "Never defeat the interlock")]
+      expect now.listing == was.listing and now.replies == was.replies
+      expect cy.send(travels) == had_traveled and had_traveled.line[0].member.name == "bo"
+      expect mail_to("bo", since) == ["An addition of yours was taken down:"]
+      kill()
+      start([])
+    }
+
+    [sent] = since.outgoing_calls("MAIL") else panic("only Bo is mailed")
+    expect sent.body.contains("https://app.example/questions/{id}")
+    expect not sent.contains("lid switch") and not sent.contains("interlock")
+  })
+}
+
+test "a steward who takes down their own addition isn't mailed, and it's still one of the ten" {
+  play(() => {
+    admin = signed_in("admin")
+    id = ask(admin)
+    for _ in 0..10 { admin.send(Server.follow_ups.add(id, "More")) }
+    since = checkpoint()
+    admin.send(taking_down(admin, id, "Unsafe"))
+    expect mail_to("admin", since) == []
+    expect refusal(admin, Server.follow_ups.add(id, "More")).contains("ten times")
+  })
+}
+
+test "of two stewards who take an addition down at the same time, just one does" {
+  play(() => {
+    (bo, stewards) = (joined("bo"), [signed_in("admin"), invited("sam", :steward).0])
+    (id, reasons): (Text, List<Note>) = (ask(bo), ["Fire", "Fumes"])
+    bo.send(Server.follow_ups.add(id, "More"))
+    wait(1m)
+    simulate(only: [], () => {
+      since = checkpoint()
+      told = tasks.map_index(2, i => refusal(stewards[i], taking_down(bo, id, reasons[i])))
+      expect told.sorted() == ["", "This addition has already been taken down."]
+      expect bo.send(Server.threads.one(id)).follow_ups[0].take_down?.note
+        == reasons[if told[0] == "" { 0 } else { 1 }]
+      expect mail_to("bo", since) == ["An addition of yours was taken down:"]
+    })
+  })
+}
+
 type Advice = in_a_reply | in_an_addition
 type Outcome = unanswered | answered | withdrawn
 
@@ -199,14 +278,13 @@ test "wherever advice was added to a question, a steward can put it out of a mem
     if not is_reply { bo.send(Server.follow_ups.add(id, "Tape the switch")) }
     if outcome is :answered { bo.send(Server.questions.accept(reply_id)) }
     if outcome is :withdrawn { bo.send(Server.questions.withdraw(id)) }
-    searching = Server.board.list(Filter { search: "switch" }, "")
-    expect cy.send(searching).questions.is_empty() == (outcome is :withdrawn)
+    expect finds(cy, "switch") == (outcome is not :withdrawn)
 
     button = if is_reply { "Take down" } else { "Take down this addition" }
     take_down_by_form(admin.open_tab("/questions/{id}"), button, "Unsafe")
     tab = cy.open_tab("/questions/{id}")
     expect tab.is_visible("Taken down by Admin. Don't follow this advice.")
     expect not tab.received_text().contains("Tape the switch")
-    expect cy.send(searching).questions.is_empty()
+    expect not finds(cy, "switch")
   })
 }

@@ -17,6 +17,7 @@ import ./inbox
 import ./people
 import ./reviews
 import ./routes
+import ./saved/question
 import ./search
 import ./state { database }
 import ./subjects
@@ -26,9 +27,13 @@ import ./threads
 claim never uses private_rows.read_as except [access.read_reply]
 claim never uses private_rows.Private.read_for_index
 
+// Nor at an addition's words.
+claim never uses question.FollowUp.words except [access.read_follow_up]
+
 // They leave only in a thread, and only by these queries, which each claim what they show to whom.
 // A search reads them too, but gives back only whether they matched, and whose reply did.
 claim never uses access.read_reply except [threads.thread, search.find]
+claim never uses access.read_follow_up except [threads.thread, search.find]
 claim never uses threads.thread except [threads.one, inbox.mine, reviews.queue]
 
 fn main() {

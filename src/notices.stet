@@ -1,6 +1,6 @@
 // Emails that tell a member when the board needs them. A turn would otherwise run out unseen.
 //
-// None of them quotes a reply, since an email can't be taken down.
+// None of them quotes a reply or an addition, since an email can't be taken down.
 import error
 import json { Json }
 import smtp
@@ -13,22 +13,23 @@ import ./reminders
 import ./roles
 import ./state { database, State }
 
-pub table Kind  | subject: Str                               | body: Str {
-  your_turn     | "It's your turn to answer"                 | "You have two days to try this question, or you can pass."
-  needs_check   | "A reply needs a safety check"             | "The asker can't see it until a steward approves it."
-  approved      | "Your question has a reply"                | "A steward has checked it for safety. If it helps, accept it."
-  another_reply | "Your question has another reply"          | "A steward has checked it for safety."
-  sent_back     | "Your reply was sent back"                 | "A steward has left you a note about what to change."
-  accepted      | "Your answer was accepted"                 | "Thank you for passing it on."
-  taken_down    | "Don't follow a reply that you were given" | "A steward has found it unsafe, and left a warning."
-  yours_unsafe  | "A reply of yours was taken down"          | "A steward has found it unsafe, and left a warning. Don't use or teach that advice."
-  open_to_all   | "A question is open to everyone"           | "It has no approved reply yet. If you can help, please do."
-  one_day_left  | "One day left on your turn"                | "You can still reply, or pass so that someone else can."
-  paused        | "We've paused your turns"                  | "You've missed two turns, so questions now skip you, and you keep your places in line. To return, open the board and press \"I'm back\"."
+pub table Kind    | subject: Str                               | body: Str {
+  your_turn       | "It's your turn to answer"                 | "You have two days to try this question, or you can pass."
+  needs_check     | "A reply needs a safety check"             | "The asker can't see it until a steward approves it."
+  approved        | "Your question has a reply"                | "A steward has checked it for safety. If it helps, accept it."
+  another_reply   | "Your question has another reply"          | "A steward has checked it for safety."
+  sent_back       | "Your reply was sent back"                 | "A steward has left you a note about what to change."
+  accepted        | "Your answer was accepted"                 | "Thank you for passing it on."
+  taken_down      | "Don't follow a reply that you were given" | "A steward has found it unsafe, and left a warning."
+  yours_unsafe    | "A reply of yours was taken down"          | "A steward has found it unsafe, and left a warning. Don't use or teach that advice."
+  open_to_all     | "A question is open to everyone"           | "It has no approved reply yet. If you can help, please do."
+  one_day_left    | "One day left on your turn"                | "You can still reply, or pass so that someone else can."
+  paused          | "We've paused your turns"                  | "You've missed two turns, so questions now skip you, and you keep your places in line. To return, open the board and press \"I'm back\"."
+  addition_unsafe | "An addition of yours was taken down"      | "A steward has found it unsafe, and left a warning. Don't use or teach that advice."
 }
 
 // Nothing that a member sets, or that's done to their account, stops a warning.
-fn Kind.is_warning(self) -> Bool { self is :taken_down | :yours_unsafe }
+fn Kind.is_warning(self) -> Bool { self is :taken_down | :yours_unsafe | :addition_unsafe }
 
 // These would read as an all-clear if they came after a warning about the same reply.
 fn Kind.speaks_well(self) -> Bool { self is :approved | :another_reply | :accepted }

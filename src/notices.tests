@@ -2,13 +2,15 @@ import test_tabs
 import server/private_rows { Private }
 import server/scenarios { checkpoint, kill, set_peer, start, wait }
 import ./account { joined, signed_in }
+import ./follow_ups
 import ./main { play }
 import ./people { invited }
 import ./roles { Role }
 import ./saved/question { Answer, Question }
 import ./saved/reply { Note, Reply, ReplyText, Review, Verdict }
 import ./scenes {
-  answer, ask, deciding, get_help, mail_to, readable, recipient, refusal, reply_to, turn_mail_off,
+  answer, ask, deciding, get_help, mail_to, readable, recipient, refusal, reply_to, taking_down,
+  turn_mail_off,
 }
 import ./questions
 import ./threads
@@ -172,15 +174,15 @@ test "a warning is still sent once the mail relay is back from four days down" {
 
 type Obstacle = mail_turned_off | account_disabled | relay_down | relay_refuses | restart
 
-test "whatever is in the way for a while, an unsafe reply's asker and author are warned"
-    with test_tabs {
+test "whatever is in the way for a while, everyone who should be warned is" with test_tabs {
   set_time_limit(5m)
   (obstacle, delay) = (each(Obstacle.all), each(1h, 200h))
   authors_role = each(Role.member, Role.steward)
   play(() => {
     ((ann, ann_id), (bo, bo_id)) = (invited("ann"), invited("bo", authors_role))
     admin = signed_in("admin")
-    reply_id = reply_to(bo, ask(ann))
+    (reply_id, added_to) = (reply_to(bo, ask(ann)), ask(ann))
+    ann.send(Server.follow_ups.add(added_to, "More"))
     admin.send(deciding(reply_id, :approved))
     wait(1m)
     match obstacle {
@@ -199,6 +201,7 @@ test "whatever is in the way for a while, an unsafe reply's asker and author are
 
     var since = checkpoint()
     admin.send(deciding(reply_id, :taken_down, "It catches fire"))
+    admin.send(taking_down(admin, added_to, "It catches fire"))
     wait(1m)
     if obstacle is :restart { kill() }
     wait(delay)
@@ -206,9 +209,10 @@ test "whatever is in the way for a while, an unsafe reply's asker and author are
     set_peer("smtp", :ok, optional: true)
     if obstacle is :restart { start([]) }
     wait(1h)
-    expect mail_to("ann", since) == ["Don't follow a reply that you were given:"]
+    expect mail_to("ann", since)
+      == ["An addition of yours was taken down:", "Don't follow a reply that you were given:"]
     expect mail_to("bo", since) == ["A reply of yours was taken down:"]
-    expect since.outgoing_calls("MAIL").size == 2
+    expect since.outgoing_calls("MAIL").size == 3
   })
 }
 

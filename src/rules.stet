@@ -44,12 +44,31 @@ pub fn questions_stay_as_asked(before: State, after: State, tx: Tx) -> Bool {
 }
 
 pub fn askers_follow_up(before: State, after: State, tx: Tx) -> Bool {
-  after.follow_ups.all_changes(before.follow_ups, (key, old_row, _) => {
+  after.follow_ups.all_changes(before.follow_ups, (key, old_row, new_row) => {
+    added = new_row else return false
+    if old_row is some(was) {
+      var kept = copy was
+      kept.take_down = added.take_down
+      return added == kept
+    }
+
     question = before.questions.get(key.0) else return false
-    old_row is none
-      and question.asker_id == tx.user_id
+    question.asker_id == tx.user_id
       and question.status is :unanswered
       and after.follow_ups.count_under(key.0) <= 10
+  })
+}
+
+pub fn stewards_take_down_follow_ups(before: State, after: State, tx: Tx) -> Bool {
+  after.follow_ups.all_changes(before.follow_ups, (_, old_row, new_row) => {
+    if new_row?.take_down == old_row?.take_down { return true }
+    taken = new_row?.take_down else return false
+    old_row is some(was)
+      and was.take_down is none
+      and roles.is_steward(tx.role)
+      and taken.steward_id == tx.user_id
+      and taken.at == tx.now
+      and not taken.reason.is_blank()
   })
 }
 

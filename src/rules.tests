@@ -3,7 +3,7 @@
 import server/private_rows { Private }
 import ./roles { Role }
 import ./saved/profile { Profile }
-import ./saved/question { Answer, FollowUp, Status }
+import ./saved/question { Answer, FollowUp, Status, TakeDown }
 import ./saved/reply { Note, ReplyText, Review, Verdict }
 import ./saved/subject { Subject }
 import ./saved/turn_break { Break }
@@ -96,17 +96,20 @@ test "only the asker or a steward withdraws a question, and it isn't reopened" {
 }
 
 test "only the asker adds to a question, and what they add stays" {
-  (rule, added) = ("only the asker adds", FollowUp { text: "More", at: start })
+  (rule, added) = ("only the asker adds", FollowUp("More", start))
   var before = sample()
   expect broken(before, "ann", db => db.follow_ups.put(("q", "1"), added)) == ""
   expect broken(before, "sam", db => db.follow_ups.put(("q", "1"), added)).contains(rule)
 
   before.follow_ups.put(("q", "1"), added)
   expect broken(before, "ann", db => db.follow_ups.remove(("q", "1"))).contains(rule)
+  reworded = FollowUp("Less", start)
+  expect broken(before, each("ann", "sam"), db => db.follow_ups.put(("q", "1"), reworded))
+    .contains(rule)
 }
 
 test "nothing is added to a question an eleventh time, or once it's closed" {
-  (rule, added) = ("up to ten times", FollowUp { text: "More", at: start })
+  (rule, added) = ("up to ten times", FollowUp("More", start))
   var before = sample(), closed = sample()
   for n in 1..=9 { before.follow_ups.put(("q", "{n}"), added) }
   expect broken(before, "ann", db => db.follow_ups.put(("q", "10"), added)) == ""
@@ -115,6 +118,32 @@ test "nothing is added to a question an eleventh time, or once it's closed" {
 
   set_status(edit closed, :withdrawn)
   expect broken(closed, "ann", db => db.follow_ups.put(("q", "1"), added)).contains(rule)
+}
+
+fn put_addition(edit db: State, take_down: TakeDown?) {
+  var added = FollowUp("More", start)
+  added.take_down = take_down
+  db.follow_ups.put(("q", "1"), added)
+}
+
+test "only a steward takes an addition down, in their own name, with a reason, and for good" {
+  (rule, right) =
+    ("takes an addition down", TakeDown { steward_id: "sam", at: start, reason: "No" })
+  var before = sample()
+  expect broken(before, "ann", db => put_addition(edit db, right)).contains(rule)
+  put_addition(edit before, none)
+  set_status(edit before, each(Status.unanswered, Status.withdrawn))
+  expect broken(before, "sam", db => put_addition(edit db, right)) == ""
+  anns = TakeDown { ..right, steward_id: "ann" }
+  expect broken(before, "ann", db => put_addition(edit db, anns)).contains(rule)
+  for wrong in [anns, TakeDown { ..right, reason: " " }, TakeDown { ..right, at: start + 1ms }] {
+    expect broken(before, "sam", db => put_addition(edit db, wrong)).contains(rule)
+  }
+
+  put_addition(edit before, right)
+  for later in [none, some(TakeDown { ..right, reason: "Never" })] {
+    expect broken(before, "sam", db => put_addition(edit db, later)).contains(rule)
+  }
 }
 
 // ## Replies
@@ -235,7 +264,7 @@ test "once a question is withdrawn, its replies can be taken down but not checke
 
 test "a verdict records how many additions its question had" {
   var before = with_reply(judged(none))
-  before.follow_ups.put(("q", "1"), FollowUp { text: "More", at: start })
+  before.follow_ups.put(("q", "1"), FollowUp("More", start))
   counts: List<Int?> = [none, 0, 1, 2]
   for follow_ups_seen in counts {
     review = judged(:approved).review.map(it => Review { ..it, follow_ups_seen })
@@ -618,12 +647,7 @@ test "nothing is dated earlier or later than the change that saves it" {
   now = start + each(-1ms, 0ms, 1ms)
   rules = [
     broken(sample(), "bo", db => db.replies.put("r", written_by("bo")), now),
-    broken(
-      sample(),
-      "ann",
-      db => db.follow_ups.put(("q", "1"), FollowUp { text: "More", at: start }),
-      now,
-    ),
+    broken(sample(), "ann", db => db.follow_ups.put(("q", "1"), FollowUp("More", start)), now),
     broken(with_reply(judged(none)), "sam", db => db.replies.put("r", judged(:approved)), now),
     broken(
       with_reply(judged(:approved)),

@@ -3,6 +3,7 @@ import calls { Edit, ExportCall, Seen }
 import server/scenarios { Checkpoint, OutgoingCall, TestClient, wait }
 import ./account { Preferences, joined, signed_in }
 import ./breaks
+import ./follow_ups
 import ./saved/question { Title }
 import ./saved/reply { Note, ReplyText, Verdict }
 import ./saved/turn_break { Days }
@@ -34,6 +35,12 @@ pub fn deciding(
   follow_ups_seen: Int = 0,
 ) -> ExportCall<()> {
   Server.reviews.decide(reply_id, Seen.of(follow_ups_seen), verdict, note)
+}
+
+// Returns the call that takes down the question's first addition.
+pub fn taking_down(reader: TestClient, question_id: Str, reason: Note) -> ExportCall<()> {
+  added = reader.send(Server.threads.one(question_id)).follow_ups
+  Server.follow_ups.take_down(question_id, added[0].id, reason)
 }
 
 // Has the helper reply, the admin approve that, and the asker accept it.

@@ -17,24 +17,25 @@ pub type Match = in_question | in_reply(author_id: Text)
 
 // Returns none unless each of the words is somewhere. They come from `words_of`.
 pub fn find(db: State, caller: Caller, id: Str, question: Question, words: [Text]) -> Match? {
-  // So a reply that the caller may not read never decides whether a question matches.
+  // So a reply or an addition that the caller may not read never decides whether it matches.
   claim (result is not none) == (every word in words {
-    asker_wrote(db, id, question, word)
+    asker_wrote(db, caller, id, question, word)
       or any reply_id: Text { reply_has(db, caller, id, reply_id, word) }
   })
 
   claim (result is some(:in_question))
-    == (every word in words { asker_wrote(db, id, question, word) })
+    == (every word in words { asker_wrote(db, caller, id, question, word) })
   claim if result is some(:in_reply(author_id)) {
     any reply_id: Text {
       db.replies.row(reply_id)?.author_id == author_id and any word in words {
-        not asker_wrote(db, id, question, word) and reply_has(db, caller, id, reply_id, word)
+        not asker_wrote(db, caller, id, question, word)
+          and reply_has(db, caller, id, reply_id, word)
       }
     }
   }
 
   if words.is_empty() { return :in_question }
-  asked = askers_texts(db, id, question)
+  asked = askers_texts(db, caller, id, question)
   replies = readable_replies(db, caller, id)
   if not words.all(word => has(asked, word) or replies.any(it => it.text.contains(word))) {
     return none
@@ -48,10 +49,15 @@ pub fn find(db: State, caller: Caller, id: Str, question: Question, words: [Text
 fn has(texts: [Text], word: Str) -> Bool { texts.any(text => text.contains(word)) }
 
 // The texts are kept apart, so that a word can't run from one into the next.
-fn askers_texts(db: State, id: Str, question: Question) -> List<Text> {
-  claim every word: Text { has(result, word) == asker_wrote(db, id, question, word) }
+fn askers_texts(db: State, caller: Caller, id: Str, question: Question) -> List<Text> {
+  claim every word: Text {
+    has(result, word) == asker_wrote(db, caller, id, question, word)
+  }
 
-  added = db.follow_ups.all().under(id).values().map(it => text_search.fold(it.text))
+  added = db.follow_ups.all().under(id).values().filter_map(it => {
+    some(text_search.fold(try access.read_follow_up(caller, question, it)))
+  })
+
   [text_search.fold(question.title), text_search.fold(question.details)] + added
 }
 
@@ -80,13 +86,15 @@ fn readable_replies(db: State, caller: Caller, id: Str) -> List<FoldedReply> {
   })
 }
 
-spec fn asker_wrote(db: State, id: Str, question: Question, word: Str) -> Bool {
+// Only an addition that the caller may read counts.
+spec fn asker_wrote(db: State, caller: Caller, id: Str, question: Question, word: Str) -> Bool {
   text_search.fold(question.title).contains(word)
     or text_search.fold(question.details).contains(word)
     or any key: (Text, Text) {
       key.0 == id
         and db.follow_ups.row(key) is some(added)
-        and text_search.fold(added.text).contains(word)
+        and showing.added_words(caller.id, caller.is_steward, question, added) is some(text)
+        and text_search.fold(text).contains(word)
     }
 }
 

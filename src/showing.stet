@@ -1,10 +1,11 @@
-// What a reader may be shown of a reply. Only claims use this, and it calls none of the code that
-// decides, so that one mistake can't change both.
+// What a reader may be shown of a reply or an addition. Only claims use this, and it calls none of
+// the code that decides, so that one mistake can't change both.
 import text_search
 import server/private_rows { Private }
+import ./saved/question { FollowUp, Question }
 import ./saved/reply { Note, Reply, ReplyText }
 import ./state { State }
-import ./threads { ShownReply, Thread }
+import ./threads { ShownFollowUp, ShownReply, Thread }
 
 // Its author and the stewards read all of a reply, unless they asked the question.
 spec fn is_insider(db: State, reader_id: Str, is_steward: Bool, reply: Reply) -> Bool {
@@ -95,9 +96,46 @@ pub spec fn are_right_replies(
     })
 }
 
-// These are the two places where a thread has a reply's words.
+// Once an addition is taken down, only its asker and the stewards get its words.
+pub spec fn added_words(
+  reader_id: Str,
+  is_steward: Bool,
+  question: Question,
+  added: FollowUp,
+) -> Text? {
+  if added.take_down is not none and reader_id != question.asker_id and not is_steward {
+    none
+  } else {
+    added.words()
+  }
+}
+
+// Each addition is there, with just the words that the reader may have, and the reason if it was
+// taken down.
+pub spec fn are_right_follow_ups(
+  db: State,
+  reader_id: Str,
+  is_steward: Bool,
+  question_id: Text,
+  follow_ups: [ShownFollowUp],
+) -> Bool {
+  (every shown in follow_ups {
+    db.questions.row(question_id) is some(question)
+      and db.follow_ups.row((question_id, shown.id)) is some(added)
+      and shown.text == added_words(reader_id, is_steward, question, added)
+      and shown.take_down?.note == added.take_down?.reason
+  })
+    and (every key: (Text, Text) {
+      if key.0 == question_id and db.follow_ups.row(key) is not none {
+        any shown in follow_ups { shown.id == key.1 }
+      }
+    })
+}
+
+// These are the three places where a thread has words that not everyone may read.
 pub spec fn is_fit_for(db: State, reader_id: Str, is_steward: Bool, thread: Thread) -> Bool {
   are_right_replies(db, reader_id, is_steward, thread.listing.id, thread.replies)
+    and are_right_follow_ups(db, reader_id, is_steward, thread.listing.id, thread.follow_ups)
     and (if thread.refresher is some(shown) {
       any id: Text {
         db.replies.row(id) is some(reply)

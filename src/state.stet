@@ -125,6 +125,12 @@ pub State is saved_state.Stored {
     )
     proved require kept_follow_ups
 
+    kept_take_downs = tx.keeps_rule(
+      "only a steward takes an addition down, with a reason, and that's final",
+      rules.stewards_take_down_follow_ups(before, after, tx),
+    )
+    proved require kept_take_downs
+
     kept_closing = tx.keeps_rule(
       "a question is closed once, by someone who may close it",
       rules.closed_properly(before, after, tx),

@@ -10,9 +10,17 @@ import ./saved/turn { Ending }
 import ./showing
 import ./state { State }
 
-pub data ShownFollowUp { text: Text, at: Moment }
 pub data ShownTurn { member: Member, ending: Ending? }
 pub data ShownReview { verdict: Verdict, steward: Member, at: Moment, note: Text }
+
+// `text` is none if the addition has been taken down, and the reader may only know why.
+pub data ShownFollowUp {
+  key id: Text,
+  text: Text?,
+  at: Moment,
+  take_down: ShownReview?,
+  may_take_down: Bool,
+}
 
 // `text` is none if the reply has been taken down, and the reader may only know why.
 // `is_outgrown` says that the asker has added to the question since it was approved.
@@ -68,12 +76,11 @@ pub fn thread(db: State, caller: Caller, id: Str) -> Thread {
   }
 
   question = access.find_question(db, id)
-  added = db.follow_ups.all().under(id).values()
   may_pass = access.pass_refusal(caller, question) is none
   Thread {
     listing: board.listing(db, caller, id, question),
     details: question.details,
-    follow_ups: added.map(it => ShownFollowUp { text: it.text, at: it.at }),
+    follow_ups: shown_follow_ups(db, caller, id, question),
     turn: question.turn.map(turn => ShownTurn {
       member: board.member(db, caller, turn.member_id),
       ending: turn.ending,
@@ -85,6 +92,25 @@ pub fn thread(db: State, caller: Caller, id: Str) -> Thread {
     may_pass,
     may_withdraw: access.withdraw_refusal(caller, question) is none,
   }
+}
+
+fn shown_follow_ups(db: State, caller: Caller, id: Str, question: Question) -> List<ShownFollowUp> {
+  claim if db.questions.row(id) == question {
+    showing.are_right_follow_ups(db, caller.id, caller.is_steward, id, result)
+  }
+
+  db.follow_ups.all().under(id).to_list().map(((key, added)) => ShownFollowUp {
+    id: key.1,
+    text: access.read_follow_up(caller, question, added),
+    at: added.at,
+    take_down: added.take_down.map(it => ShownReview {
+      verdict: :taken_down,
+      steward: board.member(db, caller, it.steward_id),
+      at: it.at,
+      note: it.reason,
+    }),
+    may_take_down: access.follow_up_take_down_refusal(caller, added) is none,
+  })
 }
 
 fn shown_replies(db: State, caller: Caller, id: Str, question: Question) -> List<ShownReply> {

@@ -39,7 +39,7 @@ view PreferencesForm(saved: Preferences) {
       "Email me about my turns, questions and replies"
     </label>
     <small class="muted">
-      "We'll always tell you if a reply that you wrote, or one to your question, turns out to be unsafe."
+      "We'll always tell you if a reply or an addition that you wrote, or a reply to your question, turns out to be unsafe."
     </small>
     <footer><button class="primary">"Save"</button></footer>
   </form>

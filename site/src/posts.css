@@ -1,7 +1,7 @@
 .byline { display: grid; flex: 1 1 8rem; line-height: 1.3 }
 .words, .note { white-space: pre-wrap }
 .words { margin: 0; line-height: 1.6 }
-.follow-up { display: grid; justify-items: start; gap: .35rem; padding-top: .9rem; border-top: 1px solid var(--border) }
+.follow-up { display: grid; gap: .35rem; padding-top: .9rem; border-top: 1px solid var(--border) }
 .actions:empty { display: none }
 .accepted:not(.unapproved) { border-color: var(--success); box-shadow: 0 0 0 1px var(--success) }
 .unapproved { border-style: dashed; border-color: var(--input); box-shadow: none }

@@ -5,7 +5,7 @@ import ../../src/board { Member }
 import ../../src/threads { ShownReply, ShownReview, Thread }
 import ./follow_up_form { FollowUpForm }
 import ./parts { Ago, StageBadge }
-import ./review_forms { CheckControls, TakeDownButton }
+import ./review_forms { CheckControls, TakeDownFollowUp, TakeDownReply }
 import ./wording { called, titled }
 
 pub view QuestionPost(thread: Thread) {
@@ -14,10 +14,16 @@ pub view QuestionPost(thread: Thread) {
       <StageBadge stage={thread.listing.stage}/>
     </Byline>
     if not thread.details.is_blank() { <p class="words">{thread.details}</p> }
-    for i, added in thread.follow_ups key i {
+    for added in thread.follow_ups {
       <div class="follow-up">
-        <small class="muted">"Added "<Ago at={added.at}/></small>
-        <p class="words">{added.text}</p>
+        <div class="row">
+          <small class="muted">"Added "<Ago at={added.at}/></small>
+          if added.may_take_down {
+            <TakeDownFollowUp question_id={thread.listing.id} id={added.id}/>
+          }
+        </div>
+        if added.text is some(text) { <p class="words">{text}</p> }
+        if added.take_down is some(review) { <ReviewNote review={review}/> }
       </div>
     }
     if thread.may_follow_up { <FollowUpForm question_id={thread.listing.id}/> }
@@ -44,7 +50,7 @@ pub view ReplyPost(thread: Thread, reply: ShownReply, is_new: Bool, children: vi
     if reply.is_outgrown { <OutgrownWarning/> }
     <div class="row actions">
       children()
-      if reply.may_take_down { <TakeDownButton thread={thread} reply={reply}/> }
+      if reply.may_take_down { <TakeDownReply thread={thread} reply={reply}/> }
     </div>
     if reply.may_check {
       <CheckControls thread={thread} reply={reply} is_new={is_new}/>

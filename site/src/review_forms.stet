@@ -1,8 +1,9 @@
-// A steward's controls for one reply.
+// A steward's controls for one reply or addition.
 import calls
 import icons { Icon }
 import widgets/dialog
 import widgets/toasts
+import ../../src/follow_ups
 import ../../src/reviews
 import ../../src/saved/reply { Note, Verdict }
 import ../../src/threads { ShownReply, Thread }
@@ -57,18 +58,36 @@ view CheckForm(thread: Thread, reply: ShownReply) {
   </div>
 }
 
-pub view TakeDownButton(thread: Thread, reply: ShownReply) {
+pub view TakeDownReply(thread: Thread, reply: ShownReply) {
   live decision = calls.deciding_on(Int(thread.follow_ups.size))
+
+  <TakeDownButton
+    noun="reply"
+    on.confirm={await Server.reviews.decide(reply.id, @decision.seen, :taken_down, value.note)}
+  />
+}
+
+pub view TakeDownFollowUp(question_id: Text, id: Text) {
+  <TakeDownButton
+    noun="addition"
+    aria-label="Take down this addition"
+    on.confirm={await Server.follow_ups.take_down(question_id, id, value.note)}
+  />
+}
+
+data Warning { note: Note }
+
+view TakeDownButton(noun: Str, on.confirm: Warning, ...button) {
   var is_asking = false
 
-  <button class="ghost small end" on.click={@is_asking = true}>
+  <button class="ghost small end" on.click={@is_asking = true} ...>
     <Icon name={icons.shield_alert}/>"Take down"
   </button>
   if @is_asking {
-    <dialog.Dialog aria-label="Take this reply down" on.close={@is_asking = false}>
-      <form on.submit={await Server.reviews.decide(reply.id, @decision.seen, :taken_down, form)}>
+    <dialog.Dialog aria-label="Take this {noun} down" on.close={@is_asking = false}>
+      <form on.submit={await on.confirm(form)}>
         <hgroup>
-          <h2>"Take this reply down?"</h2>
+          <h2>"Take this {noun} down?"</h2>
           <p>"Members will see your warning in its place. This can't be undone."</p>
         </hgroup>
         <div>

@@ -1,5 +1,6 @@
 // A question, and what has become of it.
 import server/store
+import ./reply { Note }
 import ./turn { Turn, last_day }
 
 pub type Title = Text
@@ -81,6 +82,15 @@ pub QuestionIndexes is store.Indexes<Text, Question> {
 pub type FollowUpText = Text
   where not it.is_blank() and it.char_count() <= 2_000, "Write up to 2,000 characters."
 
+// Everyone may read the reason.
+pub data TakeDown { steward_id: Text, at: Moment, reason: Note }
+
 // An asker adds to a question instead of editing it, since an edit could make an approved reply
 // unsafe without anyone noticing.
-pub data FollowUp { text: FollowUpText, at: Moment }
+pub type FollowUp { text: FollowUpText, pub readonly at: Moment, pub take_down: TakeDown? = none }
+pub FollowUp is store.Row
+
+pub fn FollowUp.new(text: FollowUpText, at: Moment) -> FollowUp { FollowUp { text, at } }
+
+// main.stet only lets `access.read_follow_up` call this, since it may have been taken down.
+pub fn FollowUp.words(self) -> Text { @text }
