@@ -18,7 +18,7 @@ import ./saved/question { FollowUpText }
 import ./saved/reply { ReplyText, Verdict }
 import ./saved/turn_break { Days }
 import ./scenes {
-  ask, call_for_help, deciding, pause, readable, refusal, recipient, reminder, subject_id,
+  addition_unsafe, ask, call_for_help, deciding, pause, refusal, recipient, reminder, subject_id,
 }
 import ./threads
 import ./turns
@@ -31,6 +31,7 @@ const title = "how do i focus?"
 
 // `step` says when something happened, by counting the steps before it.
 data Written { id: Text, author: Int, step: Int, verdict: Verdict? = none }
+data Added { text: Text, is_taken_down: Bool = false }
 data Help { helper: Int, written_step: Int, step: Int }
 
 data Asked {
@@ -39,7 +40,7 @@ data Asked {
   subject: Int,
   holder: Int?,
   hours_old: Int = 0,
-  additions: List<Text> = [],
+  additions: List<Added> = [],
   replies: List<Written> = [],
   help: Help? = none,
   is_closed: Bool = false,
@@ -73,6 +74,12 @@ fn Asked.readable_by(self, member: Int) -> List<Written> {
   })
 }
 
+fn Asked.additions_for(self, member: Int) -> List<Text> {
+  @additions
+    .filter(it => not it.is_taken_down or member == @asker or member == steward)
+    .map(it => it.text)
+}
+
 // `asked` and `replied` have the hour of each post that was saved. `back_at` is the hour at which
 // their break ends.
 data Person {
@@ -89,7 +96,8 @@ const no_end = Int.max_value()
 
 data Mail { subject: Text, to: Text, at: Int }
 
-// `mail` has the reminders, pauses and calls for help that this step should send.
+// `mail` has the reminders, pauses, calls for help and emails about additions that this step
+// should send.
 data Model {
   people: List<Person>,
   questions: List<Asked> = [],
@@ -163,7 +171,21 @@ fn Model.add_to(edit self, who: Int, at: Int) {
   text = FollowUpText.of("added {@step}") else panic("it's short")
   is_allowed = who == question.asker and not question.is_closed and question.additions.size < 10
   if @allows(who, Server.follow_ups.add(question.id, text), is_allowed) {
-    @questions[at].additions.push(text)
+    @questions[at].additions.push(Added { text })
+  }
+}
+
+fn Model.take_addition_down(edit self, who: Int, at: Int, pick: Int) {
+  question = copy @questions[at]
+  if question.additions.is_empty() { return }
+  nth = pick % question.additions.size
+  id = @people[who].client.send(Server.threads.one(question.id)).follow_ups[nth].id
+  is_allowed = who == steward and not question.additions[nth].is_taken_down
+  if @allows(who, Server.follow_ups.take_down(question.id, id, "Careful"), is_allowed) {
+    @questions[at].additions[nth].is_taken_down = true
+    if who != question.asker {
+      @mail.push(Mail { subject: addition_unsafe, to: names[question.asker], at })
+    }
   }
 }
 
@@ -306,7 +328,7 @@ fn Model.take_step(edit self, edit dice: random.Rng) {
   nth = max(0, @questions[at].replies.size - 1 - dice.below(4) / 3)
   asker = @or_if_disabled(@questions[at].asker, anyone)
   holder = @or_if_disabled(@questions[at].holder else anyone, anyone)
-  match dice.below(32) {
+  match dice.below(35) {
     0..=2 => @reply(anyone, at)
     3..=6 => {
       @reply(holder, at)
@@ -332,6 +354,10 @@ fn Model.take_step(edit self, edit dice: random.Rng) {
       for _ in 0..3 { @sleep() }
     }
     29..=30 => @add_to([asker, anyone][dice.below(2)], at)
+    31..=33 => {
+      @add_to(asker, at)
+      @take_addition_down([steward, steward, anyone][dice.below(3)], at, dice.below(10))
+    }
     else => {
       kill()
       start([])
@@ -360,7 +386,10 @@ fn Model.compare_question(self, at: Int) {
   expect (stage is :answered(_) | :withdrawn) == question.is_closed
   for who, person in @people {
     if person.is_disabled { continue }
-    expect readable(person.client, question.id) == question.readable_by(who).map(it => it.text())
+    thread = person.client.send(Server.threads.one(question.id))
+    expect thread.replies.filter_map(it => it.text)
+      == question.readable_by(who).map(it => it.text())
+    expect thread.follow_ups.filter_map(it => it.text) == question.additions_for(who)
     expect (person.client.send(Server.breaks.mine()) is not none) == @is_on_break(who)
     waiting = @questions.filter(it => it.waits_for(who)).map(it => it.id)
     expect waiting.size <= 1
@@ -374,7 +403,7 @@ fn Model.compare_search(self, words: [Text]) {
   for who, person in @people {
     if person.is_disabled { continue }
     expected = @questions.reversed().filter(it => not it.is_withdrawn()).filter_map(question => {
-      asked = "{title} {question.additions.join(" ")}"
+      asked = "{title} {question.additions_for(who).join(" ")}"
       lacking = words.filter(word => not asked.contains(word))
       shown = question.readable_by(who)
       if not lacking.all(word => shown.any(it => it.text().contains(word))) { return none }
@@ -392,7 +421,7 @@ fn Model.compare_mail(edit self, since: Checkpoint) {
   wait(2s)
   sent = since.outgoing_calls("MAIL").filter_map(it => {
     subject = it.header("subject")
-    if not [reminder, pause, call_for_help].has(subject) { return none }
+    if not [reminder, pause, call_for_help, addition_unsafe].has(subject) { return none }
     at = @questions.find_where(question => it.body.contains(question.id)) else panic("no link")
     some((subject, recipient(it), Int(at)))
   })
