@@ -12,7 +12,8 @@ import ./people { invited }
 import ./roles { Role }
 import ./saved/reply { Note, ReplyText, Review }
 import ./scenes {
-  ask, deciding, mail_to, readable, refusal, reply_to, subject_id, taking_down, turn_mail_off,
+  ask, deciding, mail_to, question_changed, readable, refusal, reply_to, subject_id, taking_down,
+  told, turn_mail_off,
 }
 import ./questions
 import ./threads
@@ -156,6 +157,40 @@ test "an approval that was saved with no count goes by the times, and warns on a
   expect have_outgrown(db, reply) == (gap != -1ms)
 }
 
+// ## Telling the stewards
+
+test "the stewards are mailed about an addition only while a reply stands approved" {
+  play(() => {
+    (bo, sam, admin) = (joined("bo"), invited("sam", :steward).0, signed_in("admin"))
+    (id, since) = (ask(bo), checkpoint())
+    bo.send(Server.follow_ups.add(id, "It's 3 mm"))
+    reply_id = reply_to(joined("ann"), id, "Cut at 60%")
+    admin.send(deciding(reply_id, :approved, follow_ups_seen: 1))
+    expect told(question_changed, since) == []
+
+    bo.send(Server.follow_ups.add(id, "It turns out to be PVC"))
+    expect told(question_changed, since, id) == ["admin", "sam"]
+    expect not since.outgoing_calls("MAIL").any(it => it.contains("60%") or it.contains("PVC"))
+    expect readable(bo, id) == ["Cut at 60%"]
+
+    sam.send(deciding(reply_id, :taken_down, "Never cut that", follow_ups_seen: 2))
+    bo.send(Server.follow_ups.add(id, "Thanks"))
+    expect told(question_changed, since) == ["admin", "sam"]
+  })
+}
+
+test "a steward isn't mailed about their own addition, or if they have mail off" {
+  wants_mail = each(true, false)
+  play(() => {
+    (sam, admin) = (invited("sam", :steward).0, signed_in("admin"))
+    if not wants_mail { turn_mail_off(admin) }
+    (id, since) = (ask(sam), checkpoint())
+    admin.send(deciding(reply_to(joined("ann"), id), :approved))
+    sam.send(Server.follow_ups.add(id, "It's PVC"))
+    expect told(question_changed, since).join(" ") == if wants_mail { "admin" } else { "" }
+  })
+}
+
 // ## Taking an addition down
 
 fn take_down_by_form(tab: BrowserTab, button: Str, reason: Str) {
@@ -253,10 +288,10 @@ test "of two stewards who take an addition down at the same time, just one does"
     wait(1m)
     simulate(only: [], () => {
       since = checkpoint()
-      told = tasks.map_index(2, i => refusal(stewards[i], taking_down(bo, id, reasons[i])))
-      expect told.sorted() == ["", "This addition has already been taken down."]
+      answers = tasks.map_index(2, i => refusal(stewards[i], taking_down(bo, id, reasons[i])))
+      expect answers.sorted() == ["", "This addition has already been taken down."]
       expect bo.send(Server.threads.one(id)).follow_ups[0].take_down?.note
-        == reasons[if told[0] == "" { 0 } else { 1 }]
+        == reasons[if answers[0] == "" { 0 } else { 1 }]
       expect mail_to("bo", since) == ["An addition of yours was taken down:"]
     })
   })

@@ -111,6 +111,7 @@ pub const reminder = "One day left on your turn"
 pub const pause = "We've paused your turns"
 pub const call_for_help = "A question is open to everyone"
 pub const addition_unsafe = "An addition of yours was taken down"
+pub const question_changed = "A question has changed since its reply was checked"
 
 // Returns the first line of each mail to them, in alphabetical order.
 pub fn mail_to(name: Str, since: Checkpoint) -> List<Text> {
