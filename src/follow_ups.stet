@@ -9,6 +9,19 @@ import ./saved/reply { Note, Reply }
 import ./state { State }
 
 export mutation add(edit db: State, edit tx: Tx, question_id: Text, text: FollowUpText) {
+  // No approval is left standing on a changed question without the stewards being told.
+  spec has_approval = any id: Text {
+    (old db).replies.row(id) is some(reply)
+      and reply.question_id == question_id
+      and reply.review?.verdict == :approved
+  }
+
+  claim if succeeds and has_approval {
+    every id in notices.steward_ids(old tx) {
+      id == old tx.user_id or notices.tell(_, id, :question_changed, question_id) called
+    }
+  }
+
   access.enforce(access.follow_up_refusal(db, access.writer(tx), question_id))
   db.follow_ups.insert((question_id, tx.new_id()), FollowUp(text, tx.now))
 }

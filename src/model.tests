@@ -18,7 +18,8 @@ import ./saved/question { FollowUpText }
 import ./saved/reply { ReplyText, Verdict }
 import ./saved/turn_break { Days }
 import ./scenes {
-  addition_unsafe, ask, call_for_help, deciding, pause, refusal, recipient, reminder, subject_id,
+  addition_unsafe, ask, call_for_help, deciding, pause, question_changed, refusal, recipient,
+  reminder, subject_id,
 }
 import ./threads
 import ./turns
@@ -170,9 +171,15 @@ fn Model.add_to(edit self, who: Int, at: Int) {
   question = @questions[at]
   text = FollowUpText.of("added {@step}") else panic("it's short")
   is_allowed = who == question.asker and not question.is_closed and question.additions.size < 10
-  if @allows(who, Server.follow_ups.add(question.id, text), is_allowed) {
-    @questions[at].additions.push(Added { text })
+  if not @allows(who, Server.follow_ups.add(question.id, text), is_allowed) { return }
+  if question.replies.any(it => it.verdict == :approved) {
+    @mail.push(Mail { subject: question_changed, to: "admin", at })
+    if who != steward {
+      @mail.push(Mail { subject: question_changed, to: names[steward], at })
+    }
   }
+
+  @questions[at].additions.push(Added { text })
 }
 
 fn Model.take_addition_down(edit self, who: Int, at: Int, pick: Int) {
@@ -421,7 +428,10 @@ fn Model.compare_mail(edit self, since: Checkpoint) {
   wait(2s)
   sent = since.outgoing_calls("MAIL").filter_map(it => {
     subject = it.header("subject")
-    if not [reminder, pause, call_for_help, addition_unsafe].has(subject) { return none }
+    if not [reminder, pause, call_for_help, addition_unsafe, question_changed].has(subject) {
+      return none
+    }
+
     at = @questions.find_where(question => it.body.contains(question.id)) else panic("no link")
     some((subject, recipient(it), Int(at)))
   })

@@ -25,6 +25,7 @@ pub table Kind    | subject: Str                               | body: Str {
   open_to_all     | "A question is open to everyone"           | "It has no approved reply yet. If you can help, please do."
   one_day_left    | "One day left on your turn"                | "You can still reply, or pass so that someone else can."
   paused          | "We've paused your turns"                  | "You've missed two turns, so questions now skip you, and you keep your places in line. To return, open the board and press \"I'm back\"."
+  question_changed | "A question has changed since its reply was checked" | "The asker has added to it. Please read that, and take down any reply that it makes unsafe."
   addition_unsafe | "An addition of yours was taken down"      | "A steward has found it unsafe, and left a warning. Don't use or teach that advice."
 }
 
