@@ -50,6 +50,7 @@ None.
 - A steward has to give a reason for sending a reply back, and may add a caution when approving one.
 - A steward can take an approved reply down for good, which leaves their warning in its place. If it had been accepted, the question stays answered, the asker stays in line, and the diagram strikes it out.
 - An asker can't edit a question, but can add to it up to ten times. A steward has to have seen each addition before deciding, and an earlier approval says that it came before one.
+- For each addition to a question with a reply that stands approved, every steward but the asker gets "A question has changed since its reply was checked". It links to the question, quotes no reply or addition, and is turned off with the rest. The reply stays approved unless a steward takes it down.
 - Any steward can take an addition down for good, with a reason, even on their own question or a closed one. Everyone then sees the warning and the reason, as for a reply. It still counts as one of the ten, and nothing else about the question changes.
 - Its asker then gets "An addition of yours was taken down", unless they took it down. That's sent as the warnings about a reply are, and quotes neither the addition nor the reason.
 - A withdrawn question is listed only for its asker, though its link still works. Its unchecked replies are never checked.

@@ -24,6 +24,10 @@ export mutation add(edit db: State, edit tx: Tx, question_id: Text, text: Follow
 
   access.enforce(access.follow_up_refusal(db, access.writer(tx), question_id))
   db.follow_ups.insert((question_id, tx.new_id()), FollowUp(text, tx.now))
+  if db.replies.count_by(it => it.approved, question_id) > 0 {
+    asker_id = access.find_question(db, question_id).asker_id
+    notices.tell_stewards(edit tx, :question_changed, question_id, asker_id)
+  }
 }
 
 // Nobody checks an addition before it's shown, so a steward can do this at any time.

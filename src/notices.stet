@@ -71,10 +71,12 @@ pub fn steward_ids(tx: Tx) -> List<Text> {
   tx.members.list().items.filter(member => roles.is_steward(member.role)).map(member => member.id)
 }
 
-// This leaves out the asker, who may not check the reply, and its author, who knows about it.
-pub fn tell_stewards(edit tx: Tx, question_id: Str, asker_id: Str) {
+// This leaves out the asker, who may not check the replies, and the caller, who knows about it.
+pub fn tell_stewards(edit tx: Tx, kind: Kind, question_id: Str, asker_id: Str) {
+  proved require not kind.speaks_well()
+
   for id in steward_ids(tx) {
-    if id != asker_id and id != tx.user_id { tell(edit tx, id, :needs_check, question_id) }
+    if id != asker_id and id != tx.user_id { tell(edit tx, id, kind, question_id) }
   }
 }
 

@@ -32,7 +32,8 @@ export mutation send(edit db: State, edit tx: Tx, question_id: Text, text: Reply
     text: Private(tx.user_id, text),
   })
 
-  notices.tell_stewards(edit tx, question_id, access.find_question(db, question_id).asker_id)
+  asker_id = access.find_question(db, question_id).asker_id
+  notices.tell_stewards(edit tx, :needs_check, question_id, asker_id)
   id
 }
 
