@@ -1,5 +1,7 @@
 // No two accounts may be given the same name.
 import calls { Edit }
+import random
+import tasks
 import test_tabs { open_tab }
 import server/scenarios { TestClient, anonymous, checkpoint, wait }
 import ./account { Preferences, UserName, joined, mailed_code, signed_in }
@@ -93,5 +95,79 @@ test "each form says that a name is taken, and keeps what was typed" with test_t
     door.type("Name", "Eve B")
     door.click("Join")
     expect door.is_visible("Laser cutter help")
+  })
+}
+
+// Those in a row are the same name, and no two rows are.
+const spellings: List<List<Text>> = [
+  ["Admin", " ADMIN", "admin\t"],
+  ["Zoë Ng", "ZOË   NG ", "zoë\u{a0}ng"],
+  ["ZoëNg", "zoëng", " ZOËNG "],
+  ["Zoe Ng", "zoe \n ng", "ZOE NG"],
+]
+
+type Way = joining | inviting | inviting_again | renaming
+
+// Tries to give the name to a new account, to Eve, who is invited, or to Dee.
+fn choose(way: Way, name: UserName, address: Str, dee: TestClient) -> Text {
+  match way {
+    :inviting => invite(name, address)
+    :inviting_again => invite(name, "eve")
+    :renaming => rename(dee, name)
+    :joining => {
+      (email, since) = ("{address}@example.com", checkpoint())
+      anonymous().send(Server.account.join("Anyone", email, "a-password", none))
+      refusal(
+        anonymous(),
+        Server.account.join(name, email, "a-password", mailed_code(address, since)),
+      )
+    }
+  }
+}
+
+test "however a name is chosen and spelled, it's refused just if another account has it" (
+  seed: u32,
+) {
+  set_time_limit(5m)
+  play(() => {
+    var dice = random.new(seed), held = Map<Text, Int>()  // each account's row of `spellings`
+    dee = joined("Dee")
+    expect invite("Eve", "eve") == ""
+    held["admin"] = 0
+    for step in 0..10 {
+      (way, row) = (Way.all[dice.below(Way.all.size)], dice.below(spellings.size))
+      name = UserName.of(spellings[row][dice.below(3)]) else panic("it's short")
+      account = match way {
+        :renaming => "dee"
+        :inviting_again => "eve"
+        :joining | :inviting => "new{step}"
+      }
+
+      (is_taken, was) = (held.any((other, it) => other != account and it == row), everyone())
+      expect choose(way, name, account, dee) == if is_taken { taken } else { "" }
+      expect if is_taken { everyone() == was } else { everyone().has(name) }
+      if not is_taken { held[account] = row }
+      wait(1m)
+    }
+  })
+}
+
+test "of several who choose one name at the same time, just one gets it" {
+  set_time_limit(2m)
+  play(() => {
+    (admin, cy, dee, since) = (signed_in("admin"), joined("Cy"), joined("Dee"), checkpoint())
+    anonymous().send(Server.account.join("Kit", "kit@example.com", "a-password", none))
+    joining = Server.account.join("Kit", "kit@example.com", "a-password", mailed_code("kit", since))
+    simulate(only: [], () => {
+      answers = tasks.map_index(4, i => match i {
+        0 => rename(cy, "KIT")
+        1 => rename(dee, " kit")
+        2 => refusal(admin, Server.people.invite("kit", "new@example.com", :member))
+        else => refusal(anonymous(), joining)
+      })
+
+      expect answers.sorted() == ["", taken, taken, taken]
+      expect everyone().count(name => name.trim().lower_ascii() == "kit") == 1
+    })
   })
 }

@@ -13,20 +13,20 @@ import ./reminders
 import ./roles
 import ./state { database, State }
 
-pub table Kind    | subject: Str                               | body: Str {
-  your_turn       | "It's your turn to answer"                 | "You have two days to try this question, or you can pass."
-  needs_check     | "A reply needs a safety check"             | "The asker can't see it until a steward approves it."
-  approved        | "Your question has a reply"                | "A steward has checked it for safety. If it helps, accept it."
-  another_reply   | "Your question has another reply"          | "A steward has checked it for safety."
-  sent_back       | "Your reply was sent back"                 | "A steward has left you a note about what to change."
-  accepted        | "Your answer was accepted"                 | "Thank you for passing it on."
-  taken_down      | "Don't follow a reply that you were given" | "A steward has found it unsafe, and left a warning."
-  yours_unsafe    | "A reply of yours was taken down"          | "A steward has found it unsafe, and left a warning. Don't use or teach that advice."
-  open_to_all     | "A question is open to everyone"           | "It has no approved reply yet. If you can help, please do."
-  one_day_left    | "One day left on your turn"                | "You can still reply, or pass so that someone else can."
-  paused          | "We've paused your turns"                  | "You've missed two turns, so questions now skip you, and you keep your places in line. To return, open the board and press \"I'm back\"."
+pub table Kind     | subject: Str                                         | body: Str {
+  your_turn        | "It's your turn to answer"                           | "You have two days to try this question, or you can pass."
+  needs_check      | "A reply needs a safety check"                       | "The asker can't see it until a steward approves it."
+  approved         | "Your question has a reply"                          | "A steward has checked it for safety. If it helps, accept it."
+  another_reply    | "Your question has another reply"                    | "A steward has checked it for safety."
+  sent_back        | "Your reply was sent back"                           | "A steward has left you a note about what to change."
+  accepted         | "Your answer was accepted"                           | "Thank you for passing it on."
+  taken_down       | "Don't follow a reply that you were given"           | "A steward has found it unsafe, and left a warning."
+  yours_unsafe     | "A reply of yours was taken down"                    | "A steward has found it unsafe, and left a warning. Don't use or teach that advice."
+  open_to_all      | "A question is open to everyone"                     | "It has no approved reply yet. If you can help, please do."
+  one_day_left     | "One day left on your turn"                          | "You can still reply, or pass so that someone else can."
+  paused           | "We've paused your turns"                            | "You've missed two turns, so questions now skip you, and you keep your places in line. To return, open the board and press \"I'm back\"."
   question_changed | "A question has changed since its reply was checked" | "The asker has added to it. Please read that, and take down any reply that it makes unsafe."
-  addition_unsafe | "An addition of yours was taken down"      | "A steward has found it unsafe, and left a warning. Don't use or teach that advice."
+  addition_unsafe  | "An addition of yours was taken down"                | "A steward has found it unsafe, and left a warning. Don't use or teach that advice."
 }
 
 // Nothing that a member sets, or that's done to their account, stops a warning.

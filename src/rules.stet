@@ -3,8 +3,9 @@
 import server/saved_state { Tx }
 import ./lines
 import ./misses
-import ./roles
+import ./roles { Role }
 import ./saved/post_times { PostTimes }
+import ./saved/profile { name_key }
 import ./saved/question { Question }
 import ./saved/reply { Reply }
 import ./saved/turn { Turn }
@@ -21,6 +22,20 @@ pub fn stewards_disable(before: State, after: State, tx: Tx) -> Bool {
       before.profiles,
       (id, _, _) => after.has_left(id) == before.has_left(id),
     )
+}
+
+// Accounts that already share a name keep it. An admin whom the server's settings add is the only
+// one to make their own profile, and is "Admin" whoever else is.
+pub fn names_are_not_taken(before: State, after: State, tx: Tx) -> Bool {
+  after.profiles.all_changes(before.profiles, (id, old_row, new_row) => {
+    name = new_row?.name else return true
+    if old_row is some(was) and name_key(was.name) == name_key(name) { return true }
+    if old_row is none and id == tx.user_id and tx.role == Role.admin.rank() and name == "Admin" {
+      return true
+    }
+
+    after.profiles.all_with_key(it => it.name, name_key(name)).keys().all(other => other == id)
+  })
 }
 
 // The server adds the first subjects itself, before it takes any requests.

@@ -2,7 +2,7 @@
 // one were weakened.
 import server/private_rows { Private }
 import ./roles { Role }
-import ./saved/profile { Profile }
+import ./saved/profile { Profile, UserName }
 import ./saved/question { Answer, FollowUp, Status, TakeDown }
 import ./saved/reply { Note, ReplyText, Review, Verdict }
 import ./saved/subject { Subject }
@@ -59,6 +59,36 @@ test "members can't mark themselves as disabled, or as enabled again" {
   flipped = Profile { name: "Ann", is_disabled: not is_disabled }
   expect broken(before, "sam", db => db.profiles.put("ann", flipped)) == ""
   expect broken(before, "ann", db => db.profiles.put("ann", flipped)).contains("as disabled")
+}
+
+test "nobody is given a name that another account has, though those who share one keep it" {
+  rule = "a name that another account has"
+  var before = sample()
+  before.profiles.put("ann", Profile { name: "Ann Lee" })
+  (copied, quiet) = (Profile { name: " ann  LEE" }, Profile { name: "Someone", wants_mail: false })
+  for (caller, id) in [("bo", "bo"), ("new", "new"), ("sam", "new")] {
+    expect broken(before, caller, db => db.profiles.put(id, copied)).contains(rule)
+  }
+
+  expect broken(before, "ann", db => db.profiles.put("ann", copied)) == ""
+  expect broken(before, "bo", db => db.profiles.put("bo", quiet)) == ""
+  expect broken(before, "ann", db => db.profiles.put("ann", quiet)).contains(rule)
+  both = broken(sample(), "sam", db => {
+    for id in ["bo", "cy"] { db.profiles.put(id, copied) }
+  })
+
+  expect both.contains(rule)
+}
+
+test "only a new admin who adds themselves may be a second Admin" {
+  var before = sample()
+  before.profiles.put("ann", Profile { name: "Admin" })
+  (caller, id, role) = (each("new", "bo"), each("new", "bo"), each(Role.all))
+  name: UserName = each("Admin", "admin")
+  var after = copy before
+  after.profiles.put(id, Profile { name })
+  expect names_are_not_taken(before, after, saved_state.fake_tx(caller, start, role.rank()))
+    == (caller == "new" and id == "new" and role is :admin and name == "Admin")
 }
 
 test "only a steward can change a subject, and nobody can remove one" {

@@ -7,14 +7,15 @@ import ./breaks
 import ./roles { Role }
 import ./rules
 import ./saved/post_times { PostTimes }
-import ./saved/profile { Profile }
+import ./saved/profile { Profile, ProfileIndexes }
 import ./saved/question { FollowUp, Question, QuestionIndexes }
 import ./saved/reply { Reply, ReplyIndexes }
 import ./saved/subject { Subject, SubjectIndexes }
 import ./saved/turn_break { Break, BreakIndexes }
 
 pub type State {
-  pub profiles: store.Table<Text, Profile> = store.Table(),  // by account id
+  // A profile's key is its account's id.
+  pub profiles: store.Table<Text, Profile, store.InMemory, ProfileIndexes> = store.Table(),
   pub subjects: store.Table<Text, Subject, store.InMemory, SubjectIndexes> = store.Table(),
   pub questions: store.Table<Text, Question, store.InMemory, QuestionIndexes> = store.Table(),
   pub replies: store.Table<Text, Reply, store.InMemory, ReplyIndexes> = store.Table(),
@@ -106,6 +107,12 @@ pub State is saved_state.Stored {
       rules.stewards_disable(before, after, tx),
     )
     proved require kept_marks
+
+    kept_names = tx.keeps_rule(
+      "nobody is given a name that another account has",
+      rules.names_are_not_taken(before, after, tx),
+    )
+    proved require kept_names
 
     kept_subjects = tx.keeps_rule(
       "only a steward can change a subject, and nobody can remove one",
