@@ -32,6 +32,7 @@ None.
 20. A search finds every question on its tab and subject whose title and details have all its words, and lists each question once.
 21. No email speaks well of a reply that was taken down before it was sent.
 22. Once an addition is taken down, only its asker and stewards are told anything of its words.
+23. Nobody can choose a name that another account has, even if two try at once.
 
 ## Other rules
 - Two days are 48 hours from when the question was asked.
@@ -65,6 +66,12 @@ None.
 - Taking a reply down drops any unsent "Your question has a reply", "Your question has another reply" or "Your answer was accepted" that's about it. Mail about other replies still goes. An email counts as sent once the server has begun the try that hands it to the relay.
 - The board reminds an author of a reply that was sent back for three days.
 - The diagram first appears with its names and titles at least 11 pixels in size, even if it then has to be panned.
+
+### Members' names
+- Joining, inviting and renaming refuse a name that another account has, even an invited or disabled one, with "Someone already has that name." Nothing is saved, and what was typed stays. README.md says which names are the same.
+- Someone who's joining is told before their code is mailed, and again if the name has been taken by the time that they enter it.
+- Someone who hasn't accepted can be invited again under the same name. Withdrawing their invitation frees it.
+- Accounts that already share a name keep it, in any case or spacing, until they choose another. An admin whom the server's settings add is "Admin", whoever else is.
 
 ### Search
 - A search has at most 200 characters. Its words match in any order, as part of a longer word, and whatever their case or accents.

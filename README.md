@@ -4,6 +4,8 @@ A help board for a makerspace's laser cutter. Each question goes first to the la
 
 A steward can take down a reply or an asker's addition, but not a question's title or details.
 
+Nobody can choose a name that another account has. Names are the same if they differ only in case, in spaces at either end, in how many spaces are between words, or in whether an accent was typed as a character of its own. Other look-alikes aren't caught, such as "Adrnin", a Cyrillic "А" or an invisible character.
+
     ADMIN_EMAIL=you@example.com ADMIN_PASSWORD=… stet run --watch    # http://127.0.0.1:8081
     stet test
     stet prove

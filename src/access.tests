@@ -19,7 +19,7 @@ test "each route keeps users apart" with scenarios {
   set_time_limit(5m)
   access_test.run(play, set_up_users, [
     :shared("/_calls/account/join"),
-    :shared_input("/_calls/account/update", "name"),  // Two members may share a name.
+    :shared_input("/_calls/account/update", "name"),  // A name that's taken is refused.
     :shared("/_calls/reset/*"),
     :shared("/_calls/subjects/list"),
     :shared("/_calls/board/list"),

@@ -1,10 +1,11 @@
 // Joining, signing in, and a user's own account.
 import calls { Edit }
+import error
 import server/backend { Password, Session, User }
 import ../share/joining { anyone_may_join }
 import ./account_mail
 import ./roles { Role }
-import ./saved/profile { Profile }
+import ./saved/profile { Profile, name_key }
 import ./state { database, State }
 
 pub type UserName = profile.UserName
@@ -21,11 +22,26 @@ export query me(user: User, db: State) -> Me {
   }
 }
 
+// Fails if the account may not be given this name. One that already shares it keeps it.
+pub fn check_name(db: State, id: Str, name: Str) {
+  spec is_own = db.profiles.row(id) is some(own) and name_key(own.name) == name_key(name)
+  claim fails == (not is_own and any other_id: Text {
+    db.profiles.row(other_id) is some(other) and name_key(other.name) == name_key(name)
+  })
+
+  holders = db.profiles.all_with_key(it => it.name, name_key(name)).keys()
+  if not holders.is_empty() and not holders.has(id) {
+    // This isn't `calls.invalid`, since the change that signs someone up can't fail with that.
+    fail error.with_field(error.bad_request("Someone already has that name."), "name")
+  }
+}
+
 pub data Preferences { name: UserName, wants_mail: Bool }
 
 export mutation update(user: User, edit db: State, change: Edit<Preferences>) -> Preferences {
   mine = db.profiles.get(user.id) else panic("joining saves a profile")
   edited = change.over(Preferences { name: mine.name, wants_mail: mine.wants_mail })
+  check_name(db, user.id, edited.name)
   db.profiles.put(user.id, Profile { ..mine, name: edited.name, wants_mail: edited.wants_mail })
   edited
 }
@@ -43,7 +59,11 @@ export mutation join(
 
   if not anyone_may_join { fail calls.forbidden("You need an invitation to join.") }
   account_mail.check_can_send()
+
+  // This only saves them a wait for the code, since the name may be taken meanwhile.
+  if code is none { check_name(database.state(), "", name) }
   backend.sign_up_with_code(edit session, email, password, code, database, (draft, _) => {
+    check_name(draft.state, draft.tx.user_id, name)
     draft.state.profiles.insert(draft.tx.user_id, Profile { name })
   })
 }

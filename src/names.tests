@@ -3,11 +3,17 @@ import calls { Edit }
 import random
 import tasks
 import test_tabs { open_tab }
-import server/scenarios { TestClient, anonymous, checkpoint, wait }
+import server/members
+import server/rules
+import server/saved_state
+import server/scenarios { TestClient, anonymous, checkpoint, kill, start, wait }
+import server/store
 import ./account { Preferences, UserName, joined, mailed_code, signed_in }
 import ./main { play }
 import ./people { invited }
-import ./scenes { mail_to, refusal }
+import ./saved/profile { Profile }
+import ./scenes { mail_to, refusal, turn_mail_off }
+import ./state
 
 with scenarios
 
@@ -170,4 +176,60 @@ test "of several who choose one name at the same time, just one gets it" {
       expect everyone().count(name => name.trim().lower_ascii() == "kit") == 1
     })
   })
+}
+
+// ## Names that are already shared
+
+test "the server's settings add an admin as Admin, even if a member has that name" {
+  play(() => {
+    expect rename(signed_in("admin"), "Sam") == ""
+    dee = joined("Dee")
+    expect rename(dee, "Admin") == ""
+    kill()
+    start(["ADMIN_EMAIL=new@example.com"])
+    expect everyone() == ["Admin", "Admin", "Sam"]
+  })
+}
+
+// The last release's profiles, which had no rule or index for their names.
+type EarlierState { profiles: store.Table<Text, Profile> = store.Table() }
+EarlierState is store.Tables
+
+EarlierState is saved_state.Stored {
+  keeps_members = true
+  keeps_jobs = true
+  fn rules(_before: EarlierState, _after: EarlierState, edit _tx: saved_state.Tx) {}
+}
+
+fn save_two_anns() {
+  earlier = saved_state.Database<EarlierState>.new()
+  with saved_state.Store = earlier.open(state.store_options) {
+    password = members.hash_password("a-password", earlier)
+    earlier.change(rules.no_caller(), (db, tx) => {
+      for address in ["ann@example.com", "other@example.com"] {
+        member = members.add_account(edit tx, address, password, earlier)
+        members.confirm_address(edit tx, member.id, address, members.allowed_by_app(), earlier)
+        db.profiles.insert(member.id, Profile { name: "Ann" })
+      }
+    })
+  }
+}
+
+test "two members whom the last release called Ann keep that, until one gives it up" {
+  scenarios.run(
+    () => {
+      save_two_anns()
+      main.main()
+    },
+    () => {
+      (ann, other) = (signed_in("ann"), signed_in("other"))
+      for member in [copy ann, copy other] {
+        turn_mail_off(member)
+        expect name_of(member) == "Ann" and not member.send(Server.account.me()).wants_mail
+      }
+
+      expect rename(ann, "Ann B") == ""
+      expect rename(ann, "Ann") == taken and name_of(other) == "Ann"
+    },
+  )
 }

@@ -70,6 +70,7 @@ Invitation is backend.Change {
     if @role is not :member { roles.check_at_least(staff.role, :admin) }
     member = password_reset.invite(edit tx, @email, members.as_staff(staff), database)
     members.set_role(edit tx, member.id, @role.rank(), members.as_staff(staff), database)
+    account.check_name(db, member.id, @name)
     is_disabled = db.has_left(member.id)
     db.profiles.put(member.id, Profile { name: @name, is_disabled })
   }
