@@ -115,6 +115,12 @@ fn is_in_view(tab: BrowserTab, stop: Str) -> Bool {
   })
 }
 
+// The smallest text is a title's, which is 12 of the picture's units.
+fn title_pixels(tab: BrowserTab) -> F64 {
+  units = (tab.attribute(css(".diagram"), "viewBox") else "").words().list()[2].to_float()
+  12.0 * tab.bounding_box(css(".diagram")).width / (units else panic("no width"))
+}
+
 test "a chain of four first appears large enough to read, and all of it can be reached" {
   set_time_limit(2m)
   play(() => {
@@ -127,10 +133,7 @@ test "a chain of four first appears large enough to read, and all of it can be r
       tab.resize(width, 800)
       tab.click("Focusing")
 
-      // The smallest text is a title's, which is 12 of the picture's units.
-      units = (tab.attribute(css(".diagram"), "viewBox") else "").words().list()[2].to_float()
-      pixels_per_unit = tab.bounding_box(css(".diagram")).width / (units else panic("no width"))
-      expect 12.0 * pixels_per_unit >= 11.0
+      expect title_pixels(tab) >= 11.0
       expect is_in_view(tab, ".stop:last-child")
 
       var unseen = [4, 5, 6, 7].map(n => ".stop:nth-child({n})")
@@ -141,6 +144,31 @@ test "a chain of four first appears large enough to read, and all of it can be r
       }
 
       expect unseen == []
+      tab.back()
+    }
+  })
+}
+
+// Gives Focusing a chain of this many answers, and returns a tab that lists the subjects.
+fn with_chain(length: Int) -> BrowserTab {
+  people = [joined("ann"), joined("bo")]
+  get_help(people[0])
+  for i in 1..length {
+    answer(people[(i - 1) % 2], people[i % 2], ask(people[i % 2]))
+  }
+
+  people[0].open_tab("/subjects")
+}
+
+test "a chain of five answers first appears large enough to read on a tablet too" {
+  set_time_limit(2m)
+  play(() => {
+    tab = with_chain(5)
+    for (width, height) in [(1_024, 768), (844, 390), (769, 1_024), (320, 800), (2_560, 1_440)] {
+      tab.resize(width, height)
+      tab.click("Focusing")
+      expect title_pixels(tab) >= 11.0
+      expect is_in_view(tab, ".stop:last-child")
       tab.back()
     }
   })
