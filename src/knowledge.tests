@@ -173,3 +173,25 @@ test "a chain of five answers first appears large enough to read on a tablet too
     }
   })
 }
+
+// The diagram can't measure its frame, so this is what notices if the page's margins change.
+test "titles first appear large enough across the widths, even beside a scroll bar" {
+  set_time_limit(5m)
+  (length, height) = each((1, 1_440), (4, 390), (9, 800))
+  play(() => {
+    tab = with_chain(length)
+
+    // A layout changes at a whole number of rem, and has the least room just past that.
+    widths = [320, 2_560][..] + List.filled_by(35, i => 321 + 64 * i)
+    too_small = widths.filter(width => {
+      tab.resize(width, height)
+      tab.click("Focusing")
+      frame = tab.bounding_box(css(".zoomable-frame")).width
+      beside_scroll_bar = title_pixels(tab) * (frame - 17.0) / frame
+      tab.back()
+      beside_scroll_bar < 11.0
+    })
+
+    expect too_small == []
+  })
+}
