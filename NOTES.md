@@ -65,7 +65,7 @@ None.
 - When a reply is taken down, its asker gets "Don't follow a reply that you were given", and its author gets "A reply of yours was taken down". Each links to the question, and quotes neither the reply nor the warning. They're sent even to someone who has turned mail off or been disabled, and are tried until the mail relay takes them. Members further down the chain aren't emailed.
 - Taking a reply down drops any unsent "Your question has a reply", "Your question has another reply" or "Your answer was accepted" that's about it. Mail about other replies still goes. An email counts as sent once the server has begun the try that hands it to the relay.
 - The board reminds an author of a reply that was sent back for three days.
-- The diagram first appears with its names and titles at least 11 pixels in size, even if it then has to be panned.
+- The diagram first appears with its names and titles at least 11 pixels in size, in any window from 320 to 2,560 pixels wide, even if it then has to be panned.
 
 ### Members' names
 - Joining, inviting and renaming refuse a name that another account has, even an invited or disabled one, with "Someone already has that name." Nothing is saved, and what was typed stays. README.md says which names are the same.

@@ -12,13 +12,17 @@ pub data Framing { diagram: Area, canvas: Area, scale: F64 }
 
 // The frame's size is only an estimate, which makes the labels a little larger or smaller.
 pub fn fit(diagram: Area, window: Area) -> Framing {
-  frame_width = (window.width - 40.0).clamp(240.0, 1_136.0)
+  frame_width = (window.width - margins(window)).clamp(240.0, 1_136.0)
   shrink = (frame_width / diagram.width).clamp(smallest_readable, 1.0)
   frame_height = max(220.0, min(diagram.height * shrink, window.height * 0.7))
   units_per_pixel = max(1.0, max(diagram.width / frame_width, diagram.height / frame_height))
   canvas = Area { width: frame_width * units_per_pixel, height: frame_height * units_per_pixel }
   Framing { diagram, canvas, scale: max(1.0, smallest_readable * units_per_pixel) }
 }
+
+// The look's margins come to 32 pixels on a phone, and 80 in any wider window. The 8 more, with
+// what `smallest_readable` has to spare, allow for a scroll bar.
+fn margins(window: Area) -> F64 { if window.width <= 768.0 { 40.0 } else { 88.0 } }
 
 // Shows this point of the diagram at a readable size, with as much of the rest as will fit.
 pub fn Framing.zoom_to(self, x: F64, y: F64) -> Zoom {
