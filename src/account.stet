@@ -25,11 +25,16 @@ export query me(user: User, db: State) -> Me {
 // Fails if the account may not be given this name. One that already shares it keeps it.
 pub fn check_name(db: State, id: Str, name: Str) {
   spec is_own = db.profiles.row(id) is some(own) and name_key(own.name) == name_key(name)
-  claim fails == (not is_own and any other_id: Text {
-    db.profiles.row(other_id) is some(other) and name_key(other.name) == name_key(name)
-  })
+  claim fails
+    == (not is_own and any other_id: Text {
+      db.profiles.row(other_id) is some(other) and name_key(other.name) == name_key(name)
+    })
 
   holders = db.profiles.all_with_key(it => it.name, name_key(name)).keys()
+  prove if holders.first() is some(first) {
+    db.profiles.row(first) is some(holder) and name_key(holder.name) == name_key(name)
+  }
+
   if not holders.is_empty() and not holders.has(id) {
     // This isn't `calls.invalid`, since the change that signs someone up can't fail with that.
     fail error.with_field(error.bad_request("Someone already has that name."), "name")

@@ -24,7 +24,7 @@ pub fn has_unsaved_second(db: State, member_id: Str, now: Moment) -> Bool {
       .any(id => is_unsaved(db, id, now))
 }
 
-spec fn has_run_out_idle(db: State, id: Str, now: Moment) -> Bool {
+pub spec fn has_run_out_idle(db: State, id: Str, now: Moment) -> Bool {
   db.questions.row(id)?.turn is some(turn) and turn.ends_at <= now and help.has_idle_turn(db, id)
 }
 

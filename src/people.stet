@@ -25,6 +25,8 @@ pub fn add_first_admin() {
     database,
     Role.admin.rank(),
     (draft, _) => {
+      // The rule for names lets only an admin do this, and its proof can't see who the caller is.
+      if draft.tx.role != Role.admin.rank() { panic("this change is the new admin's own") }
       draft.state.profiles.insert(draft.tx.user_id, Profile { name: "Admin" })
     },
   )
@@ -96,12 +98,12 @@ export mutation set_disabled(
   is_disabled: Bool,
 ) {
   saved = db.profiles.get(id) else fail calls.not_found("There's no such member.")
-  db.profiles.put(id, Profile { ..saved, is_disabled })
   if is_disabled {
-    turns.end_overdue(edit db, edit tx, id)
-    turns.release(edit db, edit tx, id, :member_left)
+    turns.end_for_leaver(edit db, edit tx, id)
     members.disable(edit tx, id, members.as_staff(staff), database)
   } else {
     members.enable(edit tx, id, members.as_staff(staff), database)
   }
+
+  db.profiles.put(id, Profile { ..saved, is_disabled })
 }

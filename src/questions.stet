@@ -74,6 +74,9 @@ export mutation accept(edit db: State, edit tx: Tx, reply_id: Text) {
       and answer.reply_id == reply_id
   }
 
+  // So taking this reply down recalls its mail, and no other reply's.
+  claim before notices.tell(_, _, _, _, named) { named == reply_id }
+
   reply = access.find_reply(db, reply_id)
   var question = access.find_question(db, reply.question_id)
   access.enforce(access.accept_refusal(access.writer(tx), question, reply))

@@ -101,6 +101,9 @@ export mutation decide(
         or notices.tell(_, saved.author_id, :yours_unsafe, saved.question_id) called)
   }
 
+  // So taking this reply down recalls its mail, and no other reply's.
+  claim before notices.tell(_, _, _, _, named) { named is none or named == id }
+
   var reply = access.find_reply(db, id)
   question = access.find_question(db, reply.question_id)
   access.enforce(access.verdict_refusal(access.writer(tx), question, reply, verdict))

@@ -54,11 +54,23 @@ fn askers_texts(db: State, caller: Caller, id: Str, question: Question) -> List<
     has(result, word) == asker_wrote(db, caller, id, question, word)
   }
 
-  added = db.follow_ups.all().under(id).values().filter_map(it => {
-    some(text_search.fold(try access.read_follow_up(caller, question, it)))
-  })
-
+  added = readable_follow_ups(db, caller, id, question).map(text => text_search.fold(text))
   [text_search.fold(question.title), text_search.fold(question.details)] + added
+}
+
+fn readable_follow_ups(db: State, caller: Caller, id: Str, question: Question) -> List<Text> {
+  claim every text in result {
+    any key: (Text, Text) {
+      key.0 == id and shown_addition(db, caller, question, key) == text
+    }
+  }
+
+  claim every key: (Text, Text) {
+    if key.0 == id and shown_addition(db, caller, question, key) is some(text) { result.has(text) }
+  }
+
+  saved = db.follow_ups.all().under(id).to_list()
+  saved.filter_map(((_, added)) => access.read_follow_up(caller, question, added))
 }
 
 data FoldedReply { id: Text, author_id: Text, text: Text }
@@ -86,16 +98,19 @@ fn readable_replies(db: State, caller: Caller, id: Str) -> List<FoldedReply> {
   })
 }
 
-// Only an addition that the caller may read counts.
 spec fn asker_wrote(db: State, caller: Caller, id: Str, question: Question, word: Str) -> Bool {
   text_search.fold(question.title).contains(word)
     or text_search.fold(question.details).contains(word)
     or any key: (Text, Text) {
       key.0 == id
-        and db.follow_ups.row(key) is some(added)
-        and showing.added_words(caller.id, caller.is_steward, question, added) is some(text)
+        and shown_addition(db, caller, question, key) is some(text)
         and text_search.fold(text).contains(word)
     }
+}
+
+// Only an addition that the caller may read counts.
+spec fn shown_addition(db: State, caller: Caller, question: Question, key: (Text, Text)) -> Text? {
+  showing.added_words(caller.id, caller.is_steward, question, try db.follow_ups.row(key))
 }
 
 // Only a reply that the caller may read counts.

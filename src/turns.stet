@@ -118,6 +118,58 @@ pub fn end_overdue(edit db: State, edit tx: Tx, member_id: Str) {
   time_out_if_due(edit db, edit tx, id)
 }
 
+// Ends the turns of a member who's being disabled. Its claims are all that the rules' proofs need.
+pub fn end_for_leaver(edit db: State, edit tx: Tx, member_id: Str) {
+  spec has_missed_again = misses.has_missed_again(old db, member_id, old tx.now)
+  claim db.breaks.differs_only_at((old db).breaks, member_id)
+  claim db.first_misses.differs_only_at((old db).first_misses, member_id)
+
+  // Their turns end because they've left, unless a second miss has already passed them.
+  claim has_left_turns(old db, db, member_id, old tx.now)
+    or (has_missed_again and is_paused(old db, db, member_id, old tx.now))
+  claim if (old db).is_valid() and has_missed_again { is_paused(old db, db, member_id, old tx.now) }
+
+  // A first miss is counted.
+  claim if (old db).is_valid() and (old db).first_misses.row(member_id) is none {
+    every id: Text {
+      if (old db).questions.row(id)?.turn?.member_id == member_id
+          and misses.has_run_out_idle(old db, id, old tx.now) {
+        db.first_misses.row(member_id) == id
+      }
+    }
+  }
+
+  end_overdue(edit db, edit tx, member_id)
+  release(edit db, edit tx, member_id, :member_left)
+}
+
+spec fn has_left_turns(before: State, after: State, member_id: Str, now: Moment) -> Bool {
+  are_released(before, after, member_id, :member_left, now)
+    and after.breaks.row(member_id) == before.breaks.row(member_id)
+    and (after.first_misses.row(member_id) == before.first_misses.row(member_id)
+      or (after.first_misses.row(member_id) is some(id)
+        and before.questions.row(id)?.turn?.member_id == member_id
+        and misses.has_run_out_idle(before, id, now)))
+}
+
+spec fn is_paused(before: State, after: State, member_id: Str, now: Moment) -> Bool {
+  are_released(before, after, member_id, :passed, now)
+    and after.breaks.row(member_id) == :after_misses
+    and after.first_misses.row(member_id) is none
+}
+
+spec fn are_released(
+  before: State,
+  after: State,
+  member_id: Str,
+  why: Ending,
+  now: Moment,
+) -> Bool {
+  every id: Text {
+    after.questions.row(id) == before.questions.row(id).map(it => released(it, member_id, why, now))
+  }
+}
+
 // A turn is over at its time even if this is late, since every check reads the clock. Saving the
 // ending is what calls for help, counts a miss and refreshes the screens that are open.
 pub fn time_out_when_due() {

@@ -22,7 +22,9 @@ pub fn fit(diagram: Area, window: Area) -> Framing {
 
 // The look's margins come to 32 pixels on a phone, and 80 in any wider window. The 8 more, with
 // what `smallest_readable` has to spare, allow for a scroll bar.
-fn margins(window: Area) -> F64 { if window.width <= 768.0 { 40.0 } else { 88.0 } }
+fn margins(window: Area) -> F64 {
+  if window.width <= 768.0 { 40.0 } else { 88.0 }
+}
 
 // Shows this point of the diagram at a readable size, with as much of the rest as will fit.
 pub fn Framing.zoom_to(self, x: F64, y: F64) -> Zoom {
