@@ -16,7 +16,7 @@ None.
 4. A turn lasts two days, and is never handed to someone else. The question opens sooner only if its member passes, which starting a break does for them, or their account is disabled.
 5. During a turn, only its member or a steward can reply. After it, anyone but the asker can, until the question is answered or withdrawn.
 6. An asker never sees a reply that a steward hasn't approved, even if the asker is a steward.
-7. What a steward approved is what's shown: the words of a question or a reply never change.
+7. What a steward approved is what's shown: the words of a question, an addition or a reply never change.
 8. Only the asker accepts an answer, only an approved one, and only once.
 9. Accepting an answer puts the asker at the front of that subject's line. Nothing else changes a line.
 10. Nobody asks, replies or approves in someone else's name.

@@ -37,35 +37,44 @@ The proofs are about the server, and none covers the page. They trust Stet's sto
 - Only a steward who isn't the asker checks a reply, though that may be the steward who wrote it.
 - A verdict and its note are final, except that an approved reply can be taken down. So one that was sent back or taken down is never approved.
 - A verdict records how many additions its question had.
-- The words of a question or a reply never change. Only the asker adds to a question, at most ten times, and not once it's closed.
+- The words of a question, an addition or a reply never change. Only the asker adds to a question, at most ten times, and not once it's closed.
+- Only a steward takes an addition down, in their own name and with a reason, and that's final.
 - Only the asker accepts an answer, only an approved one, and only once.
 - No member has over 10 questions or 30 replies dated within any 24 hours, counting those that were withdrawn or taken back. What they post as a steward isn't counted.
 - Each question, addition, reply, verdict and acceptance is dated by the server's clock as it's saved, and keeps that date. If that clock is set back, the diagram can put answers in the wrong order, and split a chain in two.
+
+*Names*
+- No account is given a name that another has, apart from a new admin who adds themselves as "Admin", as the server's settings do. Which spellings count as the same name is only tested.
 
 **A break starts and ends on time.** It begins at the instant of a second miss, and is over at the instant of its end, even if the server is late in saving that. Nothing that another member does changes what break someone is on.
 
 **What's allowed works.**
 - Asking, replying, passing, checking and accepting each succeed just when the rules and the daily limits allow, and save what was sent.
 - A verdict is refused unless the steward's page sent the current number of additions. Sending back or taking down needs a reason.
+- A steward who gives a reason can take down any addition that's still up. That saves their reason, and changes no other addition, question, reply or line.
+- The check on a name refuses it just when another account has it and this one doesn't. That joining, inviting and renaming then work is only tested.
 - Starting a break saves the length that was sent. If it would pass a turn and that wasn't confirmed, it saves nothing. Coming back always works.
 
 **Who is emailed.**
-- When a reply is taken down, its asker is warned, and so is its author unless they took it down.
+- When a reply is taken down, its asker is warned, and so is its author unless they took it down. When an addition is, its asker is warned unless they took it down.
+- An email about an approval or an acceptance names its reply, and each try at sending it first checks that the reply stands approved. That the check sees the latest data, and works for mail that an earlier release queued, is only tested.
+- Adding to a question that has an approved reply emails every steward but the asker. Finding the stewards, and that no other addition emails them, is only tested.
 - A member is reminded at most once in a turn: just if it's idle when the server first looks at it in its last 24 hours.
 - A call for help never goes to the asker, the member whose turn it was, or anyone who's disabled, on a break or has mail off. That it's made when it's needed, once, and goes to the other stewards and the first five in line, is only tested.
 
-**Who reads a reply.**
+**Who reads a reply or an addition.**
 - A reply's words and its steward's note are only sent for a question's screen, the turn at the top of a member's board, and the stewards' queue. Search looks at the words too, but gives back none of them.
 - In those three places, the reply's author and the stewards get all of it, unless they asked the question.
 - Everyone else gets it only while it stands approved. They get just the warning for one that was taken down, and neither words nor note for any other.
 - No reply that the reader may see is left out of its question. Its words are the author's, and its verdict and note are the steward's.
+- An addition's words are only sent in the same three places, where no addition is left out. Once it's taken down, everyone gets the reason, and only its asker and the stewards get its words.
 - A member's board is sent the question that's waiting for them, if there is one. A steward's queue has every question with a reply that's waiting for their check.
 
 That nothing else gives hidden words away, such as by comparing them with a guess, is only tested.
 
 **What a search matches.**
-- A question matches just when each word is in its title, its details, one of its additions or a reply to it that the searcher may read. So a steward's note, or a reply that they may not read, never decides that.
-- A match names a reply's author just when the title, the details and the additions lack a word. The searcher may read that reply, and it has such a word.
+- A question matches just when each word is in its title, its details, or an addition or a reply to it that the searcher may read. So a steward's note or reason, or anything that they may not read, never decides that.
+- A match names a reply's author just when the title, the details and those additions lack a word. The searcher may read that reply, and it has such a word.
 
 That it's the oldest such reply is only tested. So is the board's use of this: searching as the member who's signed in, splitting what they typed into words, ignoring case and accents, and listing the matches.
 
@@ -82,14 +91,16 @@ That the arrows are worked out from those answers, and reach the page as they ar
 - That a member's own asking, replying, checking or accepting doesn't end their break, or lose a miss that the job hasn't yet saved, and that nothing else of theirs clears their count.
 - That nothing sent to anyone else depends on when a break ends or why it began.
 - Roles, invitations, and that only stewards see email addresses.
-- That nothing sent to the asker or to another member depends on the words of a reply that's unchecked, sent back or taken down, or on why it was sent back. The tests change those words, and compare what every route sends.
+- That nothing sent to the asker or to another member depends on the words of a reply that's unchecked, sent back or taken down, or on why it was sent back, and that nothing sent to another member depends on the words of an addition that's taken down. The tests change those words, and compare what every route sends.
 - The board's lists, counts and pages, that a search on screen keeps up, that the stewards' queue has nothing extra, the names beside a reply, and which buttons are offered.
 - That an approved reply warns when its question has grown since, and that a steward has to open a reply that arrives under their screen.
-- That an author's draft is kept, and that both warnings about an unsafe reply are emailed in the end.
+- That an author's draft is kept, and that the warnings about an unsafe reply or addition are emailed in the end.
 - That an approval's email suggests accepting only if the question is unanswered.
+- That accounts which already share a name keep it, and can save their other settings.
+- That the diagram's titles first appear at 11 pixels or more, which is tried in Chromium every 64 pixels from 320 to 2,560, at the browser's usual text size.
 - Every screen and email, and what happens in races, lost requests, crashes and restarts.
 
-src/model.tests also plays random days on the real server and on a plain model of the rules. It compares what's allowed, whose turn it is, who is on a break, who can read each reply, what each member's search finds, the diagram, and who gets each reminder, pause and call for help.
+src/model.tests also plays random days on the real server and on a plain model of the rules. It compares what's allowed, whose turn it is, who is on a break, who can read each reply and addition, what each member's search finds, the diagram, and who gets each reminder, pause, call for help and email about an addition.
 
 test/search_speed.py, which needs Python 3.9 or later, checks that the built server searches 2,000 questions with replies within a second.
 
