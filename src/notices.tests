@@ -1,6 +1,6 @@
 import test_tabs
 import server/private_rows { Private }
-import server/scenarios { checkpoint, kill, set_peer, start, wait }
+import server/scenarios { checkpoint, kill, listen_at, set_peer, start, wait, write }
 import ./account { joined, signed_in }
 import ./follow_ups
 import ./main { play }
@@ -353,4 +353,31 @@ test "mail that an earlier release queued names no reply, and is still recalled 
 
   thanks = Notice { kind: :accepted, member_id: "bo", question_id: "q" }
   expect is_recalled(db, thanks, at + 5m) == (reply_id == "unsafe")
+}
+
+test "a reply that's taken down while the relay hangs isn't spoken well of when that wakes" {
+  is_taken_down = each(false, true)
+  play(() => {
+    (ann, admin) = (joined("ann"), signed_in("admin"))
+    reply_id = reply_to(admin, ask(ann))
+    wait(1m)
+    kill()
+    listen_at("relay", 2525)
+    start(["SMTP=127.0.0.1:2525"])
+    admin.send(deciding(reply_id, :approved))
+    wait(2s)
+    if is_taken_down {
+      admin.send(deciding(reply_id, :taken_down, "It catches fire"))
+    }
+
+    wait(2s)
+
+    // The approval's connection has waited all this time for the relay's greeting.
+    var heard = ""
+    for line in ["220 hello", "250 ok", "250 ok", "250 ok", "354 go on"] {
+      for said in write("relay", "{line}\r\n", 1s) { heard.add(said.body) }
+    }
+
+    expect heard.contains("Your question has a reply") == not is_taken_down
+  })
 }
