@@ -63,7 +63,7 @@ None.
 - Members are emailed about their turns, approved replies to their questions, and replies of theirs that are sent back or accepted. Stewards are emailed about replies to check. Anyone can turn these off, and they're given up if they can't be sent for three days.
 - If a question is already answered when a reply is approved, the asker's email is "Your question has another reply", and says nothing of accepting.
 - When a reply is taken down, its asker gets "Don't follow a reply that you were given", and its author gets "A reply of yours was taken down". Each links to the question, and quotes neither the reply nor the warning. They're sent even to someone who has turned mail off or been disabled, and are tried until the mail relay takes them. Members further down the chain aren't emailed.
-- Taking a reply down drops any unsent "Your question has a reply", "Your question has another reply" or "Your answer was accepted" that's about it. Mail about other replies still goes. An email counts as sent once the server has begun the try that hands it to the relay.
+- Taking a reply down drops any unsent "Your question has a reply", "Your question has another reply" or "Your answer was accepted" that's about it. Mail about other replies still goes. A try that's waiting for the relay is stopped within a tenth of a second, but what the relay has been given can't be recalled.
 - The board reminds an author of a reply that was sent back for three days.
 - The diagram first appears with its names and titles at least 11 pixels in size, in any window from 320 to 2,560 pixels wide, even if it then has to be panned.
 

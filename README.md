@@ -57,7 +57,7 @@ The proofs are about the server, and none covers the page. They trust Stet's sto
 
 **Who is emailed.**
 - When a reply is taken down, its asker is warned, and so is its author unless they took it down. When an addition is, its asker is warned unless they took it down.
-- An email about an approval or an acceptance names its reply, and each try at sending it first checks that the reply stands approved. That the check sees the latest data, and works for mail that an earlier release queued, is only tested.
+- An email about an approval or an acceptance names its reply, and each try at sending it first checks that the reply stands approved. That the check sees the latest data and works for mail that an earlier release queued, and that a takedown stops a try that's under way, is only tested.
 - Adding to a question that has an approved reply emails every steward but the asker. Finding the stewards, and that no other addition emails them, is only tested.
 - A member is reminded at most once in a turn: just if it's idle when the server first looks at it in its last 24 hours.
 - A call for help never goes to the asker, the member whose turn it was, or anyone who's disabled, on a break or has mail off. That it's made when it's needed, once, and goes to the other stewards and the first five in line, is only tested.

@@ -4,6 +4,7 @@
 import error
 import json { Json }
 import smtp
+import tasks
 import server/jobs
 import server/mail
 import server/saved_state { Tx }
@@ -83,7 +84,16 @@ pub fn tell_stewards(edit tx: Tx, kind: Kind, question_id: Str, asker_id: Str) {
 // Sends them until the server stops. account_mail.stet logs what's wrong with the settings.
 pub fn send_queued() {
   (mailer, site_url) = account_mail.read_settings() catch _ { return }
-  Notices {}.run_calls(database, :one_peer, job => send(mailer, site_url, job))
+  Notices {}.run_calls(database, :one_peer, job => {
+    // A relay can hang for a minute. If this stops a try, the next one drops the mail.
+    tasks.cancel_when(() => send(mailer, site_url, job), () => wait_for_recall(job))
+  })
+}
+
+fn wait_for_recall(job: jobs.Job<Notice>) {
+  while not is_recalled(database.state(), job.value, job.added_at) {
+    if Timer.sleep(100ms) is not :woke { return }  // The try has ended.
+  }
 }
 
 pub fn send_warnings() {

@@ -379,5 +379,11 @@ test "a reply that's taken down while the relay hangs isn't spoken well of when 
     }
 
     expect heard.contains("Your question has a reply") == not is_taken_down
+    if not is_taken_down { return }
+    kill()
+    since = checkpoint()
+    start(["SMTP={scenarios.mail_relay_address("smtp")}"])
+    wait(1h)
+    expect mail_to("ann", since) == [dont_follow]
   })
 }
