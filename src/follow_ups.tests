@@ -12,8 +12,8 @@ import ./people { invited }
 import ./roles { Role }
 import ./saved/reply { Note, ReplyText, Review }
 import ./scenes {
-  ask, deciding, mail_to, question_changed, readable, refusal, reply_to, subject_id, taking_down,
-  told, turn_mail_off,
+  Cast, ask, deciding, full_cast, mail_to, question_changed, readable, refusal, reply_to,
+  subject_id, taking_down, told, turn_mail_off,
 }
 import ./questions
 import ./threads
@@ -265,6 +265,25 @@ test "only its asker and the stewards find it then, its asker is warned, and the
     [sent] = since.outgoing_calls("MAIL") else panic("only Bo is mailed")
     expect sent.body.contains("https://app.example/questions/{id}")
     expect not sent.contains("lid switch") and not sent.contains("interlock")
+  })
+}
+
+test "a steward who's made a member can't read or find what's hidden, until they're one again" {
+  play(() => {
+    Cast { admin, sam, sam_id, bo, .. } = full_cast()
+    id = ask(bo)
+    bo.send(Server.follow_ups.add(id, "Tape the switch"))
+    sam.send(taking_down(sam, id, "Unsafe"))
+    _ = reply_to(admin, id, "Lift the lid")
+
+    admin.send(Server.people.set_role(sam_id, :member))
+    thread = sam.send(Server.threads.one(id))
+    expect thread.follow_ups.map(it => (it.text, it.take_down?.note else "")) == [(none, "Unsafe")]
+    expect thread.replies.is_empty() and not finds(sam, "switch") and not finds(sam, "lift")
+
+    admin.send(Server.people.set_role(sam_id, :steward))
+    expect sam.send(Server.threads.one(id)).follow_ups[0].text == "Tape the switch"
+    expect readable(sam, id) == ["Lift the lid"] and finds(sam, "switch") and finds(sam, "lift")
   })
 }
 

@@ -9,10 +9,11 @@ import ./roles { Role }
 import ./saved/question { Answer, Question }
 import ./saved/reply { Note, Reply, ReplyText, Review, Verdict }
 import ./scenes {
-  answer, ask, deciding, get_help, mail_to, readable, recipient, refusal, reply_to, taking_down,
-  turn_mail_off,
+  Cast, answer, ask, deciding, full_cast, get_help, mail_to, readable, recipient, refusal, reply_to,
+  taking_down, turn_mail_off,
 }
 import ./questions
+import ./reviews
 import ./threads
 
 with scenarios
@@ -152,6 +153,26 @@ test "a steward who takes down their own reply isn't mailed about it" {
     admin.send(deciding(reply_id, :taken_down, "It catches fire"))
     expect mail_to("bo", since) == ["Don't follow a reply that you were given:"]
     expect mail_to("admin", since) == []
+  })
+}
+
+test "other mail outlasts two days of outage but not four, and the reply stays in the queue" {
+  outage = each(48h, 96h)
+  play(() => {
+    Cast { admin, ann, bo, .. } = full_cast()
+    id = ask(ann)
+    wait(1m)
+    set_peer("smtp", :down)
+    reply_id = reply_to(bo, id)
+    wait(outage)
+
+    since = checkpoint()
+    set_peer("smtp", :ok)
+    wait(24h)
+    expect mail_to("admin", since)
+      == if outage == 48h { ["A reply needs a safety check:"] } else { [] }
+    expect admin.send(Server.reviews.queue()).flat_map(it => it.replies.map(reply => reply.id))
+      == [reply_id]
   })
 }
 

@@ -1,10 +1,11 @@
-import test_tabs { open_tab }
+import test_tabs { css, open_tab }
 import server/scenarios { TestClient, anonymous, checkpoint }
 import ./account { mailed_code, signed_in }
 import ./main { play }
 import ./people
 import ./reset
 import ./roles { Role }
+import ./scenes { Cast, full_cast, refusal }
 
 // Returns someone whom the admin has invited, and their account's id.
 pub fn invited(name: Str, role: Role = :member) -> (TestClient, Text) {
@@ -58,5 +59,27 @@ test "an admin can disable another, even the first, but not themselves" with sce
     ann.send(Server.people.set_disabled(id_of(ann, "admin"), true))
     expect first.send(Server.people.list()) fails e and e.kind is :signed_out
     expect ann.send(Server.people.set_disabled(ann_id, true)) fails e and e.kind is :forbidden
+  })
+}
+
+test "withdrawing an invitation ends its link and frees its name, but a member can't be withdrawn"
+    with scenarios, test_tabs {
+  play(() => {
+    Cast { admin, sam, .. } = full_cast()
+    since = checkpoint()
+    admin.send(Server.people.invite("Eve", "eve@example.com", :member))
+    (code, office) = (mailed_code("eve", since), sam.open_tab("/people"))
+    office.click("Change eve@example.com")
+    office.click("Withdraw the invitation")
+    expect office.texts(css(".person small"))
+      == ["admin", "ann", "bo", "cy", "sam"].map(name => "{name}@example.com")
+
+    link = open_tab("/reset#{code}")
+    link.type("Password", "a-password")
+    link.click("Set password")
+    expect link.is_visible("This link has been used or has expired.")
+    expect refusal(admin, Server.people.invite("Eve", "other@example.com", :member)) == ""
+    expect refusal(sam, Server.people.withdraw(id_of(sam, "ann")))
+      == "That account may be in use, so it can't be withdrawn."
   })
 }

@@ -4,6 +4,7 @@ import server/scenarios { Checkpoint, OutgoingCall, TestClient, wait }
 import ./account { Preferences, joined, signed_in }
 import ./breaks
 import ./follow_ups
+import ./people { invited }
 import ./saved/question { Title }
 import ./saved/reply { Note, ReplyText, Verdict }
 import ./saved/turn_break { Days }
@@ -12,6 +13,21 @@ import ./questions
 import ./replies
 import ./reviews
 import ./threads
+
+pub data Cast {
+  admin: TestClient,
+  sam: TestClient,
+  sam_id: Text,
+  ann: TestClient,
+  bo: TestClient,
+  cy: TestClient,
+}
+
+// Gives a new board the stewards Admin and Sam, and the members Ann, Bo and Cy.
+pub fn full_cast() -> Cast {
+  (admin, (sam, sam_id)) = (signed_in("admin"), invited("Sam", :steward))
+  Cast { admin, sam, sam_id, ann: joined("Ann"), bo: joined("Bo"), cy: joined("Cy") }
+}
 
 pub fn subject_id(member: TestClient, name: Str) -> Text {
   found = member.send(Server.subjects.list()).filter(subject => subject.name == name)

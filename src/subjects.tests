@@ -1,9 +1,9 @@
-import test_tabs { css }
+import test_tabs { BrowserTab, css }
 import server/scenarios { anonymous, kill, start }
 import ./account { joined, signed_in }
 import ./main { play }
 import ./questions
-import ./scenes { answer, ask, refusal, subject_id }
+import ./scenes { Cast, answer, ask, full_cast, get_help, goes_to, refusal, subject_id }
 
 test "a new board has subjects, and a restart doesn't add them again" with scenarios, test_tabs {
   play(() => {
@@ -40,13 +40,44 @@ test "a retired subject takes no new questions, and its open ones can still be a
     (ann, admin) = (joined("ann"), signed_in("admin"))
     (id, question_id) = (subject_id(ann, "Focusing"), ask(ann))
     tab = admin.open_tab("/subjects/{id}")
-    tab.click("Edit")
-    tab.click("Retired, and taking no new questions")
-    tab.click("Save")
+    flip_retired(tab)
     tab.close()
 
     expect not ann.open_tab("/ask").is_visible("Focusing")
     expect refusal(ann, Server.questions.ask(id, "Why?", "")).contains("has been retired")
     answer(admin, ann, question_id)
+  })
+}
+
+fn flip_retired(tab: BrowserTab) {
+  tab.click("Edit")
+  tab.click("Retired, and taking no new questions")
+  tab.click("Save")
+}
+
+test "a subject keeps its questions and its line when it's renamed, retired and brought back"
+    with scenarios, test_tabs {
+  play(() => {
+    Cast { sam, ann, bo, .. } = full_cast()
+    get_help(ann)
+    id = subject_id(sam, "Focusing")
+    tab = sam.open_tab("/subjects/{id}")
+    tab.click("Edit")
+    tab.type("Name", "cutting PLYWOOD")
+    tab.click("Save")
+    expect tab.is_visible("There's already a subject with that name.")
+    tab.type("Name", "Lens height")
+    tab.click("Save")
+
+    listing = bo.open_tab("/")
+    listing.type("Subject", "Lens height")
+    expect listing.texts(css(".questions a")) == ["Where do I start?"]
+    expect listing.texts(css(".summary small"))[0].starts_with("Lens height · Ann")
+
+    flip_retired(tab)
+    expect refusal(bo, Server.questions.ask(id, "Why?", ""))
+      == "That subject has been retired. Choose another."
+    flip_retired(tab)
+    expect goes_to(bo, "Lens height") == "Ann"
   })
 }

@@ -3,7 +3,9 @@ import test_tabs { BrowserTab, css }
 import server/scenarios { becomes_true, wait }
 import ./account { joined, signed_in }
 import ./main { play }
-import ./scenes { answer, ask, deciding, get_help, readable, reply_to }
+import ./questions
+import ./replies
+import ./scenes { Cast, answer, ask, deciding, full_cast, get_help, readable, refusal, reply_to }
 
 with scenarios, test_tabs
 
@@ -99,6 +101,69 @@ test "someone whose reply arrives after the question is withdrawn is told so" {
     expect becomes_true(10s, () => helper.is_visible("This question has been withdrawn."))
     wait(10s)
     expect helper.count(css(".reply")) == 0
+  })
+}
+
+test "a turn's banner follows its member's reply, and leaves their board once that's approved" {
+  play(() => {
+    Cast { admin, ann, bo, .. } = full_cast()
+    get_help(ann)
+    id = ask(bo)
+    first = reply_to(ann, id)
+    (tab, board) = (ann.open_tab("/questions/{id}"), ann.open_tab("/"))
+    expect tab.is_visible("Your reply is with a steward, on its way to Bo.")
+
+    admin.send(deciding(first, :sent_back, "No"))
+    sent_back = "A steward has left a note on your reply. There's still time for another try."
+    expect becomes_true(5s, () => tab.is_visible(sent_back)) and board.count(css(".turn")) == 1
+
+    admin.send(deciding(reply_to(ann, id), :approved))
+    expect becomes_true(5s, () => tab.is_visible("Your reply has reached Bo. Thank you!"))
+    expect becomes_true(5s, () => board.count(css(".turn")) == 0)
+  })
+}
+
+test "a question that's withdrawn during its turn says so, and its reply can only be taken back" {
+  play(() => {
+    Cast { admin, ann, bo, cy, .. } = full_cast()
+    get_help(ann)
+    id = ask(bo)
+    reply_id = reply_to(ann, id)
+    bo.send(Server.questions.withdraw(id))
+
+    tab = cy.open_tab("/questions/{id}")
+    expect tab.texts(css(".timeline strong")) == ["Asked by Bo", "Offered to Ann", "Withdrawn"]
+    expect tab.texts(css(".timeline small"))[1..]
+      == ["It was closed within the two days", "It takes no more replies"]
+
+    approving = deciding(reply_id, :approved)
+    expect refusal(admin, approving) == "This question has been withdrawn."
+    ann.send(Server.replies.take_back(reply_id))
+    expect refusal(admin, approving) == "Its author has taken that reply back."
+  })
+}
+
+test "a refresher has the answer's safety note, and goes when that answer is taken down" {
+  play(() => {
+    Cast { admin, ann, bo, .. } = full_cast()
+    reply_id = reply_to(bo, ask(ann), "Use the gauge")
+    admin.send(deciding(reply_id, :approved, "Watch for flames"))
+    ann.send(Server.questions.accept(reply_id))
+    id = ask(bo)
+    tab = ann.open_tab("/questions/{id}")
+    expect tab.texts(css(".refresher h2, .refresher blockquote, .refresher p"))
+      == ["What Bo told you", "Use the gauge", "Safety note: Watch for flames"]
+
+    admin.send(deciding(reply_id, :taken_down, "Unsafe"))
+    expect becomes_true(5s, () => tab.count(css(".refresher")) == 0)
+    if each(true, false) {
+      send_reply(tab, "Try a ramp")
+      expect readable(ann, id) == ["Try a ramp"]
+    } else {
+      tab.click("Pass")
+      tab.click("Yes, pass")
+      expect ann.send(Server.threads.one(id)).turn?.ending == :passed
+    }
   })
 }
 
