@@ -51,22 +51,16 @@ export mutation begin(edit db: State, edit tx: Tx, days: Days?, may_pass: Bool) 
   member_id = copy tx.user_id
   if not may_pass and turns.has_one_running(db, member_id, tx.now) { return :needs_confirming }
   taken: Break = if days is some(count) { :until(tx.now + 24h * count) } else { :until_back }
-  turns.end_overdue(edit db, edit tx, member_id)
-  start_for(edit db, edit tx, member_id, taken)
+  turns.catch_up_member(edit db, edit tx, member_id)
+  turns.start_break(edit db, edit tx, member_id, taken)
   :started
-}
-
-pub fn start_for(edit db: State, edit tx: Tx, member_id: Str, taken: Break) {
-  turns.release(edit db, edit tx, member_id, :passed)
-  db.breaks.put(member_id, taken)
-  db.first_misses.remove(member_id)
 }
 
 export mutation end(edit db: State, edit tx: Tx) {
   claim succeeds and (if (old db).is_valid() { in_force(db, tx.user_id, tx.now) is none })
 
   member_id = copy tx.user_id
-  turns.end_overdue(edit db, edit tx, member_id)
+  turns.catch_up_member(edit db, edit tx, member_id)
   db.breaks.remove(member_id)
 }
 

@@ -1,10 +1,7 @@
 // A turn that's idle when it runs out is missed, and a member's second miss starts a break.
-import server/backend { Tx }
-import ./breaks
+// turns.stet saves both.
 import ./help
-import ./notices
 import ./state { State }
-import ./turns
 
 // Whether the question's turn has been missed, and that has yet to be saved.
 pub fn is_unsaved(db: State, question_id: Str, now: Moment) -> Bool {
@@ -35,15 +32,6 @@ pub spec fn has_missed_again(db: State, member_id: Str, now: Moment) -> Bool {
     })
 }
 
-pub fn count(edit db: State, edit tx: Tx, member_id: Str, question_id: Str) {
-  if not db.first_misses.has(member_id) { return db.first_misses.put(member_id, question_id) }
-  breaks.start_for(edit db, edit tx, member_id, :after_misses)
-  notices.tell(edit tx, member_id, :paused, question_id)
-}
-
-// Sets the caller's count to zero, which is too late for a turn that has already run out.
-pub fn clear(edit db: State, edit tx: Tx) {
-  member_id = copy tx.user_id
-  turns.end_overdue(edit db, edit tx, member_id)
-  db.first_misses.remove(member_id)
-}
+// Sets a member's count to zero. That's too late for a turn that has already run out, so call
+// `turns.catch_up_member` first.
+pub fn clear(edit db: State, member_id: Str) { db.first_misses.remove(member_id) }

@@ -1,12 +1,14 @@
 import calls { Seen }
 import test_tabs { css }
-import server/saved_state { fake_tx }
+import server/saved_state { Tx, fake_tx }
 import server/scenarios { checkpoint, kill, start, wait }
 import ./account { joined, signed_in }
 import ./main { play }
 import ./questions
 import ./replies
 import ./saved/subject { Subject }
+import ./turns
+import ./breaks
 import ./scenes {
   ann_then_cy, ask, call_for_help, deciding, get_help, goes_to, offered_to, pause, reminder,
   reply_to, take_break, told, turn_mail_off,
@@ -147,6 +149,6 @@ test "a reply that's taken back makes a miss only if the turn hadn't yet run out
   var db = board, early = at(50h, "ann"), late = at(time, "ann"), job = at(96h, "")
   reply_id = replies.send(edit db, edit early, id, "Like this")
   replies.take_back(edit db, edit late, reply_id)
-  turns.time_out_if_due(edit db, edit job, id)
+  turns.catch_up_question(edit db, edit job, id)
   expect db.first_misses.has("ann") == (time < 96h)
 }

@@ -38,7 +38,7 @@ export mutation ask(
   turn = lines.next_in_line(db, subject_id, tx.user_id, tx.now)
     .map(member_id => Turn { member_id, ends_at: tx.now + turn_length })
   if turn is some(offered) {
-    turns.end_overdue(edit db, edit tx, offered.member_id)
+    turns.catch_up_member(edit db, edit tx, offered.member_id)
     breaks.remove_if_over(edit db, edit tx, offered.member_id)
   }
 
@@ -88,7 +88,7 @@ export mutation accept(edit db: State, edit tx: Tx, reply_id: Text) {
 }
 
 export mutation withdraw(edit db: State, edit tx: Tx, id: Text) {
-  turns.time_out_if_due(edit db, edit tx, id)
+  turns.catch_up_question(edit db, edit tx, id)
   var question = access.find_question(db, id)
   access.enforce(access.withdraw_refusal(access.writer(tx), question))
   question.status = :withdrawn

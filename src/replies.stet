@@ -23,13 +23,15 @@ export mutation send(edit db: State, edit tx: Tx, question_id: Text, text: Reply
 
   access.enforce(access.reply_refusal(db, access.writer(tx), question_id))
   daily_limits.count_reply(edit db, access.writer(tx))
-  misses.clear(edit db, edit tx)
+  author_id = copy tx.user_id
+  turns.catch_up_member(edit db, edit tx, author_id)
+  misses.clear(edit db, author_id)
   id = tx.new_id()
   db.replies.insert(id, Reply {
     question_id,
-    author_id: tx.user_id,
+    author_id,
     written_at: tx.now,
-    text: Private(tx.user_id, text),
+    text: Private(author_id, text),
   })
 
   asker_id = access.find_question(db, question_id).asker_id
@@ -57,6 +59,6 @@ spec fn may_reply(db: State, tx: Tx, question_id: Str) -> Bool {
 export mutation take_back(edit db: State, edit tx: Tx, id: Text) {
   reply = access.find_reply(db, id)
   access.enforce(access.take_back_refusal(access.writer(tx), reply))
-  turns.time_out_if_due(edit db, edit tx, reply.question_id)
+  turns.catch_up_question(edit db, edit tx, reply.question_id)
   db.replies.remove(id)
 }

@@ -115,7 +115,7 @@ export mutation decide(
     fail calls.invalid("Say what's wrong with it, so that it can be put right.", field: "note")
   }
 
-  turns.time_out_if_due(edit db, edit tx, reply.question_id)
+  turns.catch_up_question(edit db, edit tx, reply.question_id)
   reply.review = Review {
     verdict,
     steward_id: tx.user_id,

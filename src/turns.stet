@@ -1,13 +1,26 @@
-// What can happen to a turn. Each way that it ends opens the question to everyone.
+// What can happen to a turn. Every way that one ends is in this file, and comes down to `open`:
+//
+//   Its member passes           pass
+//   Its member takes a break    start_break > release
+//   Its member is disabled      end_for_leaver > release
+//   It runs out                 catch_up_question, and if it was idle, count_miss
+//
+// A second miss goes on to `start_break`, which passes the member's other turns. `release` counts
+// no miss, so the path ends there.
 import server/backend { Tx }
 import server/jobs
 import ./access
+import ./endings
 import ./help
 import ./lines
 import ./misses
+import ./notices
 import ./saved/question { Question }
-import ./saved/turn { Ending, Turn }
+import ./saved/turn { Ending }
+import ./saved/turn_break { Break }
 import ./state { database, State }
+
+// ## While a turn runs
 
 export mutation pass(edit db: State, edit tx: Tx, id: Text) {
   claim succeeds
@@ -22,7 +35,9 @@ export mutation pass(edit db: State, edit tx: Tx, id: Text) {
   question = access.find_question(db, id)
   access.enforce(access.pass_refusal(access.writer(tx), question))
   open(edit db, edit tx, id, question, :passed)
-  misses.clear(edit db, edit tx)
+  member_id = copy tx.user_id
+  catch_up_member(edit db, edit tx, member_id)
+  misses.clear(edit db, member_id)
 }
 
 // Once a member's reply to the question that they were offered is approved, they're free for
@@ -38,65 +53,22 @@ pub fn has_one_running(db: State, member_id: Str, now: Moment) -> Bool {
   held.any(question => question.holder(now) is not none)
 }
 
-// Ends every turn of a member who's been disabled or is starting a break, so nobody waits for them.
-// A turn that has just run out is ended too, or it would come back if the clock were set back.
-pub fn release(edit db: State, edit tx: Tx, member_id: Str, why: Ending) {
-  claim every id: Text {
-    db.questions.row(id)
-      == (old db).questions.row(id).map(it => released(it, member_id, why, old tx.now))
-  }
+// ## A turn that runs out
+// It's over at its time, since every check reads the clock. Saving that is what calls for help,
+// counts a miss and refreshes the screens that are open. Those depend on how things stood at that
+// instant, and the job may be late, so a mutation catches up before it changes them.
 
-  held = db.questions.all_with_key(it => it.holder, member_id).to_list()
-  for done, (id, question) in held {
-    invariant every other: Text {
-      db.questions.row(other)
-        == if (any i in 0..done { held[i].0 == other }) {
-          (old db).questions.row(other).map(it => released(it, member_id, why, old tx.now))
-        } else {
-          (old db).questions.row(other)
-        }
-    }
-
-    ending: Ending = if question.holder(tx.now) is none { :timed_out } else { why }
-    open(edit db, edit tx, id, question, ending)
-  }
+pub fn time_out_when_due() {
+  jobs.when_due(database, db => db.questions.times(it => it.turn_ends), catch_up_question)
 }
 
-spec fn released(question: Question, member_id: Str, why: Ending, now: Moment) -> Question {
-  turn = question.turn else return question
-  if turn.member_id != member_id or turn.ending is not none or question.status is not :unanswered {
-    return question
-  }
-
-  Question {
-    ..question,
-    turn: Turn { ..turn, ending: if now < turn.ends_at { why } else { :timed_out } },
-  }
-}
-
-// Saves the end of the turn that waited for this member, if the job below is late with it. Their
-// count of misses and their break may depend on that. And if they were offered another question and
-// the clock were set back, both would be waiting for them.
-pub fn end_overdue(edit db: State, edit tx: Tx, member_id: Str) {
-  // Unless that's their second miss, it changes one question and their count, and nothing else.
-  claim if not misses.has_missed_again(old db, member_id, old tx.now) {
-    identical(db.breaks, (old db).breaks)
-      and db.questions.size() == (old db).questions.size()
-      and (every id: Text {
-        db.questions.row(id) == (old db).questions.row(id)
-          or db.questions.row(id)
-            == (old db).questions.row(id).map(it => released(it, member_id, :timed_out, old tx.now))
-      })
-  }
-
-  // If it is, their break has begun, and nothing is held for them.
-  claim if (old db).is_valid() and misses.has_missed_again(old db, member_id, old tx.now) {
-    db.breaks.row(member_id) == :after_misses
-      and db.first_misses.row(member_id) is none
-      and (every id: Text {
-        db.questions.row(id)
-          == (old db).questions.row(id).map(it => released(it, member_id, :passed, old tx.now))
-      })
+// Call this before changing a member's misses or break, disabling them or offering them a turn.
+// Without it, setting the clock back could also leave two questions waiting for them.
+pub fn catch_up_member(edit db: State, edit tx: Tx, member_id: Str) {
+  spec has_missed_again = misses.has_missed_again(old db, member_id, old tx.now)
+  claim if not has_missed_again { endings.only_time_out(old db, db, member_id, old tx.now) }
+  claim if (old db).is_valid() and has_missed_again {
+    endings.is_paused(old db, db, member_id, old tx.now)
   }
 
   claim if (old db).is_valid() { db.is_valid() }
@@ -115,76 +87,63 @@ pub fn end_overdue(edit db: State, edit tx: Tx, member_id: Str) {
     return
   }
 
-  time_out_if_due(edit db, edit tx, id)
+  catch_up_question(edit db, edit tx, id)
 }
 
-// Ends the turns of a member who's being disabled. Its claims are all that the rules' proofs need.
-pub fn end_for_leaver(edit db: State, edit tx: Tx, member_id: Str) {
-  spec has_missed_again = misses.has_missed_again(old db, member_id, old tx.now)
-  claim db.breaks.differs_only_at((old db).breaks, member_id)
-  claim db.first_misses.differs_only_at((old db).first_misses, member_id)
-
-  // Their turns end because they've left, unless a second miss has already passed them.
-  claim has_left_turns(old db, db, member_id, old tx.now)
-    or (has_missed_again and is_paused(old db, db, member_id, old tx.now))
-  claim if (old db).is_valid() and has_missed_again { is_paused(old db, db, member_id, old tx.now) }
-
-  // A first miss is counted.
-  claim if (old db).is_valid() and (old db).first_misses.row(member_id) is none {
-    every id: Text {
-      if (old db).questions.row(id)?.turn?.member_id == member_id
-          and misses.has_run_out_idle(old db, id, old tx.now) {
-        db.first_misses.row(member_id) == id
-      }
-    }
-  }
-
-  end_overdue(edit db, edit tx, member_id)
-  release(edit db, edit tx, member_id, :member_left)
-}
-
-spec fn has_left_turns(before: State, after: State, member_id: Str, now: Moment) -> Bool {
-  are_released(before, after, member_id, :member_left, now)
-    and after.breaks.row(member_id) == before.breaks.row(member_id)
-    and (after.first_misses.row(member_id) == before.first_misses.row(member_id)
-      or (after.first_misses.row(member_id) is some(id)
-        and before.questions.row(id)?.turn?.member_id == member_id
-        and misses.has_run_out_idle(before, id, now)))
-}
-
-spec fn is_paused(before: State, after: State, member_id: Str, now: Moment) -> Bool {
-  are_released(before, after, member_id, :passed, now)
-    and after.breaks.row(member_id) == :after_misses
-    and after.first_misses.row(member_id) is none
-}
-
-spec fn are_released(
-  before: State,
-  after: State,
-  member_id: Str,
-  why: Ending,
-  now: Moment,
-) -> Bool {
-  every id: Text {
-    after.questions.row(id) == before.questions.row(id).map(it => released(it, member_id, why, now))
-  }
-}
-
-// A turn is over at its time even if this is late, since every check reads the clock. Saving the
-// ending is what calls for help, counts a miss and refreshes the screens that are open.
-pub fn time_out_when_due() {
-  jobs.when_due(database, db => db.questions.times(it => it.turn_ends), time_out_if_due)
-}
-
-// What follows from a turn's end depends on how things stood at that instant. The job may be late,
-// so a mutation that could change them calls this first.
-pub fn time_out_if_due(edit db: State, edit tx: Tx, id: Str) {
+// Call this before a change that could decide whether the question's turn was idle, such as
+// withdrawing it, or checking or taking back a reply.
+pub fn catch_up_question(edit db: State, edit tx: Tx, id: Str) {
   question = db.questions.get(id) else return
   if not question.is_overdue(tx.now) { return }
   missed_by = if help.is_idle(db, id) { question.awaited() } else { none }
   open(edit db, edit tx, id, question, :timed_out)
-  if missed_by is some(member_id) { misses.count(edit db, edit tx, member_id, id) }
+  if missed_by is some(member_id) { count_miss(edit db, edit tx, member_id, id) }
 }
+
+fn count_miss(edit db: State, edit tx: Tx, member_id: Str, question_id: Str) {
+  if not db.first_misses.has(member_id) { return db.first_misses.put(member_id, question_id) }
+  start_break(edit db, edit tx, member_id, :after_misses)
+  notices.tell(edit tx, member_id, :paused, question_id)
+}
+
+// ## A member who's away
+
+pub fn start_break(edit db: State, edit tx: Tx, member_id: Str, taken: Break) {
+  release(edit db, edit tx, member_id, :passed)
+  db.breaks.put(member_id, taken)
+  misses.clear(edit db, member_id)
+}
+
+// Ends the turns of a member who's being disabled. Its claim is all that the rules' proofs need.
+pub fn end_for_leaver(edit db: State, edit tx: Tx, member_id: Str) {
+  claim endings.are_right_for_leaver(old db, db, member_id, old tx.now)
+
+  catch_up_member(edit db, edit tx, member_id)
+  release(edit db, edit tx, member_id, :member_left)
+}
+
+// Ends every turn of a member's, so that nobody waits for them. A turn that has just run out is
+// ended too, or it would come back if the clock were set back.
+fn release(edit db: State, edit tx: Tx, member_id: Str, why: Ending) {
+  claim endings.are_released(old db, db, member_id, why, old tx.now)
+
+  held = db.questions.all_with_key(it => it.holder, member_id).to_list()
+  for done, (id, question) in held {
+    invariant every other: Text {
+      db.questions.row(other)
+        == if (any i in 0..done { held[i].0 == other }) {
+          (old db).questions.row(other).map(it => endings.released(it, member_id, why, old tx.now))
+        } else {
+          (old db).questions.row(other)
+        }
+    }
+
+    ending: Ending = if question.holder(tx.now) is none { :timed_out } else { why }
+    open(edit db, edit tx, id, question, ending)
+  }
+}
+
+// ## Opening the question to everyone
 
 fn open(edit db: State, edit tx: Tx, id: Str, take question: Question, ending: Ending) {
   if edit question.turn is some(turn) { turn.ending = ending }

@@ -10,6 +10,7 @@ import ./people { invited }
 import ./questions
 import ./replies
 import ./saved/subject { Subject }
+import ./saved/turn { Turn }
 import ./scenes { ask, deciding, get_help, goes_to, offered_to, refusal, reply_to, subject_id }
 import ./threads
 

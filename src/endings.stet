@@ -1,0 +1,81 @@
+// What ending a member's turns has to do to the saved data. Only the claims in turns.stet use this,
+// and it calls none of that code, so that one mistake can't change both.
+import ./misses
+import ./saved/question { Question }
+import ./saved/turn { Ending, Turn }
+import ./state { State }
+
+// The question as it is once any turn of this member's on it has ended.
+pub spec fn released(question: Question, member_id: Str, why: Ending, now: Moment) -> Question {
+  turn = question.turn else return question
+  if turn.member_id != member_id or turn.ending is not none or question.status is not :unanswered {
+    return question
+  }
+
+  Question {
+    ..question,
+    turn: Turn { ..turn, ending: if now < turn.ends_at { why } else { :timed_out } },
+  }
+}
+
+// All of their turns have ended, and no other question has changed.
+pub spec fn are_released(
+  before: State,
+  after: State,
+  member_id: Str,
+  why: Ending,
+  now: Moment,
+) -> Bool {
+  every id: Text {
+    after.questions.row(id) == before.questions.row(id).map(it => released(it, member_id, why, now))
+  }
+}
+
+// No break has changed, and a question has only changed if their turn on it has timed out.
+pub spec fn only_time_out(before: State, after: State, member_id: Str, now: Moment) -> Bool {
+  identical(after.breaks, before.breaks)
+    and after.questions.size() == before.questions.size()
+    and (every id: Text {
+      after.questions.row(id) == before.questions.row(id)
+        or after.questions.row(id)
+          == before.questions.row(id).map(it => released(it, member_id, :timed_out, now))
+    })
+}
+
+// Their second miss has begun a break, and nothing is held for them.
+pub spec fn is_paused(before: State, after: State, member_id: Str, now: Moment) -> Bool {
+  are_released(before, after, member_id, :passed, now)
+    and after.breaks.row(member_id) == :after_misses
+    and after.first_misses.row(member_id) is none
+}
+
+// Their turns end because they've left, unless a second miss has already passed them. A first miss
+// is counted, and nobody else's break or count changes.
+pub spec fn are_right_for_leaver(before: State, after: State, member_id: Str, now: Moment) -> Bool {
+  has_missed_again = misses.has_missed_again(before, member_id, now)
+  after.breaks.differs_only_at(before.breaks, member_id)
+    and after.first_misses.differs_only_at(before.first_misses, member_id)
+    and (has_left_turns(before, after, member_id, now)
+      or (has_missed_again and is_paused(before, after, member_id, now)))
+    and (if before.is_valid() and has_missed_again { is_paused(before, after, member_id, now) })
+    and (if before.is_valid() { has_counted_first_miss(before, after, member_id, now) })
+}
+
+spec fn has_left_turns(before: State, after: State, member_id: Str, now: Moment) -> Bool {
+  are_released(before, after, member_id, :member_left, now)
+    and after.breaks.row(member_id) == before.breaks.row(member_id)
+    and (after.first_misses.row(member_id) == before.first_misses.row(member_id)
+      or (after.first_misses.row(member_id) is some(id)
+        and before.questions.row(id)?.turn?.member_id == member_id
+        and misses.has_run_out_idle(before, id, now)))
+}
+
+spec fn has_counted_first_miss(before: State, after: State, member_id: Str, now: Moment) -> Bool {
+  before.first_misses.row(member_id) is not none
+    or every id: Text {
+      if before.questions.row(id)?.turn?.member_id == member_id
+          and misses.has_run_out_idle(before, id, now) {
+        after.first_misses.row(member_id) == id
+      }
+    }
+}
