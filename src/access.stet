@@ -61,7 +61,7 @@ pub fn withdraw_refusal(caller: Caller, question: Question) -> Literal? {
 
 pub fn pass_refusal(caller: Caller, question: Question) -> Literal? {
   if question.turn?.member_id != caller.id { return "It isn't your turn on this question." }
-  if question.holder(caller.now) is not none { return none }
+  if question.holder_by_clock(caller.now) is not none { return none }
   closed_refusal(question) else "Your turn is over, so this question is already open to everyone."
 }
 
@@ -135,7 +135,9 @@ pub fn reply_refusal(db: State, caller: Caller, question_id: Str) -> Literal? {
   question = find_question(db, question_id)
   if closed_refusal(question) is some(reason) { return reason }
   if caller.id == question.asker_id { return "You can't reply to your own question." }
-  if question.holder(caller.now) is some(holder) and holder != caller.id and not caller.is_steward {
+  if question.holder_by_clock(caller.now) is some(holder)
+      and holder != caller.id
+      and not caller.is_steward {
     return "It's someone else's turn. You can reply if they pass, or once their two days are up."
   }
 

@@ -49,7 +49,8 @@ pub fn unchecked_count(db: State, id: Str, question: Question) -> Int {
 
 fn stage(db: State, caller: Caller, question: Question) -> Stage {
   match question.status {
-    :unanswered => if question.holder(caller.now) is some(holder) and question.turn is some(turn) {
+    :unanswered => if question.holder_by_clock(caller.now) is some(holder)
+        and question.turn is some(turn) {
       :turn(member(db, caller, holder), turn.ends_at)
     } else {
       :open

@@ -35,7 +35,7 @@ pub type Outcome = started | needs_confirming
 // `may_pass`. The server decides that, since the turn may be newer than their screen.
 export mutation begin(edit db: State, edit tx: Tx, days: Days?, may_pass: Bool) -> Outcome {
   spec would_pass = any id: Text {
-    (old db).questions.row(id)?.holder(old tx.now) == old tx.user_id
+    (old db).questions.row(id)?.holder_by_clock(old tx.now) == old tx.user_id
   }
 
   claim succeeds and (result == :started) == (may_pass or not would_pass)

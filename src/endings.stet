@@ -71,11 +71,10 @@ spec fn has_left_turns(before: State, after: State, member_id: Str, now: Moment)
 }
 
 spec fn has_counted_first_miss(before: State, after: State, member_id: Str, now: Moment) -> Bool {
-  before.first_misses.row(member_id) is not none
-    or every id: Text {
-      if before.questions.row(id)?.turn?.member_id == member_id
-          and misses.has_run_out_idle(before, id, now) {
-        after.first_misses.row(member_id) == id
-      }
+  before.first_misses.row(member_id) is not none or every id: Text {
+    if before.questions.row(id)?.turn?.member_id == member_id
+        and misses.has_run_out_idle(before, id, now) {
+      after.first_misses.row(member_id) == id
     }
+  }
 }

@@ -20,7 +20,7 @@ pub fn is_needed(db: State, id: Str) -> Bool {
 pub fn is_idle(db: State, id: Str) -> Bool {
   claim result == has_idle_turn(db, id)
 
-  member_id = db.questions.get(id)?.awaited() else return false
+  member_id = db.questions.get(id)?.awaited_as_saved() else return false
   replies = db.replies.all_with_key(it => it.question, id).values()
   is_needed(db, id) and not replies.any(reply => reply.author_id == member_id)
 }

@@ -21,14 +21,14 @@ export query mine(user: User, now: Now, db: State) -> Inbox {
   claim if succeeds and db.is_valid() {
     every id: Text {
       (result.turn?.listing.id == id)
-        == (db.questions.row(id) is some(question) and question.waits_for(user.id, now))
+        == (db.questions.row(id) is some(question) and question.awaited_by_clock(now) == user.id)
     }
   }
 
   caller = access.reader(user, now)
   var inbox = Inbox { turn: none, replied: [], sent_back: sent_back(db, caller) }
-  held = db.questions.all_with_key(it => it.holder, caller.id).to_list()
-  if held.first_where(((_, it)) => it.waits_for(caller.id, now)) is some((id, _)) {
+  held = db.questions.all_with_key(it => it.holder_as_saved, caller.id).to_list()
+  if held.first_where(((_, it)) => it.awaited_by_clock(now) == caller.id) is some((id, _)) {
     inbox.turn = threads.thread(db, caller, id)
   }
 

@@ -36,8 +36,10 @@ pub fn has_question_waiting(db: State, member_id: Str, now: Moment) -> Bool {
       and not turn.has_answered
   })
 
-  held = db.questions.all_with_key(it => it.holder, member_id).keys()
-  held.any(id => db.questions.get(id) is some(question) and question.waits_for(member_id, now))
+  held = db.questions.all_with_key(it => it.holder_as_saved, member_id).keys()
+  held.any(
+    id => db.questions.get(id) is some(question) and question.awaited_by_clock(now) == member_id
+  )
 }
 
 // Returns the member who would be offered this asker's question, or none if it would open to
@@ -81,6 +83,6 @@ pub proof fn offers_do_no_harm(
     chosen != asker_id
       and db.profiles.row(chosen)?.is_disabled != true
       and (if db.breaks.row(chosen) is some(taken) { taken is :until(ends_at) and ends_at <= now })
-      and not (db.questions.row(other_id) is some(other) and other.waits_for(chosen, now))
+      and not (db.questions.row(other_id) is some(other) and other.awaited_by_clock(now) == chosen)
   }
 }

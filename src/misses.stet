@@ -16,7 +16,7 @@ pub fn has_unsaved_second(db: State, member_id: Str, now: Moment) -> Bool {
 
   db.first_misses.has(member_id)
     and db.questions
-      .all_with_key(it => it.holder, member_id)
+      .all_with_key(it => it.holder_as_saved, member_id)
       .keys()
       .any(id => is_unsaved(db, id, now))
 }

@@ -44,7 +44,7 @@ export mutation ask(
 
   prove if (old db).is_valid() and turn is some(offered) {
     every other_id: Text {
-      if db.questions.row(other_id) is some(other) { other.awaited() != offered.member_id }
+      if db.questions.row(other_id) is some(other) { other.awaited_as_saved() != offered.member_id }
     }
   }
 

@@ -31,5 +31,5 @@ fn remind(edit db: State, edit tx: Tx, id: Str) {
 
 // This is asked again as the mail is sent, since that may be long after it was queued.
 pub fn is_wanted(db: State, id: Str, now: Moment) -> Bool {
-  db.questions.get(id)?.holder(now) is not none and help.is_idle(db, id)
+  db.questions.get(id)?.holder_by_clock(now) is not none and help.is_idle(db, id)
 }

@@ -313,7 +313,7 @@ fn holds_a_question(db: State, member_id: Str) -> Bool {
       and turn.ending is none
   })
 
-  not db.questions.all_with_key(it => it.holder, member_id).keys().is_empty()
+  not db.questions.all_with_key(it => it.holder_as_saved, member_id).keys().is_empty()
 }
 
 // `has_answered` is what frees a member for another question before their turn is over.
@@ -345,7 +345,7 @@ pub fn one_question_at_a_time(before: State, after: State) -> Bool {
   if before.questions.size() == 0 { return nobody_is_awaited_twice(after) }
   after.questions.all_changes(before.questions, (id, _, new_row) => {
     question = new_row else return true
-    member_id = question.awaited() else return true
+    member_id = question.awaited_as_saved() else return true
     not is_awaited_elsewhere(after, member_id, id)
   })
 }
@@ -355,18 +355,22 @@ fn nobody_is_awaited_twice(db: State) -> Bool {
 
   db.questions.all().keys().all(id => {
     question = db.questions.get(id) else return true
-    member_id = question.awaited() else return true
+    member_id = question.awaited_as_saved() else return true
     not is_awaited_elsewhere(db, member_id, id)
   })
 }
 
 fn is_awaited_elsewhere(db: State, member_id: Str, question_id: Str) -> Bool {
   claim result == (any id: Text {
-    id != question_id and db.questions.row(id) is some(other) and other.awaited() == member_id
+    id != question_id
+      and db.questions.row(id) is some(other)
+      and other.awaited_as_saved() == member_id
   })
 
-  db.questions.all_with_key(it => it.holder, member_id).keys().any(id => {
-    id != question_id and db.questions.get(id) is some(other) and other.awaited() == member_id
+  db.questions.all_with_key(it => it.holder_as_saved, member_id).keys().any(id => {
+    id != question_id
+      and db.questions.get(id) is some(other)
+      and other.awaited_as_saved() == member_id
   })
 }
 

@@ -49,8 +49,8 @@ pub fn note_answer(edit db: State, question_id: Str, author_id: Str) {
 }
 
 pub fn has_one_running(db: State, member_id: Str, now: Moment) -> Bool {
-  held = db.questions.all_with_key(it => it.holder, member_id).values()
-  held.any(question => question.holder(now) is not none)
+  held = db.questions.all_with_key(it => it.holder_as_saved, member_id).values()
+  held.any(question => question.holder_by_clock(now) is not none)
 }
 
 // ## A turn that runs out
@@ -74,14 +74,14 @@ pub fn catch_up_member(edit db: State, edit tx: Tx, member_id: Str) {
   claim if (old db).is_valid() { db.is_valid() }
   claim if (old db).is_valid() and not lines.has_question_waiting(old db, member_id, old tx.now) {
     every id: Text {
-      if db.questions.row(id) is some(question) { question.awaited() != member_id }
+      if db.questions.row(id) is some(question) { question.awaited_as_saved() != member_id }
     }
   }
 
-  held = db.questions.all_with_key(it => it.holder, member_id).to_list()
-  (id, _) = held.first_where(((_, it)) => it.awaited() == member_id) else {
+  held = db.questions.all_with_key(it => it.holder_as_saved, member_id).to_list()
+  (id, _) = held.first_where(((_, it)) => it.awaited_as_saved() == member_id) else {
     prove every id: Text {
-      if db.questions.row(id) is some(question) { question.awaited() != member_id }
+      if db.questions.row(id) is some(question) { question.awaited_as_saved() != member_id }
     }
 
     return
@@ -95,7 +95,7 @@ pub fn catch_up_member(edit db: State, edit tx: Tx, member_id: Str) {
 pub fn catch_up_question(edit db: State, edit tx: Tx, id: Str) {
   question = db.questions.get(id) else return
   if not question.is_overdue(tx.now) { return }
-  missed_by = if help.is_idle(db, id) { question.awaited() } else { none }
+  missed_by = if help.is_idle(db, id) { question.awaited_as_saved() } else { none }
   open(edit db, edit tx, id, question, :timed_out)
   if missed_by is some(member_id) { count_miss(edit db, edit tx, member_id, id) }
 }
@@ -127,7 +127,7 @@ pub fn end_for_leaver(edit db: State, edit tx: Tx, member_id: Str) {
 fn release(edit db: State, edit tx: Tx, member_id: Str, why: Ending) {
   claim endings.are_released(old db, db, member_id, why, old tx.now)
 
-  held = db.questions.all_with_key(it => it.holder, member_id).to_list()
+  held = db.questions.all_with_key(it => it.holder_as_saved, member_id).to_list()
   for done, (id, question) in held {
     invariant every other: Text {
       db.questions.row(other)
@@ -138,7 +138,7 @@ fn release(edit db: State, edit tx: Tx, member_id: Str, why: Ending) {
         }
     }
 
-    ending: Ending = if question.holder(tx.now) is none { :timed_out } else { why }
+    ending: Ending = if question.holder_by_clock(tx.now) is none { :timed_out } else { why }
     open(edit db, edit tx, id, question, ending)
   }
 }

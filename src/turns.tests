@@ -131,8 +131,8 @@ test "a turn that ran out doesn't come back beside the next one if the clock is 
     _ = questions.ask(edit db, edit tx, "glass", "Why?", "")
   }
 
-  waiting = db.questions.all().values().map(it => it.waits_for("ann", Moment.epoch() + 47h))
-  expect waiting == [false, true]
+  waiting = db.questions.all().values().map(it => it.awaited_by_clock(Moment.epoch() + 47h))
+  expect waiting == [none, "ann"]
 }
 
 test "of four questions asked at once, each member in line gets just one" {

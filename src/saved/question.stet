@@ -27,10 +27,27 @@ pub fn Question.answer(self) -> Answer? {
   if @status is :answered(answer) { answer } else { none }
 }
 
-// Returns the member whose turn it is, if it's anyone's.
-pub fn Question.holder(self, now: Moment) -> Text? {
+// A question's *holder* is the member whose turn it is, and they're *awaited* until a reply of
+// theirs is approved. By the clock, both end when the time is up. As saved, they last until the
+// turn's ending is saved, which may be later. A rule that has to hold even if the clock is set back
+// goes by what's saved.
+
+pub fn Question.holder_by_clock(self, now: Moment) -> Text? {
   turn = try @turn
   if @status is :unanswered and turn.ending is none and now < turn.ends_at {
+    turn.member_id
+  } else {
+    none
+  }
+}
+
+pub fn Question.awaited_by_clock(self, now: Moment) -> Text? {
+  if @turn?.has_answered == false { @holder_by_clock(now) } else { none }
+}
+
+pub fn Question.awaited_as_saved(self) -> Text? {
+  turn = try @turn
+  if @status is :unanswered and turn.ending is none and not turn.has_answered {
     turn.member_id
   } else {
     none
@@ -42,27 +59,12 @@ pub fn Question.is_overdue(self, now: Moment) -> Bool {
   @status is :unanswered and @turn is some(turn) and turn.ending is none and turn.ends_at <= now
 }
 
-pub fn Question.waits_for(self, member_id: Str, now: Moment) -> Bool {
-  @holder(now) == member_id and @turn?.has_answered == false
-}
-
-// Returns the member that it waits for as far as the saved data says, whatever the clock does.
-pub fn Question.awaited(self) -> Text? {
-  turn = try @turn
-  if @status is :unanswered and turn.ending is none and not turn.has_answered {
-    turn.member_id
-  } else {
-    none
-  }
-}
-
 pub data Reminding {}
 
-// A turn stays in `holder` until its ending is saved, which may be a little after its time.
 pub data QuestionIndexes {
-  answered: store.Index<Text>,    // by subject id
-  unanswered: store.Index<Text>,  // by asker id
-  holder: store.Index<Text>,      // by member id
+  answered: store.Index<Text>,         // by subject id
+  unanswered: store.Index<Text>,       // by asker id
+  holder_as_saved: store.Index<Text>,  // by member id
   turn_ends: store.Due,
   reminders: store.Due<Reminding>,
 }
@@ -72,7 +74,7 @@ pub QuestionIndexes is store.Indexes<Text, Question> {
     if question.status is :answered(_) { @answered.add(question.subject_id) }
     if question.status is :unanswered { @unanswered.add(question.asker_id) }
     if question.status is :unanswered and question.turn is some(turn) and turn.ending is none {
-      @holder.add(turn.member_id)
+      @holder_as_saved.add(turn.member_id)
       @turn_ends.add(turn.ends_at)
       if not turn.is_past_reminding { @reminders.add(turn.ends_at - last_day) }
     }
