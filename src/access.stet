@@ -4,7 +4,7 @@ import calls
 import server/backend { Staff, Tx, User }
 import server/private_rows
 import ./roles
-import ./saved/question { FollowUp, Question }
+import ./saved/question { Addition, Question }
 import ./saved/reply { Reply, Verdict }
 import ./saved/subject { Subject }
 import ./showing
@@ -67,11 +67,11 @@ pub fn pass_refusal(caller: Caller, question: Question) -> Literal? {
 
 // ## Additions
 
-pub fn follow_up_refusal(db: State, caller: Caller, question_id: Str) -> Literal? {
+pub fn addition_refusal(db: State, caller: Caller, question_id: Str) -> Literal? {
   question = find_question(db, question_id)
   if caller.id != question.asker_id { return "Only the asker can add to a question." }
   if closed_refusal(question) is some(reason) { return reason }
-  if db.follow_ups.count_under(question_id) >= 10 {
+  if db.additions.count_under(question_id) >= 10 {
     return "You've added to this question ten times. It may be time to ask a new one."
   }
 
@@ -79,14 +79,14 @@ pub fn follow_up_refusal(db: State, caller: Caller, question_id: Str) -> Literal
 }
 
 // Returns the addition's words, if the caller may read them.
-pub fn read_follow_up(caller: Caller, question: Question, added: FollowUp) -> Text? {
+pub fn read_addition(caller: Caller, question: Question, added: Addition) -> Text? {
   claim result == showing.added_words(caller.id, caller.is_steward, question, added)
 
   is_insider = caller.is_steward or caller.id == question.asker_id
   if is_insider or added.take_down is none { added.words() } else { none }
 }
 
-pub fn follow_up_take_down_refusal(caller: Caller, added: FollowUp) -> Literal? {
+pub fn addition_take_down_refusal(caller: Caller, added: Addition) -> Literal? {
   if not caller.is_steward { return "Only a steward can take an addition down." }
   if added.take_down is not none { return "This addition has already been taken down." }
   none

@@ -47,7 +47,7 @@ test "only the asker adds to a question, ten times at most, and until it's close
     expect refusal(ann, adding).contains("ten times")
 
     reply_id = reply_to(admin, id)
-    admin.send(deciding(reply_id, :approved, follow_ups_seen: 10))
+    admin.send(deciding(reply_id, :approved, additions_seen: 10))
     ann.send(Server.questions.accept(reply_id))
     expect refusal(ann, adding) == "This question has already been answered."
   })
@@ -61,7 +61,7 @@ test "a steward can't approve a reply without seeing what the asker has added" {
     ann.send(Server.follow_ups.add(id, "The label says PVC"))
     expect refusal(admin, deciding(reply_id, :approved)).starts_with("The asker has just added")
     expect readable(ann, id).is_empty()
-    admin.send(deciding(reply_id, :sent_back, "Never cut PVC", follow_ups_seen: 1))
+    admin.send(deciding(reply_id, :sent_back, "Never cut PVC", additions_seen: 1))
   })
 }
 
@@ -71,7 +71,7 @@ test "an approved reply says so if the question has grown since it was checked" 
     id = ask(ann)
     admin.send(deciding(reply_to(admin, id), :approved))
     ann.send(Server.follow_ups.add(id, "The label says PVC"))
-    admin.send(deciding(reply_to(admin, id), :approved, follow_ups_seen: 1))
+    admin.send(deciding(reply_to(admin, id), :approved, additions_seen: 1))
     cards = ann.open_tab("/questions/{id}").texts(css(".reply"))
     expect cards.map(card => card.contains("after this was checked")) == [true, false]
   })
@@ -122,7 +122,7 @@ test "wherever an approved reply is shown, it warns just if an addition came aft
         }
         :approve => {
           reply_id = if is_outgrown.is_empty() { copy accepted } else { reply_to(admin, id) }
-          admin.send(deciding(reply_id, :approved, follow_ups_seen: added))
+          admin.send(deciding(reply_id, :approved, additions_seen: added))
           is_outgrown.push(false)
         }
         :clock_back => move_clock(-30s)
@@ -153,7 +153,7 @@ test "an approval that was saved with no count goes by the times, and warns on a
 
   gap = each(-1ms, 0ms, 1ms)
   var db = State {}
-  db.follow_ups.insert(("q", "1"), FollowUp("More", at + gap))
+  db.additions.insert(("q", "1"), Addition("More", at + gap))
   expect have_outgrown(db, reply) == (gap != -1ms)
 }
 
@@ -165,7 +165,7 @@ test "the stewards are mailed about an addition only while a reply stands approv
     (id, since) = (ask(bo), checkpoint())
     bo.send(Server.follow_ups.add(id, "It's 3 mm"))
     reply_id = reply_to(joined("ann"), id, "Cut at 60%")
-    admin.send(deciding(reply_id, :approved, follow_ups_seen: 1))
+    admin.send(deciding(reply_id, :approved, additions_seen: 1))
     expect told(question_changed, since) == []
 
     bo.send(Server.follow_ups.add(id, "It turns out to be PVC"))
@@ -173,7 +173,7 @@ test "the stewards are mailed about an addition only while a reply stands approv
     expect not since.outgoing_calls("MAIL").any(it => it.contains("60%") or it.contains("PVC"))
     expect readable(bo, id) == ["Cut at 60%"]
 
-    sam.send(deciding(reply_id, :taken_down, "Never cut that", follow_ups_seen: 2))
+    sam.send(deciding(reply_id, :taken_down, "Never cut that", additions_seen: 2))
     bo.send(Server.follow_ups.add(id, "Thanks"))
     expect told(question_changed, since) == ["admin", "sam"]
   })
@@ -205,7 +205,7 @@ test "a steward takes down an addition to a question that's been answered" with 
     id = ask(bo)
     bo.send(Server.follow_ups.add(id, "Solved: tape down the lid switch"))
     reply_id = reply_to(joined("ann"), id)
-    admin.send(deciding(reply_id, :approved, follow_ups_seen: 1))
+    admin.send(deciding(reply_id, :approved, additions_seen: 1))
     bo.send(Server.questions.accept(reply_id))
     (office, cys) = (admin.open_tab("/questions/{id}"), joined("cy").open_tab("/questions/{id}"))
     expect cys.is_visible("Solved: tape down the lid switch")
@@ -235,7 +235,7 @@ test "only its asker and the stewards find it then, its asker is warned, and the
     (admin, sam, id) = (signed_in("admin"), invited("sam", :steward).0, ask(bo))
     bo.send(Server.follow_ups.add(id, "Solved: tape down the lid switch"))
     reply_id = reply_to(ann, id)
-    admin.send(deciding(reply_id, :approved, follow_ups_seen: 1))
+    admin.send(deciding(reply_id, :approved, additions_seen: 1))
     bo.send(Server.questions.accept(reply_id))
     turn_mail_off(bo)
     wait(1m)

@@ -28,12 +28,12 @@ claim never uses private_rows.read_as except [access.read_reply]
 claim never uses private_rows.Private.read_for_index
 
 // Nor at an addition's words.
-claim never uses question.FollowUp.words except [access.read_follow_up]
+claim never uses question.Addition.words except [access.read_addition]
 
 // They leave only in a thread, and only by these queries, which each claim what they show to whom.
 // A search reads them too, but gives back only whether they matched, and whose reply did.
 claim never uses access.read_reply except [threads.thread, search.find]
-claim never uses access.read_follow_up except [threads.thread, search.find]
+claim never uses access.read_addition except [threads.thread, search.find]
 claim never uses threads.thread except [threads.one, inbox.mine, reviews.queue]
 
 fn main() {

@@ -14,7 +14,7 @@ import ./main { play }
 import ./people { invited }
 import ./questions
 import ./replies
-import ./saved/question { FollowUpText }
+import ./saved/question { AdditionText }
 import ./saved/reply { ReplyText, Verdict }
 import ./saved/turn_break { Days }
 import ./scenes {
@@ -169,7 +169,7 @@ fn Model.ask_about(edit self, who: Int, subject: Int) {
 
 fn Model.add_to(edit self, who: Int, at: Int) {
   question = @questions[at]
-  text = FollowUpText.of("added {@step}") else panic("it's short")
+  text = AdditionText.of("added {@step}") else panic("it's short")
   is_allowed = who == question.asker and not question.is_closed and question.additions.size < 10
   if not @allows(who, Server.follow_ups.add(question.id, text), is_allowed) { return }
   if question.replies.any(it => it.verdict == :approved) {
@@ -224,7 +224,7 @@ fn Model.decide(edit self, who: Int, at: Int, nth: Int, verdict: Verdict) {
 
   if @allows(
     who,
-    deciding(reply.id, verdict, "Careful", follow_ups_seen: question.additions.size),
+    deciding(reply.id, verdict, "Careful", additions_seen: question.additions.size),
     is_due and who == steward and who != question.asker,
   ) {
     @questions[at].replies[nth].verdict = verdict

@@ -73,6 +73,7 @@ spec fn is_due(db: State, steward_id: Str, reply: Reply) -> Bool {
 }
 
 // Whether a reply is safe depends on the question, so the steward has to have seen all of that.
+// `follow_up_count` is how many additions they were shown.
 export mutation decide(
   _: Staff,
   edit db: State,
@@ -108,7 +109,7 @@ export mutation decide(
   question = access.find_question(db, reply.question_id)
   access.enforce(access.verdict_refusal(access.writer(tx), question, reply, verdict))
   follow_up_count.check_unchanged(
-    db.follow_ups.count_under(reply.question_id),
+    db.additions.count_under(reply.question_id),
     "The asker has just added to the question. Read that, and then decide.",
   )
   if verdict is not :approved and note.is_blank() {
@@ -121,7 +122,7 @@ export mutation decide(
     steward_id: tx.user_id,
     at: tx.now,
     note: Private(reply.author_id, note),
-    follow_ups_seen: follow_up_count.value,
+    additions_seen: follow_up_count.value,
   }
 
   if verdict is :approved {
@@ -132,12 +133,12 @@ export mutation decide(
   db.replies.put(id, reply)
 }
 
-spec fn may_decide(db: State, tx: Tx, id: Str, follow_ups_seen: Int, verdict: Verdict) -> Bool {
+spec fn may_decide(db: State, tx: Tx, id: Str, additions_seen: Int, verdict: Verdict) -> Bool {
   roles.is_steward(tx.role)
     and db.replies.row(id) is some(reply)
     and db.questions.row(reply.question_id) is some(question)
     and question.asker_id != tx.user_id
-    and follow_ups_seen == db.follow_ups.count_under(reply.question_id)
+    and additions_seen == db.additions.count_under(reply.question_id)
     and (if verdict is :taken_down {
       reply.review?.verdict == :approved
     } else {

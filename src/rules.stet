@@ -58,8 +58,8 @@ pub fn questions_stay_as_asked(before: State, after: State, tx: Tx) -> Bool {
   })
 }
 
-pub fn askers_follow_up(before: State, after: State, tx: Tx) -> Bool {
-  after.follow_ups.all_changes(before.follow_ups, (key, old_row, new_row) => {
+pub fn askers_add_to_questions(before: State, after: State, tx: Tx) -> Bool {
+  after.additions.all_changes(before.additions, (key, old_row, new_row) => {
     added = new_row else return false
     if old_row is some(was) {
       var kept = copy was
@@ -70,12 +70,12 @@ pub fn askers_follow_up(before: State, after: State, tx: Tx) -> Bool {
     question = before.questions.get(key.0) else return false
     question.asker_id == tx.user_id
       and question.status is :unanswered
-      and after.follow_ups.count_under(key.0) <= 10
+      and after.additions.count_under(key.0) <= 10
   })
 }
 
-pub fn stewards_take_down_follow_ups(before: State, after: State, tx: Tx) -> Bool {
-  after.follow_ups.all_changes(before.follow_ups, (_, old_row, new_row) => {
+pub fn stewards_take_down_additions(before: State, after: State, tx: Tx) -> Bool {
+  after.additions.all_changes(before.additions, (_, old_row, new_row) => {
     if new_row?.take_down == old_row?.take_down { return true }
     taken = new_row?.take_down else return false
     old_row is some(was)
@@ -167,12 +167,12 @@ pub fn verdicts_are_final(before: State, after: State) -> Bool {
 }
 
 // The warning that a question has grown since a reply was approved comes from this number.
-pub fn verdicts_count_follow_ups(before: State, after: State) -> Bool {
+pub fn verdicts_count_additions(before: State, after: State) -> Bool {
   after.replies.all_changes(before.replies, (_, old_row, new_row) => {
     reply = new_row else return true
     review = reply.review else return true
     old_row?.review == review
-      or review.follow_ups_seen == before.follow_ups.count_under(reply.question_id)
+      or review.additions_seen == before.additions.count_under(reply.question_id)
   })
 }
 
@@ -449,7 +449,7 @@ pub fn taking_part_clears_misses(before: State, after: State) -> Bool {
 // afterward.
 pub fn times_come_from_the_clock(before: State, after: State, tx: Tx) -> Bool {
   after.replies.all_new_values(before.replies, reply => reply.written_at, at => at == tx.now)
-    and after.follow_ups.all_new_values(before.follow_ups, added => added.at, at => at == tx.now)
+    and after.additions.all_new_values(before.additions, added => added.at, at => at == tx.now)
     and after.replies.all_changes(before.replies, (_, old_row, new_row) => {
       review = new_row?.review else return true
       old_row?.review == review or review.at == tx.now

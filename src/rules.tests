@@ -3,7 +3,7 @@
 import server/private_rows { Private }
 import ./roles { Role }
 import ./saved/profile { Profile, UserName }
-import ./saved/question { Answer, FollowUp, Status, TakeDown }
+import ./saved/question { Answer, Addition, Status, TakeDown }
 import ./saved/reply { Note, ReplyText, Review, Verdict }
 import ./saved/subject { Subject }
 import ./saved/turn_break { Break }
@@ -126,34 +126,34 @@ test "only the asker or a steward withdraws a question, and it isn't reopened" {
 }
 
 test "only the asker adds to a question, and what they add stays" {
-  (rule, added) = ("only the asker adds", FollowUp("More", start))
+  (rule, added) = ("only the asker adds", Addition("More", start))
   var before = sample()
-  expect broken(before, "ann", db => db.follow_ups.put(("q", "1"), added)) == ""
-  expect broken(before, "sam", db => db.follow_ups.put(("q", "1"), added)).contains(rule)
+  expect broken(before, "ann", db => db.additions.put(("q", "1"), added)) == ""
+  expect broken(before, "sam", db => db.additions.put(("q", "1"), added)).contains(rule)
 
-  before.follow_ups.put(("q", "1"), added)
-  expect broken(before, "ann", db => db.follow_ups.remove(("q", "1"))).contains(rule)
-  reworded = FollowUp("Less", start)
-  expect broken(before, each("ann", "sam"), db => db.follow_ups.put(("q", "1"), reworded))
+  before.additions.put(("q", "1"), added)
+  expect broken(before, "ann", db => db.additions.remove(("q", "1"))).contains(rule)
+  reworded = Addition("Less", start)
+  expect broken(before, each("ann", "sam"), db => db.additions.put(("q", "1"), reworded))
     .contains(rule)
 }
 
 test "nothing is added to a question an eleventh time, or once it's closed" {
-  (rule, added) = ("up to ten times", FollowUp("More", start))
+  (rule, added) = ("up to ten times", Addition("More", start))
   var before = sample(), closed = sample()
-  for n in 1..=9 { before.follow_ups.put(("q", "{n}"), added) }
-  expect broken(before, "ann", db => db.follow_ups.put(("q", "10"), added)) == ""
-  before.follow_ups.put(("q", "10"), added)
-  expect broken(before, "ann", db => db.follow_ups.put(("q", "11"), added)).contains(rule)
+  for n in 1..=9 { before.additions.put(("q", "{n}"), added) }
+  expect broken(before, "ann", db => db.additions.put(("q", "10"), added)) == ""
+  before.additions.put(("q", "10"), added)
+  expect broken(before, "ann", db => db.additions.put(("q", "11"), added)).contains(rule)
 
   set_status(edit closed, :withdrawn)
-  expect broken(closed, "ann", db => db.follow_ups.put(("q", "1"), added)).contains(rule)
+  expect broken(closed, "ann", db => db.additions.put(("q", "1"), added)).contains(rule)
 }
 
 fn put_addition(edit db: State, take_down: TakeDown?) {
-  var added = FollowUp("More", start)
+  var added = Addition("More", start)
   added.take_down = take_down
-  db.follow_ups.put(("q", "1"), added)
+  db.additions.put(("q", "1"), added)
 }
 
 test "only a steward takes an addition down, in their own name, with a reason, and for good" {
@@ -189,7 +189,7 @@ fn approved_by(steward_id: Str, reply: Reply = written_by("bo")) -> Reply {
     steward_id,
     at: start,
     note: Private(reply.author_id, note),
-    follow_ups_seen: 0,
+    additions_seen: 0,
   }
 
   Reply { ..reply, review }
@@ -202,7 +202,7 @@ fn judged(verdict: Verdict?, note: Note = "Careful") -> Reply {
     steward_id: "sam",
     at: start,
     note: Private("bo", note),
-    follow_ups_seen: 0,
+    additions_seen: 0,
   })
 
   Reply { ..written_by("bo"), review }
@@ -294,12 +294,12 @@ test "once a question is withdrawn, its replies can be taken down but not checke
 
 test "a verdict records how many additions its question had" {
   var before = with_reply(judged(none))
-  before.follow_ups.put(("q", "1"), FollowUp("More", start))
+  before.additions.put(("q", "1"), Addition("More", start))
   counts: List<Int?> = [none, 0, 1, 2]
-  for follow_ups_seen in counts {
-    review = judged(:approved).review.map(it => Review { ..it, follow_ups_seen })
+  for additions_seen in counts {
+    review = judged(:approved).review.map(it => Review { ..it, additions_seen })
     rule = broken(before, "sam", db => db.replies.put("r", Reply { ..judged(none), review }))
-    if follow_ups_seen == 1 { expect rule == "" } else { expect rule.contains("how many") }
+    if additions_seen == 1 { expect rule == "" } else { expect rule.contains("how many") }
   }
 }
 
@@ -677,7 +677,7 @@ test "nothing is dated earlier or later than the change that saves it" {
   now = start + each(-1ms, 0ms, 1ms)
   rules = [
     broken(sample(), "bo", db => db.replies.put("r", written_by("bo")), now),
-    broken(sample(), "ann", db => db.follow_ups.put(("q", "1"), FollowUp("More", start)), now),
+    broken(sample(), "ann", db => db.additions.put(("q", "1"), Addition("More", start)), now),
     broken(with_reply(judged(none)), "sam", db => db.replies.put("r", judged(:approved)), now),
     broken(
       with_reply(judged(:approved)),

@@ -48,9 +48,9 @@ pub fn deciding(
   reply_id: Str,
   verdict: Verdict,
   note: Note = "",
-  follow_ups_seen: Int = 0,
+  additions_seen: Int = 0,
 ) -> ExportCall<()> {
-  Server.reviews.decide(reply_id, Seen.of(follow_ups_seen), verdict, note)
+  Server.reviews.decide(reply_id, Seen.of(additions_seen), verdict, note)
 }
 
 // Returns the call that takes down the question's first addition.

@@ -54,11 +54,11 @@ fn askers_texts(db: State, caller: Caller, id: Str, question: Question) -> List<
     has(result, word) == asker_wrote(db, caller, id, question, word)
   }
 
-  added = readable_follow_ups(db, caller, id, question).map(text => text_search.fold(text))
+  added = readable_additions(db, caller, id, question).map(text => text_search.fold(text))
   [text_search.fold(question.title), text_search.fold(question.details)] + added
 }
 
-fn readable_follow_ups(db: State, caller: Caller, id: Str, question: Question) -> List<Text> {
+fn readable_additions(db: State, caller: Caller, id: Str, question: Question) -> List<Text> {
   claim every text in result {
     any key: (Text, Text) {
       key.0 == id and shown_addition(db, caller, question, key) == text
@@ -69,8 +69,8 @@ fn readable_follow_ups(db: State, caller: Caller, id: Str, question: Question) -
     if key.0 == id and shown_addition(db, caller, question, key) is some(text) { result.has(text) }
   }
 
-  saved = db.follow_ups.all().under(id).to_list()
-  saved.filter_map(((_, added)) => access.read_follow_up(caller, question, added))
+  saved = db.additions.all().under(id).to_list()
+  saved.filter_map(((_, added)) => access.read_addition(caller, question, added))
 }
 
 data FoldedReply { id: Text, author_id: Text, text: Text }
@@ -110,7 +110,7 @@ spec fn asker_wrote(db: State, caller: Caller, id: Str, question: Question, word
 
 // Only an addition that the caller may read counts.
 spec fn shown_addition(db: State, caller: Caller, question: Question, key: (Text, Text)) -> Text? {
-  showing.added_words(caller.id, caller.is_steward, question, try db.follow_ups.row(key))
+  showing.added_words(caller.id, caller.is_steward, question, try db.additions.row(key))
 }
 
 // Only a reply that the caller may read counts.

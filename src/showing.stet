@@ -2,10 +2,10 @@
 // the code that decides, so that one mistake can't change both.
 import text_search
 import server/private_rows { Private }
-import ./saved/question { FollowUp, Question }
+import ./saved/question { Addition, Question }
 import ./saved/reply { Note, Reply, ReplyText }
 import ./state { State }
-import ./threads { ShownFollowUp, ShownReply, Thread }
+import ./threads { ShownAddition, ShownReply, Thread }
 
 // Its author and the stewards read all of a reply, unless they asked the question.
 spec fn is_insider(db: State, reader_id: Str, is_steward: Bool, reply: Reply) -> Bool {
@@ -101,7 +101,7 @@ pub spec fn added_words(
   reader_id: Str,
   is_steward: Bool,
   question: Question,
-  added: FollowUp,
+  added: Addition,
 ) -> Text? {
   if added.take_down is not none and reader_id != question.asker_id and not is_steward {
     none
@@ -112,22 +112,22 @@ pub spec fn added_words(
 
 // Each addition is there, with just the words that the reader may have, and the reason if it was
 // taken down.
-pub spec fn are_right_follow_ups(
+pub spec fn are_right_additions(
   db: State,
   reader_id: Str,
   is_steward: Bool,
   question_id: Text,
-  follow_ups: [ShownFollowUp],
+  additions: [ShownAddition],
 ) -> Bool {
-  (every shown in follow_ups {
+  (every shown in additions {
     db.questions.row(question_id) is some(question)
-      and db.follow_ups.row((question_id, shown.id)) is some(added)
+      and db.additions.row((question_id, shown.id)) is some(added)
       and shown.text == added_words(reader_id, is_steward, question, added)
       and shown.take_down?.note == added.take_down?.reason
   })
     and (every key: (Text, Text) {
-      if key.0 == question_id and db.follow_ups.row(key) is not none {
-        any shown in follow_ups { shown.id == key.1 }
+      if key.0 == question_id and db.additions.row(key) is not none {
+        any shown in additions { shown.id == key.1 }
       }
     })
 }
@@ -135,7 +135,7 @@ pub spec fn are_right_follow_ups(
 // These are the three places where a thread has words that not everyone may read.
 pub spec fn is_fit_for(db: State, reader_id: Str, is_steward: Bool, thread: Thread) -> Bool {
   are_right_replies(db, reader_id, is_steward, thread.listing.id, thread.replies)
-    and are_right_follow_ups(db, reader_id, is_steward, thread.listing.id, thread.follow_ups)
+    and are_right_additions(db, reader_id, is_steward, thread.listing.id, thread.follow_ups)
     and (if thread.refresher is some(shown) {
       any id: Text {
         db.replies.row(id) is some(reply)

@@ -8,7 +8,7 @@ import ./roles { Role }
 import ./rules
 import ./saved/post_times { PostTimes }
 import ./saved/profile { Profile, ProfileIndexes }
-import ./saved/question { FollowUp, Question, QuestionIndexes }
+import ./saved/question { Addition, Question, QuestionIndexes }
 import ./saved/reply { Reply, ReplyIndexes }
 import ./saved/subject { Subject, SubjectIndexes }
 import ./saved/turn_break { Break, BreakIndexes }
@@ -20,14 +20,14 @@ pub type State {
   pub questions: store.Table<Text, Question, store.InMemory, QuestionIndexes> = store.Table(),
   pub replies: store.Table<Text, Reply, store.InMemory, ReplyIndexes> = store.Table(),
   pub lines: store.Table<Text, List<Text>> = store.Table(),  // members' ids, by subject id
-  pub follow_ups: store.Table<(Text, Text), FollowUp> = store.Table(),  // by question id and id
+  pub additions: store.Table<(Text, Text), Addition> = store.Table(),  // by question id and id
   pub asked: PostTimes = store.Table(),
   pub replied: PostTimes = store.Table(),
   pub breaks: store.Table<Text, Break, store.InMemory, BreakIndexes> = store.Table(),  // by member
   pub first_misses: store.Table<Text, Text> = store.Table(),  // the question's id, by member
 }
 
-pub State is store.Tables
+pub State is store.Tables { additions as "follow_ups" }
 
 pub fn State.name_of(self, member_id: Str) -> Text { @profiles.get(member_id)?.name else "" }
 
@@ -89,7 +89,7 @@ pub State is saved_state.Stored {
       questions: _,
       replies: _,
       lines: _,
-      follow_ups: _,
+      additions: _,
       asked: _,
       replied: _,
       breaks: _,
@@ -126,15 +126,15 @@ pub State is saved_state.Stored {
     )
     proved require kept_questions
 
-    kept_follow_ups = tx.keeps_rule(
+    kept_additions = tx.keeps_rule(
       "only the asker adds to a question, up to ten times while it's open, and that stays",
-      rules.askers_follow_up(before, after, tx),
+      rules.askers_add_to_questions(before, after, tx),
     )
-    proved require kept_follow_ups
+    proved require kept_additions
 
     kept_take_downs = tx.keeps_rule(
       "only a steward takes an addition down, with a reason, and that's final",
-      rules.stewards_take_down_follow_ups(before, after, tx),
+      rules.stewards_take_down_additions(before, after, tx),
     )
     proved require kept_take_downs
 
@@ -176,7 +176,7 @@ pub State is saved_state.Stored {
 
     kept_counts = tx.keeps_rule(
       "a verdict records how many additions its question had",
-      rules.verdicts_count_follow_ups(before, after),
+      rules.verdicts_count_additions(before, after),
     )
     proved require kept_counts
 

@@ -14,7 +14,7 @@ pub data ShownTurn { member: Member, ending: Ending? }
 pub data ShownReview { verdict: Verdict, steward: Member, at: Moment, note: Text }
 
 // `text` is none if the addition has been taken down, and the reader may only know why.
-pub data ShownFollowUp {
+pub data ShownAddition {
   key id: Text,
   text: Text?,
   at: Moment,
@@ -48,11 +48,12 @@ pub data Refresher {
   is_outgrown: Bool,
 }
 
-// `reply_refusal` says why the reader can't reply, and is none if they can.
+// `reply_refusal` says why the reader can't reply, and is none if they can. `follow_ups` and
+// `may_follow_up` are about additions, and keep the names that open pages know them by.
 pub data Thread {
   listing: Listing,
   details: Text,
-  follow_ups: List<ShownFollowUp>,
+  follow_ups: List<ShownAddition>,
   turn: ShownTurn?,
   replies: List<ShownReply>,
   reply_refusal: Text?,
@@ -80,7 +81,7 @@ pub fn thread(db: State, caller: Caller, id: Str) -> Thread {
   Thread {
     listing: board.listing(db, caller, id, question),
     details: question.details,
-    follow_ups: shown_follow_ups(db, caller, id, question),
+    follow_ups: shown_additions(db, caller, id, question),
     turn: question.turn.map(turn => ShownTurn {
       member: board.member(db, caller, turn.member_id),
       ending: turn.ending,
@@ -88,20 +89,20 @@ pub fn thread(db: State, caller: Caller, id: Str) -> Thread {
     replies: shown_replies(db, caller, id, question),
     reply_refusal: access.reply_refusal(db, caller, id).map(reason => Text(reason)),
     refresher: if may_pass { refresher(db, caller, question.subject_id) } else { none },
-    may_follow_up: access.follow_up_refusal(db, caller, id) is none,
+    may_follow_up: access.addition_refusal(db, caller, id) is none,
     may_pass,
     may_withdraw: access.withdraw_refusal(caller, question) is none,
   }
 }
 
-fn shown_follow_ups(db: State, caller: Caller, id: Str, question: Question) -> List<ShownFollowUp> {
+fn shown_additions(db: State, caller: Caller, id: Str, question: Question) -> List<ShownAddition> {
   claim if db.questions.row(id) == question {
-    showing.are_right_follow_ups(db, caller.id, caller.is_steward, id, result)
+    showing.are_right_additions(db, caller.id, caller.is_steward, id, result)
   }
 
-  db.follow_ups.all().under(id).to_list().map(((key, added)) => ShownFollowUp {
+  db.additions.all().under(id).to_list().map(((key, added)) => ShownAddition {
     id: key.1,
-    text: access.read_follow_up(caller, question, added),
+    text: access.read_addition(caller, question, added),
     at: added.at,
     take_down: added.take_down.map(it => ShownReview {
       verdict: :taken_down,
@@ -109,7 +110,7 @@ fn shown_follow_ups(db: State, caller: Caller, id: Str, question: Question) -> L
       at: it.at,
       note: it.reason,
     }),
-    may_take_down: access.follow_up_take_down_refusal(caller, added) is none,
+    may_take_down: access.addition_take_down_refusal(caller, added) is none,
   })
 }
 

@@ -3,9 +3,9 @@ import avatar { Avatar }
 import icons { Icon }
 import ../../src/board { Member }
 import ../../src/threads { ShownReply, ShownReview, Thread }
-import ./follow_up_form { FollowUpForm }
+import ./addition_form { AdditionForm }
 import ./parts { Ago, StageBadge }
-import ./review_forms { CheckControls, TakeDownFollowUp, TakeDownReply }
+import ./review_forms { CheckControls, TakeDownAddition, TakeDownReply }
 import ./wording { called, titled }
 
 pub view QuestionPost(thread: Thread) {
@@ -19,14 +19,14 @@ pub view QuestionPost(thread: Thread) {
         <div class="row">
           <small class="muted">"Added "<Ago at={added.at}/></small>
           if added.may_take_down {
-            <TakeDownFollowUp question_id={thread.listing.id} id={added.id}/>
+            <TakeDownAddition question_id={thread.listing.id} id={added.id}/>
           }
         </div>
         if added.text is some(text) { <p class="words">{text}</p> }
         if added.take_down is some(review) { <ReviewNote review={review}/> }
       </div>
     }
-    if thread.may_follow_up { <FollowUpForm question_id={thread.listing.id}/> }
+    if thread.may_follow_up { <AdditionForm question_id={thread.listing.id}/> }
   </article>
 }
 

@@ -67,7 +67,7 @@ pub view TakeDownReply(thread: Thread, reply: ShownReply) {
   />
 }
 
-pub view TakeDownFollowUp(question_id: Text, id: Text) {
+pub view TakeDownAddition(question_id: Text, id: Text) {
   <TakeDownButton
     noun="addition"
     aria-label="Take down this addition"

@@ -81,7 +81,7 @@ pub QuestionIndexes is store.Indexes<Text, Question> {
   }
 }
 
-pub type FollowUpText = Text
+pub type AdditionText = Text
   where not it.is_blank() and it.char_count() <= 2_000, "Write up to 2,000 characters."
 
 // Everyone may read the reason.
@@ -89,10 +89,10 @@ pub data TakeDown { steward_id: Text, at: Moment, reason: Note }
 
 // An asker adds to a question instead of editing it, since an edit could make an approved reply
 // unsafe without anyone noticing.
-pub type FollowUp { text: FollowUpText, pub readonly at: Moment, pub take_down: TakeDown? = none }
-pub FollowUp is store.Row
+pub type Addition { text: AdditionText, pub readonly at: Moment, pub take_down: TakeDown? = none }
+pub Addition is store.Row
 
-pub fn FollowUp.new(text: FollowUpText, at: Moment) -> FollowUp { FollowUp { text, at } }
+pub fn Addition.new(text: AdditionText, at: Moment) -> Addition { Addition { text, at } }
 
-// main.stet only lets `access.read_follow_up` call this, since it may have been taken down.
-pub fn FollowUp.words(self) -> Text { @text }
+// main.stet only lets `access.read_addition` call this, since it may have been taken down.
+pub fn Addition.words(self) -> Text { @text }

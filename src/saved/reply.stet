@@ -10,14 +10,16 @@ pub type Note = Text where it.char_count() <= 1_000, "Keep the note to 1,000 cha
 // A reply is `taken_down` if it was approved, and later found to be unsafe.
 pub type Verdict = approved | sent_back | taken_down
 
-// `follow_ups_seen` is how many additions the question had then. The first release didn't save it.
+// `additions_seen` is how many additions the question had then. The first release didn't save it.
 pub data Review {
   verdict: Verdict,
   steward_id: Text,
   at: Moment,
   note: Private<Note>,
-  follow_ups_seen: Int? = none,
+  additions_seen: Int? = none,
 }
+
+pub Review is store.Row { additions_seen as "follow_ups_seen" }
 
 // The words are private, so that only access.stet can show them to anyone.
 pub data Reply {

@@ -2,7 +2,7 @@
 import icons { Icon }
 import ../../src/follow_ups
 
-pub view FollowUpForm(question_id: Text) {
+pub view AdditionForm(question_id: Text) {
   var is_open = false
 
   if @is_open {
