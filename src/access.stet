@@ -82,8 +82,8 @@ pub fn addition_refusal(db: State, caller: Caller, question_id: Str) -> Literal?
 pub fn read_addition(caller: Caller, question: Question, added: Addition) -> Text? {
   claim result == showing.added_words(caller.id, caller.is_steward, question, added)
 
-  is_insider = caller.is_steward or caller.id == question.asker_id
-  if is_insider or added.take_down is none { added.words() } else { none }
+  is_asker_or_steward = caller.is_steward or caller.id == question.asker_id
+  if is_asker_or_steward or added.take_down is none { added.words() } else { none }
 }
 
 pub fn addition_take_down_refusal(caller: Caller, added: Addition) -> Literal? {
@@ -105,12 +105,15 @@ pub data Words { text: Text?, note: Text }
 // Returns as much of a reply as the caller may read.
 pub fn read_reply(db: State, caller: Caller, reply: Reply) -> Words? {
   spec verdict = reply.review?.verdict
-  spec is_outsider = db.questions.row(reply.question_id)?.asker_id == caller.id
+  spec needs_approval = db.questions.row(reply.question_id)?.asker_id == caller.id
     or (caller.id != reply.author_id and not caller.is_steward)
 
   // The asker and other members only ever get the text of a reply that stands approved.
-  claim if is_outsider and result is some(words) and words.text is not none { verdict == :approved }
-  claim if is_outsider and (verdict is none or verdict == :sent_back) { result is none }
+  claim if needs_approval and result is some(words) and words.text is not none {
+    verdict == :approved
+  }
+
+  claim if needs_approval and (verdict is none or verdict == :sent_back) { result is none }
 
   // These fix the whole result, so it can't depend on words that the caller may not read.
   claim if showing.is_well_formed(db, reply) {
@@ -125,9 +128,9 @@ pub fn read_reply(db: State, caller: Caller, reply: Reply) -> Words? {
   key = private_rows.read_as(reply.author_id)
   text: Text = try reply.text.read(key)
   note: Text = if reply.review is some(review) { try review.note.read(key) } else { "" }
-  is_insider =
+  reads_unapproved =
     caller.id != question.asker_id and (caller.is_steward or caller.id == reply.author_id)
-  if is_insider or reply.is_approved() { return Words { text, note } }
+  if reads_unapproved or reply.is_approved() { return Words { text, note } }
   if reply.review?.verdict == :taken_down { Words { text: none, note } } else { none }
 }
 

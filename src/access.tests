@@ -74,7 +74,7 @@ test "nothing tells them what a reply said once it's been sent back or taken dow
     )
     reply_id = bo.send(Server.threads.one(id)).replies[0].id
     if verdict is :taken_down {
-      // This gives the asker a turn, which comes with a reminder of the answer that they accepted.
+      // This gives the asker a turn, which comes with a refresher of the answer that they accepted.
       admin.send(deciding(reply_id, :approved))
       asker.send(Server.questions.accept(reply_id))
       _ = ask(cy)

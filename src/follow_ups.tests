@@ -89,7 +89,7 @@ test "it says so even if the clock was put back between the two" with test_tabs 
   })
 }
 
-test "it says so in the reminder of that answer, when the asker's own turn comes" with test_tabs {
+test "it says so in the refresher of that answer, when the asker's own turn comes" with test_tabs {
   play(() => {
     (ann, admin) = (joined("ann"), signed_in("admin"))
     id = ask(ann)

@@ -40,8 +40,8 @@ export query mine(user: User, now: Now, db: State) -> Inbox {
   inbox
 }
 
-// Nobody has to try again, so the reminder goes away by itself.
-const reminder_length = 72h
+// Nobody has to try again, so a reply that was sent back leaves their board by itself.
+const sent_back_shown_for = 72h
 
 fn sent_back(db: State, caller: Caller) -> List<Listing> {
   var latest = Map<Text, Reply>(), listings = List<Listing>()
@@ -52,7 +52,7 @@ fn sent_back(db: State, caller: Caller) -> List<Listing> {
   for id, reply in latest {
     review = reply.review else continue
     if review.verdict is :sent_back
-        and caller.now < review.at + reminder_length
+        and caller.now < review.at + sent_back_shown_for
         and access.reply_refusal(db, caller, id) is none {
       listings.push(board.listing(db, caller, id, access.find_question(db, id)))
     }

@@ -11,37 +11,37 @@ pub fn words_of(typed: Str) -> List<Text> {
   text_search.fold(typed).words().map(word => Text(word))
 }
 
-// It's `in_reply` if the asker's own texts lack a word. The author is that of the oldest reply to
-// have such a word.
+// It's `in_reply` if the title, the details and the additions that the searcher may read all lack a
+// word. The author is that of the oldest reply to have such a word.
 pub type Match = in_question | in_reply(author_id: Text)
 
 // Returns none unless each of the words is somewhere. They come from `words_of`.
 pub fn find(db: State, caller: Caller, id: Str, question: Question, words: [Text]) -> Match? {
   // So a reply or an addition that the caller may not read never decides whether it matches.
   claim (result is not none) == (every word in words {
-    asker_wrote(db, caller, id, question, word)
+    question_has(db, caller, id, question, word)
       or any reply_id: Text { reply_has(db, caller, id, reply_id, word) }
   })
 
   claim (result is some(:in_question))
-    == (every word in words { asker_wrote(db, caller, id, question, word) })
+    == (every word in words { question_has(db, caller, id, question, word) })
   claim if result is some(:in_reply(author_id)) {
     any reply_id: Text {
       db.replies.row(reply_id)?.author_id == author_id and any word in words {
-        not asker_wrote(db, caller, id, question, word)
+        not question_has(db, caller, id, question, word)
           and reply_has(db, caller, id, reply_id, word)
       }
     }
   }
 
   if words.is_empty() { return :in_question }
-  asked = askers_texts(db, caller, id, question)
+  texts = readable_question_texts(db, caller, id, question)
   replies = readable_replies(db, caller, id)
-  if not words.all(word => has(asked, word) or replies.any(it => it.text.contains(word))) {
+  if not words.all(word => has(texts, word) or replies.any(it => it.text.contains(word))) {
     return none
   }
 
-  lacking = words.filter(word => not has(asked, word))
+  lacking = words.filter(word => not has(texts, word))
   oldest = replies.first_where(reply => lacking.any(word => reply.text.contains(word)))
   if oldest is some(reply) { :in_reply(reply.author_id) } else { :in_question }
 }
@@ -49,9 +49,9 @@ pub fn find(db: State, caller: Caller, id: Str, question: Question, words: [Text
 fn has(texts: [Text], word: Str) -> Bool { texts.any(text => text.contains(word)) }
 
 // The texts are kept apart, so that a word can't run from one into the next.
-fn askers_texts(db: State, caller: Caller, id: Str, question: Question) -> List<Text> {
+fn readable_question_texts(db: State, caller: Caller, id: Str, question: Question) -> List<Text> {
   claim every word: Text {
-    has(result, word) == asker_wrote(db, caller, id, question, word)
+    has(result, word) == question_has(db, caller, id, question, word)
   }
 
   added = readable_additions(db, caller, id, question).map(text => text_search.fold(text))
@@ -61,12 +61,14 @@ fn askers_texts(db: State, caller: Caller, id: Str, question: Question) -> List<
 fn readable_additions(db: State, caller: Caller, id: Str, question: Question) -> List<Text> {
   claim every text in result {
     any key: (Text, Text) {
-      key.0 == id and shown_addition(db, caller, question, key) == text
+      key.0 == id and readable_addition(db, caller, question, key) == text
     }
   }
 
   claim every key: (Text, Text) {
-    if key.0 == id and shown_addition(db, caller, question, key) is some(text) { result.has(text) }
+    if key.0 == id and readable_addition(db, caller, question, key) is some(text) {
+      result.has(text)
+    }
   }
 
   saved = db.additions.all().under(id).to_list()
@@ -98,18 +100,23 @@ fn readable_replies(db: State, caller: Caller, id: Str) -> List<FoldedReply> {
   })
 }
 
-spec fn asker_wrote(db: State, caller: Caller, id: Str, question: Question, word: Str) -> Bool {
+// Whether it's in the title, the details or an addition that the caller may read.
+spec fn question_has(db: State, caller: Caller, id: Str, question: Question, word: Str) -> Bool {
   text_search.fold(question.title).contains(word)
     or text_search.fold(question.details).contains(word)
     or any key: (Text, Text) {
       key.0 == id
-        and shown_addition(db, caller, question, key) is some(text)
+        and readable_addition(db, caller, question, key) is some(text)
         and text_search.fold(text).contains(word)
     }
 }
 
-// Only an addition that the caller may read counts.
-spec fn shown_addition(db: State, caller: Caller, question: Question, key: (Text, Text)) -> Text? {
+spec fn readable_addition(
+  db: State,
+  caller: Caller,
+  question: Question,
+  key: (Text, Text),
+) -> Text? {
   showing.added_words(caller.id, caller.is_steward, question, try db.additions.row(key))
 }
 

@@ -8,19 +8,19 @@ import ./state { State }
 import ./threads { ShownAddition, ShownReply, Thread }
 
 // Its author and the stewards read all of a reply, unless they asked the question.
-spec fn is_insider(db: State, reader_id: Str, is_steward: Bool, reply: Reply) -> Bool {
+spec fn reads_unapproved(db: State, reader_id: Str, is_steward: Bool, reply: Reply) -> Bool {
   db.questions.row(reply.question_id)?.asker_id != reader_id
     and (is_steward or reply.author_id == reader_id)
 }
 
 pub spec fn may_know_of(db: State, reader_id: Str, is_steward: Bool, reply: Reply) -> Bool {
-  is_insider(db, reader_id, is_steward, reply)
+  reads_unapproved(db, reader_id, is_steward, reply)
     or reply.review?.verdict == :approved
     or reply.review?.verdict == :taken_down
 }
 
 spec fn may_read(db: State, reader_id: Str, is_steward: Bool, reply: Reply) -> Bool {
-  is_insider(db, reader_id, is_steward, reply) or reply.review?.verdict == :approved
+  reads_unapproved(db, reader_id, is_steward, reply) or reply.review?.verdict == :approved
 }
 
 // The text is the author's own words, or none if the reader may not have them. The note is the

@@ -82,7 +82,7 @@ pub State is saved_state.Stored {
   // This runs after every change, and nothing is saved if a rule is broken. Each `proved require`
   // has `stet prove` show that no mutation or job can break that rule.
   fn rules(before: State, after: State, edit tx: saved_state.Tx) {
-    // A new table won't compile until it's listed here, as a reminder to give it a rule.
+    // A new table won't compile until it's listed here, so that nobody forgets to give it a rule.
     State {
       profiles: _,
       subjects: _,

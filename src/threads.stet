@@ -38,7 +38,7 @@ pub data ShownReply {
   may_take_down: Bool,
 }
 
-// The answer that put the reader in line, to remind them of it when their turn comes.
+// The answer that put the reader in line, which they're shown again when their turn comes.
 pub data Refresher {
   question_id: Text,
   title: Text,
