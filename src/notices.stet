@@ -9,6 +9,7 @@ import server/jobs
 import server/mail
 import server/saved_state { Tx }
 import ./account_mail
+import ./help
 import ./mail_settings { Mailer }
 import ./reminders
 import ./roles
@@ -57,6 +58,8 @@ Warnings is jobs.Queue {
   Value = Notice
 }
 
+// ## Queuing
+
 pub fn tell(edit tx: Tx, member_id: Str, kind: Kind, question_id: Str, reply_id: Text? = none) {
   proved require kind.speaks_well() == (reply_id is not none)
 
@@ -81,17 +84,21 @@ pub fn tell_stewards(edit tx: Tx, kind: Kind, question_id: Str, asker_id: Str) {
   }
 }
 
+// ## Sending
+
 // Sends them until the server stops. account_mail.stet logs what's wrong with the settings.
 pub fn send_queued() {
   (mailer, site_url) = account_mail.read_settings() catch _ { return }
   Notices {}.run_calls(database, :one_peer, job => {
     // A relay can hang for a minute. If this stops a try, the next one drops the mail.
-    tasks.cancel_when(() => send(mailer, site_url, job), () => wait_for_recall(job))
+    tasks.cancel_when(() => send(mailer, site_url, job), () => wait_for_take_down(job))
   })
 }
 
-fn wait_for_recall(job: jobs.Job<Notice>) {
-  while not is_recalled(database.state(), job.value, job.added_at) {
+// Only an all-clear is worth stopping a try for, so for other mail this waits until the try ends.
+fn wait_for_take_down(job: jobs.Job<Notice>) {
+  while not job.value.kind.speaks_well()
+      or is_still_true(database.state(), job.value, job.added_at, Clock.now()) {
     if Timer.sleep(100ms) is not :woke { return }  // The try has ended.
   }
 }
@@ -102,49 +109,71 @@ pub fn send_warnings() {
   Warnings {}.run_calls(database, :one_peer, job => send(mailer, site_url, job), options: options)
 }
 
+// This is one try, which may come days after the mail was queued.
 fn send(mailer: Mailer, site_url: Href, job: jobs.Job<Notice>) {
-  claim before mail.try_send(_, _) { last is_recalled(_, job.value, _) returned false }
+  claim before mail.try_send(_, _) { last is_still_true(_, job.value, _, _) returned true }
 
-  Notice { kind, member_id, question_id, .. } = job.value
-  member = database.members().get(member_id) else return
-  wants_mail = database.state().profiles.get(member_id)?.wants_mail == true
-  if not kind.is_warning() and (member.disabled or member.invited or not wants_mail) { return }
-  if kind is :one_day_left and not reminders.is_wanted(database.state(), question_id, Clock.now()) {
-    return
-  }
-
-  if is_recalled(database.state(), job.value, job.added_at) { return }
-  title = database.state().questions.get(question_id)?.title else return
-  address =
-    smtp.Address.parse_international(member.name) else fail jobs.give_up(error.other("bad address"))
-  link: Href = "{site_url}/questions/{question_id}"
-  message = smtp.Mail {
-    sender: smtp.Mailbox { name: "Your Turn to Answer", address: mailer.sender },
-    to: [smtp.Mailbox { name: "", address }],
-    subject: kind.subject,
-    text: "{kind.subject}:\n\n{title}\n{link}\n\n{kind.body}\n",
-  }
-
+  address = recipient_address(job.value) else return
+  if not is_still_true(database.state(), job.value, job.added_at, Clock.now()) { return }
+  message = written(mailer, site_url, job.value, address) else return
   with mail.Transport = mailer.relay {
     jobs.require_sent(mail.try_send(job.idempotency_key, message))
   }
 }
 
-// Whether it speaks well of a reply that has been taken down. This is asked at each try.
-fn is_recalled(db: State, notice: Notice, queued_at: Moment) -> Bool {
-  claim if notice.kind is :approved | :another_reply | :accepted {
-    if notice.reply_id is some(id) { result == (db.replies.row(id)?.review?.verdict != :approved) }
-  } else {
-    not result
+// Returns none if its member isn't to be sent this kind of mail.
+fn recipient_address(notice: Notice) -> Text? {
+  member = try database.members().get(notice.member_id)
+  wants_mail = database.state().profiles.get(notice.member_id)?.wants_mail == true
+  takes_mail = wants_mail and not member.disabled and not member.invited
+  if takes_mail or notice.kind.is_warning() { member.name } else { none }
+}
+
+fn written(mailer: Mailer, site_url: Href, notice: Notice, to: Str) -> smtp.Mail? {
+  Notice { kind, question_id, .. } = notice
+  title = try database.state().questions.get(question_id)?.title
+  address = smtp.Address.parse_international(to) else fail jobs.give_up(error.other("bad address"))
+  link: Href = "{site_url}/questions/{question_id}"
+  smtp.Mail {
+    sender: smtp.Mailbox { name: "Your Turn to Answer", address: mailer.sender },
+    to: [smtp.Mailbox { name: "", address }],
+    subject: kind.subject,
+    text: "{kind.subject}:\n\n{title}\n{link}\n\n{kind.body}\n",
+  }
+}
+
+// ## Mail that's no longer true
+
+// Mail that this refuses is dropped. Any kind that it doesn't look at is sent however late it is.
+fn is_still_true(db: State, notice: Notice, queued_at: Moment, now: Moment) -> Bool {
+  claim match notice.kind {
+    :approved | :another_reply | :accepted => if notice.reply_id is some(id) {
+      result == (db.replies.row(id)?.review?.verdict == :approved)
+    }
+    :one_day_left => result
+      == (db.questions.row(notice.question_id)?.turn is some(turn)
+        and now < turn.ends_at
+        and help.has_idle_turn(db, notice.question_id))
+    else => result
   }
 
-  if not notice.kind.speaks_well() { return false }
-  if notice.reply_id is some(id) { return db.replies.get(id)?.review?.verdict != :approved }
+  match notice.kind {
+    :one_day_left => reminders.is_wanted(db, notice.question_id, now)
+    kind if kind.speaks_well() => {
+      id = notice.reply_id else guess_reply_id(db, notice, queued_at) else return false
+      db.replies.get(id)?.review?.verdict == :approved
+    }
+    else => true
+  }
+}
 
-  // An earlier release queued it, in the change that accepted or approved its reply.
-  accepted_id = db.questions.get(notice.question_id)?.answer()?.reply_id
+// Earlier releases queued mail with no `reply_id`, in the change that accepted or approved its
+// reply. A take-down replaces the time of an approval, so such a reply may not be found.
+fn guess_reply_id(db: State, notice: Notice, queued_at: Moment) -> Text? {
+  if notice.kind is :accepted {
+    return db.questions.get(notice.question_id)?.answer()?.reply_id
+  }
+
   standing = db.replies.all_with_key(it => it.approved, notice.question_id).to_list()
-  not standing.any(((id, reply)) => {
-    if notice.kind is :accepted { accepted_id == id } else { reply.review?.at == queued_at }
-  })
+  standing.first_where(((_, reply)) => reply.review?.at == queued_at).map(((id, _)) => id)
 }

@@ -354,7 +354,7 @@ fn judged(verdict: Verdict, at: Moment) -> Reply {
 }
 
 test "mail that an earlier release queued names no reply, and is still recalled just for its own" {
-  (at, reply_id) = (Moment.epoch(), each("unsafe", "safe"))
+  (at, now, reply_id) = (Moment.epoch(), Moment.epoch() + 1h, each("unsafe", "safe"))
   var db = State {}
   db.replies.insert("unsafe", judged(:taken_down, at + 10m))  // It was approved at `at`.
   db.replies.insert("safe", judged(:approved, at + 1ms))
@@ -369,11 +369,11 @@ test "mail that an earlier release queued names no reply, and is still recalled 
 
   for kind in [Kind.approved, Kind.another_reply] {
     notice = Notice { kind, member_id: "ann", question_id: "q" }
-    expect is_recalled(db, notice, at) and not is_recalled(db, notice, at + 1ms)
+    expect not is_still_true(db, notice, at, now) and is_still_true(db, notice, at + 1ms, now)
   }
 
   thanks = Notice { kind: :accepted, member_id: "bo", question_id: "q" }
-  expect is_recalled(db, thanks, at + 5m) == (reply_id == "unsafe")
+  expect is_still_true(db, thanks, at + 5m, now) == (reply_id == "safe")
 }
 
 test "a reply that's taken down while the relay hangs isn't spoken well of when that wakes" {
