@@ -1,15 +1,18 @@
 // The rules that every change to the saved data has to follow. Each compares the State before a
 // change with the State after it. `State.rules` names them, and has them proved.
 import server/saved_state { Tx }
+import ./breaks
 import ./lines
 import ./misses
 import ./roles { Role }
 import ./saved/post_times { PostTimes }
 import ./saved/profile { name_key }
-import ./saved/question { Question }
+import ./saved/question { Addition, Question }
 import ./saved/reply { Reply }
 import ./saved/turn { Turn }
 import ./state { State }
+
+// ## Members and subjects
 
 pub fn own_profile_only(before: State, after: State, tx: Tx) -> Bool {
   roles.is_steward(tx.role)
@@ -61,17 +64,19 @@ pub fn questions_stay_as_asked(before: State, after: State, tx: Tx) -> Bool {
 pub fn askers_add_to_questions(before: State, after: State, tx: Tx) -> Bool {
   after.additions.all_changes(before.additions, (key, old_row, new_row) => {
     added = new_row else return false
-    if old_row is some(was) {
-      var kept = copy was
-      kept.take_down = added.take_down
-      return added == kept
-    }
-
+    if old_row is some(was) { return as_written(added) == as_written(was) }
     question = before.questions.get(key.0) else return false
     question.asker_id == tx.user_id
       and question.status is :unanswered
       and after.additions.count_under(key.0) <= 10
   })
+}
+
+// All of an addition but its take-down, which is the next rule's business. Its words are private,
+// so they can only be compared as part of the whole.
+fn as_written(take added: Addition) -> Addition {
+  added.take_down = none
+  added
 }
 
 pub fn stewards_take_down_additions(before: State, after: State, tx: Tx) -> Bool {
@@ -174,64 +179,6 @@ pub fn verdicts_count_additions(before: State, after: State) -> Bool {
     old_row?.review == review
       or review.additions_seen == before.additions.count_under(reply.question_id)
   })
-}
-
-// ## Daily limits
-
-// A change adds one time to the count, so it may add only one row, and then remove none.
-pub fn posts_are_counted(before: State, after: State, tx: Tx) -> Bool {
-  if roles.is_steward(tx.role) { return true }
-  after.questions.all_changes(before.questions, (_, old_row, _) => {
-    old_row is not none
-      or (after.questions.size() == before.questions.size() + 1
-        and has_one_more(before.asked, after.asked, tx))
-  })
-    and after.replies.all_changes(before.replies, (_, old_row, new_row) => {
-      if new_row is none { return after.replies.size() < before.replies.size() }
-      old_row is not none
-        or (after.replies.size() == before.replies.size() + 1
-          and has_one_more(before.replied, after.replied, tx))
-    })
-}
-
-pub fn only_posts_are_counted(before: State, after: State, tx: Tx) -> Bool {
-  is_member = not roles.is_steward(tx.role)
-  after.asked.all_changes(before.asked, (id, _, _) => {
-    is_member
-      and id == tx.user_id
-      and after.questions.size() > before.questions.size()
-      and has_one_more(before.asked, after.asked, tx)
-  })
-    and after.replied.all_changes(before.replied, (id, _, _) => {
-      is_member
-        and id == tx.user_id
-        and after.replies.size() > before.replies.size()
-        and has_one_more(before.replied, after.replied, tx)
-    })
-}
-
-fn has_one_more(before: PostTimes, after: PostTimes, tx: Tx) -> Bool {
-  var times = before.get(tx.user_id) else []
-  times.push(tx.now)
-  after.get(tx.user_id) == times
-}
-
-pub fn within_daily_limits(before: State, after: State, tx: Tx) -> Bool {
-  after.asked.all_changes(before.asked, (_, _, times) => is_within(times else [], tx.now, 10))
-    and after.replied.all_changes(
-      before.replied,
-      (_, _, times) => is_within(times else [], tx.now, 30),
-    )
-}
-
-fn is_within(times: [Moment], now: Moment, most: Int) -> Bool {
-  // No 24 hours that this post falls in have too many, wherever they begin, and whatever the clock
-  // has done.
-  claim every from: Moment {
-    if result and from <= now < from + 24h { times.count(at => from <= at < from + 24h) <= most }
-  }
-
-  times.count(at => now < at + 24h) <= most
 }
 
 // ## Lines
@@ -338,6 +285,11 @@ pub fn approval_frees_a_member(before: State, after: State) -> Bool {
   })
 }
 
+// This is only proved. The next function is what checks it as a change is saved.
+pub spec fn keeps_one_question_at_a_time(before: State, after: State) -> Bool {
+  if before.is_valid() { after.is_valid() }
+}
+
 pub fn one_question_at_a_time(before: State, after: State) -> Bool {
   claim if before.questions.size() == 0 { result == after.is_valid() }
 
@@ -379,7 +331,7 @@ fn is_awaited_elsewhere(db: State, member_id: Str, question_id: Str) -> Bool {
 pub fn own_breaks_only(before: State, after: State, tx: Tx) -> Bool {
   after.breaks.all_changes(before.breaks, (id, old_row, new_row) => match new_row {
     none => id == tx.user_id or (old_row is some(:until(ends_at)) and ends_at <= tx.now)
-    some(:until(ends_at)) => id == tx.user_id and tx.now + 24h <= ends_at <= tx.now + 2_160h
+    some(:until(ends_at)) => id == tx.user_id and tx.now + 24h <= ends_at <= tx.now + 24h * 90
     some(:until_back) => id == tx.user_id
     some(:after_misses) => misses.has_unsaved_second(before, id, tx.now)
   })
@@ -396,6 +348,13 @@ pub fn no_turns_on_a_break(before: State, after: State) -> Bool {
       turn = new_row?.turn else return true
       old_row is not none or not after.breaks.has(turn.member_id)
     })
+}
+
+// This is only proved, since checking it would mean looking at every member.
+pub spec fn leaves_others_breaks_alone(before: State, after: State, tx: Tx) -> Bool {
+  every id: Text {
+    id == tx.user_id or breaks.in_force(after, id, tx.now) == breaks.in_force(before, id, tx.now)
+  }
 }
 
 // ## Missed turns
@@ -458,4 +417,62 @@ pub fn times_come_from_the_clock(before: State, after: State, tx: Tx) -> Bool {
       some(:answered(answer)) = new_row?.status else return true
       old_row?.status == new_row?.status or answer.accepted_at == tx.now
     })
+}
+
+// ## Daily limits
+
+// A change adds one time to the count, so it may add only one row, and then remove none.
+pub fn posts_are_counted(before: State, after: State, tx: Tx) -> Bool {
+  if roles.is_steward(tx.role) { return true }
+  after.questions.all_changes(before.questions, (_, old_row, _) => {
+    old_row is not none
+      or (after.questions.size() == before.questions.size() + 1
+        and has_one_more(before.asked, after.asked, tx))
+  })
+    and after.replies.all_changes(before.replies, (_, old_row, new_row) => {
+      if new_row is none { return after.replies.size() < before.replies.size() }
+      old_row is not none
+        or (after.replies.size() == before.replies.size() + 1
+          and has_one_more(before.replied, after.replied, tx))
+    })
+}
+
+pub fn only_posts_are_counted(before: State, after: State, tx: Tx) -> Bool {
+  is_member = not roles.is_steward(tx.role)
+  after.asked.all_changes(before.asked, (id, _, _) => {
+    is_member
+      and id == tx.user_id
+      and after.questions.size() > before.questions.size()
+      and has_one_more(before.asked, after.asked, tx)
+  })
+    and after.replied.all_changes(before.replied, (id, _, _) => {
+      is_member
+        and id == tx.user_id
+        and after.replies.size() > before.replies.size()
+        and has_one_more(before.replied, after.replied, tx)
+    })
+}
+
+fn has_one_more(before: PostTimes, after: PostTimes, tx: Tx) -> Bool {
+  var times = before.get(tx.user_id) else []
+  times.push(tx.now)
+  after.get(tx.user_id) == times
+}
+
+pub fn within_daily_limits(before: State, after: State, tx: Tx) -> Bool {
+  after.asked.all_changes(before.asked, (_, _, times) => is_within(times else [], tx.now, 10))
+    and after.replied.all_changes(
+      before.replied,
+      (_, _, times) => is_within(times else [], tx.now, 30),
+    )
+}
+
+fn is_within(times: [Moment], now: Moment, most: Int) -> Bool {
+  // No 24 hours that this post falls in have too many, wherever they begin, and whatever the clock
+  // has done.
+  claim every from: Moment {
+    if result and from <= now < from + 24h { times.count(at => from <= at < from + 24h) <= most }
+  }
+
+  times.count(at => now < at + 24h) <= most
 }

@@ -3,7 +3,7 @@
 import server/private_rows { Private }
 import ./roles { Role }
 import ./saved/profile { Profile, UserName }
-import ./saved/question { Answer, Addition, Status, TakeDown }
+import ./saved/question { Answer, Status, TakeDown }
 import ./saved/reply { Note, ReplyText, Review, Verdict }
 import ./saved/subject { Subject }
 import ./saved/turn_break { Break }
