@@ -23,8 +23,11 @@ export query me(user: User, db: State) -> Me {
 }
 
 // Fails if the account may not be given this name. One that already shares it keeps it.
-pub fn check_name(db: State, id: Str, name: Str) {
-  spec is_own = db.profiles.row(id) is some(own) and name_key(own.name) == name_key(name)
+// `account_id` is none for someone who has no account yet.
+pub fn check_name(db: State, account_id: Str?, name: Str) {
+  spec is_own = account_id is some(id)
+    and db.profiles.row(id) is some(own)
+    and name_key(own.name) == name_key(name)
   claim fails
     == (not is_own and any other_id: Text {
       db.profiles.row(other_id) is some(other) and name_key(other.name) == name_key(name)
@@ -35,7 +38,8 @@ pub fn check_name(db: State, id: Str, name: Str) {
     db.profiles.row(first) is some(holder) and name_key(holder.name) == name_key(name)
   }
 
-  if not holders.is_empty() and not holders.has(id) {
+  is_holder = account_id is some(id) and holders.has(id)
+  if not holders.is_empty() and not is_holder {
     // This isn't `calls.invalid`, since the change that signs someone up can't fail with that.
     fail error.with_field(error.bad_request("Someone already has that name."), "name")
   }
@@ -66,7 +70,7 @@ export mutation join(
   account_mail.check_can_send()
 
   // This only saves them a wait for the code, since the name may be taken meanwhile.
-  if code is none { check_name(database.state(), "", name) }
+  if code is none { check_name(database.state(), none, name) }
   backend.sign_up_with_code(edit session, email, password, code, database, (draft, _) => {
     check_name(draft.state, draft.tx.user_id, name)
     draft.state.profiles.insert(draft.tx.user_id, Profile { name })

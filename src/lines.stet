@@ -43,8 +43,8 @@ pub fn has_question_waiting(db: State, member_id: Str, now: Moment) -> Bool {
 }
 
 // Returns the member who would be offered this asker's question, or none if it would open to
-// everyone at once.
-pub fn next_in_line(db: State, subject_id: Str, asker_id: Str, now: Moment) -> Text? {
+// everyone at once. With no asker, it's the first who is free.
+pub fn next_in_line(db: State, subject_id: Str, asker_id: Str?, now: Moment) -> Text? {
   spec members = line(db, subject_id)
   claim match result {
     none => every member in members { is_skipped(db, member, asker_id, now) }
@@ -56,15 +56,15 @@ pub fn next_in_line(db: State, subject_id: Str, asker_id: Str, now: Moment) -> T
   }
 
   line(db, subject_id).first_where(id => {
-    id != asker_id
+    asker_id != id
       and not db.has_left(id)
       and not breaks.is_on_one(db, id, now)
       and not has_question_waiting(db, id, now)
   })
 }
 
-spec fn is_skipped(db: State, member_id: Str, asker_id: Str, now: Moment) -> Bool {
-  member_id == asker_id
+spec fn is_skipped(db: State, member_id: Str, asker_id: Str?, now: Moment) -> Bool {
+  asker_id == member_id
     or db.has_left(member_id)
     or breaks.is_on_one(db, member_id, now)
     or has_question_waiting(db, member_id, now)

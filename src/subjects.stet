@@ -47,12 +47,12 @@ export query list(user: User, now: Now, db: State) -> List<ListedSubject> {
 
 pub fn listed(db: State, caller: Caller, id: Str) -> ListedSubject {
   Subject { name, summary, is_retired } = access.find_subject(db, id)
-  next = next_member(db, caller, id, asker_id: "")
+  next = next_member(db, caller, id, asker_id: none)
   next_for_me = next_member(db, caller, id, asker_id: caller.id)
   ListedSubject { id, name, summary, is_retired, next, next_for_me }
 }
 
-fn next_member(db: State, caller: Caller, subject_id: Str, asker_id: Str) -> Member? {
+fn next_member(db: State, caller: Caller, subject_id: Str, asker_id: Str?) -> Member? {
   board.member(db, caller, try lines.next_in_line(db, subject_id, asker_id, caller.now))
 }
 
