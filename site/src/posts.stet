@@ -5,7 +5,7 @@ import ../../src/board { Member }
 import ../../src/threads { ShownReply, ShownReview, Thread }
 import ./addition_form { AdditionForm }
 import ./parts { Ago, StageBadge }
-import ./review_forms { CheckControls, TakeDownAddition, TakeDownReply }
+import ./review_forms { CheckControls, FirstShown, TakeDownAddition, TakeDownReply }
 import ./wording { called, titled }
 
 pub view QuestionPost(thread: Thread) {
@@ -30,9 +30,8 @@ pub view QuestionPost(thread: Thread) {
   </article>
 }
 
-// `is_new` says that it has come since the screen was opened. `children` has any buttons for the
-// asker or the author.
-pub view ReplyPost(thread: Thread, reply: ShownReply, is_new: Bool, children: view()) {
+// `children` has any buttons for the asker or the author.
+pub view ReplyPost(thread: Thread, reply: ShownReply, first_shown: FirstShown, children: view()) {
   <article
     class="card stack reply"
     class.accepted={reply.is_accepted}
@@ -53,7 +52,7 @@ pub view ReplyPost(thread: Thread, reply: ShownReply, is_new: Bool, children: vi
       if reply.may_take_down { <TakeDownReply thread={thread} reply={reply}/> }
     </div>
     if reply.may_check {
-      <CheckControls thread={thread} reply={reply} is_new={is_new}/>
+      <CheckControls thread={thread} reply={reply} first_shown={first_shown}/>
     }
   </article>
 }

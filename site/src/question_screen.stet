@@ -12,6 +12,7 @@ import ../../src/threads { Refresher, ShownReply, Thread }
 import ./layout { Shell }
 import ./posts { OutgrownWarning, QuestionPost, ReplyPost }
 import ./progress { Progress }
+import ./review_forms { FirstShown }
 import ./turn_banner { TurnBanner }
 
 view QuestionScreen(id: Text) at "/questions/{id}" in Shell {
@@ -41,7 +42,7 @@ view QuestionScreen(id: Text) at "/questions/{id}" in Shell {
 // its words. So that's kept on the device, and is shown even when it can't be sent.
 view Replies(thread: Thread) {
   live listing = thread.listing
-  var first_shown = thread.replies.map(reply => reply.id)
+  var first_shown = FirstShown([thread])
   var draft = Draft<ReplyText>.blank()
   live has_form = thread.reply_refusal is none or not @draft.text().is_empty()
 
@@ -59,7 +60,7 @@ view Replies(thread: Thread) {
   }
 
   for reply in thread.replies {
-    <ReplyPost thread={thread} reply={reply} is_new={not @first_shown.has(reply.id)}>
+    <ReplyPost thread={thread} reply={reply} first_shown={@first_shown}>
       if reply.may_accept { <AcceptButton subject={@listing.subject} reply={reply}/> }
       if reply.may_take_back {
         <button on.click={take_back(reply)}>"Take back and edit"</button>

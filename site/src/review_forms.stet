@@ -9,10 +9,18 @@ import ../../src/saved/reply { Note, Verdict }
 import ../../src/threads { ShownReply, Thread }
 import ./wording { called }
 
-// The screen follows changes, so a new reply can take the place of one that the steward has just
-// read. They have to open it first, or a press that was meant for the old words would approve it.
-pub view CheckControls(thread: Thread, reply: ShownReply, is_new: Bool) {
-  var is_open = not is_new or reply.author.is_me
+// The replies that were there when a screen was opened. The screen follows changes, so a new reply
+// can take the place of one that the steward has just read. They have to open it first, or a press
+// that was meant for the old words would approve it. So keep this in a var that lasts as long as
+// the screen, and never in a live value.
+pub type FirstShown { reply_ids: List<Text> }
+
+pub fn FirstShown.new(threads: [Thread]) -> FirstShown {
+  FirstShown { reply_ids: threads.flat_map(thread => thread.replies.map(reply => reply.id)) }
+}
+
+pub view CheckControls(thread: Thread, reply: ShownReply, first_shown: FirstShown) {
+  var is_open = first_shown.reply_ids.has(reply.id) or reply.author.is_me
 
   if @is_open {
     <CheckForm thread={thread} reply={reply}/>

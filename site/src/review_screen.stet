@@ -3,10 +3,11 @@ import icons { Icon }
 import ../../src/reviews
 import ./layout { Shell }
 import ./posts { QuestionPost, ReplyPost }
+import ./review_forms { FirstShown }
 
 view ReviewScreen() at "/review" in Shell {
   live waiting = await Server.reviews.queue()
-  var first_shown = @waiting.flat_map(thread => thread.replies.map(reply => reply.id))
+  var first_shown = FirstShown(@waiting)
 
   <title>"Safety check"</title>
   <hgroup>
@@ -30,7 +31,7 @@ view ReviewScreen() at "/review" in Shell {
           </hgroup>
           <QuestionPost thread={thread}/>
           for reply in thread.replies if reply.may_check {
-            <ReplyPost thread={thread} reply={reply} is_new={not @first_shown.has(reply.id)}/>
+            <ReplyPost thread={thread} reply={reply} first_shown={@first_shown}/>
           }
         </div>
       }
