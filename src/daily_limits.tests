@@ -4,6 +4,7 @@ import server/saved_state { Tx, fake_tx }
 import server/scenarios { checkpoint, kill, start, wait }
 import ./account { joined, signed_in }
 import ./board { Filter }
+import ./emails { mail_to }
 import ./inbox
 import ./main { play }
 import ./questions
@@ -11,7 +12,7 @@ import ./replies
 import ./roles { Role }
 import ./saved/subject { Subject }
 import ./state { State }
-import ./scenes { ask, get_help, mail_to, readable, refusal, reply_to, subject_id }
+import ./scenes { ask, get_help, readable, refusal, reply_to, subject_id }
 import ./threads
 import ./turns
 

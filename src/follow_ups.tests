@@ -6,14 +6,15 @@ import server/scenarios {
 }
 import ./account { joined, signed_in }
 import ./board { Filter, Search }
+import ./emails { mail_to, told }
 import ./knowledge
 import ./main { play }
 import ./people { invited }
 import ./roles { Role }
 import ./saved/reply { Note, ReplyText, Review }
 import ./scenes {
-  Cast, ask, deciding, full_cast, mail_to, question_changed, readable, refusal, reply_to,
-  subject_id, taking_down, told, turn_mail_off,
+  Cast, ask, deciding, full_cast, readable, refusal, reply_to, subject_id, taking_down,
+  turn_mail_off,
 }
 import ./questions
 import ./threads
@@ -166,16 +167,16 @@ test "the stewards are mailed about an addition only while a reply stands approv
     bo.send(Server.follow_ups.add(id, "It's 3 mm"))
     reply_id = reply_to(joined("ann"), id, "Cut at 60%")
     admin.send(deciding(reply_id, :approved, additions_seen: 1))
-    expect told(question_changed, since) == []
+    expect told(:question_changed, since) == []
 
     bo.send(Server.follow_ups.add(id, "It turns out to be PVC"))
-    expect told(question_changed, since, id) == ["admin", "sam"]
+    expect told(:question_changed, since, id) == ["admin", "sam"]
     expect not since.outgoing_calls("MAIL").any(it => it.contains("60%") or it.contains("PVC"))
     expect readable(bo, id) == ["Cut at 60%"]
 
     sam.send(deciding(reply_id, :taken_down, "Never cut that", additions_seen: 2))
     bo.send(Server.follow_ups.add(id, "Thanks"))
-    expect told(question_changed, since) == ["admin", "sam"]
+    expect told(:question_changed, since) == ["admin", "sam"]
   })
 }
 
@@ -187,7 +188,7 @@ test "a steward isn't mailed about their own addition, or if they have mail off"
     (id, since) = (ask(sam), checkpoint())
     admin.send(deciding(reply_to(joined("ann"), id), :approved))
     sam.send(Server.follow_ups.add(id, "It's PVC"))
-    expect told(question_changed, since).join(" ") == if wants_mail { "admin" } else { "" }
+    expect told(:question_changed, since).join(" ") == if wants_mail { "admin" } else { "" }
   })
 }
 
@@ -257,7 +258,7 @@ test "only its asker and the stewards find it then, its asker is warned, and the
         == [(none, "Never defeat the interlock")]
       expect now.listing == was.listing and now.replies == was.replies
       expect cy.send(travels) == had_traveled and had_traveled.line[0].member.name == "bo"
-      expect mail_to("bo", since) == ["An addition of yours was taken down:"]
+      expect mail_to("bo", since) == [:addition_unsafe]
       kill()
       start([])
     }
@@ -311,7 +312,7 @@ test "of two stewards who take an addition down at the same time, just one does"
       expect answers.sorted() == ["", "This addition has already been taken down."]
       expect bo.send(Server.threads.one(id)).follow_ups[0].take_down?.note
         == reasons[if answers[0] == "" { 0 } else { 1 }]
-      expect mail_to("bo", since) == ["An addition of yours was taken down:"]
+      expect mail_to("bo", since) == [:addition_unsafe]
     })
   })
 }

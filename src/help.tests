@@ -1,13 +1,13 @@
 import tasks
 import server/scenarios { checkpoint, kill, start, wait }
 import ./account { joined, signed_in }
+import ./emails { mail_to, told }
 import ./main { play }
 import ./people { invited }
 import ./questions
 import ./roles { Role }
 import ./scenes {
-  ann_then_cy, ask, call_for_help, deciding, get_help, mail_to, offered_to, reply_to, take_break,
-  told, turn_mail_off,
+  ann_then_cy, ask, deciding, get_help, offered_to, reply_to, take_break, turn_mail_off,
 }
 import ./turns
 
@@ -27,7 +27,7 @@ test "a call goes to the stewards, and to the first five in line who aren't left
 
     since = checkpoint()
     id = ask(bo)
-    expect offered_to(bo, id) == "ann" and told(call_for_help, since, id) == []
+    expect offered_to(bo, id) == "ann" and told(:call_for_help, since, id) == []
     if is_disabled {
       signed_in("admin").send(Server.people.set_disabled(ann_id, true))
     } else {
@@ -36,7 +36,7 @@ test "a call goes to the stewards, and to the first five in line who aren't left
 
     for time in [0h, 49h] {
       wait(time)
-      expect told(call_for_help, since, id) == ["admin", "eve", "fay", "gus", "hal", "ida"]
+      expect told(:call_for_help, since, id) == ["admin", "eve", "fay", "gus", "hal", "ida"]
     }
   })
 }
@@ -48,7 +48,7 @@ test "a disabled member takes none of the five places" {
     signed_in("admin").send(Server.people.set_disabled(people[1].1, true))
     (id, since) = (ask(joined("bo")), checkpoint())
     people[0].0.send(Server.turns.pass(id))
-    expect told(call_for_help, since, id) == ["admin", "c", "d", "e", "f", "g"]
+    expect told(:call_for_help, since, id) == ["admin", "c", "d", "e", "f", "g"]
   })
 }
 
@@ -60,10 +60,10 @@ test "a steward isn't called if they asked, had the turn, are on a break or have
     turn_mail_off(stewards[3])
     (id, since) = (ask(stewards[0]), checkpoint())
     stewards[1].send(Server.turns.pass(id))
-    expect told(call_for_help, since, id) == ["admin"]
+    expect told(:call_for_help, since, id) == ["admin"]
 
     _ = reply_to(joined("bo"), id)
-    expect mail_to("resting", since) == ["A reply needs a safety check:"]
+    expect mail_to("resting", since) == [:needs_check]
   })
 }
 
@@ -75,8 +75,8 @@ test "a break calls for help with just those of its member's questions that need
     second = ask(bo)
     _ = reply_to(ann, second, "Lift the lid")
     take_break(ann)
-    expect told(call_for_help, since, second) == ["admin", "cy"]
-    expect told(call_for_help, since) == ["admin", "cy"]
+    expect told(:call_for_help, since, second) == ["admin", "cy"]
+    expect told(:call_for_help, since) == ["admin", "cy"]
     expect not since.outgoing_calls("MAIL").any(sent => sent.contains("the lid"))
   })
 }
@@ -88,8 +88,8 @@ test "a question that opens as it's asked calls for help, but not from a member 
     since = checkpoint()
     get_help(ann, "Engraving glass")
     id = ask(bo, on: "Engraving glass")
-    expect told(call_for_help, since, id) == ["admin"]
-    expect mail_to("ann", since) == ["Your question has a reply:"]
+    expect told(:call_for_help, since, id) == ["admin"]
+    expect mail_to("ann", since) == [:has_reply]
     _ = reply_to(ann, id)
   })
 }
@@ -114,7 +114,7 @@ test "a turn that runs out calls for help once, if its question needs help just 
     if event is :approved { admin.send(deciding(reply_id, :taken_down, "Unsafe")) }
     kill()
     start([])
-    expect told(call_for_help, since)
+    expect told(:call_for_help, since)
       == if event is :taken_down | :sent_back { ["admin", "cy"] } else { [] }
   })
 }
@@ -127,7 +127,7 @@ test "a pass and a break at the same time call for help once" {
     since = checkpoint()
     simulate(only: [], () => {
       _ = tasks.map_index(2, i => calls[i].send().status())
-      expect told(call_for_help, since, id) == ["admin", "cy"]
+      expect told(:call_for_help, since, id) == ["admin", "cy"]
     })
   })
 }
@@ -147,7 +147,7 @@ test "someone who's paused seconds after a question opens is called, unless the 
     if is_stopped { kill() }
     wait(2m)
     if is_stopped { start([]) }
-    expect told(call_for_help, since, for_cy)
+    expect told(:call_for_help, since, for_cy)
       == if is_stopped { ["admin"] } else { ["admin", "ann"] }
   })
 }

@@ -3,6 +3,7 @@ import test_tabs { css }
 import server/saved_state { Tx, fake_tx }
 import server/scenarios { checkpoint, kill, start, wait }
 import ./account { joined, signed_in }
+import ./emails { told }
 import ./main { play }
 import ./questions
 import ./replies
@@ -10,8 +11,7 @@ import ./saved/subject { Subject }
 import ./turns
 import ./breaks
 import ./scenes {
-  ann_then_cy, ask, call_for_help, deciding, get_help, goes_to, offered_to, pause, reminder,
-  reply_to, take_break, told, turn_mail_off,
+  ann_then_cy, ask, deciding, get_help, goes_to, offered_to, reply_to, take_break, turn_mail_off,
 }
 
 with scenarios
@@ -21,14 +21,14 @@ test "a second miss pauses a member's turns until they come back, with a new cou
     (_, bo, _) = ann_then_cy()
     (first, since) = (ask(bo), checkpoint())
     wait(24h)
-    expect told(reminder, since, first) == ["ann"]
+    expect told(:reminder, since, first) == ["ann"]
     wait(24h)
-    expect told(call_for_help, since, first) == ["admin", "cy"] and told(pause, since) == []
+    expect told(:call_for_help, since, first) == ["admin", "cy"] and told(:pause, since) == []
 
     second = ask(bo)
     expect offered_to(bo, second) == "ann"
     wait(48h)
-    expect goes_to(bo) == "cy" and told(pause, since, second) == ["ann"]
+    expect goes_to(bo) == "cy" and told(:pause, since, second) == ["ann"]
     expect since.outgoing_calls("MAIL ann@").any(it => it.body.contains("press \"I'm back\""))
 
     wait(24h * 100)
@@ -39,7 +39,7 @@ test "a second miss pauses a member's turns until they come back, with a new cou
     tab.close()
     expect goes_to(asker) == "ann"
     wait(48h)
-    expect goes_to(asker) == "ann" and told(pause, since) == ["ann"]
+    expect goes_to(asker) == "ann" and told(:pause, since) == ["ann"]
   })
 }
 
@@ -54,8 +54,8 @@ test "a second miss starts a break even if the server is stopped" {
     wait(70h)
     start([])
     expect goes_to(bo) == "cy"
-    expect told(pause, since) == ["ann"] and told(reminder, since) == []
-    expect told(call_for_help, since, second) == ["admin", "cy"]
+    expect told(:pause, since) == ["ann"] and told(:reminder, since) == []
+    expect told(:call_for_help, since, second) == ["admin", "cy"]
   })
 }
 
@@ -86,7 +86,7 @@ test "of three turns, the first and third are missed, and the second may clear t
     wait(72h)
     expect goes_to(bo) == "ann"
     wait(72h)
-    expect goes_to(bo) == between.fourth_goes_to and told(reminder, since, second) == []
+    expect goes_to(bo) == between.fourth_goes_to and told(:reminder, since, second) == []
   })
 }
 
@@ -102,7 +102,7 @@ test "misses on two subjects add up unless she replies to anything between them,
     expect goes_to(bo, "Engraving glass") == "ann"
     wait(49h)
     expect (ann.send(Server.breaks.mine()) == :after_misses) == not has_replied
-    expect told(pause, since) == []
+    expect told(:pause, since) == []
   })
 }
 

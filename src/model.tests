@@ -7,6 +7,7 @@ import server/scenarios { Checkpoint, TestClient, checkpoint, kill, start, wait 
 import ./account { signed_in }
 import ./board { Filter, Search }
 import ./breaks
+import ./emails { Email, kind_of, recipient }
 import ./follow_ups
 import ./inbox
 import ./knowledge
@@ -17,10 +18,7 @@ import ./replies
 import ./saved/question { AdditionText }
 import ./saved/reply { ReplyText, Verdict }
 import ./saved/turn_break { Days }
-import ./scenes {
-  addition_unsafe, ask, call_for_help, deciding, pause, question_changed, refusal, recipient,
-  reminder, subject_id,
-}
+import ./scenes { ask, deciding, refusal, subject_id }
 import ./threads
 import ./turns
 
@@ -95,7 +93,7 @@ data Person {
 
 const no_end = Int.max_value()
 
-data Mail { subject: Text, to: Text, at: Int }
+data Mail { email: Email, to: Text, at: Int }
 
 // `mail` has the reminders, pauses, calls for help and emails about additions that this step
 // should send.
@@ -128,12 +126,12 @@ fn Model.open(edit self, at: Int) {
     is_near = who == steward or @answered(question.subject).any(it => it.asker == who)
     is_away = @people[who].is_disabled or @is_on_break(who)
     if is_near and not is_away and who != question.asker and question.holder != who {
-      @mail.push(Mail { subject: call_for_help, to: name, at })
+      @mail.push(Mail { email: :call_for_help, to: name, at })
     }
   }
 
   // The admin is a steward too, and takes no other part.
-  @mail.push(Mail { subject: call_for_help, to: "admin", at })
+  @mail.push(Mail { email: :call_for_help, to: "admin", at })
 }
 
 fn Model.open_all_held_for(edit self, who: Int) {
@@ -173,9 +171,9 @@ fn Model.add_to(edit self, who: Int, at: Int) {
   is_allowed = who == question.asker and not question.is_closed and question.additions.size < 10
   if not @allows(who, Server.follow_ups.add(question.id, text), is_allowed) { return }
   if question.replies.any(it => it.verdict == :approved) {
-    @mail.push(Mail { subject: question_changed, to: "admin", at })
+    @mail.push(Mail { email: :question_changed, to: "admin", at })
     if who != steward {
-      @mail.push(Mail { subject: question_changed, to: names[steward], at })
+      @mail.push(Mail { email: :question_changed, to: names[steward], at })
     }
   }
 
@@ -191,7 +189,7 @@ fn Model.take_addition_down(edit self, who: Int, at: Int, pick: Int) {
   if @allows(who, Server.follow_ups.take_down(question.id, id, "Careful"), is_allowed) {
     @questions[at].additions[nth].is_taken_down = true
     if who != question.asker {
-      @mail.push(Mail { subject: addition_unsafe, to: names[question.asker], at })
+      @mail.push(Mail { email: :addition_unsafe, to: names[question.asker], at })
     }
   }
 }
@@ -309,7 +307,7 @@ fn Model.sleep(edit self) {
     question = copy @questions[at]
     holder = question.holder else continue
     if question.hours_old == 32 and question.is_idle() {
-      @mail.push(Mail { subject: reminder, to: names[holder], at })
+      @mail.push(Mail { email: :reminder, to: names[holder], at })
     }
 
     if question.hours_old < 48 { continue }
@@ -318,7 +316,7 @@ fn Model.sleep(edit self) {
     if question.is_idle() { person.misses += 1 }
     if person.misses == 2 {
       (person.misses, person.back_at) = (0, no_end)
-      @mail.push(Mail { subject: pause, to: names[holder], at })
+      @mail.push(Mail { email: :pause, to: names[holder], at })
     }
   }
 }
@@ -427,16 +425,16 @@ fn Model.compare_search(self, words: [Text]) {
 fn Model.compare_mail(edit self, since: Checkpoint) {
   wait(2s)
   sent = since.outgoing_calls("MAIL").filter_map(it => {
-    subject = it.header("subject")
-    if not [reminder, pause, call_for_help, addition_unsafe, question_changed].has(subject) {
+    email = try kind_of(it)
+    if email is not :reminder | :pause | :call_for_help | :addition_unsafe | :question_changed {
       return none
     }
 
     at = @questions.find_where(question => it.body.contains(question.id)) else panic("no link")
-    some((subject, recipient(it), Int(at)))
+    some((email.name, recipient(it), Int(at)))
   })
 
-  expect sent.sorted() == @mail.map(it => (it.subject, it.to, it.at)).sorted()
+  expect sent.sorted() == @mail.map(it => (it.email.name, it.to, it.at)).sorted()
   @mail.clear()
 }
 

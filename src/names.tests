@@ -9,10 +9,11 @@ import server/saved_state
 import server/scenarios { TestClient, anonymous, checkpoint, kill, start, wait }
 import server/store
 import ./account { Preferences, UserName, joined, mailed_code, signed_in }
+import ./emails { mail_to }
 import ./main { play }
 import ./people { invited }
 import ./saved/profile { Profile }
-import ./scenes { mail_to, refusal, turn_mail_off }
+import ./scenes { refusal, turn_mail_off }
 import ./state
 
 with scenarios

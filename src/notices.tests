@@ -2,6 +2,7 @@ import test_tabs
 import server/private_rows { Private }
 import server/scenarios { checkpoint, kill, listen_at, set_peer, start, wait, write }
 import ./account { joined, signed_in }
+import ./emails { Email, kind_of, mail_to, recipient }
 import ./follow_ups
 import ./main { play }
 import ./people { invited }
@@ -9,8 +10,8 @@ import ./roles { Role }
 import ./saved/question { Answer, Question }
 import ./saved/reply { Note, Reply, ReplyText, Review, Verdict }
 import ./scenes {
-  Cast, answer, ask, deciding, full_cast, get_help, mail_to, readable, recipient, refusal, reply_to,
-  taking_down, turn_mail_off,
+  Cast, answer, ask, deciding, full_cast, get_help, readable, refusal, reply_to, taking_down,
+  turn_mail_off,
 }
 import ./questions
 import ./reviews
@@ -28,11 +29,9 @@ test "each person is mailed when it's their move" {
     signed_in("admin").send(deciding(reply_to(ann, id, "Lift the lid"), :sent_back, "No"))
     answer(ann, asker, id)
 
-    expect mail_to("ann", since)
-      == ["It's your turn to answer:", "Your answer was accepted:", "Your reply was sent back:"]
-    expect mail_to("admin", since)
-      == ["A reply needs a safety check:", "A reply needs a safety check:"]
-    expect mail_to("sam", since) == ["Your question has a reply:"]
+    expect mail_to("ann", since) == [:accepted, :sent_back, :your_turn]
+    expect mail_to("admin", since) == [:needs_check, :needs_check]
+    expect mail_to("sam", since) == [:has_reply]
     for sent in since.outgoing_calls("MAIL") {
       expect sent.body.contains("https://app.example/questions/{id}")
         and not sent.body.contains("the lid")
@@ -58,11 +57,10 @@ test "a reply that's approved after the answer is announced with nothing about a
       return
     }
 
-    expect mail_to("bo", since)
-      == ["Your question has a reply:", "Your question has another reply:"]
+    expect mail_to("bo", since) == [:another_reply, :has_reply]
     sent = since.outgoing_calls("MAIL bo@example.com")
     expect sent[0].body.contains("If it helps, accept it.")
-    expect sent[1].header("subject") == "Your question has another reply"
+    expect kind_of(sent[1]) == :another_reply
     expect not sent[1].body.lower_ascii().contains("accept")
   })
 }
@@ -82,16 +80,10 @@ test "an approval's email suggests accepting just when the asker can accept" (mo
           newest = unchecked.pop() else return
           since = checkpoint()
           admin.send(deciding(newest, :approved))
-          subjects = mail_to("bo", since)
+          sent = mail_to("bo", since)
           can_accept =
             bo.send(Server.threads.one(id)).replies.any(it => it.id == newest and it.may_accept)
-          expect subjects == [
-            if can_accept {
-              "Your question has a reply:"
-            } else {
-              "Your question has another reply:"
-            },
-          ]
+          expect sent == if can_accept { [:has_reply] } else { [:another_reply] }
           expect since.outgoing_calls("MAIL bo@")[0].body.lower_ascii().contains("accept")
             == can_accept
         }
@@ -117,7 +109,7 @@ test "someone who turns email off is still warned of an unsafe reply" with test_
     reply_id = reply_to(admin, ask(ann))
     admin.send(deciding(reply_id, :approved))
     admin.send(deciding(reply_id, :taken_down, "It catches fire"))
-    expect mail_to("ann", since) == ["Don't follow a reply that you were given:"]
+    expect mail_to("ann", since) == [:dont_follow]
   })
 }
 
@@ -133,10 +125,9 @@ test "the author of an unsafe reply is told too, with a link and none of its wor
 
     since = checkpoint()
     admin.send(deciding(reply_id, :taken_down, "That gives off chlorine"))
-    expect mail_to("bo", since) == ["Don't follow a reply that you were given:"]
-    expect mail_to("ann", since) == ["A reply of yours was taken down:"]
+    expect mail_to("bo", since) == [:dont_follow]
+    expect mail_to("ann", since) == [:yours_unsafe]
     sent = since.outgoing_calls("MAIL ann@example.com")[0]
-    expect sent.header("subject") == "A reply of yours was taken down"
     expect sent.body.contains("https://app.example/questions/{id}")
     expect not sent.contains("Vinyl") and not sent.contains("chlorine")
   })
@@ -151,7 +142,7 @@ test "a steward who takes down their own reply isn't mailed about it" {
 
     since = checkpoint()
     admin.send(deciding(reply_id, :taken_down, "It catches fire"))
-    expect mail_to("bo", since) == ["Don't follow a reply that you were given:"]
+    expect mail_to("bo", since) == [:dont_follow]
     expect mail_to("admin", since) == []
   })
 }
@@ -169,8 +160,7 @@ test "other mail outlasts two days of outage but not four, and the reply stays i
     since = checkpoint()
     set_peer("smtp", :ok)
     wait(24h)
-    expect mail_to("admin", since)
-      == if outage == 48h { ["A reply needs a safety check:"] } else { [] }
+    expect mail_to("admin", since) == if outage == 48h { [:needs_check] } else { [] }
     expect admin.send(Server.reviews.queue()).flat_map(it => it.replies.map(reply => reply.id))
       == [reply_id]
   })
@@ -189,7 +179,7 @@ test "a warning is still sent once the mail relay is back from four days down" {
     since = checkpoint()
     set_peer("smtp", :ok)
     wait(1h)
-    expect mail_to("ann", since) == ["Don't follow a reply that you were given:"]
+    expect mail_to("ann", since) == [:dont_follow]
   })
 }
 
@@ -230,18 +220,13 @@ test "whatever is in the way for a while, everyone who should be warned is" with
     set_peer("smtp", :ok, optional: true)
     if obstacle is :restart { start([]) }
     wait(1h)
-    expect mail_to("ann", since)
-      == ["An addition of yours was taken down:", "Don't follow a reply that you were given:"]
-    expect mail_to("bo", since) == ["A reply of yours was taken down:"]
+    expect mail_to("ann", since) == [:addition_unsafe, :dont_follow]
+    expect mail_to("bo", since) == [:yours_unsafe]
     expect since.outgoing_calls("MAIL").size == 3
   })
 }
 
 // ## Mail that was waiting when its reply was taken down
-
-const has_reply = "Your question has a reply:"
-const dont_follow = "Don't follow a reply that you were given:"
-const yours_unsafe = "A reply of yours was taken down:"
 
 test "after an outage, a reply that was accepted and taken down brings only its warnings" {
   set_time_limit(2m)
@@ -264,8 +249,8 @@ test "after an outage, a reply that was accepted and taken down brings only its 
     since = checkpoint()
     set_peer("smtp", :ok)
     wait(1h)
-    expect mail_to("ann", since) == [dont_follow]
-    expect mail_to("bo", since) == [yours_unsafe]
+    expect mail_to("ann", since) == [:dont_follow]
+    expect mail_to("bo", since) == [:yours_unsafe]
   })
 }
 
@@ -283,7 +268,7 @@ test "after an outage, the asker still hears of a reply that wasn't taken down" 
     since = checkpoint()
     set_peer("smtp", :ok)
     wait(1h)
-    expect mail_to("ann", since) == [dont_follow, has_reply]
+    expect mail_to("ann", since) == [:dont_follow, :has_reply]
   })
 }
 
@@ -291,7 +276,7 @@ test "after an outage, the asker still hears of a reply that wasn't taken down" 
 type Nth = Int where 0 <= it <= 2
 type OutageMove = judge(Nth) | accept(Nth) | restart | let_mail_through
 
-data Owed { to: Text, subject: Text, speaks_well_of: Int? = none }
+data Owed { to: Text, email: Email, speaks_well_of: Int? = none }
 
 test "an outage ends with every email that's owed, but none that speaks well of an unsafe reply" (
   moves: [OutageMove; 10],
@@ -309,24 +294,20 @@ test "an outage ends with every email that's owed, but none that speaks well of 
         :judge(n) if verdicts[n] is none => {
           admin.send(deciding(replies[n], :approved))
           verdicts[n] = :approved
-          subject = if is_answered { "Your question has another reply:" } else { has_reply }
-          owed.push(Owed { to: "ann", subject, speaks_well_of: n })
+          email: Email = if is_answered { :another_reply } else { :has_reply }
+          owed.push(Owed { to: "ann", email, speaks_well_of: n })
         }
         :judge(n) if verdicts[n] == :approved => {
           admin.send(deciding(replies[n], :taken_down, "Unsafe"))
           verdicts[n] = :taken_down
           owed.retain(it => it.speaks_well_of != n)
-          owed.push(Owed { to: "ann", subject: dont_follow })
-          owed.push(Owed { to: authors[n], subject: yours_unsafe })
+          owed.push(Owed { to: "ann", email: :dont_follow })
+          owed.push(Owed { to: authors[n], email: :yours_unsafe })
         }
         :accept(n) if verdicts[n] == :approved and not is_answered => {
           ann.send(Server.questions.accept(replies[n]))
           is_answered = true
-          owed.push(Owed {
-            to: authors[n],
-            subject: "Your answer was accepted:",
-            speaks_well_of: n,
-          })
+          owed.push(Owed { to: authors[n], email: :accepted, speaks_well_of: n })
         }
         :judge(_) | :accept(_) => {}
         :restart => {
@@ -337,8 +318,9 @@ test "an outage ends with every email that's owed, but none that speaks well of 
           since = checkpoint()
           set_peer("smtp", :ok, optional: true)
           wait(30m, jumps: 10)
-          sent = since.outgoing_calls("MAIL").map(it => (recipient(it), Text(it.body.lines()[0])))
-          expect sent.sorted() == owed.map(it => (it.to, it.subject)).sorted()
+          sent = since.outgoing_calls("MAIL")
+            .map(it => (recipient(it), kind_of(it)?.name else "another"))
+          expect sent.sorted() == owed.map(it => (it.to, it.email.name)).sorted()
           owed.clear()
           set_peer("smtp", :down, optional: true)
         }
@@ -399,12 +381,12 @@ test "a reply that's taken down while the relay hangs isn't spoken well of when 
       for said in write("relay", "{line}\r\n", 1s) { heard.add(said.body) }
     }
 
-    expect heard.contains("Your question has a reply") == not is_taken_down
+    expect heard.contains(Email.has_reply.subject) == not is_taken_down
     if not is_taken_down { return }
     kill()
     since = checkpoint()
     start(["SMTP={scenarios.mail_relay_address("smtp")}"])
     wait(1h)
-    expect mail_to("ann", since) == [dont_follow]
+    expect mail_to("ann", since) == [:dont_follow]
   })
 }

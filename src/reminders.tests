@@ -1,9 +1,10 @@
 import server/scenarios { checkpoint, kill, move_clock, set_peer, start, wait }
 import ./account { signed_in }
+import ./emails { told }
 import ./main { play }
 import ./questions
 import ./replies
-import ./scenes { ann_then_cy, ask, deciding, reminder, reply_to, told, turn_mail_off }
+import ./scenes { ann_then_cy, ask, deciding, reply_to, turn_mail_off }
 import ./turns
 
 with scenarios
@@ -13,14 +14,14 @@ test "an idle turn gets one reminder, after 24 hours" {
     (_, bo, _) = ann_then_cy()
     (id, since) = (ask(bo), checkpoint())
     wait(24h - 70s)
-    expect told(reminder, since) == []
-    expect told(reminder, since, id) == ["ann"]
+    expect told(:reminder, since) == []
+    expect told(:reminder, since, id) == ["ann"]
 
     kill()
     move_clock(-1h)
     start([])
     wait(30h)
-    expect told(reminder, since) == ["ann"]
+    expect told(:reminder, since) == ["ann"]
   })
 }
 
@@ -65,7 +66,7 @@ test "a reminder is sent just if the turn is running and idle after its first da
     }
 
     wait(49h)
-    expect told(reminder, since) == if event.is_reminded { ["ann"] } else { [] }
+    expect told(:reminder, since) == if event.is_reminded { ["ann"] } else { [] }
   })
 }
 
@@ -80,6 +81,6 @@ test "a reminder that an outage holds up is sent only if the turn is still runni
     since = checkpoint()
     if is_server_down { start([]) } else { set_peer("smtp", :ok) }
     wait(1h)
-    expect told(reminder, since) == if outage < 48h { ["ann"] } else { [] }
+    expect told(:reminder, since) == if outage < 48h { ["ann"] } else { [] }
   })
 }

@@ -1,6 +1,6 @@
 // The steps that many scenes share. They call the server as the page would.
 import calls { Edit, ExportCall, Seen }
-import server/scenarios { Checkpoint, OutgoingCall, TestClient, wait }
+import server/scenarios { TestClient, wait }
 import ./account { Preferences, joined, signed_in }
 import ./breaks
 import ./follow_ups
@@ -108,29 +108,4 @@ pub fn refusal<T: Owned>(member: TestClient, call: ExportCall<T>) -> Text {
 pub fn turn_mail_off(member: TestClient) {
   was = Preferences { name: member.send(Server.account.me()).name, wants_mail: true }
   _ = member.send(Server.account.update(Edit.of(was, Preferences { ..was, wants_mail: false })))
-}
-
-// Returns a name for each mail that has this subject and links to the question, in alphabetical
-// order. With no question, any will do.
-pub fn told(subject: Str, since: Checkpoint, question_id: Str = "") -> List<Text> {
-  wait(1m)
-  link = "https://app.example/questions/{question_id}"
-  sent = since.outgoing_calls("MAIL")
-    .filter(it => { it.header("subject") == subject and it.body.contains(link) })
-
-  sent.map(recipient).sorted()
-}
-
-pub fn recipient(sent: OutgoingCall) -> Text { sent.text.cut('@').0.words().list()[1] }
-
-pub const reminder = "One day left on your turn"
-pub const pause = "We've paused your turns"
-pub const call_for_help = "A question is open to everyone"
-pub const addition_unsafe = "An addition of yours was taken down"
-pub const question_changed = "A question has changed since its reply was checked"
-
-// Returns the first line of each mail to them, in alphabetical order.
-pub fn mail_to(name: Str, since: Checkpoint) -> List<Text> {
-  wait(1m)
-  since.outgoing_calls("MAIL {name}@example.com").map(sent => Text(sent.body.lines()[0])).sorted()
 }
