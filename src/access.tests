@@ -1,15 +1,14 @@
-import calls { Edit }
 import server/access_test { Customer }
 import server/scenarios { anonymous, wait }
 import server/two_worlds
-import ./account { Preferences, joined, signed_in }
+import ./account { joined, signed_in }
 import ./breaks
 import ./follow_ups
 import ./main { play }
 import ./people { invited }
 import ./questions
 import ./saved/reply { Verdict }
-import ./scenes { ask, deciding, get_help, reply_to, taking_down }
+import ./scenes { ask, deciding, get_help, reply_to, saving_account, taking_down }
 import ./replies
 import ./threads
 
@@ -139,12 +138,12 @@ test "nothing tells them whether a break was chosen, or came of missed turns" wi
     }
 
     // She replaces the break with one of her own, or else saves something that changes nothing.
-    same = Preferences { name: "ann", wants_mail: true }
+    changing_nothing = saving_account(ann)
     _ = worlds.secretly_either(
       owner: ann,
       outsiders: [bo, signed_in("admin"), anonymous()],
       () => ann.post_call(Server.breaks.begin(none, true)),
-      () => ann.post_call(Server.account.update(Edit.of(same, same))),
+      () => ann.post_call(changing_nothing),
     )
   })
 }

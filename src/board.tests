@@ -1,51 +1,18 @@
 import test_tabs { css }
-import server/scenarios { TestClient, wait }
+import server/scenarios { wait }
 import ./account { joined, signed_in }
 import ./main { play }
-import ./scenes { ask, deciding, get_help, reply_to, subject_id }
+import ./scenes { ask, deciding, found, get_help, reply_to }
 import ./questions
 
 with scenarios
-
-fn titles(reader: TestClient, filter: Filter) -> List<Text> {
-  reader.send(Server.board.list(filter, "")).questions.map(listed => listed.title)
-}
-
-test "a search needs every word, in the title or the details, in any order or case" {
-  play(() => {
-    ann = joined("ann")
-    _ = ann.send(Server.questions.ask(subject_id(ann, "Focusing"), "Wide cut", "On 3 mm birch"))
-    _ = ask(ann, "Birch smells")
-    expect titles(ann, Filter { search: "birch" }) == ["Birch smells", "Wide cut"]
-    expect titles(ann, Filter { search: " BIRCH wide" }) == ["Wide cut"]
-    expect titles(ann, Filter { search: "oak" }).is_empty()
-  })
-}
-
-test "a search that would keep the server busy for seconds is refused" {
-  play(() => {
-    ann = joined("ann")
-    _ = ask(ann)
-    search = "s ".repeat(30_000)
-    body = `{"filter":{"shelf":"latest","subject_id":"","search":"` + search + `"},"cursor":""}`
-    expect ann.post("/_calls/board/list", body).contains("Search for up to 200 characters.")
-  })
-}
-
-test "the search box takes 200 characters, and no more" with test_tabs {
-  play(() => {
-    tab = joined("ann").open_tab("/")
-    tab.paste("Search", "é".repeat(201))
-    expect tab.value("Search") == "é".repeat(200) and tab.is_visible("No questions match.")
-  })
-}
 
 test "a withdrawn question is listed only among its asker's own" {
   play(() => {
     (ann, bo) = (joined("ann"), joined("bo"))
     ann.send(Server.questions.withdraw(ask(ann, "Never mind")))
-    for shelf in Shelf.all { expect titles(bo, Filter { shelf }).is_empty() }
-    expect titles(ann, Filter { shelf: :mine }) == ["Never mind"]
+    for shelf in Shelf.all { expect found(bo, shelf: shelf).is_empty() }
+    expect found(ann, shelf: :mine) == ["Never mind"]
   })
 }
 
@@ -116,6 +83,6 @@ test "the form says who a question will go to, and keeps what was typed if it's 
     expect tab.is_visible("Ask in up to 140 characters.")
     tab.type("Your question", "Wide cut")
     tab.click("Ask")
-    expect titles(ann, Filter { search: "birch" }) == ["Wide cut"]
+    expect found(ann, "birch") == ["Wide cut"]
   })
 }

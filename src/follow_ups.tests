@@ -1,11 +1,8 @@
 import tasks
 import test_tabs { BrowserTab, css }
 import server/private_rows { Private }
-import server/scenarios {
-  TestClient, anonymous, becomes_true, checkpoint, kill, move_clock, start, wait,
-}
+import server/scenarios { anonymous, becomes_true, checkpoint, kill, move_clock, start, wait }
 import ./account { joined, signed_in }
-import ./board { Filter, Search }
 import ./emails { mail_to, told }
 import ./knowledge
 import ./main { play }
@@ -13,7 +10,7 @@ import ./people { invited }
 import ./roles { Role }
 import ./saved/reply { Note, ReplyText, Review }
 import ./scenes {
-  Cast, ask, deciding, full_cast, readable, refusal, reply_to, subject_id, taking_down,
+  Cast, ask, deciding, found, full_cast, readable, refusal, reply_to, subject_id, taking_down,
   turn_mail_off,
 }
 import ./questions
@@ -226,10 +223,6 @@ test "a steward takes down an addition to a question that's been answered" with 
   })
 }
 
-fn finds(member: TestClient, search: Search) -> Bool {
-  not member.send(Server.board.list(Filter { search }, "")).questions.is_empty()
-}
-
 test "only its asker and the stewards find it then, its asker is warned, and the answer stays" {
   play(() => {
     (ann, bo, cy) = (joined("ann"), joined("bo"), joined("cy"))
@@ -248,11 +241,11 @@ test "only its asker and the stewards find it then, its asker is warned, and the
     }
 
     expect refusal(admin, taking_down(admin, id, " ")) == "Say what's unsafe about it."
-    expect finds(cy, "lid switch")
+    expect found(cy, "lid switch") == ["How do I focus?"]
     admin.send(taking_down(admin, id, "Never defeat the interlock"))
     for _ in 0..2 {
-      expect [bo, sam, cy, ann].map(it => finds(it, "lid switch")) == [true, true, false, false]
-      expect not [bo, sam, cy, ann, admin].any(it => finds(it, "interlock"))
+      expect [bo, sam, cy, ann].map(it => found(it, "lid switch").size) == [1, 1, 0, 0]
+      expect [bo, sam, cy, ann, admin].all(it => found(it, "interlock") == [])
       now = cy.send(thread)
       expect now.follow_ups.map(it => (it.text, it.take_down?.note else ""))
         == [(none, "Never defeat the interlock")]
@@ -280,11 +273,13 @@ test "a steward who's made a member can't read or find what's hidden, until they
     admin.send(Server.people.set_role(sam_id, :member))
     thread = sam.send(Server.threads.one(id))
     expect thread.follow_ups.map(it => (it.text, it.take_down?.note else "")) == [(none, "Unsafe")]
-    expect thread.replies.is_empty() and not finds(sam, "switch") and not finds(sam, "lift")
+    expect thread.replies.is_empty() and found(sam, "switch") == [] and found(sam, "lift") == []
 
     admin.send(Server.people.set_role(sam_id, :steward))
     expect sam.send(Server.threads.one(id)).follow_ups[0].text == "Tape the switch"
-    expect readable(sam, id) == ["Lift the lid"] and finds(sam, "switch") and finds(sam, "lift")
+    expect readable(sam, id) == ["Lift the lid"]
+    expect found(sam, "switch") == ["How do I focus?"]
+    expect found(sam, "lift") == ["How do I focus?, by Admin"]
   })
 }
 
@@ -333,13 +328,13 @@ test "wherever advice was added to a question, a steward can put it out of a mem
     if not is_reply { bo.send(Server.follow_ups.add(id, "Tape the switch")) }
     if outcome is :answered { bo.send(Server.questions.accept(reply_id)) }
     if outcome is :withdrawn { bo.send(Server.questions.withdraw(id)) }
-    expect finds(cy, "switch") == (outcome is not :withdrawn)
+    expect found(cy, "switch").is_empty() == (outcome is :withdrawn)
 
     button = if is_reply { "Take down" } else { "Take down this addition" }
     take_down_by_form(admin.open_tab("/questions/{id}"), button, "Unsafe")
     tab = cy.open_tab("/questions/{id}")
     expect tab.is_visible("Taken down by Admin. Don't follow this advice.")
     expect not tab.received_text().contains("Tape the switch")
-    expect not finds(cy, "switch")
+    expect found(cy, "switch") == []
   })
 }

@@ -160,7 +160,7 @@ fn with_chain(length: Int) -> BrowserTab {
   people[0].open_tab("/subjects")
 }
 
-test "a chain of five answers first appears large enough to read on a tablet too" {
+test "a chain of five answers first appears large enough to read from a phone to a wide screen" {
   set_time_limit(2m)
   play(() => {
     tab = with_chain(5)

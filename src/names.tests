@@ -1,5 +1,4 @@
 // No two accounts may be given the same name.
-import calls { Edit }
 import random
 import tasks
 import test_tabs { open_tab }
@@ -8,12 +7,12 @@ import server/rules
 import server/saved_state
 import server/scenarios { TestClient, anonymous, checkpoint, kill, start, wait }
 import server/store
-import ./account { Preferences, UserName, joined, mailed_code, signed_in }
+import ./account { UserName, joined, mailed_code, signed_in }
 import ./emails { mail_to }
 import ./main { play }
 import ./people { invited }
 import ./saved/profile { Profile }
-import ./scenes { refusal, turn_mail_off }
+import ./scenes { refusal, saving_account, turn_mail_off }
 import ./state
 
 with scenarios
@@ -24,9 +23,7 @@ fn name_of(member: TestClient) -> Text { member.send(Server.account.me()).name }
 
 // Returns what they're told, or "" if it's saved.
 fn rename(member: TestClient, name: UserName) -> Text {
-  me = member.send(Server.account.me())
-  was = Preferences { name: me.name, wants_mail: me.wants_mail }
-  refusal(member, Server.account.update(Edit.of(was, Preferences { ..was, name })))
+  refusal(member, saving_account(member, name: name))
 }
 
 fn invite(name: UserName, address: Str) -> Text {
@@ -192,31 +189,31 @@ test "the server's settings add an admin as Admin, even if a member has that nam
   })
 }
 
-// The last release's profiles, which had no rule or index for their names.
-type EarlierState { profiles: store.Table<Text, Profile> = store.Table() }
-EarlierState is store.Tables
+// Profiles with no rule or index for their names, as a board's saved data may have them.
+type UncheckedNames { profiles: store.Table<Text, Profile> = store.Table() }
+UncheckedNames is store.Tables
 
-EarlierState is saved_state.Stored {
+UncheckedNames is saved_state.Stored {
   keeps_members = true
   keeps_jobs = true
-  fn rules(_before: EarlierState, _after: EarlierState, edit _tx: saved_state.Tx) {}
+  fn rules(_before: UncheckedNames, _after: UncheckedNames, edit _tx: saved_state.Tx) {}
 }
 
 fn save_two_anns() {
-  earlier = saved_state.Database<EarlierState>.new()
-  with saved_state.Store = earlier.open(state.store_options) {
-    password = members.hash_password("a-password", earlier)
-    earlier.change(rules.no_caller(), (db, tx) => {
+  unchecked = saved_state.Database<UncheckedNames>.new()
+  with saved_state.Store = unchecked.open(state.store_options) {
+    password = members.hash_password("a-password", unchecked)
+    unchecked.change(rules.no_caller(), (db, tx) => {
       for address in ["ann@example.com", "other@example.com"] {
-        member = members.add_account(edit tx, address, password, earlier)
-        members.confirm_address(edit tx, member.id, address, members.allowed_by_app(), earlier)
+        member = members.add_account(edit tx, address, password, unchecked)
+        members.confirm_address(edit tx, member.id, address, members.allowed_by_app(), unchecked)
         db.profiles.insert(member.id, Profile { name: "Ann" })
       }
     })
   }
 }
 
-test "two members whom the last release called Ann keep that, until one gives it up" {
+test "two members who are both saved as Ann keep that name, until one gives it up" {
   scenarios.run(
     () => {
       save_two_anns()

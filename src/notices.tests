@@ -113,7 +113,7 @@ test "someone who turns email off is still warned of an unsafe reply" with test_
   })
 }
 
-test "the author of an unsafe reply is told too, with a link and none of its words" {
+test "the author of an unsafe reply is warned, with a link and none of its words" {
   play(() => {
     (ann, bo, admin) = (joined("ann"), joined("bo"), signed_in("admin"))
     for member in [copy ann, copy bo] { turn_mail_off(member) }
@@ -335,7 +335,7 @@ fn judged(verdict: Verdict, at: Moment) -> Reply {
   Reply { question_id: "q", author_id: "bo", written_at: at, text: Private("bo", text), review }
 }
 
-test "mail that an earlier release queued names no reply, and is still recalled just for its own" {
+test "queued mail that names no reply is dropped just if the one that it was about is taken down" {
   (at, now, reply_id) = (Moment.epoch(), Moment.epoch() + 1h, each("unsafe", "safe"))
   var db = State {}
   db.replies.insert("unsafe", judged(:taken_down, at + 10m))  // It was approved at `at`.

@@ -1,7 +1,8 @@
 // The steps that many scenes share. They call the server as the page would.
 import calls { Edit, ExportCall, Seen }
 import server/scenarios { TestClient, wait }
-import ./account { Preferences, joined, signed_in }
+import ./account { Preferences, UserName, joined, signed_in }
+import ./board { Filter, Search, Shelf }
 import ./breaks
 import ./follow_ups
 import ./people { invited }
@@ -105,7 +106,26 @@ pub fn refusal<T: Owned>(member: TestClient, call: ExportCall<T>) -> Text {
   ""
 }
 
+// Returns the call that saves their account's form, with whatever isn't given left as it is.
+pub fn saving_account(
+  member: TestClient,
+  name: UserName? = none,
+  wants_mail: Bool? = none,
+) -> ExportCall<Preferences> {
+  me = member.send(Server.account.me())
+  was = Preferences { name: me.name, wants_mail: me.wants_mail }
+  edited = Preferences { name: name else was.name, wants_mail: wants_mail else was.wants_mail }
+  Server.account.update(Edit.of(was, edited))
+}
+
 pub fn turn_mail_off(member: TestClient) {
-  was = Preferences { name: member.send(Server.account.me()).name, wants_mail: true }
-  _ = member.send(Server.account.update(Edit.of(was, Preferences { ..was, wants_mail: false })))
+  _ = member.send(saving_account(member, wants_mail: false))
+}
+
+// Returns the title of each question that the board lists, and whose reply it was found in if it
+// says so.
+pub fn found(reader: TestClient, search: Search = "", shelf: Shelf = :latest) -> List<Text> {
+  reader.send(Server.board.list(Filter { shelf, search }, "")).questions.map(it => {
+    if it.found_in_reply_by is some(author) { "{it.title}, by {author.name}" } else { it.title }
+  })
 }

@@ -2,27 +2,40 @@ import test_tabs { BrowserTab, css }
 import server/saved_state
 import server/scenarios { TestClient, becomes_true, kill, move_clock, start }
 import ./account { joined, signed_in }
-import ./board { Filter, Search }
 import ./follow_ups
 import ./main { play }
 import ./people { invited }
 import ./questions
 import ./saved/question { Details, Title }
 import ./saved/reply { Note, ReplyText, Verdict }
-import ./scenes { ask, deciding, reply_to, subject_id }
-
-// Returns each question's title, and the author of the reply that it was found in.
-fn found(reader: TestClient, typed: Search) -> List<Text> {
-  reader.send(Server.board.list(Filter { search: typed }, "")).questions.map(it => {
-    if it.found_in_reply_by is some(author) { "{it.title}, by {author.name}" } else { it.title }
-  })
-}
+import ./scenes { ask, deciding, found, reply_to, subject_id }
 
 // Returns the reply's id.
 fn approved_reply(author: TestClient, question_id: Str, text: ReplyText, note: Note = "") -> Text {
   id = reply_to(author, question_id, text)
   signed_in("admin").send(deciding(id, :approved, note))
   id
+}
+
+test "a search needs every word, in the title or the details, in any order or case" with scenarios {
+  play(() => {
+    ann = joined("ann")
+    _ = ann.send(Server.questions.ask(subject_id(ann, "Focusing"), "Wide cut", "On 3 mm birch"))
+    _ = ask(ann, "Birch smells")
+    expect found(ann, "birch") == ["Birch smells", "Wide cut"]
+    expect found(ann, " BIRCH wide") == ["Wide cut"]
+    expect found(ann, "oak").is_empty()
+  })
+}
+
+test "a search that would keep the server busy for seconds is refused" with scenarios {
+  play(() => {
+    ann = joined("ann")
+    _ = ask(ann)
+    search = "s ".repeat(30_000)
+    body = `{"filter":{"shelf":"latest","subject_id":"","search":"` + search + `"},"cursor":""}`
+    expect ann.post("/_calls/board/list", body).contains("Search for up to 200 characters.")
+  })
 }
 
 test "a search looks in each of a question's own additions" with scenarios {
@@ -99,7 +112,7 @@ const pieces: List<Text> = [
 
 fn spelled(picks: [u8]) -> Text { picks.map(n => pieces[n % pieces.size]).join("") }
 
-test "a search finds what it did when it read the title and the details as one text" (
+test "in any alphabet, a title and its details match as they would with a space between them" (
   title_picks: [u8; 4],
   detail_picks: [u8; 4],
 ) {
@@ -111,8 +124,8 @@ test "a search finds what it did when it read the title and the details as one t
   for first in pieces {
     for second in pieces {
       typed = first + second
-      was_found = typed.is_blank() or text_search.fold(typed).words().all(it => whole.contains(it))
-      expect (find(State {}, reader, "1", asked, words_of(typed)) is not none) == was_found
+      is_match = typed.is_blank() or text_search.fold(typed).words().all(it => whole.contains(it))
+      expect (find(State {}, reader, "1", asked, words_of(typed)) is not none) == is_match
     }
   }
 }
@@ -144,6 +157,14 @@ fn searching(tab: BrowserTab, typed: Str) -> List<Text> {
   rows(tab)
 }
 
+test "the search box takes 200 characters, and no more" with scenarios, test_tabs {
+  play(() => {
+    tab = joined("ann").open_tab("/")
+    tab.paste("Search", "é".repeat(201))
+    expect tab.value("Search") == "é".repeat(200) and tab.is_visible("No questions match.")
+  })
+}
+
 test "a question is listed once, and says whose reply it was found in" with scenarios, test_tabs {
   play(() => {
     shop = workshop()
@@ -169,7 +190,7 @@ test "words may be in different places, and the oldest reply that's needed is na
   })
 }
 
-test "a row says nothing of replies if the asker's own words match" with scenarios, test_tabs {
+test "a row says nothing of replies if the question itself matches" with scenarios, test_tabs {
   play(() => {
     tab = workshop().dee.open_tab("/")
     expect searching(tab, "cork") == ["Blurry lines"]
