@@ -1,12 +1,11 @@
 import tasks
-import server/saved_state { fake_tx }
 import server/scenarios { kill, move_clock, start, wait }
 import ./account { joined, signed_in }
 import ./board { Filter }
 import ./main { play }
 import ./people { invited }
 import ./questions
-import ./saved/subject { Subject }
+import ./samples { glass_board, time_zero, tx_at }
 import ./scenes {
   ann_then_cy, ask, deciding, get_help, goes_to, offered_to, readable, reply_to, subject_id,
   take_break,
@@ -31,19 +30,17 @@ test "a member on a break is skipped until it ends, even through a restart" {
 }
 
 test "a break ends to the millisecond, and doesn't come back during a turn" {
-  var db = State {}, anns = fake_tx("ann", Moment.epoch())
-  db.subjects.insert("glass", Subject { name: "Glass", summary: "" })
-  db.lines.put("glass", ["ann", "cy", "di"])
+  var db = glass_board(line: ["ann", "cy", "di"]), anns = tx_at(0h, "ann")
   _ = begin(edit db, edit anns, 3, false)
 
   // No job runs here, as if it were late.
   for (time, expected) in [(72h - 1ms, "cy"), (72h, "ann")] {
-    var tx = fake_tx("bo", Moment.epoch() + time)
+    var tx = tx_at(time, "bo")
     id = questions.ask(edit db, edit tx, "glass", "Why?", "")
     expect db.questions.get(id)?.turn?.member_id == expected
   }
 
-  expect not is_on_one(db, "ann", Moment.epoch() + 71h)
+  expect not is_on_one(db, "ann", time_zero + 71h)
 }
 
 test "a break that has ended stays ended if the clock is set back" {

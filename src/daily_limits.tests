@@ -10,7 +10,7 @@ import ./main { play }
 import ./questions
 import ./replies
 import ./roles { Role }
-import ./saved/subject { Subject }
+import ./samples { glass_board }
 import ./state { State }
 import ./scenes { ask, get_help, readable, refusal, reply_to, subject_id }
 import ./threads
@@ -147,8 +147,7 @@ fn try_post(edit db: State, edit tx: Tx, is_asking: Bool, open_id: Str) -> Bool 
 test "a post is saved just when its member has room for it, whatever came before" (
   bursts: [Burst; 12],
 ) {
-  var db = State {}, now = Moment.epoch() + 20_000h, first_tx = fake_tx("ann", now)
-  db.subjects.insert("glass", Subject { name: "Glass", summary: "" })
+  var db = glass_board(), now = Moment.epoch() + 20_000h, first_tx = fake_tx("ann", now)
   open_id = questions.ask(edit db, edit first_tx, "glass", "Why?", "")
 
   var saved_as_member = Map<(Poster, Bool), List<Moment>>()

@@ -1,6 +1,5 @@
 import tasks
 import test_tabs { BrowserTab, css }
-import server/private_rows { Private }
 import server/scenarios { anonymous, becomes_true, checkpoint, kill, move_clock, start, wait }
 import ./account { joined, signed_in }
 import ./emails { mail_to, told }
@@ -8,7 +7,7 @@ import ./knowledge
 import ./main { play }
 import ./people { invited }
 import ./roles { Role }
-import ./saved/reply { Note, ReplyText, Review }
+import ./samples { judged, time_zero }
 import ./scenes {
   Cast, ask, deciding, found, full_cast, readable, refusal, reply_to, subject_id, taking_down,
   turn_mail_off,
@@ -139,20 +138,10 @@ test "wherever an approved reply is shown, it warns just if an addition came aft
 }
 
 test "an approval that was saved with no count goes by the times, and warns on a tie" {
-  (text, note, at): (ReplyText, Note, Moment) = ("Yes", "", Moment.epoch())
-  review = Review { verdict: :approved, steward_id: "sam", at, note: Private("bo", note) }
-  reply = Reply {
-    question_id: "q",
-    author_id: "bo",
-    written_at: at,
-    text: Private("bo", text),
-    review,
-  }
-
   gap = each(-1ms, 0ms, 1ms)
   var db = State {}
-  db.additions.insert(("q", "1"), Addition("More", at + gap))
-  expect have_outgrown(db, reply) == (gap != -1ms)
+  db.additions.insert(("q", "1"), Addition("More", time_zero + gap))
+  expect have_outgrown(db, judged(:approved, additions_seen: none)) == (gap != -1ms)
 }
 
 // ## Telling the stewards

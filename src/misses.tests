@@ -1,18 +1,17 @@
 import calls { Seen }
 import test_tabs { css }
-import server/saved_state { Tx, fake_tx }
 import server/scenarios { checkpoint, kill, start, wait }
 import ./account { joined, signed_in }
+import ./breaks
 import ./emails { told }
 import ./main { play }
 import ./questions
 import ./replies
-import ./saved/subject { Subject }
-import ./turns
-import ./breaks
+import ./samples { glass_board, tx_at }
 import ./scenes {
   ann_then_cy, ask, deciding, get_help, goes_to, offered_to, reply_to, take_break, turn_mail_off,
 }
+import ./turns
 
 with scenarios
 
@@ -109,15 +108,11 @@ test "misses on two subjects add up unless she replies to anything between them,
 // ## Before the job has run
 // These call the mutations directly, so that nothing else saves the end of a turn.
 
-fn at(time: Duration, user_id: Str) -> Tx { fake_tx(user_id, Moment.epoch() + time) }
-
 // Returns a board where Ann has missed one turn, and the question whose turn runs out at hour 96.
 fn one_miss_from_a_break() -> (State, Text) {
-  var db = State {}, id = ""
-  db.subjects.insert("glass", Subject { name: "Glass", summary: "" })
-  db.lines.put("glass", ["ann", "cy"])
+  var db = glass_board(line: ["ann", "cy"]), id = ""
   for time in [0h, 48h] {
-    var tx = at(time, "bo")
+    var tx = tx_at(time, "bo")
     id = questions.ask(edit db, edit tx, "glass", "Why?", "")
   }
 
@@ -129,7 +124,7 @@ type Move = nothing | reply | withdraw | come_back
 test "the break begins the instant the turn runs out, and only coming back undoes it" {
   (move, time) = (each(Move.all), each(96h - 1ms, 96h))
   (board, id) = one_miss_from_a_break()
-  var db = board, anns = at(time, "ann"), bos = at(time, "bo")
+  var db = board, anns = tx_at(time, "ann"), bos = tx_at(time, "bo")
   match move {
     :nothing => {}
     :reply => _ = replies.send(edit db, edit anns, id, "Sorry I'm late")
@@ -138,7 +133,7 @@ test "the break begins the instant the turn runs out, and only coming back undoe
   }
 
   is_paused = if time < 96h { move is :nothing | :come_back } else { move is not :come_back }
-  var later = at(96h, "bo")
+  var later = tx_at(96h, "bo")
   next = questions.ask(edit db, edit later, "glass", "How?", "")
   expect db.questions.get(next)?.turn?.member_id == if is_paused { "cy" } else { "ann" }
 }
@@ -146,7 +141,7 @@ test "the break begins the instant the turn runs out, and only coming back undoe
 test "a reply that's taken back makes a miss only if the turn hadn't yet run out" {
   time = each(96h - 1ms, 96h)
   (board, id) = one_miss_from_a_break()
-  var db = board, early = at(50h, "ann"), late = at(time, "ann"), job = at(96h, "")
+  var db = board, early = tx_at(50h, "ann"), late = tx_at(time, "ann"), job = tx_at(96h, "")
   reply_id = replies.send(edit db, edit early, id, "Like this")
   replies.take_back(edit db, edit late, reply_id)
   turns.catch_up_question(edit db, edit job, id)

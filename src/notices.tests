@@ -1,5 +1,4 @@
 import test_tabs
-import server/private_rows { Private }
 import server/scenarios { checkpoint, kill, listen_at, set_peer, start, wait, write }
 import ./account { joined, signed_in }
 import ./emails { Email, kind_of, mail_to, recipient }
@@ -7,8 +6,9 @@ import ./follow_ups
 import ./main { play }
 import ./people { invited }
 import ./roles { Role }
+import ./samples { asked_by, judged, time_zero }
 import ./saved/question { Answer, Question }
-import ./saved/reply { Note, Reply, ReplyText, Review, Verdict }
+import ./saved/reply { Verdict }
 import ./scenes {
   Cast, answer, ask, deciding, full_cast, get_help, readable, refusal, reply_to, taking_down,
   turn_mail_off,
@@ -329,25 +329,13 @@ test "an outage ends with every email that's owed, but none that speaks well of 
   })
 }
 
-fn judged(verdict: Verdict, at: Moment) -> Reply {
-  (text, note): (ReplyText, Note) = ("Yes", "")
-  review = Review { verdict, steward_id: "sam", at, note: Private("bo", note) }
-  Reply { question_id: "q", author_id: "bo", written_at: at, text: Private("bo", text), review }
-}
-
 test "queued mail that names no reply is dropped just if the one that it was about is taken down" {
-  (at, now, reply_id) = (Moment.epoch(), Moment.epoch() + 1h, each("unsafe", "safe"))
+  (at, now, reply_id) = (time_zero, time_zero + 1h, each("unsafe", "safe"))
   var db = State {}
-  db.replies.insert("unsafe", judged(:taken_down, at + 10m))  // It was approved at `at`.
-  db.replies.insert("safe", judged(:approved, at + 1ms))
-  db.questions.insert("q", Question {
-    asker_id: "ann",
-    subject_id: "glass",
-    title: "Why?",
-    details: "",
-    asked_at: at,
-    status: :answered(Answer { reply_id, helper_id: "bo", accepted_at: at + 5m }),
-  })
+  db.replies.insert("unsafe", judged(:taken_down, at: at + 10m))  // It was approved at `at`.
+  db.replies.insert("safe", judged(:approved, at: at + 1ms))
+  chosen = Answer { reply_id, helper_id: "bo", accepted_at: at + 5m }
+  db.questions.insert("q", Question { ..asked_by("ann"), status: :answered(chosen) })
 
   for kind in [Kind.approved, Kind.another_reply] {
     notice = Notice { kind, member_id: "ann", question_id: "q" }

@@ -1,26 +1,21 @@
 // These tests break each rule on purpose. The mutations never do, so nothing else would notice if
 // one were weakened.
-import server/private_rows { Private }
 import ./roles { Role }
+import ./samples { asked_by, glass_board, judged, time_zero, written_by }
 import ./saved/profile { Profile, UserName }
 import ./saved/question { Answer, Status, TakeDown }
-import ./saved/reply { Note, ReplyText, Review, Verdict }
+import ./saved/reply { Verdict }
 import ./saved/subject { Subject }
 import ./saved/turn_break { Break }
 
-const start = Moment.epoch()
+const start = time_zero
 
 // Ann has asked the question "q".
 fn sample() -> State {
-  var db = State {}
-  db.subjects.insert("glass", Subject { name: "Glass", summary: "" })
+  var db = glass_board()
   for id in ["ann", "bo", "cy", "di", "sam"] { db.profiles.insert(id, Profile { name: "Someone" }) }
   db.questions.insert("q", asked_by("ann"))
   db
-}
-
-fn asked_by(asker_id: Str) -> Question {
-  Question { asker_id, subject_id: "glass", title: "Why?", details: "", asked_at: start }
 }
 
 fn set_status(edit db: State, status: Status) {
@@ -178,36 +173,6 @@ test "only a steward takes an addition down, in their own name, with a reason, a
 
 // ## Replies
 
-fn written_by(author_id: Str, text: ReplyText = "Like this") -> Reply {
-  Reply { question_id: "q", author_id, written_at: start, text: Private(author_id, text) }
-}
-
-fn approved_by(steward_id: Str, reply: Reply = written_by("bo")) -> Reply {
-  note: Note = ""
-  review = Review {
-    verdict: :approved,
-    steward_id,
-    at: start,
-    note: Private(reply.author_id, note),
-    additions_seen: 0,
-  }
-
-  Reply { ..reply, review }
-}
-
-// Returns Bo's reply with Sam's verdict, if there is one.
-fn judged(verdict: Verdict?, note: Note = "Careful") -> Reply {
-  review = verdict.map(it => Review {
-    verdict: it,
-    steward_id: "sam",
-    at: start,
-    note: Private("bo", note),
-    additions_seen: 0,
-  })
-
-  Reply { ..written_by("bo"), review }
-}
-
 fn with_reply(reply: Reply) -> State {
   var db = sample()
   db.replies.insert("r", reply)
@@ -238,26 +203,26 @@ test "a reply's words never change, and only an unchecked one is taken back" {
   expect broken(unchecked, "bo", db => db.replies.remove("r")) == ""
   expect broken(unchecked, "sam", db => db.replies.remove("r")).contains(rule)
   expect broken(unchecked, "bo", db => db.replies.put("r", written_by("bo", "No"))).contains(rule)
-  expect broken(with_reply(approved_by("sam")), "bo", db => db.replies.remove("r")).contains(rule)
+  expect broken(with_reply(judged(:approved)), "bo", db => db.replies.remove("r")).contains(rule)
 }
 
 test "only a steward who isn't the asker can check a reply" {
-  rule = "can check a reply"
+  (rule, by_cy) = ("can check a reply", judged(:approved, steward_id: "cy"))
   var unchecked = with_reply(written_by("bo"))
-  expect broken(unchecked, "sam", db => db.replies.put("r", approved_by("sam"))) == ""
-  expect broken(unchecked, "cy", db => db.replies.put("r", approved_by("cy"))).contains(rule)
-  expect broken(unchecked, "sam", db => db.replies.put("r", approved_by("cy"))).contains(rule)
-  expect broken(sample(), "bo", db => db.replies.put("r", approved_by("sam"))).contains(rule)
+  expect broken(unchecked, "sam", db => db.replies.put("r", judged(:approved))) == ""
+  expect broken(unchecked, "cy", db => db.replies.put("r", by_cy)).contains(rule)
+  expect broken(unchecked, "sam", db => db.replies.put("r", by_cy)).contains(rule)
+  expect broken(sample(), "bo", db => db.replies.put("r", judged(:approved))).contains(rule)
 
   unchecked.questions.put("q", asked_by("sam"))
-  expect broken(unchecked, "sam", db => db.replies.put("r", approved_by("sam"))).contains(rule)
+  expect broken(unchecked, "sam", db => db.replies.put("r", judged(:approved))).contains(rule)
 }
 
 test "a reply's words and its note are saved under its author, or nobody could read them" {
   misfiled = Reply { ..written_by("cy"), author_id: "bo" }
   expect broken(sample(), "bo", db => db.replies.put("r", misfiled)).contains("who may reply")
 
-  noted = Reply { ..written_by("bo"), review: approved_by("sam", written_by("cy")).review }
+  noted = Reply { ..written_by("bo"), review: judged(:approved, author_id: "cy").review }
   expect broken(with_reply(judged(none)), "sam", db => db.replies.put("r", noted))
     .contains("can check a reply")
 }
@@ -297,8 +262,8 @@ test "a verdict records how many additions its question had" {
   before.additions.put(("q", "1"), Addition("More", start))
   counts: List<Int?> = [none, 0, 1, 2]
   for additions_seen in counts {
-    review = judged(:approved).review.map(it => Review { ..it, additions_seen })
-    rule = broken(before, "sam", db => db.replies.put("r", Reply { ..judged(none), review }))
+    approved = judged(:approved, additions_seen: additions_seen)
+    rule = broken(before, "sam", db => db.replies.put("r", approved))
     if additions_seen == 1 { expect rule == "" } else { expect rule.contains("how many") }
   }
 }
@@ -396,7 +361,7 @@ fn force_answer(edit db: State, line: List<Text>, helper_id: Str = "bo") {
 }
 
 test "only the asker accepts an answer, which has to be approved, and its author gets the credit" {
-  (rule, approved) = ("closed once", with_reply(approved_by("sam")))
+  (rule, approved) = ("closed once", with_reply(judged(:approved)))
   expect broken(approved, "ann", db => force_answer(edit db, ["ann"])) == ""
   expect broken(approved, each("bo", "sam"), db => force_answer(edit db, ["ann"])).contains(rule)
   expect broken(approved, "ann", db => force_answer(edit db, ["ann"], "cy")).contains(rule)
@@ -414,7 +379,7 @@ test "a reply that was sent back, taken down or written for another question isn
 }
 
 test "being helped moves the asker to the front, and nothing else changes a line" {
-  var before = with_reply(approved_by("sam"))
+  var before = with_reply(judged(:approved))
   before.lines.put("glass", ["cy", "di"])
   expect broken(before, "ann", db => force_answer(edit db, ["ann", "cy", "di"])) == ""
   expect broken(before, "ann", db => force_answer(edit db, ["cy", "di"])).contains("the front")
@@ -514,7 +479,7 @@ test "a member has answered just when their own reply to that question is approv
   others = [
     judged(none),
     judged(:sent_back),
-    approved_by("sam", written_by("sam")),
+    judged(:approved, author_id: "sam"),
     Reply { ..judged(:approved), question_id: "other" },
   ]
   for other in others {
@@ -653,7 +618,7 @@ test "a turn that isn't idle isn't counted, and nobody else clears a count" {
   (now, rule) = (start + 48h, "only a missed turn adds")
   var before = in_bos_turn()
   expect broken(before, "", db => db.first_misses.put("cy", "q"), now).contains(rule)
-  before.replies.put("r", each(judged(:sent_back), approved_by("sam", written_by("sam"))))
+  before.replies.put("r", each(judged(:sent_back), judged(:approved, author_id: "sam")))
   expect broken(before, "", db => time_out(edit db), now) == ""
   expect broken(before, "", db => miss_turn(edit db), now).contains(rule)
 

@@ -1,6 +1,5 @@
 import tasks
 import test_tabs
-import server/saved_state { fake_tx }
 import server/scenarios { kill, move_clock, start, wait }
 import ./account { joined, signed_in }
 import ./board { Filter }
@@ -9,7 +8,7 @@ import ./main { play }
 import ./people { invited }
 import ./questions
 import ./replies
-import ./saved/subject { Subject }
+import ./samples { asked_by, glass_board, time_zero, tx_at }
 import ./saved/turn { Turn }
 import ./scenes { ask, deciding, get_help, goes_to, offered_to, refusal, reply_to, subject_id }
 import ./threads
@@ -121,17 +120,15 @@ test "a question that has opened to everyone stays open if the clock is set back
 }
 
 test "a turn that ran out doesn't come back beside the next one if the clock is set back" {
-  var db = State {}
-  db.subjects.insert("glass", Subject { name: "Glass", summary: "" })
-  db.lines.put("glass", ["ann"])
+  var db = glass_board(line: ["ann"])
 
   // The second question comes before the job has saved the first one's ending.
   for time in [0h, 48h] {
-    var tx = fake_tx("bo", Moment.epoch() + time)
+    var tx = tx_at(time, "bo")
     _ = questions.ask(edit db, edit tx, "glass", "Why?", "")
   }
 
-  waiting = db.questions.all().values().map(it => it.awaited_by_clock(Moment.epoch() + 47h))
+  waiting = db.questions.all().values().map(it => it.awaited_by_clock(time_zero + 47h))
   expect waiting == [none, "ann"]
 }
 
@@ -204,15 +201,8 @@ test "a turn runs on when its reply is taken down, until its member is disabled"
 
 test "disabling a member saves why each of their turns ended, and leaves the others alone" {
   var db = State {}
-  (now, running) = (Moment.epoch() + 48h, Turn { member_id: "ann", ends_at: Moment.epoch() + 49h })
-  asked = Question {
-    asker_id: "bo",
-    subject_id: "glass",
-    title: "Why?",
-    details: "",
-    asked_at: now,
-  }
-
+  (now, running) = (time_zero + 48h, Turn { member_id: "ann", ends_at: time_zero + 49h })
+  asked = asked_by("bo")
   cases: List<(Question, Ending?)> = [
     (Question { ..asked, turn: running }, :member_left),
     (Question { ..asked, turn: Turn { ..running, has_answered: true } }, :member_left),
@@ -222,7 +212,7 @@ test "disabling a member saves why each of their turns ended, and leaves the oth
     (Question { ..asked, turn: running, status: :withdrawn }, none),
   ]
   for i, (question, _) in cases { db.questions.insert("{i}", question) }
-  var tx = fake_tx("sam", now)
+  var tx = tx_at(48h, "sam")
   release(edit db, edit tx, "ann", :member_left)
   expect db.questions.all().values().map(it => it.turn?.ending) == cases.map(it => it.1)
 }
