@@ -2,20 +2,20 @@
 // notices.stet, so that a slip there is noticed.
 import server/scenarios { Checkpoint, OutgoingCall, wait }
 
-pub table Email | subject: Str {
-  accepted | "Your answer was accepted"
-  addition_unsafe | "An addition of yours was taken down"
-  another_reply | "Your question has another reply"
-  call_for_help | "A question is open to everyone"
-  dont_follow | "Don't follow a reply that you were given"
-  has_reply | "Your question has a reply"
-  needs_check | "A reply needs a safety check"
-  pause | "We've paused your turns"
+pub table Email    | subject: Str {
+  accepted         | "Your answer was accepted"
+  addition_unsafe  | "An addition of yours was taken down"
+  another_reply    | "Your question has another reply"
+  call_for_help    | "A question is open to everyone"
+  dont_follow      | "Don't follow a reply that you were given"
+  has_reply        | "Your question has a reply"
+  needs_check      | "A reply needs a safety check"
+  pause            | "We've paused your turns"
   question_changed | "A question has changed since its reply was checked"
-  reminder | "One day left on your turn"
-  sent_back | "Your reply was sent back"
-  your_turn | "It's your turn to answer"
-  yours_unsafe | "A reply of yours was taken down"
+  reminder         | "One day left on your turn"
+  sent_back        | "Your reply was sent back"
+  your_turn        | "It's your turn to answer"
+  yours_unsafe     | "A reply of yours was taken down"
 }
 
 // Returns none for an account's mail, such as a code to join.
