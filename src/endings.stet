@@ -49,16 +49,23 @@ pub spec fn is_paused(before: State, after: State, member_id: Str, now: Moment) 
     and after.first_misses.row(member_id) is none
 }
 
-// Their turns end because they've left, unless a second miss has already passed them. A first miss
-// is counted, and nobody else's break or count changes.
-pub spec fn are_right_for_leaver(before: State, after: State, member_id: Str, now: Moment) -> Bool {
-  has_missed_again = misses.has_missed_again(before, member_id, now)
+// ## When a member is disabled
+
+pub spec fn spare_other_members(before: State, after: State, member_id: Str) -> Bool {
   after.breaks.differs_only_at(before.breaks, member_id)
     and after.first_misses.differs_only_at(before.first_misses, member_id)
-    and (has_left_turns(before, after, member_id, now)
-      or (has_missed_again and is_paused(before, after, member_id, now)))
-    and (if before.is_valid() and has_missed_again { is_paused(before, after, member_id, now) })
-    and (if before.is_valid() { has_counted_first_miss(before, after, member_id, now) })
+}
+
+// Their turns end because they've left, unless a second miss has already passed them.
+pub spec fn has_left_or_is_paused(
+  before: State,
+  after: State,
+  member_id: Str,
+  now: Moment,
+) -> Bool {
+  has_left_turns(before, after, member_id, now)
+    or (misses.has_missed_again(before, member_id, now)
+      and is_paused(before, after, member_id, now))
 }
 
 spec fn has_left_turns(before: State, after: State, member_id: Str, now: Moment) -> Bool {
@@ -70,11 +77,15 @@ spec fn has_left_turns(before: State, after: State, member_id: Str, now: Moment)
         and misses.has_run_out_idle(before, id, now)))
 }
 
-spec fn has_counted_first_miss(before: State, after: State, member_id: Str, now: Moment) -> Bool {
-  before.first_misses.row(member_id) is not none or every id: Text {
-    if before.questions.row(id)?.turn?.member_id == member_id
-        and misses.has_run_out_idle(before, id, now) {
-      after.first_misses.row(member_id) == id
-    }
-  }
+// A second miss pauses them, and a first is counted.
+pub spec fn count_any_miss(before: State, after: State, member_id: Str, now: Moment) -> Bool {
+  (if misses.has_missed_again(before, member_id, now) { is_paused(before, after, member_id, now) })
+    and (if before.first_misses.row(member_id) is none {
+      every id: Text {
+        if before.questions.row(id)?.turn?.member_id == member_id
+            and misses.has_run_out_idle(before, id, now) {
+          after.first_misses.row(member_id) == id
+        }
+      }
+    })
 }

@@ -23,15 +23,15 @@ export mutation send(edit db: State, edit tx: Tx, question_id: Text, text: Reply
 
   access.enforce(access.reply_refusal(db, access.writer(tx), question_id))
   daily_limits.count_reply(edit db, access.writer(tx))
-  author_id = copy tx.user_id
-  turns.catch_up_member(edit db, edit tx, author_id)
-  misses.clear(edit db, author_id)
+  member_id = copy tx.user_id
+  turns.catch_up_member(edit db, edit tx, member_id)
+  misses.clear(edit db, member_id)
   id = tx.new_id()
   db.replies.insert(id, Reply {
     question_id,
-    author_id,
+    author_id: tx.user_id,
     written_at: tx.now,
-    text: Private(author_id, text),
+    text: Private(tx.user_id, text),
   })
 
   asker_id = access.find_question(db, question_id).asker_id

@@ -1,7 +1,6 @@
 // The rules that every change to the saved data has to follow. Each compares the State before a
 // change with the State after it. `State.rules` names them, and has them proved.
 import server/saved_state { Tx }
-import ./breaks
 import ./lines
 import ./misses
 import ./roles { Role }
@@ -285,11 +284,6 @@ pub fn approval_frees_a_member(before: State, after: State) -> Bool {
   })
 }
 
-// This is only proved. The next function is what checks it as a change is saved.
-pub spec fn keeps_one_question_at_a_time(before: State, after: State) -> Bool {
-  if before.is_valid() { after.is_valid() }
-}
-
 pub fn one_question_at_a_time(before: State, after: State) -> Bool {
   claim if before.questions.size() == 0 { result == after.is_valid() }
 
@@ -348,13 +342,6 @@ pub fn no_turns_on_a_break(before: State, after: State) -> Bool {
       turn = new_row?.turn else return true
       old_row is not none or not after.breaks.has(turn.member_id)
     })
-}
-
-// This is only proved, since checking it would mean looking at every member.
-pub spec fn leaves_others_breaks_alone(before: State, after: State, tx: Tx) -> Bool {
-  every id: Text {
-    id == tx.user_id or breaks.in_force(after, id, tx.now) == breaks.in_force(before, id, tx.now)
-  }
 }
 
 // ## Missed turns

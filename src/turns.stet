@@ -114,9 +114,11 @@ pub fn start_break(edit db: State, edit tx: Tx, member_id: Str, taken: Break) {
   misses.clear(edit db, member_id)
 }
 
-// Ends the turns of a member who's being disabled. Its claim is all that the rules' proofs need.
+// Ends the turns of a member who's being disabled. Its claims are all that the rules' proofs need.
 pub fn end_for_leaver(edit db: State, edit tx: Tx, member_id: Str) {
-  claim endings.are_right_for_leaver(old db, db, member_id, old tx.now)
+  claim endings.spare_other_members(old db, db, member_id)
+  claim endings.has_left_or_is_paused(old db, db, member_id, old tx.now)
+  claim if (old db).is_valid() { endings.count_any_miss(old db, db, member_id, old tx.now) }
 
   catch_up_member(edit db, edit tx, member_id)
   release(edit db, edit tx, member_id, :member_left)
