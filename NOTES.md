@@ -68,14 +68,14 @@ None.
 
 ### Checking and taking down
 - A steward has to give a reason for sending a reply back, and may add a caution when approving one.
-- A steward may approve their own reply, as a separate step. One who asks needs another steward, both to check the replies and to take them down.
+- A steward's own reply waits for approval like any other. A steward who asks needs another steward, both to check the replies and to take them down.
 - If someone else's reply arrives while a steward's screen is open, they press Check it before they can decide, since it may have replaced one that they'd read.
 - Taking down an approved reply or an addition needs a reason, and is final. Everyone then sees a warning and the reason in its place.
 - If the reply had been accepted, the question stays answered, the asker stays in line, and the diagram strikes it out.
 - Any steward can take an addition down, even on their own question or a closed one. It still counts as one of the ten.
 
 ### Email
-Each email below links to its question, and quotes no reply, addition or steward's note. Anyone can turn off all but the warnings, and a break stops only the call for help. The others are given up if they can't be sent for three days.
+Each email below links to its question, and quotes no reply, addition or steward's note. Anyone can turn off all but the warnings, and a break stops only the call for help.
 - Members are emailed about their turns, approved replies to their questions, and replies of theirs that are sent back or accepted. If the question is already answered, an approval's email is "Your question has another reply", and says nothing of accepting.
 - Stewards are emailed about replies to check. For each addition to a question with a reply that stands approved, every steward but the asker gets "A question has changed since its reply was checked".
 - The warnings are "Don't follow a reply that you were given", "A reply of yours was taken down" and "An addition of yours was taken down".
